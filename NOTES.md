@@ -1,0 +1,17 @@
+# Notes
+
+## Open questions
+SPEC.md is a short brief, so these were decided here.
+- **Does a trigger ask for one free slot, or for a number of them?** It may ask for a number, so that a processor can make sure of room for a whole burst. Each send needs one anyway.
+- **Is trimming a sample "dropping" it?** Yes, so it mustn't be silent. An instruction has to say `discard` to throw a sample away, and each queue's discards are counted.
+- **How large is a "small" processor?** It has 64 instructions, 16 condition bits, 16 registers, 4 inputs and 4 outputs, so that a set of instructions is one machine word. A sample is a 64-bit value and an 8-bit tag. A network may have any number of processors.
+- **What happens on overflow?** Arithmetic wraps at 64 bits, as it does in hardware.
+
+## Rules that must always hold
+1. An instruction fires only when its whole trigger holds, the samples that it uses are there, and its outputs have room.
+2. In each cycle, a processor that has a ready instruction fires exactly one, and it's the earliest.
+3. No sample is consumed twice or silently dropped. Each one that enters a queue leaves it once, in order, or is still there, and the counts say which.
+4. The order in which processors are emulated never changes the result.
+5. A processor is reported as stalled exactly when it can't fire, and the reason is true.
+
+## Other rules
