@@ -1,0 +1,136 @@
+// The instruction set: what a trigger can ask for, and what an instruction does when it fires.
+
+pub const bit_count = 16
+pub const register_count = 16
+pub const port_count = 4  // A processor has this many inputs, and as many outputs.
+pub const max_slots = 256
+
+pub type Bit = Int where 0 <= it < bit_count
+pub type Register = Int where 0 <= it < register_count
+pub type Input = in0 | in1 | in2 | in3
+pub type Output = out0 | out1 | out2 | out3
+pub type Tag = u8
+pub type Slots = Int where 1 <= it <= max_slots
+pub type Shift = Int where 0 <= it < 64
+
+pub data Sample { value: Int, tag: Tag = 0 }
+
+// One part of a trigger. The three about an input are false while it's empty.
+pub type Condition =
+  | on(Bit)
+  | off(Bit)
+  | sample(Input)        // A sample is waiting, with any tag.
+  | tag(Input, Tag)      // The first sample has this tag.
+  | not_tag(Input, Tag)  // The first sample has some other tag.
+  | room(Output, Slots)  // At least this many slots are free.
+
+// `head` is the value of an input's first sample. Reading it leaves the sample in its queue.
+pub type Operand = head(Input) | register(Register) | constant(Int)
+
+// Arithmetic is signed, and wraps at 64 bits. A comparison gives 1 or 0.
+pub type Operation =
+  | value(Operand)
+  | add(Operand, Operand)
+  | subtract(Operand, Operand)
+  | multiply(Operand, Operand)
+  | min(Operand, Operand)
+  | max(Operand, Operand)
+  | bit_and(Operand, Operand)
+  | bit_or(Operand, Operand)
+  | bit_xor(Operand, Operand)
+  | shift_left(Operand, Shift)
+  | shift_right(Operand, Shift)  // This keeps the sign.
+  | equal(Operand, Operand)
+  | less(Operand, Operand)
+  | at_most(Operand, Operand)
+
+// An instruction's actions all happen at once, so their order doesn't matter.
+pub type Action =
+  | store(Register)       // Puts the result in a register.
+  | test(Bit)             // Turns a bit on if the result isn't 0, and otherwise off.
+  | send(Output, Tag)     // Sends the result with this tag.
+  | relay(Input, Output)  // Sends the result with the tag of the input's first sample.
+  | set(Bit)
+  | clear(Bit)
+  | consume(Input)  // Removes the first sample, whose value went into the result.
+  | discard(Input)  // Removes the first sample, and counts it as thrown away.
+
+pub data Instruction {
+  name: Text,
+  trigger: List<Condition> = [],
+  compute: Operation = :value(:constant(0)),
+  actions: List<Action> = [],
+}
+
+// Returns all that has to hold for the instruction to fire: its trigger, a sample in each input
+// that it uses, and a free slot in each output that it sends to.
+pub fn Instruction.needs(self) -> List<Condition> {
+  var needs = copy @trigger
+  for operand in @compute.operands() {
+    if operand is :head(input) { needs.push(:sample(input)) }
+  }
+
+  for action in @actions {
+    match action {
+      :send(output, _) => needs.push(:room(output, 1))
+      :relay(input, output) => needs.extend([:sample(input), :room(output, 1)])
+      :consume(input) | :discard(input) => needs.push(:sample(input))
+      :store(_) | :test(_) | :set(_) | :clear(_) => {}
+    }
+  }
+
+  needs
+}
+
+// Every operation runs on two operands. A shift's count is the second, and `value` ignores it.
+pub fn Operation.operands(self) -> [Operand; 2] {
+  match self {
+    :value(a) => [a, :constant(0)]
+    :shift_left(a, count) | :shift_right(a, count) => [a, :constant(count)]
+    :add(a, b) | :subtract(a, b) | :multiply(a, b) | :min(a, b) | :max(a, b) => [a, b]
+    :bit_and(a, b) | :bit_or(a, b) | :bit_xor(a, b) => [a, b]
+    :equal(a, b) | :less(a, b) | :at_most(a, b) => [a, b]
+  }
+}
+
+// Why an instruction is refused.
+pub type Flaw =
+  // Two actions have the same bit, input or output, or both store the result.
+  | clash(Action, Action)
+  // It would consume a sample without using its value, which only `discard` may do.
+  | drops_sample(Input)
+
+pub fn Instruction.flaw(self) -> Flaw? {
+  is_result_used = @actions.any(action => action.uses_result())
+  for at, action in @actions {
+    if @actions[..at].first_where(other => other.target() == action.target()) is some(earlier) {
+      return :clash(earlier, action)
+    }
+
+    if action is :consume(input)
+        and not (is_result_used and @compute.operands().has(:head(input))) {
+      return :drops_sample(input)
+    }
+  }
+
+  none
+}
+
+fn Action.uses_result(self) -> Bool {
+  match self {
+    :store(_) | :test(_) | :send(_, _) | :relay(_, _) => true
+    :set(_) | :clear(_) | :consume(_) | :discard(_) => false
+  }
+}
+
+// What an action changes. The registers count as one target, since they have one write port.
+type Target = registers | bit(Bit) | input(Input) | output(Output)
+
+fn Action.target(self) -> Target {
+  match self {
+    :store(_) => :registers
+    :test(bit) | :set(bit) | :clear(bit) => :bit(bit)
+    :consume(input) | :discard(input) => :input(input)
+    :send(output, _) | :relay(_, output) => :output(output)
+  }
+}

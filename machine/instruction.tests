@@ -1,0 +1,40 @@
+test "an instruction needs its trigger, the samples that it uses and room for what it sends" {
+  instruction = Instruction {
+    name: "all",
+    trigger: [:on(3)],
+    compute: :add(:register(0), :head(:in0)),
+    actions: [:send(:out0, 7), :relay(:in1, :out2), :discard(:in3), :set(1)],
+  }
+
+  expect instruction.needs()
+    == [:on(3), :sample(:in0), :room(:out0, 1), :sample(:in1), :room(:out2, 1), :sample(:in3)]
+}
+
+fn flaw_of(actions: [Action]) -> Flaw? {
+  Instruction { name: "x", compute: :value(:head(:in0)), actions }.flaw()
+}
+
+test "a sample can only be consumed if its value goes somewhere" {
+  use: Action = each(:store(0), :test(0), :send(:out0, 0), :relay(:in0, :out0))
+  expect flaw_of([:consume(:in0), use]) is none
+  expect flaw_of([:consume(:in1), use]) == :drops_sample(:in1)
+  expect flaw_of([:consume(:in0), :set(0)]) == :drops_sample(:in0)
+  expect flaw_of([:discard(:in1)]) is none
+}
+
+test "two actions can't have the same target" {
+  (first, second): (Action, Action) = each(
+    (:consume(:in0), :consume(:in0)),
+    (:consume(:in0), :discard(:in0)),
+    (:send(:out1, 0), :relay(:in0, :out1)),
+    (:set(2), :clear(2)),
+    (:test(2), :set(2)),
+    (:store(0), :store(1)),
+  )
+
+  expect flaw_of([first, :test(9), second]) == :clash(first, second)
+}
+
+test "one result can go to several places" {
+  expect flaw_of([:send(:out0, 0), :send(:out1, 0), :test(0), :test(1), :store(0)]) is none
+}
