@@ -1,0 +1,128 @@
+// Turns an instruction into indexes and masks, so that firing it takes few branches.
+
+import ./instruction { Input, Instruction, Operand, Operation, Tag, port_count, register_count }
+import ./selector { Address }
+
+// The registers, the inputs' first values and each instruction's two constants share one array, so
+// an operand of any kind is just an index. A result that isn't stored goes to a slot nobody reads.
+pub data File { slots: [Int; 256] = [0; 256] }
+
+pub const first_head = register_count
+const unread_slot = first_head + port_count
+const first_constant = unread_slot + 1
+
+pub type TagSource = fixed(Tag) | of_input(Input)
+
+pub data Decoded {
+  opcode: Opcode,
+  a: u8,
+  b: u8,
+  destination: u8 = unread_slot,
+
+  // These have a bit for each port.
+  removes: u8 = 0,
+  sends: u8 = 0,
+  tags: [TagSource; port_count] = [:fixed(0); port_count],
+
+  // These are masks of condition bits.
+  written: u16 = 0,
+  set: u16 = 0,
+  tested: u16 = 0,
+}
+
+// Puts the instruction's constants in the file.
+pub fn decode(instruction: Instruction, address: Address, edit file: File) -> Decoded {
+  [a, b] = instruction.compute.operands()
+  var decoded = Decoded {
+    opcode: opcode_of(instruction.compute),
+    a: file.slot_of(a, u8(first_constant + 2 * address)),
+    b: file.slot_of(b, u8(first_constant + 2 * address + 1)),
+  }
+
+  for action in instruction.actions {
+    match action {
+      :store(register) => decoded.destination = u8(register)
+      :test(bit) => decoded.tested |= u16(1) << bit
+      :set(bit) => decoded.set |= u16(1) << bit
+      :clear(bit) => decoded.written |= u16(1) << bit
+      :consume(input) | :discard(input) => decoded.removes |= u8(1) << Int(input)
+      :send(output, tag) => decoded.add_send(Int(output), :fixed(tag))
+      :relay(input, output) => decoded.add_send(Int(output), :of_input(input))
+    }
+  }
+
+  decoded.written |= decoded.set | decoded.tested
+  decoded
+}
+
+fn File.slot_of(edit self, operand: Operand, spare_slot: u8) -> u8 {
+  match operand {
+    :register(register) => u8(register)
+    :head(input) => u8(first_head + Int(input))
+    :constant(value) => {
+      @slots[spare_slot] = value
+      spare_slot
+    }
+  }
+}
+
+fn Decoded.add_send(edit self, port: Int, source: TagSource) {
+  require 0 <= port < port_count
+
+  @sends |= u8(1) << port
+  @tags[port] = source
+}
+
+pub inline fn Decoded.next_bits(self, bits: u16, value: Int) -> u16 {
+  (bits & ~@written) | @set | (@tested * u16(value != 0))
+}
+
+pub type Opcode =
+  | add
+  | subtract
+  | multiply
+  | min
+  | max
+  | bit_and
+  | bit_or
+  | bit_xor
+  | shift_left
+  | shift_right
+  | equal
+  | less
+  | at_most
+
+table opcode_of(operation: Operation) -> Opcode {
+  :value(_)          => :add  // Its second operand is 0.
+  :add(_, _)         => :add
+  :subtract(_, _)    => :subtract
+  :multiply(_, _)    => :multiply
+  :min(_, _)         => :min
+  :max(_, _)         => :max
+  :bit_and(_, _)     => :bit_and
+  :bit_or(_, _)      => :bit_or
+  :bit_xor(_, _)     => :bit_xor
+  :shift_left(_, _)  => :shift_left
+  :shift_right(_, _) => :shift_right
+  :equal(_, _)       => :equal
+  :less(_, _)        => :less
+  :at_most(_, _)     => :at_most
+}
+
+pub inline fn Opcode.apply(self, a: Int, b: Int) -> Int {
+  match self {
+    :add => a +% b
+    :subtract => a -% b
+    :multiply => a *% b
+    :min => min(a, b)
+    :max => max(a, b)
+    :bit_and => a & b
+    :bit_or => a | b
+    :bit_xor => a ^ b
+    :shift_left => a <<% b
+    :shift_right => a >> b
+    :equal => Int(a == b)
+    :less => Int(a < b)
+    :at_most => Int(a <= b)
+  }
+}
