@@ -99,8 +99,61 @@ pub type Flaw =
   | clash(Action, Action)
   // It would consume a sample without using its value, which only `discard` may do.
   | drops_sample(Input)
+  // The rest would keep it from ever firing, and a later instruction might get its samples.
+  | contradiction(Condition, Condition)
+  | unconnected_input(Input)
+  | unconnected_output(Output)
+  | queue_too_small(Output, Slots)
 
-pub fn Instruction.flaw(self) -> Flaw? {
+Flaw is Shown {
+  fn text(self) -> Text {
+    match self {
+      :clash(first, second) => "{first} clashes with {second}"
+      :drops_sample(input) => "it consumes {input} without using the value, so use discard"
+      :contradiction(first, second) => "{first} and {second} can't both hold"
+      :unconnected_input(input) => "{input} has no queue"
+      :unconnected_output(output) => "{output} has no queue"
+      :queue_too_small(output, slots) => "the queue at {output} has fewer than {slots} slots"
+    }
+  }
+}
+
+// Finds a flaw for a processor that has this many inputs, and outputs with these capacities.
+pub fn Instruction.flaw(self, input_count: Size, capacities: [Int]) -> Flaw? {
+  @flaw_in_actions() else { flaw_in_needs(@needs(), input_count, capacities) }
+}
+
+fn flaw_in_needs(needs: [Condition], input_count: Size, capacities: [Int]) -> Flaw? {
+  for at, need in needs {
+    if needs[..at].first_where(other => contradicts(other, need)) is some(earlier) {
+      return :contradiction(earlier, need)
+    }
+
+    match need {
+      :on(_) | :off(_) => {}
+      :sample(input) | :tag(input, _) | :not_tag(input, _) => {
+        if Int(input) >= input_count { return :unconnected_input(input) }
+      }
+      :room(output, slots) => {
+        capacity = capacities.get(Int(output)) else return :unconnected_output(output)
+        if slots > capacity { return :queue_too_small(output, slots) }
+      }
+    }
+  }
+
+  none
+}
+
+fn contradicts(first: Condition, second: Condition) -> Bool {
+  match (first, second) {
+    (:on(a), :off(b)) | (:off(a), :on(b)) => a == b
+    (:tag(i, a), :tag(j, b)) => i == j and a != b
+    (:tag(i, a), :not_tag(j, b)) | (:not_tag(i, a), :tag(j, b)) => i == j and a == b
+    else => false
+  }
+}
+
+fn Instruction.flaw_in_actions(self) -> Flaw? {
   is_result_used = @actions.any(action => action.uses_result())
   for at, action in @actions {
     if @actions[..at].first_where(other => other.target() == action.target()) is some(earlier) {

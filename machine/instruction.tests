@@ -11,7 +11,7 @@ test "an instruction needs its trigger, the samples that it uses and room for wh
 }
 
 fn flaw_of(actions: [Action]) -> Flaw? {
-  Instruction { name: "x", compute: :value(:head(:in0)), actions }.flaw()
+  Instruction { name: "x", compute: :value(:head(:in0)), actions }.flaw(2, [1, 1])
 }
 
 test "a sample can only be consumed if its value goes somewhere" {
@@ -37,4 +37,28 @@ test "two actions can't have the same target" {
 
 test "one result can go to several places" {
   expect flaw_of([:send(:out0, 0), :send(:out1, 0), :test(0), :test(1), :store(0)]) is none
+}
+
+fn flaw_of_trigger(trigger: [Condition]) -> Flaw? {
+  Instruction { name: "x", trigger }.flaw(2, [3])
+}
+
+test flaw_of_trigger {
+  [:on(1), :off(1)]                                     => :contradiction(:on(1), :off(1))
+  [:off(1), :on(1)]                                     => :contradiction(:off(1), :on(1))
+  [:tag(:in0, 1), :tag(:in0, 2)]                        => :contradiction(:tag(:in0, 1), :tag(:in0, 2))
+  [:tag(:in0, 1), :not_tag(:in0, 1)]                    => :contradiction(:tag(:in0, 1), :not_tag(:in0, 1))
+  [:not_tag(:in0, 1), :tag(:in0, 1)]                    => :contradiction(:not_tag(:in0, 1), :tag(:in0, 1))
+  [:on(1), :on(1), :off(2)]                             => none
+  [:tag(:in0, 1), :tag(:in0, 1), :tag(:in1, 2)]         => none
+  [:tag(:in0, 1), :not_tag(:in0, 2), :not_tag(:in1, 1)] => none
+  [:sample(:in2)]                                       => :unconnected_input(:in2)
+  [:room(:out1, 1)]                                     => :unconnected_output(:out1)
+  [:room(:out0, 3)]                                     => none
+  [:room(:out0, 4)]                                     => :queue_too_small(:out0, 4)
+}
+
+test "an action can't use a port that has no queue" {
+  expect flaw_of([:discard(:in2)]) == :unconnected_input(:in2)
+  expect flaw_of([:send(:out2, 0)]) == :unconnected_output(:out2)
 }

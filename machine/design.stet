@@ -1,0 +1,129 @@
+// A network as its caller describes it, and the checks that it has to pass before it runs.
+
+import ./core { Ports }
+import ./instruction { Flaw, Instruction, port_count }
+import ./selector { max_instructions }
+
+pub data Processor {
+  name: Text,
+  inputs: List<Text> = [],     // The names of the queues at in0, in1 and so on.
+  outputs: List<Text> = [],    // The same for out0, out1 and so on.
+  program: List<Instruction>,  // An earlier instruction has priority over a later one.
+}
+
+pub type Capacity = Int where it >= 1
+
+pub type Queue =
+  | source(Text)                  // The caller supplies it, and a processor reads it.
+  | link(Text, Capacity)          // A processor writes it, and a processor reads it.
+  | sink(Text)                    // A processor writes it, and the caller collects it.
+  | bounded_sink(Text, Capacity)  // The same, but once it's full its writer waits for the caller.
+
+pub fn Queue.name(self) -> Str {
+  match self {
+    :source(name) | :link(name, _) | :sink(name) | :bounded_sink(name, _) => name
+  }
+}
+
+pub fn Queue.capacity(self) -> Capacity {
+  match self {
+    :source(_) | :sink(_) => Int.max_value()
+    :link(_, capacity) | :bounded_sink(_, capacity) => capacity
+  }
+}
+
+pub fn Queue.is_source(self) -> Bool { self is :source(_) }
+pub fn Queue.is_sink(self) -> Bool { self is :sink(_) | :bounded_sink(_, _) }
+
+pub type DesignError =
+  | duplicate_queue(name: Text)
+  | duplicate_processor(name: Text)
+  | unknown_queue(processor: Text, queue: Text)
+  | too_many_ports(processor: Text)
+  | too_many_instructions(processor: Text)
+  | bad_instruction(processor: Text, instruction: Text, flaw: Flaw)
+  // Two readers could consume the same sample, and two writers could fill the same slot.
+  | wrong_readers(queue: Text, found: Int, expected: Int)
+  | wrong_writers(queue: Text, found: Int, expected: Int)
+
+DesignError is Shown {
+  fn text(self) -> Text {
+    match self {
+      :duplicate_queue(name) => "two queues are named {name}"
+      :duplicate_processor(name) => "two processors are named {name}"
+      :unknown_queue(processor, queue) => "{processor} uses {queue}, which isn't a declared queue"
+      :too_many_ports(processor) => "{processor} has more than {port_count} inputs or outputs"
+      :too_many_instructions(processor) =>
+        "{processor} has more than {max_instructions} instructions"
+      :bad_instruction(processor, instruction, flaw) => "in {processor}, {instruction}: {flaw}"
+      :wrong_readers(queue, found, expected) =>
+        "{queue} is read by {found.with_noun("input", "inputs")}, and should be by {expected}"
+      :wrong_writers(queue, found, expected) =>
+        "{queue} is written by {found.with_noun("output", "outputs")}, and should be by {expected}"
+    }
+  }
+}
+
+pub data Wiring { inputs: Ports, outputs: Ports }
+
+// A design that has passed its checks. The wiring is in the same order as the processors.
+pub type Design {
+  pub readonly processors: List<Processor>,
+  pub readonly queues: List<Queue>,
+  pub readonly wiring: List<Wiring> = [],
+  positions: Map<Text, Size> = Map(),
+}
+
+pub fn Design.new(processors: [Processor], queues: [Queue]) -> Design fails DesignError {
+  var design = Design { processors, queues }, names = Set<Text>()
+  for position, queue in queues {
+    if design.positions.has(queue.name()) { fail :duplicate_queue(queue.name()) }
+    design.positions[queue.name()] = position
+  }
+
+  for processor in processors {
+    if names.has(processor.name) { fail :duplicate_processor(processor.name) }
+    names.add(processor.name)
+    design.wiring.push(design.wire(processor))
+  }
+
+  design.check_ends()
+  design
+}
+
+pub fn Design.find_queue(self, name: Str) -> Size? { @positions.get(name) }
+
+fn Design.wire(self, processor: Processor) -> Wiring fails DesignError {
+  if processor.program.size > max_instructions { fail :too_many_instructions(processor.name) }
+  inputs = @find_ports(processor.name, processor.inputs)
+  outputs = @find_ports(processor.name, processor.outputs)
+
+  capacities: List<Int> = outputs.map(queue => @queues[queue].capacity())
+  for instruction in processor.program {
+    if instruction.flaw(inputs.size, capacities) is some(flaw) {
+      fail :bad_instruction(processor.name, instruction.name, flaw)
+    }
+  }
+
+  Wiring { inputs, outputs }
+}
+
+fn Design.find_ports(self, processor: Str, names: [Text]) -> Ports fails DesignError {
+  if names.size > port_count { fail :too_many_ports(processor) }
+  names.map(name => @find_queue(name) else fail DesignError.unknown_queue(processor, name))
+}
+
+// Each end of a queue belongs to the caller, or else to exactly one port.
+fn Design.check_ends(self) fails DesignError {
+  var readers = List.filled(@queues.size, 0), writers = List.filled(@queues.size, 0)
+  for wiring in @wiring {
+    for queue in wiring.inputs { readers[queue] += 1 }
+    for queue in wiring.outputs { writers[queue] += 1 }
+  }
+
+  for at, queue in @queues {
+    (reads, writes) = (Int(not queue.is_sink()), Int(not queue.is_source()))
+    if readers[at] != reads { fail :wrong_readers(queue.name(), readers[at], reads) }
+    if writers[at] != writes { fail :wrong_writers(queue.name(), writers[at], writes) }
+  }
+}
