@@ -3,8 +3,20 @@
 
 pub module
 
+import ./machine/design
 import ./machine/instruction
+import ./machine/network
 
+// Connecting processors, and running them.
+pub type Network = network.Network
+pub type Stop = network.Stop
+pub type NameError = network.NameError
+pub type Processor = design.Processor
+pub type Queue = design.Queue
+pub type Capacity = design.Capacity
+pub type DesignError = design.DesignError
+
+// Writing instructions.
 pub type Instruction = instruction.Instruction
 pub type Condition = instruction.Condition
 pub type Operation = instruction.Operation

@@ -1,0 +1,71 @@
+import triggered { Capacity, Instruction, Network, Processor, Sample }
+import ./helpers { numbered, repeater }
+
+fn chain(capacity: Capacity) -> Network {
+  Network(
+    [repeater("first", "in", "mid"), repeater("second", "mid", "out")],
+    [:source("in"), :link("mid", capacity), :sink("out")],
+  )
+}
+
+test "samples come out as they went in, however they're batched" (batches: [(List<Sample>, u8)]) {
+  var network = chain(2), supplied = List<Sample>(), collected = List<Sample>()
+  for (batch, cycles) in batches {
+    network.supply("in", batch)
+    supplied.extend(batch)
+    _ = network.run(cycles % 8)
+    collected.extend(network.collect("out"))
+  }
+
+  expect network.run(supplied.size + 1) == :stalled
+  expect collected + network.collect("out") == supplied
+}
+
+test "a sample takes a cycle to cross a link" {
+  var network = chain(2)
+  network.supply("in", numbered(1))
+  expect network.run(1) == :out_of_cycles and network.collect("out") == []
+  expect network.run(1) == :stalled and network.collect("out") == numbered(1)
+}
+
+test "a slot that's freed can't be filled until the next cycle" {
+  (capacity, cycles): (Capacity, Int) = each((1, 20), (2, 11), (Int.max_value(), 11))
+  var network = chain(capacity)
+  network.supply("in", numbered(10))
+  expect network.run(99) == :stalled and network.cycles == cycles
+}
+
+test "a full sink holds its writer back until it's collected" {
+  var network = Network([repeater("only", "in", "out")], [:source("in"), :bounded_sink("out", 300)])
+  network.supply("in", numbered(500))
+  expect network.run(999) == :stalled and network.collect("out") == numbered(300)
+  expect network.run(999) == :stalled and network.collect("out") == numbered(500)[300..]
+}
+
+test "a run of no cycles fires nothing, and leaves no choice behind" {
+  urgent = Instruction { name: "urgent", actions: [:discard(:in0), :send(:out0, 1)] }
+  idle = Instruction { name: "idle", actions: [:send(:out0, 2)] }
+  var network = Network(
+    [Processor { name: "p", inputs: ["in"], outputs: ["out"], program: [urgent, idle] }],
+    [:source("in"), :sink("out")],
+  )
+
+  expect network.run(0) == :out_of_cycles and network.cycles == 0
+  network.supply("in", numbered(1))
+  expect network.run(3) == :out_of_cycles and network.cycles == 3
+  expect network.collect("out").map(sample => sample.tag) == [1, 2, 2]
+}
+
+test "a network with nothing to do stalls at once" {
+  var network = each(chain(1), Network([], []))
+  expect network.run(Int.max_value()) == :stalled and network.cycles == 0
+}
+
+test "the caller can only supply a source and collect a sink" {
+  var network = chain(1)
+  name = each("mid", "typo")
+  expect network.supply(name, numbered(1)) fails :no_such_source(_)
+  expect network.supply("out", numbered(1)) fails :no_such_source("out")
+  expect network.collect(name) fails :no_such_sink(_)
+  expect network.collect("in") fails :no_such_sink("in")
+}
