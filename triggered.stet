@@ -6,6 +6,7 @@ pub module
 import ./machine/design
 import ./machine/instruction
 import ./machine/network
+import ./machine/report
 
 // Connecting processors, and running them.
 pub type Network = network.Network
@@ -15,6 +16,11 @@ pub type Processor = design.Processor
 pub type Queue = design.Queue
 pub type Capacity = design.Capacity
 pub type DesignError = design.DesignError
+
+// Seeing what happened.
+pub type Report = report.Report
+pub type Activity = report.Activity
+pub type Ledger = report.Ledger
 
 // Writing instructions.
 pub type Instruction = instruction.Instruction

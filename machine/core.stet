@@ -6,7 +6,7 @@
 
 import masks
 import ./decode { Decoded, File, decode, first_head }
-import ./instruction { Instruction, Sample, max_slots, port_count }
+import ./instruction { Instruction, Sample, max_slots, port_count, register_count }
 import ./selector { Address, Selector, Status, max_instructions, no_sample }
 
 pub data Fifo { samples: Deque<Sample> = Deque(), capacity: Int }
@@ -36,6 +36,8 @@ pub fn Core.new(program: [Instruction], take inputs: Ports, take outputs: Ports)
   firings = List.filled(program.size, 0)
   Core { inputs, outputs, firings, code, file, selector: Selector(program) }
 }
+
+pub fn Core.registers(self) -> [Int] { @file.slots[..register_count] }
 
 // Returns whether an instruction is ready.
 pub inline fn Core.choose(edit self, queues: [Fifo]) -> Bool {

@@ -3,12 +3,14 @@
 import ./core { Core, Fifo }
 import ./design { Design, DesignError, Processor, Queue }
 import ./instruction { Sample }
+import ./report { Activity, Ledger, Report, activity, ledgers }
 
-// The cores and the fifos are in the same order as the design's processors and queues.
+// The lists are in the same order as the design's processors or queues.
 pub type Network {
   design: Design,
   cores: List<Core>,
   fifos: List<Fifo>,
+  by_caller: List<Ledger>,       // What has been supplied to each queue, or collected from it.
   pub readonly cycles: Int = 0,  // This counts the cycles in which something fired.
 }
 
@@ -35,7 +37,8 @@ pub fn Network.new(processors: [Processor], queues: [Queue]) -> Network fails De
     cores.push(Core(processors[at].program, wiring.inputs, wiring.outputs))
   }
 
-  Network { design, cores, fifos: queues.map(queue => Fifo { capacity: queue.capacity() }) }
+  fifos = queues.map(queue => Fifo { capacity: queue.capacity() })
+  Network { design, cores, fifos, by_caller: List.filled(queues.size, Ledger {}) }
 }
 
 // Adds samples to a source, behind those that are already waiting there.
@@ -43,12 +46,15 @@ pub fn Network.supply(edit self, source: Str, samples: [Sample]) fails NameError
   at = @find_queue(source, queue => queue.is_source()) else fail :no_such_source(source)
   edit fifo = @fifos[at]
   for sample in samples { fifo.samples.push_back(sample) }
+  @by_caller[at].entered += samples.size
 }
 
 // Removes and returns all that a sink holds, oldest first.
 pub fn Network.collect(edit self, sink: Str) -> List<Sample> fails NameError {
   at = @find_queue(sink, queue => queue.is_sink()) else fail :no_such_sink(sink)
-  replace(edit @fifos[at].samples, Deque()).into_list()
+  samples = replace(edit @fifos[at].samples, Deque()).into_list()
+  @by_caller[at].collected += samples.size
+  samples
 }
 
 fn Network.find_queue(self, name: Str, is_wanted: fn(Queue) -> Bool) -> Size? {
@@ -74,4 +80,13 @@ pub fn Network.run(edit self, max_cycles: Int) -> Stop {
     cycles_left -= 1
     @cycles += 1
   }
+}
+
+pub fn Network.report(self) -> Report {
+  var processors = Map<Text, Activity>()
+  for at, processor in @design.processors {
+    processors[processor.name] = activity(processor, @cores[at])
+  }
+
+  Report { cycles: @cycles, processors, queues: ledgers(@design, @cores, @fifos, @by_caller) }
 }

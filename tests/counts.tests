@@ -1,0 +1,49 @@
+import triggered { Instruction, Ledger, Network, Processor, Sample }
+import ./helpers { repeater }
+
+// Runs five samples through a filter, until a full sink stops it.
+fn filtered() -> Network {
+  skip = Instruction { name: "skip", trigger: [:tag(:in0, 1)], actions: [:discard(:in0), :set(4)] }
+  keep = Instruction {
+    name: "keep",
+    compute: :value(:head(:in0)),
+    actions: [:consume(:in0), :send(:out0, 0), :store(2)],
+  }
+
+  filter = Processor { name: "filter", inputs: ["in"], outputs: ["mid"], program: [skip, keep] }
+  var network = Network(
+    [filter, repeater("tail", "mid", "out")],
+    [:source("in"), :link("mid", 1), :bounded_sink("out", 1)],
+  )
+
+  network.supply("in", [1, 2, 3, 4, 5].map(value => Sample { value, tag: u8(value == 2) }))
+  _ = network.run(99)
+  _ = network.collect("out")
+  _ = network.run(99)
+  network
+}
+
+test "the report counts each instruction's firings, and shows the processor's state" {
+  filter = filtered().report().processors["filter"]
+  expect filter.firings == [("skip", 1), ("keep", 3)]
+  expect filter.bits_on == [4]
+  expect filter.registers == [0, 0, 4] + List.filled(13, 0)
+}
+
+test "the report accounts for every sample" {
+  queues = filtered().report().queues
+  expect queues["in"] == Ledger { entered: 5, consumed: 3, discarded: 1, waiting: 1 }
+  expect queues["mid"] == Ledger { entered: 3, consumed: 2, waiting: 1 }
+  expect queues["out"] == Ledger { entered: 2, collected: 1, waiting: 1 }
+}
+
+test "a report can be printed" {
+  expect "{filtered().report()}" == """
+    after 5 cycles
+    processor filter: skip 1, keep 3
+    processor tail: pass 2
+    queue in: 5 entered, 3 consumed, 1 discarded, 1 waiting
+    queue mid: 3 entered, 2 consumed, 1 waiting
+    queue out: 2 entered, 1 collected, 1 waiting
+    """
+}
