@@ -7,6 +7,7 @@ import ./machine/design
 import ./machine/instruction
 import ./machine/network
 import ./machine/report
+import ./machine/stall
 
 // Connecting processors, and running them.
 pub type Network = network.Network
@@ -21,6 +22,9 @@ pub type DesignError = design.DesignError
 pub type Report = report.Report
 pub type Activity = report.Activity
 pub type Ledger = report.Ledger
+pub type Stall = stall.Stall
+pub type Wait = stall.Wait
+pub type Blocker = stall.Blocker
 
 // Writing instructions.
 pub type Instruction = instruction.Instruction

@@ -7,11 +7,16 @@
 import masks
 import ./decode { Decoded, File, decode, first_head }
 import ./instruction { Instruction, Sample, max_slots, port_count, register_count }
-import ./selector { Address, Selector, Status, max_instructions, no_sample }
+import ./selector { Address, Reading, Selector, Status, max_instructions, no_sample }
 
 pub data Fifo { samples: Deque<Sample> = Deque(), capacity: Int }
 
-pub fn Fifo.free(self) -> Int { @capacity - @samples.size }
+inline fn Fifo.tag_reading(self) -> Reading {
+  if @samples.first() is some(head) { head.tag } else { no_sample }
+}
+
+// No trigger can ask for more than max_slots, so any more room looks the same to it.
+inline fn Fifo.room_reading(self) -> Reading { u16(min(@capacity - @samples.size, max_slots)) }
 
 // The position of the queue at each of a processor's inputs, or at each of its outputs.
 pub type Ports = List<Size> where it.size <= port_count
@@ -19,7 +24,7 @@ pub type Ports = List<Size> where it.size <= port_count
 pub type Core {
   pub readonly inputs: Ports,
   pub readonly outputs: Ports,
-  pub readonly status: Status = Status {},
+  status: Status = Status {},
   pub readonly firings: List<Int>,
   chosen: Address? = none,
   code: List<Decoded>,
@@ -39,6 +44,14 @@ pub fn Core.new(program: [Instruction], take inputs: Ports, take outputs: Ports)
 
 pub fn Core.registers(self) -> [Int] { @file.slots[..register_count] }
 
+// What the triggers would see if a cycle began now.
+pub fn Core.current_status(self, queues: [Fifo]) -> Status {
+  var status = @status
+  for port, queue in @inputs { status.tags[port] = queues[queue].tag_reading() }
+  for port, queue in @outputs { status.free[port] = queues[queue].room_reading() }
+  status
+}
+
 // Returns whether an instruction is ready.
 pub inline fn Core.choose(edit self, queues: [Fifo]) -> Bool {
   for port, queue in @inputs {
@@ -50,9 +63,7 @@ pub inline fn Core.choose(edit self, queues: [Fifo]) -> Bool {
     }
   }
 
-  for port, queue in @outputs {
-    @status.free[port] = u16(min(queues[queue].free(), max_slots))
-  }
+  for port, queue in @outputs { @status.free[port] = queues[queue].room_reading() }
 
   @chosen = @selector.pick(@status)
   @chosen is not none

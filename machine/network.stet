@@ -85,7 +85,7 @@ pub fn Network.run(edit self, max_cycles: Int) -> Stop {
 pub fn Network.report(self) -> Report {
   var processors = Map<Text, Activity>()
   for at, processor in @design.processors {
-    processors[processor.name] = activity(processor, @cores[at])
+    processors[processor.name] = activity(processor, @cores[at], @fifos)
   }
 
   Report { cycles: @cycles, processors, queues: ledgers(@design, @cores, @fifos, @by_caller) }

@@ -4,11 +4,13 @@
 import ./core { Core, Fifo }
 import ./design { Design, Processor }
 import ./instruction { Bit, bit_count }
+import ./stall { Stall, stall_of }
 
 pub data Report { cycles: Int, processors: Map<Text, Activity>, queues: Map<Text, Ledger> }
 
 pub data Activity {
   firings: List<(Text, Int)>,  // Each instruction's name and count, in the program's order.
+  stall: Stall?,               // This is none if it would fire in the next cycle.
   bits_on: List<Bit>,
   registers: List<Int>,
 }
@@ -52,17 +54,18 @@ pub fn ledgers(
   by_name
 }
 
-pub fn activity(processor: Processor, core: Core) -> Activity {
+pub fn activity(processor: Processor, core: Core, fifos: [Fifo]) -> Activity {
+  status = core.current_status(fifos)
   var firings = List<(Text, Int)>(), bits_on = List<Bit>()
   for address, instruction in processor.program {
     firings.push((instruction.name, core.firings[address]))
   }
 
   for bit in 0..bit_count {
-    if core.status.meets(:on(bit)) { bits_on.push(bit) }
+    if status.meets(:on(bit)) { bits_on.push(bit) }
   }
 
-  Activity { firings, bits_on, registers: core.registers() }
+  Activity { firings, stall: stall_of(processor, status), bits_on, registers: core.registers() }
 }
 
 Report is Shown {
@@ -73,6 +76,7 @@ Report is Shown {
       lines.push(
         "processor {name}: {if counts.is_empty() { "no program" } else { counts.join(", ") }}"
       )
+      if each_activity.stall is some(stall) { lines.push("  {stall}") }
     }
 
     for name, ledger in @queues { lines.push("queue {name}: {ledger}") }

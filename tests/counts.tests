@@ -41,7 +41,9 @@ test "a report can be printed" {
   expect "{filtered().report()}" == """
     after 5 cycles
     processor filter: skip 1, keep 3
+      waiting: skip (in starts with tag 0), keep (mid is full)
     processor tail: pass 2
+      waiting: pass (out is full)
     queue in: 5 entered, 3 consumed, 1 discarded, 1 waiting
     queue mid: 3 entered, 2 consumed, 1 waiting
     queue out: 2 entered, 1 collected, 1 waiting

@@ -1,0 +1,86 @@
+// Explains why a processor can't fire.
+
+import ./design { Processor }
+import ./instruction { Bit, Condition, Instruction, Slots, Tag }
+import ./selector { Status, no_sample }
+
+// Only a processor's own firing changes its bits or removes its samples. So an instruction that's
+// ruled out by the bits isn't listed, and one that sees a wrong tag can't end the stall.
+pub type Stall =
+  | waiting(List<Wait>)  // One of these only lacks a sample or room.
+  | jammed(List<Wait>)   // Each of these sees a wrong tag, so it will never fire again.
+  | halted               // Its bits rule out every instruction, so it will never fire again.
+
+pub data Wait { instruction: Text, blockers: List<Blocker> }
+
+pub type Blocker =
+  | empty(queue: Text)
+  | wrong_tag(queue: Text, found: Tag)
+  | no_room(queue: Text, free: Int, needed: Slots)
+
+// Returns none if some instruction is ready.
+pub fn stall_of(processor: Processor, status: Status) -> Stall? {
+  var waits = List<Wait>()
+  for instruction in processor.program {
+    unmet = instruction.needs().filter(need => not status.meets(need))
+    if unmet.is_empty() { return none }
+    if unmet.any(need => need is :on(_) | :off(_)) { continue }
+    waits.push(Wait { instruction: instruction.name, blockers: blockers(processor, status, unmet) })
+  }
+
+  if waits.is_empty() { return :halted }
+  is_jammed = waits.all(wait => wait.blockers.any(blocker => blocker is :wrong_tag(_, _)))
+  if is_jammed { :jammed(waits) } else { :waiting(waits) }
+}
+
+// Gives one blocker for each port that has an unmet need, with the inputs first.
+fn blockers(processor: Processor, status: Status, unmet: [Condition]) -> List<Blocker> {
+  var found = List<Blocker>()
+  for port, queue in processor.inputs {
+    if unmet.any(
+      need => need is :sample(input) | :tag(input, _) | :not_tag(input, _) and Int(input) == port
+    ) {
+      tag = status.tags[port]
+      found.push(if tag == no_sample { :empty(queue) } else { :wrong_tag(queue, u8(tag)) })
+    }
+  }
+
+  for port, queue in processor.outputs {
+    if unmet.filter_map(need => slots_needed(need, port)).max() is some(needed) {
+      found.push(:no_room(queue, status.free[port], needed))
+    }
+  }
+
+  found
+}
+
+fn slots_needed(need: Condition, port: Int) -> Slots? {
+  if need is :room(output, slots) and Int(output) == port { slots } else { none }
+}
+
+Stall is Shown {
+  fn text(self) -> Text {
+    match self {
+      :waiting(waits) => "waiting: {waits.map(wait => "{wait}").join(", ")}"
+      :jammed(waits) => "jammed: {waits.map(wait => "{wait}").join(", ")}"
+      :halted => "halted: its condition bits rule out every instruction"
+    }
+  }
+}
+
+Wait is Shown {
+  fn text(self) -> Text {
+    "{@instruction} ({@blockers.map(blocker => "{blocker}").join(", ")})"
+  }
+}
+
+Blocker is Shown {
+  fn text(self) -> Text {
+    match self {
+      :empty(queue) => "{queue} is empty"
+      :wrong_tag(queue, found) => "{queue} starts with tag {found}"
+      :no_room(queue, 0, 1) => "{queue} is full"
+      :no_room(queue, free, needed) => "{queue} has {free} of the {needed} free slots needed"
+    }
+  }
+}
