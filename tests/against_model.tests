@@ -1,0 +1,60 @@
+import random
+import triggered { Network, Report }
+import ./model { Model }
+import ./random_designs { random_plan, random_samples }
+
+// Runs a random network on the package and the model, in several bursts, and compares all that a
+// caller can see after each. Returns the last report.
+fn compare_with_model(seed: Int) -> Report {
+  var rng = random.new(seed)
+  plan = random_plan(edit rng)
+  var network = Network(plan.processors, plan.queues), model = Model(plan.processors, plan.queues)
+  for _ in 0..5 {
+    for queue in plan.queues {
+      if queue is :source(name) {
+        samples = random_samples(edit rng, rng.below(9))
+        network.supply(name, samples)
+        model.supply(name, samples)
+      }
+    }
+
+    cycles = rng.below(16)
+    expect network.run(cycles) == model.run(cycles)
+    expect network.report() == model.report()
+    for queue in plan.queues {
+      if queue is :sink(name) | :bounded_sink(name, _) and rng.chance(0.7) {
+        expect network.collect(name) == model.collect(name)
+      }
+    }
+  }
+
+  report = network.report()
+  expect report == model.report()
+  for _, it in report.queues {
+    expect it.entered == it.consumed + it.discarded + it.collected + it.waiting
+  }
+
+  report
+}
+
+test "a random network behaves as the plain model does" (seed: Int) { _ = compare_with_model(seed) }
+
+test "the random networks are busy, and reach every kind of stall" {
+  set_time_limit(120s)
+  var kinds = Set<Text>(), consumed = 0, discarded = 0, collected = 0
+  for seed in 0..60 {
+    report = compare_with_model(seed)
+    for _, activity in report.processors {
+      kinds.add(if activity.stall is some(stall) { "{stall}".cut(':').0 } else { "ready" })
+    }
+
+    for _, ledger in report.queues {
+      consumed += ledger.consumed
+      discarded += ledger.discarded
+      collected += ledger.collected
+    }
+  }
+
+  expect kinds == Set<Text>.of(["ready", "waiting", "jammed", "halted"])
+  expect consumed > 200 and discarded > 200 and collected > 200
+}

@@ -1,0 +1,224 @@
+// A slow, plain emulator to compare the package with. It shares the package's types and none of
+// its functions. Each cycle reads a copy of the old state and writes the new one, and a sample is
+// counted as it moves.
+
+import triggered {
+  Action, Activity, Bit, Blocker, Condition, Input, Instruction, Ledger, Operand, Operation, Output,
+  Processor, Queue, Report, Sample, Stall, Stop, Wait,
+}
+
+type Line { samples: List<Sample> = [], capacity: Int?, ledger: Ledger = Ledger {} }
+type Unit { processor: Processor, bits: [Bool; 16], registers: [Int; 16], firings: List<Int> }
+
+pub type Model { units: List<Unit>, lines: Map<Text, Line>, cycles: Int = 0 }
+
+pub fn Model.new(processors: [Processor], queues: [Queue]) -> Model {
+  var lines = Map<Text, Line>()
+  for queue in queues {
+    match queue {
+      :source(name) | :sink(name) => lines[name] = Line { capacity: none }
+      :link(name, capacity) | :bounded_sink(name, capacity) => lines[name] = Line { capacity }
+    }
+  }
+
+  units = processors.map(processor => Unit {
+    processor,
+    bits: [false; 16],
+    registers: [0; 16],
+    firings: List.filled(processor.program.size, 0),
+  })
+
+  Model { units, lines }
+}
+
+pub fn Model.supply(edit self, name: Str, samples: [Sample]) {
+  edit line = @lines[name]
+  line.samples.extend(samples)
+  line.ledger.entered += samples.size
+}
+
+pub fn Model.collect(edit self, name: Str) -> List<Sample> {
+  edit line = @lines[name]
+  line.ledger.collected += line.samples.size
+  replace(edit line.samples, [])
+}
+
+pub fn Model.run(edit self, max_cycles: Int) -> Stop {
+  for _ in 0..max_cycles {
+    if @is_stalled() { break }
+    before = copy self
+    for at, unit in before.units {
+      if before.winner(unit) is some(address) { @fire(before, at, address) }
+    }
+
+    @cycles += 1
+  }
+
+  if @is_stalled() { :stalled } else { :out_of_cycles }
+}
+
+fn Model.is_stalled(self) -> Bool { @units.all(unit => @winner(unit) is none) }
+
+fn Model.winner(self, unit: Unit) -> Int? {
+  unit.processor.program.find_where(it => demands(it).all(condition => @holds(unit, condition)))
+}
+
+// The trigger, and what the instruction couldn't be carried out without.
+fn demands(instruction: Instruction) -> List<Condition> {
+  var all = copy instruction.trigger
+  for input in Input.all {
+    if uses(instruction, input) { all.push(:sample(input)) }
+  }
+
+  for action in instruction.actions {
+    if action is :send(output, _) | :relay(_, output) { all.push(:room(output, 1)) }
+  }
+
+  all
+}
+
+fn uses(instruction: Instruction, input: Input) -> Bool {
+  is_read = match instruction.compute {
+    :value(a) | :shift_left(a, _) | :shift_right(a, _) => a == :head(input)
+    :add(a, b)
+      | :subtract(a, b)
+      | :multiply(a, b)
+      | :min(a, b)
+      | :max(a, b)
+      | :bit_and(a, b)
+      | :bit_or(a, b)
+      | :bit_xor(a, b)
+      | :equal(a, b)
+      | :less(a, b)
+      | :at_most(a, b) => a == :head(input) or b == :head(input)
+  }
+
+  is_read
+    or instruction.actions.any(it => it is :consume(i) | :discard(i) | :relay(i, _) and i == input)
+}
+
+fn Model.holds(self, unit: Unit, condition: Condition) -> Bool {
+  match condition {
+    :on(bit) => unit.bits[bit]
+    :off(bit) => not unit.bits[bit]
+    :sample(input) => @head(unit, input) is not none
+    :tag(input, tag) => @head(unit, input) is some(head) and head.tag == tag
+    :not_tag(input, tag) => @head(unit, input) is some(head) and head.tag != tag
+    :room(output, slots) => not (@free(unit, output) is some(free) and free < slots)
+  }
+}
+
+fn Model.head(self, unit: Unit, input: Input) -> Sample? {
+  @lines[unit.processor.inputs[Int(input)]].samples.first()
+}
+
+// This is none for a queue that has no limit.
+fn Model.free(self, unit: Unit, output: Output) -> Int? {
+  line = @lines[unit.processor.outputs[Int(output)]]
+  (try line.capacity) - line.samples.size
+}
+
+fn Model.fire(edit self, before: Model, at: Int, address: Int) {
+  was = before.units[at]
+  instruction = was.processor.program[address]
+  value = Int.wrap(before.exact_result(was, instruction.compute))
+  @units[at].firings[address] += 1
+  for action in instruction.actions {
+    match action {
+      :store(register) => @units[at].registers[register] = value
+      :test(bit) => @units[at].bits[bit] = value != 0
+      :set(bit) => @units[at].bits[bit] = true
+      :clear(bit) => @units[at].bits[bit] = false
+      :send(output, tag) => @supply(was.processor.outputs[Int(output)], [Sample { value, tag }])
+      :relay(input, output) => {
+        head = before.head(was, input) else panic("it was ready")
+        @supply(was.processor.outputs[Int(output)], [Sample { value, tag: head.tag }])
+      }
+      :consume(input) | :discard(input) => {
+        edit line = @lines[was.processor.inputs[Int(input)]]
+        _ = line.samples.remove(0)
+        if action is :consume(_) { line.ledger.consumed += 1 } else { line.ledger.discarded += 1 }
+      }
+    }
+  }
+}
+
+fn Model.exact_result(self, unit: Unit, operation: Operation) -> i128 {
+  match operation {
+    :value(a) => @read(unit, a)
+    :add(a, b) => @read(unit, a) + @read(unit, b)
+    :subtract(a, b) => @read(unit, a) - @read(unit, b)
+    :multiply(a, b) => @read(unit, a) * @read(unit, b)
+    :min(a, b) => min(@read(unit, a), @read(unit, b))
+    :max(a, b) => max(@read(unit, a), @read(unit, b))
+    :bit_and(a, b) => @read(unit, a) & @read(unit, b)
+    :bit_or(a, b) => @read(unit, a) | @read(unit, b)
+    :bit_xor(a, b) => @read(unit, a) ^ @read(unit, b)
+    :shift_left(a, count) => @read(unit, a) * (i128(1) << count)
+    :shift_right(a, count) => @read(unit, a) >> count
+    :equal(a, b) => if @read(unit, a) == @read(unit, b) { 1 } else { 0 }
+    :less(a, b) => if @read(unit, a) < @read(unit, b) { 1 } else { 0 }
+    :at_most(a, b) => if @read(unit, a) <= @read(unit, b) { 1 } else { 0 }
+  }
+}
+
+fn Model.read(self, unit: Unit, operand: Operand) -> i128 {
+  match operand {
+    :head(input) => @head(unit, input)?.value else panic("it was ready")
+    :register(register) => unit.registers[register]
+    :constant(value) => value
+  }
+}
+
+pub fn Model.report(self) -> Report {
+  var report = Report { cycles: @cycles, processors: Map(), queues: Map() }
+  for name, line in @lines {
+    report.queues[name] = Ledger { ..line.ledger, waiting: line.samples.size }
+  }
+
+  for unit in @units {
+    program = unit.processor.program
+    report.processors[unit.processor.name] = Activity {
+      firings: List.filled_by(program.size, at => (program[at].name, unit.firings[at])),
+      stall: @stall(unit),
+      bits_on: List<Bit>.filled_by(16, bit => bit).filter(bit => unit.bits[bit]),
+      registers: unit.registers,
+    }
+  }
+
+  report
+}
+
+fn Model.stall(self, unit: Unit) -> Stall? {
+  if @winner(unit) is not none { return none }
+
+  var waits = List<Wait>(), can_wake = false
+  for instruction in unit.processor.program {
+    if instruction.trigger.any(it => it is :on(_) | :off(_) and not @holds(unit, it)) { continue }
+    blockers = @blockers(unit, demands(instruction).filter(it => not @holds(unit, it)))
+    if blockers.all(it => it is :empty(_) | :no_room(_, _, _)) { can_wake = true }
+    waits.push(Wait { instruction: instruction.name, blockers })
+  }
+
+  if can_wake { :waiting(waits) } else if waits.is_empty() { :halted } else { :jammed(waits) }
+}
+
+fn Model.blockers(self, unit: Unit, unmet: [Condition]) -> List<Blocker> {
+  var at_inputs: [Blocker?; 4] = [none; 4], at_outputs: [Blocker?; 4] = [none; 4]
+  for condition in unmet {
+    if condition is :sample(input) | :tag(input, _) | :not_tag(input, _) {
+      name = unit.processor.inputs[Int(input)]
+      at_inputs[Int(input)] = match @head(unit, input) {
+        some(head) => Blocker.wrong_tag(name, head.tag)
+        none => Blocker.empty(name)
+      }
+    }
+
+    if condition is :room(output, slots) and @free(unit, output) is some(free) {
+      if at_outputs[Int(output)] is some(:no_room(_, _, more)) and more > slots { continue }
+      at_outputs[Int(output)] = Blocker.no_room(unit.processor.outputs[Int(output)], free, slots)
+    }
+  }
+
+  at_inputs.filter_map(it => it) + at_outputs.filter_map(it => it)
+}

@@ -1,0 +1,133 @@
+// Makes valid networks at random. They use only a few bits, tags and registers, so that their
+// instructions often compete and affect each other.
+
+import random { Rng }
+import triggered {
+  Action, Bit, Capacity, Condition, Input, Instruction, Operand, Operation, Output, Processor,
+  Queue, Register, Sample, Tag,
+}
+
+const bits: List<Bit> = [0, 7, 8, 15]
+const tags: List<Tag> = [0, 1, 255]
+const registers: List<Register> = [0, 15]
+const values: List<Int> = [0, 1, -1, 2, 5, -77, Int.min_value(), Int.max_value()]
+
+pub data Plan { processors: List<Processor>, queues: List<Queue> = [] }
+
+fn pick<T: Copy>(edit rng: Rng, items: [T]) -> T { items[rng.below(items.size)] }
+
+pub fn random_samples(edit rng: Rng, count: Size) -> List<Sample> {
+  List.filled_by(count, _ => Sample { value: pick(edit rng, values), tag: pick(edit rng, tags) })
+}
+
+pub fn random_plan(edit rng: Rng) -> Plan {
+  count = 1 + rng.below(4)
+  var plan = Plan {
+    processors: List.filled_by(count, at => Processor { name: "p{at}", program: [] }),
+  }
+
+  var capacities = List.filled(count, List<Int>())
+  for number in 0..(2 + rng.below(4)) * count {
+    (name, from, to) = ("q{number}", rng.below(count), rng.below(count))
+    capacity: Capacity = 1 + rng.below(3)
+    queue = pick<Queue>(edit rng, [
+      :source(name),
+      :source(name),
+      :link(name, capacity),
+      :link(name, capacity),
+      :sink(name),
+      :bounded_sink(name, capacity),
+    ])
+    if plan.processors[from].outputs.size == 4 or plan.processors[to].inputs.size == 4 { continue }
+    if queue is :source(_) | :link(_, _) { plan.processors[to].inputs.push(name) }
+    if queue is not :source(_) {
+      plan.processors[from].outputs.push(name)
+      capacities[from].push(capacity)
+    }
+
+    plan.queues.push(queue)
+  }
+
+  for at, edit processor in plan.processors {
+    inputs = Input.all[..processor.inputs.size]
+    for address in 0..1 + rng.below(7) {
+      processor.program.push(random_instruction(edit rng, "i{address}", inputs, capacities[at]))
+    }
+  }
+
+  plan
+}
+
+fn random_instruction(edit rng: Rng, name: Str, inputs: [Input], capacities: [Int]) -> Instruction {
+  var trigger = List<Condition>(), actions: List<Action> = [:store(pick(edit rng, registers))]
+  for bit in bits {
+    if rng.chance(0.2) {
+      trigger.push(pick<Condition>(edit rng, [:on(bit), :off(bit)]))
+    }
+
+    if rng.chance(0.3) {
+      actions.push(pick<Action>(edit rng, [:set(bit), :clear(bit), :test(bit)]))
+    }
+  }
+
+  (a, b) = (random_operand(edit rng, inputs), random_operand(edit rng, inputs))
+  for input in inputs {
+    tag = pick(edit rng, tags)
+    if rng.chance(0.3) {
+      trigger.push(pick<Condition>(edit rng, [
+        :sample(input),
+        :tag(input, tag),
+        :not_tag(input, tag),
+      ]))
+    }
+
+    if a == :head(input) and rng.chance(0.8) {
+      actions.push(:consume(input))
+    } else if rng.chance(0.2) {
+      actions.push(:discard(input))
+    }
+  }
+
+  for port, capacity in capacities {
+    output = Output.all[port]
+    if rng.chance(0.2) { trigger.push(:room(output, 1 + rng.below(capacity))) }
+    if rng.chance(0.3) {
+      actions.push(:send(output, pick(edit rng, tags)))
+    } else if rng.chance(0.3) and rng.choice(inputs) is some(input) {
+      actions.push(:relay(input, output))
+    }
+  }
+
+  if not actions.any(it => it is :consume(_)) and rng.chance(0.5) { _ = actions.remove(0) }
+  rng.shuffle(edit actions)
+  Instruction { name, trigger, compute: random_operation(edit rng, a, b), actions }
+}
+
+fn random_operand(edit rng: Rng, inputs: [Input]) -> Operand {
+  if rng.chance(0.6) and rng.choice(inputs) is some(input) { return :head(input) }
+  if rng.chance(0.5) {
+    :register(pick(edit rng, registers))
+  } else {
+    :constant(pick(edit rng, values))
+  }
+}
+
+fn random_operation(edit rng: Rng, a: Operand, b: Operand) -> Operation {
+  count = pick(edit rng, [0, 1, 13, 63])
+  pick<Operation>(edit rng, [
+    :value(a),
+    :add(a, b),
+    :subtract(a, b),
+    :multiply(a, b),
+    :min(a, b),
+    :max(a, b),
+    :bit_and(a, b),
+    :bit_or(a, b),
+    :bit_xor(a, b),
+    :shift_left(a, count),
+    :shift_right(a, count),
+    :equal(a, b),
+    :less(a, b),
+    :at_most(a, b),
+  ])
+}
