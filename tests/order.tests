@@ -1,0 +1,31 @@
+import random
+import triggered { Network }
+import ./random_designs { random_plan, random_samples }
+
+// Processors are emulated in the order that they're listed, so this reorders them.
+test "the order of the processors and queues changes nothing" (seed: Int) {
+  var rng = random.new(seed)
+  var plan = random_plan(edit rng)
+  var listed = Network(plan.processors, plan.queues)
+  if rng.chance(0.5) { plan.processors.reverse() } else { rng.shuffle(edit plan.processors) }
+  rng.shuffle(edit plan.queues)
+  var reordered = Network(plan.processors, plan.queues)
+
+  for queue in plan.queues {
+    if queue is :source(name) {
+      samples = random_samples(edit rng, 30)
+      listed.supply(name, samples)
+      reordered.supply(name, samples)
+    }
+  }
+
+  for _ in 0..40 {
+    expect listed.run(1) == reordered.run(1)
+    expect listed.report() == reordered.report()
+    for queue in plan.queues {
+      if queue is :sink(name) | :bounded_sink(name, _) {
+        expect listed.collect(name) == reordered.collect(name)
+      }
+    }
+  }
+}
