@@ -76,7 +76,7 @@ Report is Shown {
       lines.push(
         "processor {name}: {if counts.is_empty() { "no program" } else { counts.join(", ") }}"
       )
-      if each_activity.stall is some(stall) { lines.push("  {stall}") }
+      if each_activity.stall is some(stall) { lines.extend(stall.lines().map(line => "  {line}")) }
     }
 
     for name, ledger in @queues { lines.push("queue {name}: {ledger}") }

@@ -58,14 +58,16 @@ fn slots_needed(need: Condition, port: Int) -> Slots? {
   if need is :room(output, slots) and Int(output) == port { slots } else { none }
 }
 
-Stall is Shown {
-  fn text(self) -> Text {
-    match self {
-      :waiting(waits) => "waiting: {waits.map(wait => "{wait}").join(", ")}"
-      :jammed(waits) => "jammed: {waits.map(wait => "{wait}").join(", ")}"
-      :halted => "halted: its condition bits rule out every instruction"
-    }
+pub fn Stall.lines(self) -> List<Text> {
+  match self {
+    :waiting(waits) => waits.map(wait => "waiting: {wait}")
+    :jammed(waits) => waits.map(wait => "jammed: {wait}")
+    :halted => ["halted: its condition bits rule out every instruction"]
   }
+}
+
+Stall is Shown {
+  fn text(self) -> Text { @lines().join("\n") }
 }
 
 Wait is Shown {

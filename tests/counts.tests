@@ -41,7 +41,8 @@ test "a report can be printed" {
   expect "{filtered().report()}" == """
     after 5 cycles
     processor filter: skip 1, keep 3
-      waiting: skip (in starts with tag 0), keep (mid is full)
+      waiting: skip (in starts with tag 0)
+      waiting: keep (mid is full)
     processor tail: pass 2
       waiting: pass (out is full)
     queue in: 5 entered, 3 consumed, 1 discarded, 1 waiting
