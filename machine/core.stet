@@ -1,102 +1,58 @@
-// One processor as it runs. A cycle has two phases: every core chooses, and then every core fires.
-//
-// `choose` only reads the queues, and latches all that the instruction will use. `fire` decides
-// nothing, and only removes samples that were there and fills slots that were free when it chose.
-// Since a queue has one reader and one writer, the order of the cores can't matter in either phase.
+// One processor as it runs. It never looks at a queue, but is told when one of its own changes.
 
-import masks
-import ./decode { Decoded, File, decode, first_head }
-import ./instruction { Instruction, Sample, max_slots, port_count, register_count }
-import ./selector { Address, Reading, Selector, Status, max_instructions, no_sample }
-
-pub data Fifo { samples: Deque<Sample> = Deque(), capacity: Int }
-
-inline fn Fifo.tag_reading(self) -> Reading {
-  if @samples.first() is some(head) { head.tag } else { no_sample }
-}
-
-// No trigger can ask for more than max_slots, so any more room looks the same to it.
-inline fn Fifo.room_reading(self) -> Reading { u16(min(@capacity - @samples.size, max_slots)) }
-
-// The position of the queue at each of a processor's inputs, or at each of its outputs.
-pub type Ports = List<Size> where it.size <= port_count
+import ./decode { Decoded, File, TagSource, decode, first_head }
+import ./design { Wiring }
+import ./instruction { Instruction, Sample, Tag, register_count }
+import ./selector { Address, Port, Reading, Selector, max_instructions, no_sample }
 
 pub type Core {
-  pub readonly inputs: Ports,
-  pub readonly outputs: Ports,
-  status: Status = Status {},
+  pub readonly bits: u16 = 0,
   pub readonly firings: List<Int>,
-  chosen: Address? = none,
-  code: List<Decoded>,
+  pub readonly code: List<Decoded>,
   file: File,
   selector: Selector,
 }
 
-// The program must have no flaws, and use only the ports that are given.
-pub fn Core.new(program: [Instruction], take inputs: Ports, take outputs: Ports) -> Core {
+// The program must have no flaws, and use only the ports that are wired.
+pub fn Core.new(program: [Instruction], wiring: Wiring) -> Core {
   require program.size <= max_instructions
 
   var file = File {}, code = List<Decoded>()
-  for address, instruction in program { code.push(decode(instruction, address, edit file)) }
-  firings = List.filled(program.size, 0)
-  Core { inputs, outputs, firings, code, file, selector: Selector(program) }
+  for address, instruction in program { code.push(decode(instruction, address, wiring, edit file)) }
+  Core { firings: List.filled(program.size, 0), code, file, selector: Selector(program) }
 }
 
 pub fn Core.registers(self) -> [Int] { @file.slots[..register_count] }
 
-// What the triggers would see if a cycle began now.
-pub fn Core.current_status(self, queues: [Fifo]) -> Status {
-  var status = @status
-  for port, queue in @inputs { status.tags[port] = queues[queue].tag_reading() }
-  for port, queue in @outputs { status.free[port] = queues[queue].room_reading() }
-  status
-}
-
-// Returns whether an instruction is ready.
-pub inline fn Core.choose(edit self, queues: [Fifo]) -> Bool {
-  for port, queue in @inputs {
-    if queues[queue].samples.first() is some(head) {
-      @status.tags[port] = head.tag
-      @file.slots[first_head + port] = head.value
-    } else {
-      @status.tags[port] = no_sample
-    }
+pub inline fn Core.see_head(edit self, input: Port, head: Sample?) {
+  if head is some(sample) {
+    @file.slots[first_head + input] = sample.value
+    @selector.see_tag(input, sample.tag)
+  } else {
+    @selector.see_tag(input, no_sample)
   }
-
-  for port, queue in @outputs { @status.free[port] = queues[queue].room_reading() }
-
-  @chosen = @selector.pick(@status)
-  @chosen is not none
 }
 
-// Carries out the instruction that was chosen, if there is one.
-pub inline fn Core.fire(edit self, edit queues: [Fifo]) {
-  address = @chosen.take() else return
+pub inline fn Core.see_room(edit self, output: Port, free: Reading) {
+  @selector.see_room(output, free)
+}
+
+pub inline fn Core.pick(self) -> Address? { @selector.pick() }
+
+// Does all of an instruction except moving samples, and returns its result.
+pub inline fn Core.execute(edit self, address: Address) -> Int {
   decoded = @code[address]
   @firings[address] += 1
-
   value = decoded.opcode.apply(@file.slots[decoded.a], @file.slots[decoded.b])
   @file.slots[decoded.destination] = value
-  @status.bits = decoded.next_bits(@status.bits, value)
-
-  each_port(decoded.removes, port => {
-    _ = queues[@inputs[port]].samples.pop_front() else panic("a removal needs a sample")
-  })
-
-  each_port(decoded.sends, port => {
-    tag = match decoded.tags[port] {
-      :fixed(fixed) => fixed
-      :of_input(input) => u8(@status.tags[Int(input)])
-    }
-
-    queues[@outputs[port]].samples.push_back(Sample { value, tag })
-  })
+  @bits = decoded.next_bits(@bits, value)
+  @selector.see_bits(@bits)
+  value
 }
 
-inline fn each_port(ports: u8, visit: fn(Int)) {
-  var left = u64(ports)
-  while left != 0 {
-    visit(masks.first_set_bit(left))
-    left = masks.clear_first_set_bit(left)
+pub inline fn Core.tag(self, source: TagSource) -> Tag {
+  match source {
+    :fixed(tag) => tag
+    :of_input(input) => u8(@selector.tag(Int(input)))
   }
 }

@@ -1,6 +1,9 @@
 // Turns an instruction into indexes and masks, so that firing it takes few branches.
 
-import ./instruction { Input, Instruction, Operand, Operation, Tag, port_count, register_count }
+import ./design { Wiring }
+import ./instruction {
+  Input, Instruction, Operand, Operation, Output, Tag, port_count, register_count,
+}
 import ./selector { Address }
 
 // The registers, the inputs' first values and each instruction's two constants share one array, so
@@ -13,16 +16,16 @@ const first_constant = unread_slot + 1
 
 pub type TagSource = fixed(Tag) | of_input(Input)
 
+pub data Send { queue: Size, tag: TagSource }
+
 pub data Decoded {
   opcode: Opcode,
   a: u8,
   b: u8,
   destination: u8 = unread_slot,
 
-  // These have a bit for each port.
-  removes: u8 = 0,
-  sends: u8 = 0,
-  tags: [TagSource; port_count] = [:fixed(0); port_count],
+  removals: List<Size> = [],  // The positions of the queues that lose a sample.
+  sends: List<Send> = [],
 
   // These are masks of condition bits.
   written: u16 = 0,
@@ -31,7 +34,12 @@ pub data Decoded {
 }
 
 // Puts the instruction's constants in the file.
-pub fn decode(instruction: Instruction, address: Address, edit file: File) -> Decoded {
+pub fn decode(
+  instruction: Instruction,
+  address: Address,
+  wiring: Wiring,
+  edit file: File,
+) -> Decoded {
   [a, b] = instruction.compute.operands()
   var decoded = Decoded {
     opcode: opcode_of(instruction.compute),
@@ -45,9 +53,9 @@ pub fn decode(instruction: Instruction, address: Address, edit file: File) -> De
       :test(bit) => decoded.tested |= u16(1) << bit
       :set(bit) => decoded.set |= u16(1) << bit
       :clear(bit) => decoded.written |= u16(1) << bit
-      :consume(input) | :discard(input) => decoded.removes |= u8(1) << Int(input)
-      :send(output, tag) => decoded.add_send(Int(output), :fixed(tag))
-      :relay(input, output) => decoded.add_send(Int(output), :of_input(input))
+      :consume(input) | :discard(input) => decoded.removals.push(wiring.inputs[Int(input)])
+      :send(output, tag) => decoded.add_send(wiring, output, :fixed(tag))
+      :relay(input, output) => decoded.add_send(wiring, output, :of_input(input))
     }
   }
 
@@ -66,11 +74,8 @@ fn File.slot_of(edit self, operand: Operand, spare_slot: u8) -> u8 {
   }
 }
 
-fn Decoded.add_send(edit self, port: Int, source: TagSource) {
-  require 0 <= port < port_count
-
-  @sends |= u8(1) << port
-  @tags[port] = source
+fn Decoded.add_send(edit self, wiring: Wiring, output: Output, tag: TagSource) {
+  @sends.push(Send { queue: wiring.outputs[Int(output)], tag })
 }
 
 pub inline fn Decoded.next_bits(self, bits: u16, value: Int) -> u16 {

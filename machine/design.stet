@@ -1,6 +1,5 @@
 // A network as its caller describes it, and the checks that it has to pass before it runs.
 
-import ./core { Ports }
 import ./instruction { Flaw, Instruction, port_count }
 import ./selector { max_instructions }
 
@@ -63,6 +62,9 @@ DesignError is Shown {
     }
   }
 }
+
+// The position of the queue at each of a processor's inputs, or at each of its outputs.
+pub type Ports = List<Size> where it.size <= port_count
 
 pub data Wiring { inputs: Ports, outputs: Ports }
 

@@ -1,15 +1,13 @@
 // Processors that share one clock, and the queues between them.
 
-import ./core { Core, Fifo }
 import ./design { Design, DesignError, Processor, Queue }
+import ./engine { Engine }
 import ./instruction { Sample }
 import ./report { Activity, Ledger, Report, activity, ledgers }
 
-// The lists are in the same order as the design's processors or queues.
 pub type Network {
   design: Design,
-  cores: List<Core>,
-  fifos: List<Fifo>,
+  engine: Engine,
   by_caller: List<Ledger>,       // What has been supplied to each queue, or collected from it.
   pub readonly cycles: Int = 0,  // This counts the cycles in which something fired.
 }
@@ -32,27 +30,20 @@ NameError is Shown {
 // Every queue starts empty, every condition bit off and every register at 0.
 pub fn Network.new(processors: [Processor], queues: [Queue]) -> Network fails DesignError {
   design = Design(processors, queues)
-  var cores = List<Core>()
-  for at, wiring in design.wiring {
-    cores.push(Core(processors[at].program, wiring.inputs, wiring.outputs))
-  }
-
-  fifos = queues.map(queue => Fifo { capacity: queue.capacity() })
-  Network { design, cores, fifos, by_caller: List.filled(queues.size, Ledger {}) }
+  Network { design, engine: Engine(design), by_caller: List.filled(queues.size, Ledger {}) }
 }
 
 // Adds samples to a source, behind those that are already waiting there.
 pub fn Network.supply(edit self, source: Str, samples: [Sample]) fails NameError {
   at = @find_queue(source, queue => queue.is_source()) else fail :no_such_source(source)
-  edit fifo = @fifos[at]
-  for sample in samples { fifo.samples.push_back(sample) }
+  @engine.supply(at, samples)
   @by_caller[at].entered += samples.size
 }
 
 // Removes and returns all that a sink holds, oldest first.
 pub fn Network.collect(edit self, sink: Str) -> List<Sample> fails NameError {
   at = @find_queue(sink, queue => queue.is_sink()) else fail :no_such_sink(sink)
-  samples = replace(edit @fifos[at].samples, Deque()).into_list()
+  samples = @engine.collect(at)
   @by_caller[at].collected += samples.size
   samples
 }
@@ -67,26 +58,16 @@ fn Network.find_queue(self, name: Str, is_wanted: fn(Queue) -> Bool) -> Size? {
 pub fn Network.run(edit self, max_cycles: Int) -> Stop {
   require max_cycles >= 0
 
-  var cycles_left = max_cycles
-  loop {
-    decreases cycles_left
-
-    var is_any_ready = false
-    for edit core in @cores { is_any_ready |= core.choose(@fifos) }
-    if not is_any_ready { return :stalled }
-    if cycles_left == 0 { return :out_of_cycles }
-
-    for edit core in @cores { core.fire(edit @fifos) }
-    cycles_left -= 1
-    @cycles += 1
-  }
+  @cycles += @engine.run(max_cycles)
+  if @engine.is_stalled() { :stalled } else { :out_of_cycles }
 }
 
 pub fn Network.report(self) -> Report {
   var processors = Map<Text, Activity>()
   for at, processor in @design.processors {
-    processors[processor.name] = activity(processor, @cores[at], @fifos)
+    processors[processor.name] =
+      activity(processor, @engine.cores[at], @engine.status(at, @design.wiring[at]))
   }
 
-  Report { cycles: @cycles, processors, queues: ledgers(@design, @cores, @fifos, @by_caller) }
+  Report { cycles: @cycles, processors, queues: ledgers(@design, @engine, @by_caller) }
 }

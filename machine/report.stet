@@ -1,9 +1,11 @@
 // What a network has done so far. It's worked out on request, so that running only has to count
 // each instruction's firings.
 
-import ./core { Core, Fifo }
+import ./core { Core }
 import ./design { Design, Processor }
+import ./engine { Engine }
 import ./instruction { Bit, bit_count }
+import ./selector { Status }
 import ./stall { Stall, stall_of }
 
 pub data Report { cycles: Int, processors: Map<Text, Activity>, queues: Map<Text, Ledger> }
@@ -25,21 +27,17 @@ pub data Ledger {
 }
 
 // Takes the counts of what the caller has supplied and collected, and adds the processors' share.
-pub fn ledgers(
-  design: Design,
-  cores: [Core],
-  fifos: [Fifo],
-  by_caller: [Ledger],
-) -> Map<Text, Ledger> {
+pub fn ledgers(design: Design, engine: Engine, by_caller: [Ledger]) -> Map<Text, Ledger> {
   var totals = copy by_caller
-  for at, core in cores {
+  for at, wiring in design.wiring {
     for address, instruction in design.processors[at].program {
-      count = core.firings[address]
+      count = engine.cores[at].firings[address]
       for action in instruction.actions {
         match action {
-          :consume(input) => totals[core.inputs[Int(input)]].consumed += count
-          :discard(input) => totals[core.inputs[Int(input)]].discarded += count
-          :send(output, _) | :relay(_, output) => totals[core.outputs[Int(output)]].entered += count
+          :consume(input) => totals[wiring.inputs[Int(input)]].consumed += count
+          :discard(input) => totals[wiring.inputs[Int(input)]].discarded += count
+          :send(output, _) | :relay(_, output) =>
+            totals[wiring.outputs[Int(output)]].entered += count
           :store(_) | :test(_) | :set(_) | :clear(_) => {}
         }
       }
@@ -48,14 +46,13 @@ pub fn ledgers(
 
   var by_name = Map<Text, Ledger>()
   for at, queue in design.queues {
-    by_name[queue.name()] = Ledger { ..totals[at], waiting: fifos[at].samples.size }
+    by_name[queue.name()] = Ledger { ..totals[at], waiting: engine.waiting(at) }
   }
 
   by_name
 }
 
-pub fn activity(processor: Processor, core: Core, fifos: [Fifo]) -> Activity {
-  status = core.current_status(fifos)
+pub fn activity(processor: Processor, core: Core, status: Status) -> Activity {
   var firings = List<(Text, Int)>(), bits_on = List<Bit>()
   for address, instruction in processor.program {
     firings.push((instruction.name, core.firings[address]))

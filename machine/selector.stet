@@ -3,13 +3,15 @@
 // All that a trigger can look at is ten small numbers, called readings: two bytes of condition
 // bits, the first tag in each input, and the free slots in each output. For each value of each
 // reading, a table has a mask of the instructions that accept it. So the ready instructions are the
-// AND of ten masks, and the winner is the lowest bit.
+// AND of ten masks, and the winner is the lowest bit. A mask is only looked up when its reading
+// changes, so a processor that's waiting doesn't poll its queues.
 
 import ./instruction { Condition, Instruction, max_slots, port_count }
 
 pub const max_instructions = 64  // A mask has a bit for each.
 
 pub type Address = Int where 0 <= it < max_instructions
+pub type Port = Int where 0 <= it < port_count
 pub type Reading = u16 where it <= max_slots
 
 pub const no_sample: Reading = 256  // What an empty input reads as. No tag is this large.
@@ -40,29 +42,46 @@ const first_input = 2
 const first_output = first_input + port_count
 const table_count = first_output + port_count
 
-type Table = Int where 0 <= it < table_count
+type Position = Int where 0 <= it < table_count
 
-pub type Selector { masks: [[u64; max_slots + 1]; table_count] }
+// The current masks are kept apart on purpose. Side by side, they'd be read by one vector load,
+// which has to wait for the separate stores that have just changed them.
+type Table { reading: Reading, current: u64, masks: [u64; max_slots + 1] }
 
+inline fn Table.see(edit self, reading: Reading) {
+  @reading = reading
+  @current = @masks[reading]
+}
+
+pub type Selector { tables: [Table; table_count] }
+
+// It starts with every bit off, every input empty and every output full.
 pub fn Selector.new(program: [Instruction]) -> Selector {
   require program.size <= max_instructions
 
   var everything: u64 = 0
   for address in 0..program.size { everything |= u64(1) << address }
 
-  var masks = [[everything; max_slots + 1]; table_count]
+  blank = Table { reading: 0, current: 0, masks: [everything; max_slots + 1] }
+  var selector = Selector { tables: [blank; table_count] }
   for address, instruction in program {
     for condition in instruction.needs() {
-      for reading, edit mask in masks[table_of(condition)] {
+      for reading, edit mask in selector.tables[table_of(condition)].masks {
         if not accepts(condition, reading) { mask &= ~(u64(1) << address) }
       }
     }
   }
 
-  Selector { masks }
+  selector.see_bits(0)
+  for port in 0..port_count {
+    selector.see_tag(port, no_sample)
+    selector.see_room(port, 0)
+  }
+
+  selector
 }
 
-fn table_of(condition: Condition) -> Table {
+fn table_of(condition: Condition) -> Position {
   match condition {
     :on(bit) | :off(bit) => if bit < 8 { low_bits } else { high_bits }
     :sample(input) | :tag(input, _) | :not_tag(input, _) => first_input + Int(input)
@@ -82,13 +101,24 @@ fn accepts(condition: Condition, reading: Int) -> Bool {
   }
 }
 
-// Returns the earliest instruction whose needs are all met.
-pub inline fn Selector.pick(self, status: Status) -> Address? {
-  var ready = @masks[low_bits][status.bits & 0xff] & @masks[high_bits][status.bits >> 8]
-  for port in 0..port_count {
-    ready &= @masks[first_input + port][status.tags[port]]
-    ready &= @masks[first_output + port][status.free[port]]
-  }
+pub inline fn Selector.see_bits(edit self, bits: u16) {
+  @tables[low_bits].see(bits & 0xff)
+  @tables[high_bits].see(bits >> 8)
+}
 
+pub inline fn Selector.see_tag(edit self, input: Port, tag: Reading) {
+  @tables[first_input + input].see(tag)
+}
+
+pub inline fn Selector.see_room(edit self, output: Port, free: Reading) {
+  @tables[first_output + output].see(free)
+}
+
+pub inline fn Selector.tag(self, input: Port) -> Reading { @tables[first_input + input].reading }
+
+// Returns the earliest instruction whose needs are all met.
+pub inline fn Selector.pick(self) -> Address? {
+  var ready = u64.max_value()
+  for position in 0..table_count { ready &= @tables[position].current }
   if ready == 0 { none } else { ready.trailing_zeros() }
 }

@@ -4,25 +4,35 @@ fn program_of(triggers: [List<Condition>]) -> List<Instruction> {
   triggers.map(trigger => Instruction { name: "x", trigger })
 }
 
+fn Selector.pick_for(edit self, status: Status) -> Address? {
+  @see_bits(status.bits)
+  for port in 0..port_count {
+    @see_tag(port, status.tags[port])
+    @see_room(port, status.free[port])
+  }
+
+  @pick()
+}
+
 test "the earliest ready instruction wins" {
-  selector = Selector(program_of([[:on(0), :on(15)], [:tag(:in3, 255)], [:room(:out1, 2)]]))
+  var selector = Selector(program_of([[:on(0), :on(15)], [:tag(:in3, 255)], [:room(:out1, 2)]]))
   tags = [no_sample, no_sample, no_sample, 255]
-  expect selector.pick(Status { bits: 0x8001, tags, free: [2; 4] }) == 0
-  expect selector.pick(Status { bits: 0x8000, tags, free: [2; 4] }) == 1
-  expect selector.pick(Status { bits: 0x0001, free: [2; 4] }) == 2
-  expect selector.pick(Status { free: [1; 4] }) is none
+  expect selector.pick_for(Status { bits: 0x8001, tags, free: [2; 4] }) == 0
+  expect selector.pick_for(Status { bits: 0x8000, tags, free: [2; 4] }) == 1
+  expect selector.pick_for(Status { bits: 0x0001, free: [2; 4] }) == 2
+  expect selector.pick_for(Status { free: [1; 4] }) is none
 }
 
 test "an empty input has neither a tag nor any other tag" {
-  selector = Selector(program_of([[:tag(:in0, 0)], [:not_tag(:in0, 0)], [:sample(:in0)]]))
-  expect selector.pick(Status {}) is none
+  var selector = Selector(program_of([[:tag(:in0, 0)], [:not_tag(:in0, 0)], [:sample(:in0)]]))
+  expect selector.pick_for(Status {}) is none
 }
 
 test "an empty program never fires, and the last of a full one can" {
-  expect Selector([]).pick(Status {}) is none
+  expect Selector([]).pick() is none
 
   triggers = List<List<Condition>>.filled(max_instructions - 1, [:on(0)]) + [[]]
-  expect Selector(program_of(triggers)).pick(Status {}) == 63
+  expect Selector(program_of(triggers)).pick() == 63
 }
 
 test "each condition looks at its own bit or port" {
@@ -40,14 +50,15 @@ test "each condition looks at its own bit or port" {
     statuses.extend([with_sample, with_room])
   }
 
-  selector = Selector(program_of(conditions.map(condition => [condition])))
-  for address, status in statuses { expect selector.pick(status) == address }
+  var selector = Selector(program_of(conditions.map(condition => [condition])))
+  for address, status in statuses { expect selector.pick_for(status) == address }
 }
 
 test "the masks agree with a search" (triggers: [List<Condition>], statuses: [Status]) {
   program = program_of(triggers.first_items(max_instructions))
-  selector = Selector(program)
+  var selector = Selector(program)
   for status in statuses {
-    expect selector.pick(status) == program.find_where(it => it.needs().all(c => status.meets(c)))
+    expect selector.pick_for(status)
+      == program.find_where(it => it.needs().all(c => status.meets(c)))
   }
 }

@@ -1,25 +1,28 @@
-import ./instruction { Operand, Operation }
+import ./design { Processor }
+import ./instruction { Instruction, Operand, Operation }
 
-// A core with two inputs and two outputs, which are queues 0 to 3.
-type Rig { core: Core, queues: List<Fifo> }
+// One core with two inputs and two outputs, which are queues 0 to 3.
+fn rig_of(program: [Instruction], first: [Sample] = [], second: [Sample] = []) -> Engine {
+  var engine = Engine(
+    Design(
+      [Processor { name: "p", inputs: ["a", "b"], outputs: ["c", "d"], program }],
+      [:source("a"), :source("b"), :bounded_sink("c", 2), :bounded_sink("d", 2)],
+    )
+  )
 
-fn Rig.new(program: [Instruction], first: [Sample] = [], second: [Sample] = []) -> Rig {
-  inputs = [first, second].map(samples => Fifo { samples: Deque.of(samples), capacity: 9 })
-  Rig { core: Core(program, [0, 1], [2, 3]), queues: inputs + List.filled(2, Fifo { capacity: 2 }) }
+  engine.supply(0, first)
+  engine.supply(1, second)
+  engine
 }
 
-fn Rig.step(edit self) -> Bool {
-  is_ready = @core.choose(@queues)
-  @core.fire(edit @queues)
-  is_ready
-}
+fn Engine.step(edit self) -> Bool { @run(1) == 1 }
 
-fn Rig.held(self, queue: Size) -> List<(Int, Int)> {
-  @queues[queue].samples.map(sample => (sample.value, Int(sample.tag)))
+fn Engine.held(self, queue: Size) -> List<(Int, Int)> {
+  @fifos[queue].samples.map(sample => (sample.value, Int(sample.tag)))
 }
 
 fn computed(compute: Operation) -> Int {
-  var rig = Rig([Instruction { name: "x", compute, actions: [:send(:out0, 0)] }])
+  var rig = rig_of([Instruction { name: "x", compute, actions: [:send(:out0, 0)] }])
   _ = rig.step()
   rig.held(2)[0].0
 }
@@ -56,11 +59,11 @@ test "an instruction fires until one of its outputs is full" {
     actions: [:consume(:in0), :store(15), :relay(:in0, :out0), :send(:out1, 9)],
   }
 
-  var rig = Rig([sum], [1, 2, 3].map(it => Sample { value: 10 * it, tag: u8(it) }))
+  var rig = rig_of([sum], [1, 2, 3].map(it => Sample { value: 10 * it, tag: u8(it) }))
   expect [rig.step(), rig.step(), rig.step()] == [true, true, false]
   expect rig.held(0) == [(30, 3)]
   expect rig.held(2) == [(10, 1), (30, 2)] and rig.held(3) == [(10, 9), (30, 9)]
-  expect rig.core.firings == [2]
+  expect rig.cores[0].firings == [2]
 }
 
 test "reading a sample leaves it in its queue" {
@@ -70,19 +73,19 @@ test "reading a sample leaves it in its queue" {
     actions: [:test(12), :discard(:in1)],
   }
 
-  var rig = Rig([compare], [Sample { value: 5 }], [Sample { value: 6 }, Sample { value: 4 }])
-  expect rig.step() and rig.core.status.bits == 1 << 12
-  expect rig.step() and rig.core.status.bits == 0
+  var rig = rig_of([compare], [Sample { value: 5 }], [Sample { value: 6 }, Sample { value: 4 }])
+  expect rig.step() and rig.cores[0].bits == 1 << 12
+  expect rig.step() and rig.cores[0].bits == 0
   expect not rig.step() and rig.held(0) == [(5, 0)]
 }
 
 test "condition bits put instructions in sequence" {
-  var rig = Rig([
+  var rig = rig_of([
     Instruction { name: "second", trigger: [:on(0)], actions: [:clear(0), :set(9)] },
     Instruction { name: "first", trigger: [:off(1)], actions: [:set(0), :set(1)] },
   ])
 
-  expect rig.step() and rig.core.firings == [0, 1]
-  expect rig.step() and rig.core.status.bits == 0b10_0000_0010
-  expect not rig.step() and rig.core.firings == [1, 1]
+  expect rig.step() and rig.cores[0].firings == [0, 1]
+  expect rig.step() and rig.cores[0].bits == 0b10_0000_0010
+  expect not rig.step() and rig.cores[0].firings == [1, 1]
 }
