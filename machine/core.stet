@@ -3,7 +3,7 @@
 import ./decode { Decoded, File, TagSource, decode, first_head }
 import ./design { Wiring }
 import ./instruction { Instruction, Sample, Tag, register_count }
-import ./selector { Address, Port, Reading, Selector, max_instructions, no_sample }
+import ./selector { Address, Port, Reading, Selector, Status, max_instructions, no_sample }
 
 pub type Core {
   pub readonly bits: u16 = 0,
@@ -19,8 +19,11 @@ pub fn Core.new(program: [Instruction], wiring: Wiring) -> Core {
 
   var file = File {}, code = List<Decoded>()
   for address, instruction in program { code.push(decode(instruction, address, wiring, edit file)) }
-  Core { firings: List.filled(program.size, 0), code, file, selector: Selector(program) }
+  selector = Selector(program.map(instruction => instruction.needs()))
+  Core { firings: List.filled(program.size, 0), code, file, selector }
 }
+
+pub fn Core.status(self) -> Status { @selector.status() }
 
 pub fn Core.registers(self) -> [Int] { @file.slots[..register_count] }
 

@@ -6,9 +6,9 @@
 // away, and so the order of the cores can't matter in either phase.
 
 import ./core { Core }
-import ./design { Design, Wiring }
+import ./design { Design }
 import ./instruction { Sample, max_slots }
-import ./selector { Address, Port, Reading, Status, no_sample }
+import ./selector { Address, Port, Reading }
 
 data End { core: Size, port: Port }
 
@@ -62,21 +62,6 @@ pub fn Engine.collect(edit self, sink: Size) -> List<Sample> {
 }
 
 pub fn Engine.waiting(self, queue: Size) -> Size { @fifos[queue].samples.size }
-
-// What a core's triggers would see if a cycle began now.
-pub fn Engine.status(self, core: Size, wiring: Wiring) -> Status {
-  var status = Status { bits: @cores[core].bits }
-  for port, queue in wiring.inputs {
-    status.tags[port] = if @fifos[queue].samples.first() is some(head) {
-      head.tag
-    } else {
-      no_sample
-    }
-  }
-
-  for port, queue in wiring.outputs { status.free[port] = @fifos[queue].room() }
-  status
-}
 
 pub fn Engine.is_stalled(self) -> Bool { @cores.all(core => core.pick() is none) }
 

@@ -65,6 +65,19 @@ pub data Instruction {
 // Returns all that has to hold for the instruction to fire: its trigger, a sample in each input
 // that it uses, and a free slot in each output that it sends to.
 pub fn Instruction.needs(self) -> List<Condition> {
+  claim every condition in @trigger { result.has(condition) }
+  claim every operand in @compute.operands() {
+    if operand is :head(input) { result.has(:sample(input)) }
+  }
+
+  claim every action in @actions {
+    if action is :consume(input) | :discard(input) | :relay(input, _) { result.has(:sample(input)) }
+  }
+
+  claim every action in @actions {
+    if action is :send(output, _) | :relay(_, output) { result.has(:room(output, 1)) }
+  }
+
   var needs = copy @trigger
   for operand in @compute.operands() {
     if operand is :head(input) { needs.push(:sample(input)) }

@@ -65,8 +65,7 @@ pub fn Network.run(edit self, max_cycles: Int) -> Stop {
 pub fn Network.report(self) -> Report {
   var processors = Map<Text, Activity>()
   for at, processor in @design.processors {
-    processors[processor.name] =
-      activity(processor, @engine.cores[at], @engine.status(at, @design.wiring[at]))
+    processors[processor.name] = activity(processor, @engine.cores[at])
   }
 
   Report { cycles: @cycles, processors, queues: ledgers(@design, @engine, @by_caller) }

@@ -5,7 +5,6 @@ import ./core { Core }
 import ./design { Design, Processor }
 import ./engine { Engine }
 import ./instruction { Bit, bit_count }
-import ./selector { Status }
 import ./stall { Stall, stall_of }
 
 pub data Report { cycles: Int, processors: Map<Text, Activity>, queues: Map<Text, Ledger> }
@@ -52,7 +51,8 @@ pub fn ledgers(design: Design, engine: Engine, by_caller: [Ledger]) -> Map<Text,
   by_name
 }
 
-pub fn activity(processor: Processor, core: Core, status: Status) -> Activity {
+pub fn activity(processor: Processor, core: Core) -> Activity {
+  status = core.status()
   var firings = List<(Text, Int)>(), bits_on = List<Bit>()
   for address, instruction in processor.program {
     firings.push((instruction.name, core.firings[address]))

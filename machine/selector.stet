@@ -6,7 +6,9 @@
 // AND of ten masks, and the winner is the lowest bit. A mask is only looked up when its reading
 // changes, so a processor that's waiting doesn't poll its queues.
 
-import ./instruction { Condition, Instruction, max_slots, port_count }
+import arrays
+import masks
+import ./instruction { Bit, Condition, max_slots, port_count }
 
 pub const max_instructions = 64  // A mask has a bit for each.
 
@@ -53,32 +55,97 @@ inline fn Table.see(edit self, reading: Reading) {
   @current = @masks[reading]
 }
 
-pub type Selector { tables: [Table; table_count] }
-
-// It starts with every bit off, every input empty and every output full.
-pub fn Selector.new(program: [Instruction]) -> Selector {
-  require program.size <= max_instructions
-
-  var everything: u64 = 0
-  for address in 0..program.size { everything |= u64(1) << address }
-
-  blank = Table { reading: 0, current: 0, masks: [everything; max_slots + 1] }
-  var selector = Selector { tables: [blank; table_count] }
-  for address, instruction in program {
-    for condition in instruction.needs() {
-      for reading, edit mask in selector.tables[table_of(condition)].masks {
-        if not accepts(condition, reading) { mask &= ~(u64(1) << address) }
-      }
+// Takes an instruction out of the masks of the readings that don't meet one of its conditions.
+fn Table.restrict(edit self, address: Address, condition: Condition) {
+  claim every r in 0..=max_slots {
+    every a in 0..max_instructions {
+      has_bit(@masks[r], a)
+        == (has_bit((old @masks)[r], a) and (a != address or accepts(condition, r)))
     }
   }
 
-  selector.see_bits(0)
-  for port in 0..port_count {
-    selector.see_tag(port, no_sample)
-    selector.see_room(port, 0)
+  for reading in 0..max_slots + 1 {
+    invariant every r in 0..=max_slots {
+      every a in 0..max_instructions {
+        has_bit(@masks[r], a)
+          == (has_bit((old @masks)[r], a)
+            and (r >= reading or a != address or accepts(condition, r)))
+      }
+    }
+
+    if not accepts(condition, reading) { @masks[reading] = without(@masks[reading], address) }
+  }
+}
+
+fn without(mask: u64, address: Address) -> u64 {
+  claim every a in 0..64 { has_bit(result, a) == (has_bit(mask, a) and a != address) } by bits
+
+  mask & ~(u64(1) << address)
+}
+
+fn first_addresses(count: Size) -> u64 {
+  require count <= max_instructions
+  claim every a in 0..64 { has_bit(result, a) == (a < count) } by bits
+
+  if count == 64 { u64.max_value() } else { (u64(1) << count) - 1 }
+}
+
+fn Table.new(needs: [List<Condition>], position: Position, reading: Reading) -> Table {
+  require needs.size <= max_instructions
+  claim result.is_for(needs, position) and result.reading == reading
+
+  var table = Table { reading, current: 0, masks: [first_addresses(needs.size); max_slots + 1] }
+  for address, conditions in needs {
+    invariant every r in 0..=max_slots {
+      every a in 0..max_instructions {
+        has_bit(table.masks[r], a)
+          == (a < needs.size and (a >= address or allows(needs[a], position, r)))
+      }
+    }
+
+    for at, condition in conditions {
+      invariant every r in 0..=max_slots {
+        every a in 0..max_instructions {
+          has_bit(table.masks[r], a)
+            == (a < needs.size
+              and (a >= address or allows(needs[a], position, r))
+              and (a != address or allows(conditions[..at], position, r)))
+        }
+      }
+
+      if table_of(condition) == position { table.restrict(address, condition) }
+    }
   }
 
-  selector
+  table.see(reading)
+  table
+}
+
+pub type Selector { tables: [Table; table_count], needs: ProofOnly<List<List<Condition>>> }
+  claim @needs.size <= max_instructions
+  claim every position in 0..table_count { @tables[position].is_for(@needs, position) }
+  claim @tables[low_bits].reading < 256 and @tables[high_bits].reading < 256
+
+// Takes each instruction's needs. It starts with every bit off, every input empty and every output
+// full.
+pub fn Selector.new(needs: [List<Condition>]) -> Selector {
+  require needs.size <= max_instructions
+  claim result.needs == needs and result.status() == Status {}
+
+  tables: [Table; table_count] = arrays.filled_by(position => {
+    Table(needs, position, if first_input <= position < first_output { no_sample } else { 0 })
+  })
+
+  Selector { tables, needs: proof_only(needs) }
+}
+
+// What it was last told.
+pub fn Selector.status(self) -> Status {
+  Status {
+    bits: @tables[low_bits].reading | (@tables[high_bits].reading << 8),
+    tags: arrays.filled_by(port => @tables[first_input + port].reading),
+    free: arrays.filled_by(port => @tables[first_output + port].reading),
+  }
 }
 
 fn table_of(condition: Condition) -> Position {
@@ -102,15 +169,31 @@ fn accepts(condition: Condition, reading: Int) -> Bool {
 }
 
 pub inline fn Selector.see_bits(edit self, bits: u16) {
+  claim @needs == old @needs and @status() == Status { ..(old self).status(), bits }
+
   @tables[low_bits].see(bits & 0xff)
   @tables[high_bits].see(bits >> 8)
 }
 
 pub inline fn Selector.see_tag(edit self, input: Port, tag: Reading) {
+  spec was = (old self).status()
+
+  claim @needs == old @needs and @status() == Status { ..was, tags: @status().tags }
+  claim every port in 0..port_count {
+    @status().tags[port] == if port == input { tag } else { was.tags[port] }
+  }
+
   @tables[first_input + input].see(tag)
 }
 
 pub inline fn Selector.see_room(edit self, output: Port, free: Reading) {
+  spec was = (old self).status()
+
+  claim @needs == old @needs and @status() == Status { ..was, free: @status().free }
+  claim every port in 0..port_count {
+    @status().free[port] == if port == output { free } else { was.free[port] }
+  }
+
   @tables[first_output + output].see(free)
 }
 
@@ -118,7 +201,95 @@ pub inline fn Selector.tag(self, input: Port) -> Reading { @tables[first_input +
 
 // Returns the earliest instruction whose needs are all met.
 pub inline fn Selector.pick(self) -> Address? {
+  claim if result is some(address) {
+    address < @needs.size and is_ready(@needs[address], @status())
+  }
+
+  claim every a in 0..(result else @needs.size) { not is_ready(@needs[a], @status()) }
+
   var ready = u64.max_value()
-  for position in 0..table_count { ready &= @tables[position].current }
-  if ready == 0 { none } else { ready.trailing_zeros() }
+  for position in 0..table_count {
+    invariant every a in 0..max_instructions {
+      has_bit(ready, a) == every p in 0..position { has_bit(@tables[p].current, a) }
+    }
+
+    ready = both(ready, @tables[position].current)
+  }
+
+  prove every a in 0..max_instructions {
+    has_bit(ready, a) == (a < @needs.size and is_ready(@needs[a], @status()))
+  } by {
+    tables_agree(self, a)
+  }
+
+  first_address(ready)
+}
+
+inline fn both(first: u64, second: u64) -> u64 {
+  claim every a in 0..64 {
+    has_bit(result, a) == (has_bit(first, a) and has_bit(second, a))
+  } by bits
+
+  first & second
+}
+
+inline fn first_address(mask: u64) -> Address? {
+  claim if result is some(address) { has_bit(mask, address) }
+  claim every a in 0..(result else max_instructions) { not has_bit(mask, a) }
+
+  if mask == 0 { none } else { masks.first_set_bit(mask) }
+}
+
+// An instruction is in all ten current masks exactly when it's ready.
+proof fn tables_agree(selector: Selector, a: Address) {
+  claim (every p in 0..table_count { has_bit(selector.tables[p].current, a) })
+    == (a < selector.needs.size and is_ready(selector.needs[a], selector.status()))
+
+  prove every p in 0..table_count {
+    has_bit(selector.tables[p].current, a)
+      == (a < selector.needs.size and allows(selector.needs[a], p, selector.tables[p].reading))
+  }
+
+  if a < selector.needs.size {
+    prove every condition in selector.needs[a] {
+      selector.status().meets(condition)
+        == accepts(condition, selector.tables[table_of(condition)].reading)
+    } by {
+      one_table_decides(selector, condition)
+    }
+  }
+}
+
+proof fn one_table_decides(selector: Selector, condition: Condition) {
+  claim selector.status().meets(condition)
+    == accepts(condition, selector.tables[table_of(condition)].reading)
+
+  if condition is :on(bit) | :off(bit) {
+    bit_of_bytes(selector.tables[low_bits].reading, selector.tables[high_bits].reading, bit)
+  }
+}
+
+proof fn bit_of_bytes(low: u16, high: u16, bit: Bit) {
+  require low < 256, high < 256
+  claim ((low | (high << 8)) >> bit) & 1
+    == ((if bit < 8 { low } else { high }) >> (bit % 8)) & 1 by bits
+}
+
+spec fn is_ready(conditions: [Condition], status: Status) -> Bool {
+  every condition in conditions { status.meets(condition) }
+}
+
+// Whether a reading meets all of these conditions that belong to its table.
+spec fn allows(conditions: [Condition], position: Position, reading: Int) -> Bool {
+  every condition in conditions {
+    table_of(condition) != position or accepts(condition, reading)
+  }
+}
+
+spec fn Table.is_for(self, needs: [List<Condition>], position: Position) -> Bool {
+  @current == @masks[@reading] and every r in 0..=max_slots {
+    every a in 0..max_instructions {
+      has_bit(@masks[r], a) == (a < needs.size and allows(needs[a], position, r))
+    }
+  }
 }

@@ -1,9 +1,5 @@
 import ./instruction { Input, Output, bit_count }
 
-fn program_of(triggers: [List<Condition>]) -> List<Instruction> {
-  triggers.map(trigger => Instruction { name: "x", trigger })
-}
-
 fn Selector.pick_for(edit self, status: Status) -> Address? {
   @see_bits(status.bits)
   for port in 0..port_count {
@@ -15,7 +11,7 @@ fn Selector.pick_for(edit self, status: Status) -> Address? {
 }
 
 test "the earliest ready instruction wins" {
-  var selector = Selector(program_of([[:on(0), :on(15)], [:tag(:in3, 255)], [:room(:out1, 2)]]))
+  var selector = Selector([[:on(0), :on(15)], [:tag(:in3, 255)], [:room(:out1, 2)]])
   tags = [no_sample, no_sample, no_sample, 255]
   expect selector.pick_for(Status { bits: 0x8001, tags, free: [2; 4] }) == 0
   expect selector.pick_for(Status { bits: 0x8000, tags, free: [2; 4] }) == 1
@@ -24,7 +20,7 @@ test "the earliest ready instruction wins" {
 }
 
 test "an empty input has neither a tag nor any other tag" {
-  var selector = Selector(program_of([[:tag(:in0, 0)], [:not_tag(:in0, 0)], [:sample(:in0)]]))
+  var selector = Selector([[:tag(:in0, 0)], [:not_tag(:in0, 0)], [:sample(:in0)]])
   expect selector.pick_for(Status {}) is none
 }
 
@@ -32,7 +28,7 @@ test "an empty program never fires, and the last of a full one can" {
   expect Selector([]).pick() is none
 
   triggers = List<List<Condition>>.filled(max_instructions - 1, [:on(0)]) + [[]]
-  expect Selector(program_of(triggers)).pick() == 63
+  expect Selector(triggers).pick() == 63
 }
 
 test "each condition looks at its own bit or port" {
@@ -50,15 +46,14 @@ test "each condition looks at its own bit or port" {
     statuses.extend([with_sample, with_room])
   }
 
-  var selector = Selector(program_of(conditions.map(condition => [condition])))
+  var selector = Selector(conditions.map(condition => [condition]))
   for address, status in statuses { expect selector.pick_for(status) == address }
 }
 
 test "the masks agree with a search" (triggers: [List<Condition>], statuses: [Status]) {
-  program = program_of(triggers.first_items(max_instructions))
+  program = triggers.first_items(max_instructions)
   var selector = Selector(program)
   for status in statuses {
-    expect selector.pick_for(status)
-      == program.find_where(it => it.needs().all(c => status.meets(c)))
+    expect selector.pick_for(status) == program.find_where(it => it.all(c => status.meets(c)))
   }
 }

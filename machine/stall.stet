@@ -20,6 +20,10 @@ pub type Blocker =
 
 // Returns none if some instruction is ready.
 pub fn stall_of(processor: Processor, status: Status) -> Stall? {
+  claim (result is none) == any instruction in processor.program {
+    every need in instruction.needs() { status.meets(need) }
+  }
+
   var waits = List<Wait>()
   for instruction in processor.program {
     unmet = instruction.needs().filter(need => not status.meets(need))
