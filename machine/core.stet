@@ -6,7 +6,7 @@ import ./instruction { Instruction, Sample, Tag, register_count }
 import ./selector { Address, Port, Reading, Selector, Status, max_instructions, no_sample }
 
 pub type Core {
-  pub readonly bits: u16 = 0,
+  bits: u16 = 0,
   pub readonly firings: List<Int>,
   pub readonly code: List<Decoded>,
   file: File,

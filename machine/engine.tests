@@ -74,8 +74,8 @@ test "reading a sample leaves it in its queue" {
   }
 
   var rig = rig_of([compare], [Sample { value: 5 }], [Sample { value: 6 }, Sample { value: 4 }])
-  expect rig.step() and rig.cores[0].bits == 1 << 12
-  expect rig.step() and rig.cores[0].bits == 0
+  expect rig.step() and rig.cores[0].status().bits == 1 << 12
+  expect rig.step() and rig.cores[0].status().bits == 0
   expect not rig.step() and rig.held(0) == [(5, 0)]
 }
 
@@ -86,6 +86,6 @@ test "condition bits put instructions in sequence" {
   ])
 
   expect rig.step() and rig.cores[0].firings == [0, 1]
-  expect rig.step() and rig.cores[0].bits == 0b10_0000_0010
+  expect rig.step() and rig.cores[0].status().bits == 0b10_0000_0010
   expect not rig.step() and rig.cores[0].firings == [1, 1]
 }

@@ -133,7 +133,27 @@ Flaw is Shown {
 
 // Finds a flaw for a processor that has this many inputs, and outputs with these capacities.
 pub fn Instruction.flaw(self, input_count: Size, capacities: [Int]) -> Flaw? {
+  // An instruction that's accepted can't take two samples from a queue that's only known to have
+  // one, or put two in one free slot.
+  claim if result is none {
+    every j in 0..@actions.size {
+      every i in 0..j { not move_at_same_port(@actions[i], @actions[j]) }
+    }
+  }
+
+  // Nor can it consume a sample that it doesn't read.
+  claim if result is none {
+    every action in @actions {
+      if action is :consume(input) { @compute.operands().has(:head(input)) }
+    }
+  }
+
   @flaw_in_actions() else { flaw_in_needs(@needs(), input_count, capacities) }
+}
+
+spec fn move_at_same_port(first: Action, second: Action) -> Bool {
+  (first is :consume(a) | :discard(a) and second is :consume(b) | :discard(b) and a == b)
+    or (first is :send(c, _) | :relay(_, c) and second is :send(d, _) | :relay(_, d) and c == d)
 }
 
 fn flaw_in_needs(needs: [Condition], input_count: Size, capacities: [Int]) -> Flaw? {
