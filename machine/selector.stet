@@ -65,14 +65,6 @@ fn Table.restrict(edit self, address: Address, condition: Condition) {
   }
 
   for reading in 0..max_slots + 1 {
-    invariant every r in 0..=max_slots {
-      every a in 0..max_instructions {
-        has_bit(@masks[r], a)
-          == (has_bit((old @masks)[r], a)
-            and (r >= reading or a != address or accepts(condition, r)))
-      }
-    }
-
     if not accepts(condition, reading) { @masks[reading] = without(@masks[reading], address) }
   }
 }
@@ -96,13 +88,6 @@ fn Table.new(needs: [List<Condition>], position: Position, reading: Reading) -> 
 
   var table = Table { reading, current: 0, masks: [first_addresses(needs.size); max_slots + 1] }
   for address, conditions in needs {
-    invariant every r in 0..=max_slots {
-      every a in 0..max_instructions {
-        has_bit(table.masks[r], a)
-          == (a < needs.size and (a >= address or allows(needs[a], position, r)))
-      }
-    }
-
     for at, condition in conditions {
       invariant every r in 0..=max_slots {
         every a in 0..max_instructions {
@@ -254,25 +239,8 @@ proof fn tables_agree(selector: Selector, a: Address) {
     prove every condition in selector.needs[a] {
       selector.status().meets(condition)
         == accepts(condition, selector.tables[table_of(condition)].reading)
-    } by {
-      one_table_decides(selector, condition)
     }
   }
-}
-
-proof fn one_table_decides(selector: Selector, condition: Condition) {
-  claim selector.status().meets(condition)
-    == accepts(condition, selector.tables[table_of(condition)].reading)
-
-  if condition is :on(bit) | :off(bit) {
-    bit_of_bytes(selector.tables[low_bits].reading, selector.tables[high_bits].reading, bit)
-  }
-}
-
-proof fn bit_of_bytes(low: u16, high: u16, bit: Bit) {
-  require low < 256, high < 256
-  claim ((low | (high << 8)) >> bit) & 1
-    == ((if bit < 8 { low } else { high }) >> (bit % 8)) & 1 by bits
 }
 
 spec fn is_ready(conditions: [Condition], status: Status) -> Bool {
