@@ -62,3 +62,13 @@ test "an action can't use a port that has no queue" {
   expect flaw_of([:discard(:in2)]) == :unconnected_input(:in2)
   expect flaw_of([:send(:out2, 0)]) == :unconnected_output(:out2)
 }
+
+fn message(flaw: Flaw) -> Text { "{flaw}" }
+
+test message {
+  :clash(:set(2), :clear(2))      => "set(2) clashes with clear(2)"
+  :drops_sample(:in1)             => "it consumes in1 without using the value, so use discard"
+  :contradiction(:on(1), :off(1)) => "on(1) and off(1) can't both hold"
+  :unconnected_input(:in2)        => "in2 has no queue"
+  :unconnected_output(:out2)      => "out2 has no queue"
+}
