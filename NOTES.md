@@ -15,3 +15,12 @@ SPEC.md is a short brief, so these were decided here.
 5. A processor is reported as stalled exactly when it can't fire, and the reason is true.
 
 ## Other rules
+- Each end of a queue belongs to exactly one port or to the caller. To copy a stream, send one result to two outputs.
+- A processor may feed itself through a link, and a port that no instruction uses may still have a queue.
+- Processors' names are unique, and so are queues'. Instructions may share a name.
+- Two actions of one instruction can't have the same bit, input or output, and only one can be a `store`.
+- `consume` is refused unless the sample is an operand, and the result is stored, tested or sent. An end marker that's only recognized by its tag is removed with `discard`, and counted as discarded.
+- A trigger is refused if two of its conditions contradict each other, or if it asks for more slots than the queue has.
+- A cycle in which nothing fires isn't counted. A run that stalls just as its cycles are used up returns `:stalled`.
+- Sources and plain sinks have no limit but memory.
+- When samples are supplied can change the result, since an instruction whose input is still empty loses to a later one that's ready.

@@ -1,2 +1,79 @@
 # triggered
-An emulator for small processors that have no program counter. It's being built: see SPEC.md and NOTES.md.
+A Stet package that emulates small processors with no program counter. Each instruction has a trigger over condition bits, input tags and free output slots, and in every cycle each processor fires its earliest instruction that's ready. You write the instructions, connect the processors by named queues and supply tagged samples. You get back the output streams, the firing counts, and the reason that each stalled processor is waiting.
+
+Add it to a program with `stet add PATH_TO_THIS_FOLDER radio/triggered`. This one throws away flagged samples, and clips the rest at 100:
+
+```stet
+import radio/triggered { Instruction, Network, Processor, Sample, Tag }
+
+const flagged: Tag = 1
+
+fn main() {
+  skip = Instruction { name: "skip", trigger: [:tag(:in0, flagged)], actions: [:discard(:in0)] }
+  clip = Instruction {
+    name: "clip",
+    compute: :min(:head(:in0), :constant(100)),
+    actions: [:consume(:in0), :relay(:in0, :out0)],
+  }
+
+  trim = Processor { name: "trim", inputs: ["raw"], outputs: ["clean"], program: [skip, clip] }
+  var network = Network([trim], [:source("raw"), :sink("clean")])
+
+  network.supply("raw", [Sample { value: 7 }, Sample { value: 9, tag: flagged }, Sample { value: 250 }])
+  if network.run(1000) is :out_of_cycles { Console.print("still running") }
+  Console.print("{network.collect("clean").map(sample => sample.value)}")
+  Console.print("{network.report()}")
+}
+```
+```text
+[7, 100]
+after 3 cycles
+processor trim: skip 1, clip 2
+  waiting: skip (raw is empty)
+  waiting: clip (raw is empty)
+queue raw: 3 entered, 2 consumed, 1 discarded
+queue clean: 2 entered, 2 collected
+```
+
+demo/ links a merger to a trimmer, and demo/telescope.stet has their programs. To run it: `stet build demo/main.stet -o tmp/demo && tmp/demo`.
+
+## Instructions
+A processor has up to 64 instructions, in order of priority. It has 16 condition bits that start off, 16 registers that start at 0, and up to four inputs (`:in0` to `:in3`) and four outputs (`:out0` to `:out3`). A sample has a 64-bit value and a tag from 0 to 255.
+
+| Field | What goes in it |
+|-|-|
+| `trigger` | Conditions that must all hold: `:on(bit)`, `:off(bit)`, `:sample(input)`, `:tag(input, tag)`, `:not_tag(input, tag)` and `:room(output, slots)`, for up to 256 slots. An instruction also waits for a sample in each input that it uses, and for a slot in each output that it sends to. |
+| `compute` | The result, which is 0 if you leave this out. It's `:value(a)`, or `:add`, `:subtract`, `:multiply`, `:min`, `:max`, `:bit_and`, `:bit_or`, `:bit_xor`, `:equal`, `:less` or `:at_most` of `(a, b)`, or `:shift_left` or `:shift_right` of `(a, count)`. An operand is `:head(input)`, `:register(n)` or `:constant(n)`. Arithmetic is signed and wraps, and a comparison gives 1 or 0. |
+| `actions` | These happen all at once. `:store(register)` keeps the result, `:test(bit)` records whether it's nonzero, `:send(output, tag)` sends it, and `:relay(input, output)` sends it with that input's tag. `:set(bit)` and `:clear(bit)` change a bit. `:consume(input)` removes a sample whose value was used, and `:discard(input)` throws one away. |
+
+## Networks
+| Call | What it does |
+|-|-|
+| `Network(processors, queues)` | Builds a network. A queue is `:source(name)`, `:link(name, capacity)`, `:sink(name)` or `:bounded_sink(name, capacity)`. It fails with a `DesignError` if something is miswired, or an instruction is ambiguous, contradicts itself or would drop a sample without saying so. |
+| `supply(source, samples)` | Adds samples to a source. |
+| `run(max_cycles)` | Runs until nothing can fire (`:stalled`) or the cycles are used up (`:out_of_cycles`). You can supply, collect and run again. |
+| `collect(sink)` | Removes and returns what a sink holds. |
+| `report()` | Returns `processors[name]`, with `firings`, `stall`, `bits_on` and `registers`, and `queues[name]`, which counts the samples that `entered`, and were `consumed`, `discarded`, `collected` or are still `waiting`. |
+
+All the processors share one clock, and see the queues as they were when the cycle began. So a sample that's sent can be read in the next cycle, and a slot that's freed can be filled in the next cycle. A link needs a capacity of 2 to carry a sample in every cycle.
+
+A stall is `:waiting` if a sample or some room could end it, `:jammed` if a wrong tag blocks every instruction that the bits allow, or `:halted` if the bits allow none. The first two list those instructions, with each queue that blocks them.
+
+## Speed
+Picking an instruction is an AND of ten masks and a count of trailing zeros, however long the program is. The benchmark trims and merges 20 million random readings on seven processors. That's 110 million firings, and took 3.3 s (30 ns each) on one core of a cloud server. A processor takes about 23 KB. To run it: `stet build bench/main.stet -o tmp/bench && tmp/bench`.
+
+## What's proved, and what's tested
+Proved:
+- Given a processor's bits, first tags and free slots, the masks pick the earliest instruction whose needs all hold, and pick nothing only if there's no such instruction.
+- An instruction's needs include its whole trigger, a sample in each input that it reads or removes from, and a slot in each output that it sends to.
+- Given the same bits, tags and slots, a stall is reported exactly when no instruction's needs all hold.
+- An instruction that passes the check for flaws removes at most one sample from each input, sends at most one to each output, and consumes only samples that it reads.
+
+Only tested, mostly by comparing random networks with a plain emulator (tests/model.tests):
+- An operation's operands are found correctly. The second and fourth proofs take that for granted.
+- The queues keep each processor's tags and free slots up to date, and the instruction that's picked is carried out correctly.
+- No sample is lost, repeated or reordered within a queue, no queue overfills, and the counts are right.
+- The order of the processors doesn't change the outputs or the report.
+- The reason that's given for a stall is right, a bad design is refused and a good one is accepted.
+
+Checked at run time, with a panic: `max_cycles` isn't negative, and a bit, register, shift, slot count or capacity is in range.
