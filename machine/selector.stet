@@ -6,7 +6,6 @@
 // AND of ten masks, and the winner is the lowest bit. A mask is only looked up when its reading
 // changes, so a processor that's waiting doesn't poll its queues.
 
-import arrays
 import masks
 import ./instruction { Bit, Condition, max_slots, port_count }
 
@@ -117,9 +116,11 @@ pub fn Selector.new(needs: [List<Condition>]) -> Selector {
   require needs.size <= max_instructions
   claim result.needs == needs and result.status() == Status {}
 
-  tables: [Table; table_count] = arrays.filled_by(position => {
-    Table(needs, position, if first_input <= position < first_output { no_sample } else { 0 })
-  })
+  var tables = [Table { reading: 0, current: 0, masks: [0; max_slots + 1] }; table_count]
+  for position in 0..table_count {
+    is_input = first_input <= position < first_output
+    tables[position] = Table(needs, position, if is_input { no_sample } else { 0 })
+  }
 
   Selector { tables, needs: proof_only(needs) }
 }
@@ -128,8 +129,8 @@ pub fn Selector.new(needs: [List<Condition>]) -> Selector {
 pub fn Selector.status(self) -> Status {
   Status {
     bits: @tables[low_bits].reading | (@tables[high_bits].reading << 8),
-    tags: arrays.filled_by(port => @tables[first_input + port].reading),
-    free: arrays.filled_by(port => @tables[first_output + port].reading),
+    tags: [@tag(0), @tag(1), @tag(2), @tag(3)],
+    free: [@free(0), @free(1), @free(2), @free(3)],
   }
 }
 
@@ -183,6 +184,8 @@ pub inline fn Selector.see_room(edit self, output: Port, free: Reading) {
 }
 
 pub inline fn Selector.tag(self, input: Port) -> Reading { @tables[first_input + input].reading }
+
+fn Selector.free(self, output: Port) -> Reading { @tables[first_output + output].reading }
 
 // Returns the earliest instruction whose needs are all met.
 pub inline fn Selector.pick(self) -> Address? {
