@@ -12,7 +12,7 @@ fn compare_with_model(seed: Int) -> Report {
   for _ in 0..5 {
     for queue in plan.queues {
       if queue is :source(name) {
-        samples = random_samples(edit rng, rng.below(9))
+        samples = random_samples(edit rng, plan.palette, rng.below(9))
         network.supply(name, samples)
         model.supply(name, samples)
       }
@@ -42,7 +42,7 @@ test "a random network behaves as the plain model does" (seed: Int) { _ = compar
 test "the random networks are busy, and reach every kind of stall" {
   set_time_limit(120s)
   var kinds = Set<Text>(), consumed = 0, discarded = 0, collected = 0
-  for seed in 0..60 {
+  for seed in 0..180 {
     report = compare_with_model(seed)
     for _, activity in report.processors {
       kinds.add(if activity.stall is some(stall) { "{stall}".cut(':').0 } else { "ready" })
@@ -56,5 +56,5 @@ test "the random networks are busy, and reach every kind of stall" {
   }
 
   expect kinds == Set<Text>.of(["ready", "waiting", "jammed", "halted"])
-  expect consumed > 200 and discarded > 200 and collected > 200
+  expect consumed > 600 and discarded > 600 and collected > 600
 }

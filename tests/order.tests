@@ -13,7 +13,7 @@ test "the order of the processors and queues changes nothing" (seed: Int) {
 
   for queue in plan.queues {
     if queue is :source(name) {
-      samples = random_samples(edit rng, 30)
+      samples = random_samples(edit rng, plan.palette, 30)
       listed.supply(name, samples)
       reordered.supply(name, samples)
     }

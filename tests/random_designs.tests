@@ -1,5 +1,5 @@
-// Makes valid networks at random. They use only a few bits, tags and registers, so that their
-// instructions often compete and affect each other.
+// Makes valid networks at random. Each uses only a few bits, tags and registers, so that its
+// instructions often compete and affect each other, but those few can be any.
 
 import random { Rng }
 import triggered {
@@ -7,22 +7,43 @@ import triggered {
   Queue, Register, Sample, Tag,
 }
 
-const bits: List<Bit> = [0, 7, 8, 15]
-const tags: List<Tag> = [0, 1, 255]
-const registers: List<Register> = [0, 15]
 const values: List<Int> = [0, 1, -1, 2, 5, -77, Int.min_value(), Int.max_value()]
 
-pub data Plan { processors: List<Processor>, queues: List<Queue> = [] }
+pub data Palette { bits: List<Bit>, tags: List<Tag>, registers: List<Register> }
+
+pub data Plan { palette: Palette, processors: List<Processor>, queues: List<Queue> = [] }
 
 fn pick<T: Copy>(edit rng: Rng, items: [T]) -> T { items[rng.below(items.size)] }
 
-pub fn random_samples(edit rng: Rng, count: Size) -> List<Sample> {
-  List.filled_by(count, _ => Sample { value: pick(edit rng, values), tag: pick(edit rng, tags) })
+// Slips are likeliest at the ends of a range or of a byte, so those come up more often.
+fn random_palette(edit rng: Rng) -> Palette {
+  if rng.chance(0.3) {
+    return Palette { bits: [0, 7, 8, 15], tags: [0, 1, 255], registers: [0, 15] }
+  }
+
+  Palette {
+    bits: rng.sample(List<Bit>.filled_by(16, bit => bit), 4),
+    tags: rng.sample(List<Tag>.filled_by(256, tag => u8(tag)), 3),
+    registers: rng.sample(List<Register>.filled_by(16, register => register), 2),
+  }
+}
+
+fn random_value(edit rng: Rng) -> Int {
+  if rng.chance(0.2) { Int.wrap(rng.next()) } else { pick(edit rng, values) }
+}
+
+pub fn random_samples(edit rng: Rng, palette: Palette, count: Size) -> List<Sample> {
+  List.filled_by(count, _ => Sample {
+    value: random_value(edit rng),
+    tag: pick(edit rng, palette.tags),
+  })
 }
 
 pub fn random_plan(edit rng: Rng) -> Plan {
   count = 1 + rng.below(4)
+  palette = random_palette(edit rng)
   var plan = Plan {
+    palette,
     processors: List.filled_by(count, at => Processor { name: "p{at}", program: [] }),
   }
 
@@ -51,14 +72,23 @@ pub fn random_plan(edit rng: Rng) -> Plan {
   for at, edit processor in plan.processors {
     inputs = Input.all[..processor.inputs.size]
     for address in 0..1 + rng.below(7) {
-      processor.program.push(random_instruction(edit rng, "i{address}", inputs, capacities[at]))
+      processor.program.push(
+        random_instruction(edit rng, palette, "i{address}", inputs, capacities[at])
+      )
     }
   }
 
   plan
 }
 
-fn random_instruction(edit rng: Rng, name: Str, inputs: [Input], capacities: [Int]) -> Instruction {
+fn random_instruction(
+  edit rng: Rng,
+  palette: Palette,
+  name: Str,
+  inputs: [Input],
+  capacities: [Int],
+) -> Instruction {
+  Palette { bits, tags, registers } = palette
   var trigger = List<Condition>(), actions: List<Action> = [:store(pick(edit rng, registers))]
   for bit in bits {
     if rng.chance(0.2) {
@@ -70,7 +100,8 @@ fn random_instruction(edit rng: Rng, name: Str, inputs: [Input], capacities: [In
     }
   }
 
-  (a, b) = (random_operand(edit rng, inputs), random_operand(edit rng, inputs))
+  (a, b) =
+    (random_operand(edit rng, registers, inputs), random_operand(edit rng, registers, inputs))
   for input in inputs {
     tag = pick(edit rng, tags)
     if rng.chance(0.3) {
@@ -103,17 +134,17 @@ fn random_instruction(edit rng: Rng, name: Str, inputs: [Input], capacities: [In
   Instruction { name, trigger, compute: random_operation(edit rng, a, b), actions }
 }
 
-fn random_operand(edit rng: Rng, inputs: [Input]) -> Operand {
+fn random_operand(edit rng: Rng, registers: [Register], inputs: [Input]) -> Operand {
   if rng.chance(0.6) and rng.choice(inputs) is some(input) { return :head(input) }
   if rng.chance(0.5) {
     :register(pick(edit rng, registers))
   } else {
-    :constant(pick(edit rng, values))
+    :constant(random_value(edit rng))
   }
 }
 
 fn random_operation(edit rng: Rng, a: Operand, b: Operand) -> Operation {
-  count = pick(edit rng, [0, 1, 13, 63])
+  count = if rng.chance(0.3) { pick(edit rng, [0, 1, 13, 63]) } else { rng.below(64) }
   pick<Operation>(edit rng, [
     :value(a),
     :add(a, b),
