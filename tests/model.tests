@@ -64,7 +64,7 @@ fn Model.winner(self, unit: Unit) -> Int? {
 }
 
 // The trigger, and what the instruction couldn't be carried out without.
-fn demands(instruction: Instruction) -> List<Condition> {
+pub fn demands(instruction: Instruction) -> List<Condition> {
   var all = copy instruction.trigger
   for input in Input.all {
     if uses(instruction, input) { all.push(:sample(input)) }
@@ -77,8 +77,8 @@ fn demands(instruction: Instruction) -> List<Condition> {
   all
 }
 
-fn uses(instruction: Instruction, input: Input) -> Bool {
-  is_read = match instruction.compute {
+pub fn reads(instruction: Instruction, input: Input) -> Bool {
+  match instruction.compute {
     :value(a) | :shift_left(a, _) | :shift_right(a, _) => a == :head(input)
     :add(a, b)
       | :subtract(a, b)
@@ -92,8 +92,10 @@ fn uses(instruction: Instruction, input: Input) -> Bool {
       | :less(a, b)
       | :at_most(a, b) => a == :head(input) or b == :head(input)
   }
+}
 
-  is_read
+fn uses(instruction: Instruction, input: Input) -> Bool {
+  reads(instruction, input)
     or instruction.actions.any(it => it is :consume(i) | :discard(i) | :relay(i, _) and i == input)
 }
 

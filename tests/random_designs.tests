@@ -13,7 +13,7 @@ pub data Palette { bits: List<Bit>, tags: List<Tag>, registers: List<Register> }
 
 pub data Plan { palette: Palette, processors: List<Processor>, queues: List<Queue> = [] }
 
-fn pick<T: Copy>(edit rng: Rng, items: [T]) -> T { items[rng.below(items.size)] }
+pub fn pick<T: Copy>(edit rng: Rng, items: [T]) -> T { items[rng.below(items.size)] }
 
 // Slips are likeliest at the ends of a range or of a byte, so those come up more often.
 fn random_palette(edit rng: Rng) -> Palette {
