@@ -58,3 +58,20 @@ test "a network can have more processors than a mask has bits" {
   expect network.run(999) == :stalled and network.cycles == 80 + 69
   expect network.collect("q70") == numbered(80)
 }
+
+test "a huge queue has room, whatever the low bits of its capacity are" {
+  capacity = (1 << each(9..63)) + each(0, 1)
+  burst = Instruction { name: "burst", trigger: [:room(:out0, 256)], actions: [:send(:out0, 0)] }
+  var network = Network(
+    [Processor { name: "p", outputs: ["out"], program: [burst] }],
+    [:bounded_sink("out", capacity)],
+  )
+
+  expect network.run(3) == :out_of_cycles and network.collect("out").size == 3
+}
+
+test "a huge limit on cycles is kept, whatever its low bits are" {
+  var network = Network([repeater("only", "in", "out")], [:source("in"), :sink("out")])
+  network.supply("in", numbered(3))
+  expect network.run(1 << each(2..63)) == :stalled and network.cycles == 3
+}
