@@ -65,18 +65,7 @@ pub data Instruction {
 // Returns all that has to hold for the instruction to fire: its trigger, a sample in each input
 // that it uses, and a free slot in each output that it sends to.
 pub fn Instruction.needs(self) -> List<Condition> {
-  claim every condition in @trigger { result.has(condition) }
-  claim every operand in @compute.operands() {
-    if operand is :head(input) { result.has(:sample(input)) }
-  }
-
-  claim every action in @actions {
-    if action is :consume(input) | :discard(input) | :relay(input, _) { result.has(:sample(input)) }
-  }
-
-  claim every action in @actions {
-    if action is :send(output, _) | :relay(_, output) { result.has(:room(output, 1)) }
-  }
+  claim every condition: Condition { result.has(condition) == @demands(condition) }
 
   var needs = copy @trigger
   for operand in @compute.operands() {
@@ -95,8 +84,44 @@ pub fn Instruction.needs(self) -> List<Condition> {
   needs
 }
 
+pub spec fn Instruction.demands(self, condition: Condition) -> Bool {
+  @trigger.has(condition)
+    or (condition is :sample(input) and @compute.reads(input))
+    or any action in @actions { action.demands(condition) }
+}
+
+pub spec fn Action.demands(self, condition: Condition) -> Bool {
+  match self {
+    :send(output, _) => condition == :room(output, 1)
+    :relay(input, output) => condition == :sample(input) or condition == :room(output, 1)
+    :consume(input) | :discard(input) => condition == :sample(input)
+    :store(_) | :test(_) | :set(_) | :clear(_) => false
+  }
+}
+
+pub spec fn Operation.reads(self, input: Input) -> Bool {
+  match self {
+    :value(a) | :shift_left(a, _) | :shift_right(a, _) => a == :head(input)
+    :add(a, b)
+      | :subtract(a, b)
+      | :multiply(a, b)
+      | :min(a, b)
+      | :max(a, b)
+      | :bit_and(a, b)
+      | :bit_or(a, b)
+      | :bit_xor(a, b)
+      | :equal(a, b)
+      | :less(a, b)
+      | :at_most(a, b) => a == :head(input) or b == :head(input)
+  }
+}
+
 // Every operation runs on two operands. A shift's count is the second, and `value` ignores it.
 pub fn Operation.operands(self) -> [Operand; 2] {
+  claim every input: Input {
+    (result[0] == :head(input) or result[1] == :head(input)) == @reads(input)
+  }
+
   match self {
     :value(a) => [a, :constant(0)]
     :shift_left(a, count) | :shift_right(a, count) => [a, :constant(count)]
@@ -133,6 +158,8 @@ Flaw is Shown {
 
 // Finds a flaw for a processor that has this many inputs, and outputs with these capacities.
 pub fn Instruction.flaw(self, input_count: Size, capacities: [Int]) -> Flaw? {
+  claim (result is none) == @is_sound(input_count, capacities)
+
   // An instruction that's accepted can't take two samples from a queue that's only known to have
   // one, or put two in one free slot.
   claim if result is none {
@@ -141,14 +168,57 @@ pub fn Instruction.flaw(self, input_count: Size, capacities: [Int]) -> Flaw? {
     }
   }
 
-  // Nor can it consume a sample that it doesn't read.
-  claim if result is none {
-    every action in @actions {
-      if action is :consume(input) { @compute.operands().has(:head(input)) }
+  @flaw_in_actions() else { flaw_in_needs(@needs(), input_count, capacities) }
+}
+
+pub spec fn Instruction.is_sound(self, input_count: Int, capacities: [Int]) -> Bool {
+  @has_no_clash() and @drops_nothing() and @is_consistent() and every condition: Condition {
+    if @demands(condition) { is_connected(condition, input_count, capacities) }
+  }
+}
+
+pub spec fn Instruction.has_no_clash(self) -> Bool {
+  every j in 0..@actions.size {
+    every i in 0..j { not clash(@actions[i], @actions[j]) }
+  }
+}
+
+// It only consumes a sample that it reads, and then the result is stored, tested or sent.
+pub spec fn Instruction.drops_nothing(self) -> Bool {
+  every action in @actions {
+    if action is :consume(input) {
+      @compute.reads(input)
+        and any other in @actions { other is :store(_) | :test(_) | :send(_, _) | :relay(_, _) }
     }
   }
+}
 
-  @flaw_in_actions() else { flaw_in_needs(@needs(), input_count, capacities) }
+spec fn Instruction.is_consistent(self) -> Bool {
+  every first in @trigger {
+    every second in @trigger { not rules_out(first, second) }
+  }
+}
+
+spec fn clash(first: Action, second: Action) -> Bool {
+  move_at_same_port(first, second)
+    or (first is :store(_) and second is :store(_))
+    or (first is :test(a) | :set(a) | :clear(a)
+      and second is :test(b) | :set(b) | :clear(b)
+      and a == b)
+}
+
+spec fn rules_out(first: Condition, second: Condition) -> Bool {
+  (first is :on(bit) and second == :off(bit))
+    or (first is :tag(input, tag) and second == :not_tag(input, tag))
+    or (first is :tag(i, a) and second is :tag(j, b) and i == j and a != b)
+}
+
+spec fn is_connected(condition: Condition, input_count: Int, capacities: [Int]) -> Bool {
+  match condition {
+    :on(_) | :off(_) => true
+    :sample(input) | :tag(input, _) | :not_tag(input, _) => Int(input) < input_count
+    :room(output, slots) => Int(output) < capacities.size and slots <= capacities[Int(output)]
+  }
 }
 
 spec fn move_at_same_port(first: Action, second: Action) -> Bool {
@@ -157,6 +227,11 @@ spec fn move_at_same_port(first: Action, second: Action) -> Bool {
 }
 
 fn flaw_in_needs(needs: [Condition], input_count: Size, capacities: [Int]) -> Flaw? {
+  claim (result is none) == every need in needs {
+    is_connected(need, input_count, capacities)
+      and every other in needs { not rules_out(need, other) }
+  }
+
   for at, need in needs {
     if needs[..at].first_where(other => contradicts(other, need)) is some(earlier) {
       return :contradiction(earlier, need)
@@ -178,6 +253,8 @@ fn flaw_in_needs(needs: [Condition], input_count: Size, capacities: [Int]) -> Fl
 }
 
 fn contradicts(first: Condition, second: Condition) -> Bool {
+  claim result == (rules_out(first, second) or rules_out(second, first))
+
   match (first, second) {
     (:on(a), :off(b)) | (:off(a), :on(b)) => a == b
     (:tag(i, a), :tag(j, b)) => i == j and a != b
@@ -187,6 +264,8 @@ fn contradicts(first: Condition, second: Condition) -> Bool {
 }
 
 fn Instruction.flaw_in_actions(self) -> Flaw? {
+  claim (result is none) == (@has_no_clash() and @drops_nothing())
+
   is_result_used = @actions.any(action => action.uses_result())
   for at, action in @actions {
     if @actions[..at].first_where(other => other.target() == action.target()) is some(earlier) {
