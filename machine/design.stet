@@ -1,5 +1,7 @@
 // A network as its caller describes it, and the checks that it has to pass before it runs.
 
+part design_rules
+
 import ./instruction { Flaw, Instruction, port_count }
 import ./selector { max_instructions }
 
@@ -25,6 +27,9 @@ pub fn Queue.name(self) -> Str {
 }
 
 pub fn Queue.capacity(self) -> Capacity {
+  // No queue could ever hold the largest Int, so that's as good as no limit.
+  claim result == if self is :link(_, n) | :bounded_sink(_, n) { n } else { Int.max_value() }
+
   match self {
     :source(_) | :sink(_) => Int.max_value()
     :link(_, capacity) | :bounded_sink(_, capacity) => capacity
@@ -72,35 +77,72 @@ pub data Wiring { inputs: Ports, outputs: Ports }
 pub type Design {
   pub readonly processors: List<Processor>,
   pub readonly queues: List<Queue>,
-  pub readonly wiring: List<Wiring> = [],
-  positions: Map<Text, Size> = Map(),
+  pub readonly wiring: List<Wiring>,
+  directory: Directory,
 }
+  claim @directory.is_for(@queues)
+  claim has_unique_processors(@processors)
+  claim @wiring.size == @processors.size
+  claim every at, processor in @processors { @wiring[at].is_for(processor, @queues) }
+  claim has_right_ends(@wiring, @queues)
 
 pub fn Design.new(processors: [Processor], queues: [Queue]) -> Design fails DesignError {
-  var design = Design { processors, queues }, names = Set<Text>()
-  for position, queue in queues {
-    if design.positions.has(queue.name()) { fail :duplicate_queue(queue.name()) }
-    design.positions[queue.name()] = position
-  }
+  claim succeeds == is_valid(processors, queues)
+  claim if succeeds { result.processors == processors and result.queues == queues }
 
-  for processor in processors {
+  directory = Directory(queues)
+  var wiring = List<Wiring>(), names = Set<Text>()
+  for at, processor in processors {
+    invariant every name in names {
+      any earlier in processors[..at] { earlier.name == name }
+    }
+
     if names.has(processor.name) { fail :duplicate_processor(processor.name) }
     names.add(processor.name)
-    design.wiring.push(design.wire(processor))
+    wiring.push(wire(processor, queues, directory))
   }
 
-  design.check_ends()
-  design
+  proof counts_agree(processors, wiring, queues)
+  check_ends(wiring, queues)
+  Design { processors, queues, wiring, directory }
 }
 
-pub fn Design.find_queue(self, name: Str) -> Size? { @positions.get(name) }
+pub fn Design.find_queue(self, name: Str) -> Size? {
+  claim if result is some(at) { at < @queues.size and @queues[at].name() == name }
+  claim every at, queue in @queues {
+    if queue.name() == name { result == at }
+  }
 
-fn Design.wire(self, processor: Processor) -> Wiring fails DesignError {
+  @directory.positions.get(name)
+}
+
+// Finds a queue by its name.
+type Directory { positions: Map<Text, Size> }
+
+fn Directory.new(queues: [Queue]) -> Directory fails DesignError {
+  claim succeeds == has_unique_queues(queues)
+  claim if succeeds { result.is_for(queues) }
+
+  var positions = Map<Text, Size>()
+  for position, queue in queues {
+    if positions.has(queue.name()) { fail :duplicate_queue(queue.name()) }
+    positions[queue.name()] = position
+  }
+
+  Directory { positions }
+}
+
+fn wire(processor: Processor, queues: [Queue], directory: Directory) -> Wiring fails DesignError {
+  proved require directory.is_for(queues)
+  claim succeeds == fits(processor, queues)
+  claim if succeeds { result.is_for(processor, queues) }
+
   if processor.program.size > max_instructions { fail :too_many_instructions(processor.name) }
-  inputs = @find_ports(processor.name, processor.inputs)
-  outputs = @find_ports(processor.name, processor.outputs)
+  inputs = directory.find_ports(processor.name, processor.inputs)
+  outputs = directory.find_ports(processor.name, processor.outputs)
 
-  capacities: List<Int> = outputs.map(queue => @queues[queue].capacity())
+  capacities: List<Int> = outputs.map(queue => queues[queue].capacity())
+  prove capacities == processor.outputs.map(name => capacity_of(name, queues))
   for instruction in processor.program {
     if instruction.flaw(inputs.size, capacities) is some(flaw) {
       fail :bad_instruction(processor.name, instruction.name, flaw)
@@ -110,20 +152,50 @@ fn Design.wire(self, processor: Processor) -> Wiring fails DesignError {
   Wiring { inputs, outputs }
 }
 
-fn Design.find_ports(self, processor: Str, names: [Text]) -> Ports fails DesignError {
+fn Directory.find_ports(self, processor: Str, names: [Text]) -> Ports fails DesignError {
+  claim succeeds == (names.size <= port_count and every name in names { @positions.has(name) })
+  claim if succeeds {
+    result.size == names.size and every port, name in names { @positions.get(name) == result[port] }
+  }
+
   if names.size > port_count { fail :too_many_ports(processor) }
-  names.map(name => @find_queue(name) else fail DesignError.unknown_queue(processor, name))
+  names.map(name => @positions.get(name) else fail DesignError.unknown_queue(processor, name))
 }
 
 // Each end of a queue belongs to the caller, or else to exactly one port.
-fn Design.check_ends(self) fails DesignError {
-  var readers = List.filled(@queues.size, 0), writers = List.filled(@queues.size, 0)
-  for wiring in @wiring {
-    for queue in wiring.inputs { readers[queue] += 1 }
-    for queue in wiring.outputs { writers[queue] += 1 }
+fn check_ends(wiring: [Wiring], queues: [Queue]) fails DesignError {
+  proved require every ports in wiring {
+    every queue in ports.inputs + ports.outputs { queue < queues.size }
   }
 
-  for at, queue in @queues {
+  claim succeeds == has_right_ends(wiring, queues)
+
+  var readers = List.filled(queues.size, 0), writers = List.filled(queues.size, 0)
+  for done, ports in wiring {
+    invariant every at in 0..queues.size {
+      readers[at] == reader_count(wiring[..done], at)
+        and writers[at] == writer_count(wiring[..done], at)
+    }
+
+    for port, queue in ports.inputs {
+      invariant every at in 0..queues.size {
+        readers[at] == reader_count(wiring[..done], at) + ports.inputs[..port].count(it => it == at)
+      }
+
+      readers[queue] += 1
+    }
+
+    for port, queue in ports.outputs {
+      invariant every at in 0..queues.size {
+        writers[at]
+          == writer_count(wiring[..done], at) + ports.outputs[..port].count(it => it == at)
+      }
+
+      writers[queue] += 1
+    }
+  }
+
+  for at, queue in queues {
     (reads, writes) = (Int(not queue.is_sink()), Int(not queue.is_source()))
     if readers[at] != reads { fail :wrong_readers(queue.name(), readers[at], reads) }
     if writers[at] != writes { fail :wrong_writers(queue.name(), writers[at], writes) }

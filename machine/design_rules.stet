@@ -1,0 +1,116 @@
+// The terms that a design's claims use.
+
+part of design
+
+// The rules for a design, in the caller's terms.
+pub spec fn is_valid(processors: [Processor], queues: [Queue]) -> Bool {
+  has_unique_queues(queues)
+    and has_unique_processors(processors)
+    and (every processor in processors { fits(processor, queues) })
+    and every queue in queues {
+      processors.sum(it => it.inputs.count(name => name == queue.name())) == readers_wanted(queue)
+        and processors.sum(it => it.outputs.count(name => name == queue.name()))
+          == writers_wanted(queue)
+    }
+}
+
+spec fn readers_wanted(queue: Queue) -> Int {
+  if queue is :source(_) | :link(_, _) { 1 } else { 0 }
+}
+
+spec fn writers_wanted(queue: Queue) -> Int {
+  if queue is :source(_) { 0 } else { 1 }
+}
+
+spec fn has_unique_queues(queues: [Queue]) -> Bool {
+  every j in 0..queues.size {
+    every i in 0..j { queues[i].name() != queues[j].name() }
+  }
+}
+
+pub spec fn has_unique_processors(processors: [Processor]) -> Bool {
+  every j in 0..processors.size {
+    every i in 0..j { processors[i].name != processors[j].name }
+  }
+}
+
+spec fn fits(processor: Processor, queues: [Queue]) -> Bool {
+  Processor { inputs, outputs, program, .. } = processor
+  program.size <= 64
+    and inputs.size <= 4
+    and outputs.size <= 4
+    and (every name in inputs { queues.any(queue => queue.name() == name) })
+    and (every name in outputs { queues.any(queue => queue.name() == name) })
+    and every instruction in program {
+      instruction.is_sound(inputs.size, outputs.map(name => capacity_of(name, queues)))
+    }
+}
+
+spec fn capacity_of(name: Str, queues: [Queue]) -> Int {
+  if queues.first_where(queue => queue.name() == name) is some(queue) {
+    queue.capacity()
+  } else {
+    0
+  }
+}
+
+// The rest say that names were resolved to the right positions.
+spec fn Directory.is_for(self, queues: [Queue]) -> Bool {
+  (every at, queue in queues { @positions.get(queue.name()) == at })
+    and every name, at in @positions { at < queues.size and queues[at].name() == name }
+}
+
+// Each port has the queue that the processor names, and every instruction is sound for those.
+pub spec fn Wiring.is_for(self, processor: Processor, queues: [Queue]) -> Bool {
+  processor.program.size <= max_instructions
+    and are_named(@inputs, processor.inputs, queues)
+    and are_named(@outputs, processor.outputs, queues)
+    and every instruction in processor.program {
+      instruction.is_sound(@inputs.size, @outputs.map(queue => queues[queue].capacity()))
+    }
+}
+
+spec fn are_named(ports: [Size], names: [Text], queues: [Queue]) -> Bool {
+  ports.size == names.size
+    and every port, queue in ports { queue < queues.size and queues[queue].name() == names[port] }
+}
+
+spec fn has_right_ends(wiring: [Wiring], queues: [Queue]) -> Bool {
+  every at, queue in queues {
+    reader_count(wiring, at) == readers_wanted(queue)
+      and writer_count(wiring, at) == writers_wanted(queue)
+  }
+}
+
+spec fn reader_count(wiring: [Wiring], queue: Int) -> Int {
+  wiring.sum(ports => ports.inputs.count(it => it == queue))
+}
+
+spec fn writer_count(wiring: [Wiring], queue: Int) -> Int {
+  wiring.sum(ports => ports.outputs.count(it => it == queue))
+}
+
+// Counting a queue's ends by its position or by its name comes to the same.
+proof fn counts_agree(processors: [Processor], wiring: [Wiring], queues: [Queue]) {
+  require has_unique_queues(queues), wiring.size == processors.size
+  require every at, processor in processors { wiring[at].is_for(processor, queues) }
+  claim every at, queue in queues {
+    reader_count(wiring, at) == processors.sum(it => it.inputs.count(name => name == queue.name()))
+      and writer_count(wiring, at)
+        == processors.sum(it => it.outputs.count(name => name == queue.name()))
+  }
+
+  if wiring.size > 0 {
+    last = wiring.size - 1
+    counts_agree(processors[..last], wiring[..last], queues)
+    count_by_name(wiring[last].inputs, processors[last].inputs, queues)
+    count_by_name(wiring[last].outputs, processors[last].outputs, queues)
+  }
+}
+
+proof fn count_by_name(ports: [Size], names: [Text], queues: [Queue]) {
+  require has_unique_queues(queues), are_named(ports, names, queues)
+  claim every at, queue in queues {
+    ports.count(it => it == at) == names.count(name => name == queue.name())
+  }
+}
