@@ -1,9 +1,14 @@
 // One processor as it runs. It never looks at a queue, but is told when one of its own changes.
 
-import ./decode { Decoded, File, TagSource, decode, first_head }
+import ./decode { Decoded, File, TagSource, decode, first_head, opcode_is_right }
 import ./design { Wiring }
-import ./instruction { Instruction, Sample, Tag, register_count }
-import ./selector { Address, Port, Reading, Selector, Status, max_instructions, no_sample }
+import ./instruction {
+  Bit, Condition, Instruction, Register, Sample, Tag, bit_count, port_count, register_count,
+}
+import ./meaning { Unit, View }
+import ./selector {
+  Address, Port, Reading, Selector, Status, is_ready, max_instructions, no_sample,
+}
 
 pub type Core {
   bits: u16 = 0,
@@ -11,16 +16,31 @@ pub type Core {
   pub readonly code: List<Decoded>,
   file: File,
   selector: Selector,
+  pub readonly program: ProofOnly<List<Instruction>>,
 }
+  claim @code.size == @program.size
+    and @firings.size == @program.size
+    and @selector.needs.size == @program.size
+  claim is_decoded(@program, @code) and has_constants(@program, @file)
+  claim are_needs(@program, @selector.needs)
+  claim @selector.status().bits == @bits
 
-// The program must have no flaws, and use only the ports that are wired.
 pub fn Core.new(program: [Instruction], wiring: Wiring) -> Core {
   require program.size <= max_instructions
+  proved require every instruction in program { wiring.can_run(instruction) }
+  claim result.program == program and result.unit() == Unit.at_start(program)
+  claim every port in 0..port_count { result.head(port) is none and result.free(port) == 0 }
 
   var file = File {}, code = List<Decoded>()
-  for address, instruction in program { code.push(decode(instruction, address, wiring, edit file)) }
+  for address, instruction in program {
+    invariant is_decoded(program[..address], code) and has_constants(program[..address], file)
+    invariant every register in 0..register_count { file.slots[register] == 0 }
+
+    code.push(decode(instruction, address, wiring, edit file))
+  }
+
   selector = Selector(program.map(instruction => instruction.needs()))
-  Core { firings: List.filled(program.size, 0), code, file, selector }
+  Core { firings: List.filled(program.size, 0), code, file, selector, program: proof_only(program) }
 }
 
 pub fn Core.status(self) -> Status { @selector.status() }
@@ -28,6 +48,12 @@ pub fn Core.status(self) -> Status { @selector.status() }
 pub fn Core.registers(self) -> [Int] { @file.slots[..register_count] }
 
 pub inline fn Core.see_head(edit self, input: Port, head: Sample?) {
+  claim @unit() == (old self).unit()
+  claim every port in 0..port_count {
+    @head(port) == (if port == input { head } else { (old self).head(port) })
+      and @free(port) == (old self).free(port)
+  }
+
   if head is some(sample) {
     @file.slots[first_head + input] = sample.value
     @selector.see_tag(input, sample.tag)
@@ -37,25 +63,138 @@ pub inline fn Core.see_head(edit self, input: Port, head: Sample?) {
 }
 
 pub inline fn Core.see_room(edit self, output: Port, free: Reading) {
+  claim @unit() == (old self).unit()
+  claim every port in 0..port_count {
+    @free(port) == (if port == output { free } else { (old self).free(port) })
+      and @head(port) == (old self).head(port)
+  }
+
   @selector.see_room(output, free)
 }
 
-pub inline fn Core.pick(self) -> Address? { @selector.pick() }
+pub inline fn Core.pick(self) -> Address? {
+  claim result == @view().winner(@program)
+
+  proof readiness_agrees(self)
+  @selector.pick()
+}
 
 // Does all of an instruction except moving samples, and returns its result.
 pub inline fn Core.execute(edit self, address: Address) -> Int {
+  spec was = (old self).view()
+
+  claim address < @program.size
+  claim if was.can_read(@program[address].compute) {
+    result == was.result_of(@program[address].compute)
+  }
+
+  claim @unit() == (old self).unit().after(@program[address], address, result)
+  claim every port in 0..port_count {
+    @head(port) == (old self).head(port) and @free(port) == (old self).free(port)
+  }
+
   decoded = @code[address]
+  value = @compute(address)
   @firings[address] += 1
-  value = decoded.opcode.apply(@file.slots[decoded.a], @file.slots[decoded.b])
   @file.slots[decoded.destination] = value
   @bits = decoded.next_bits(@bits, value)
   @selector.see_bits(@bits)
+  spec instruction = @program[address]
+  spec next = was.unit.after(instruction, address, value)
+  prove decoded.writes(instruction.actions)
+  prove every bit: Bit { @unit().bits[bit] == next.bits[bit] }
+  prove every register: Register { @unit().registers[register] == next.registers[register] }
   value
 }
 
+inline fn Core.compute(self, address: Address) -> Int {
+  claim address < @program.size
+  claim if @view().can_read(@program[address].compute) {
+    result == @view().result_of(@program[address].compute)
+  }
+
+  decoded = @code[address]
+  (a, b) = (@file.slots[decoded.a], @file.slots[decoded.b])
+  spec operation = @program[address].compute
+  prove decoded.computes(@program[address], address)
+    and @file.has_constants(@program[address], address)
+  prove if @view().can_read(operation) { a == @view().read(operation.operands()[0]) }
+  prove if @view().can_read(operation) { b == @view().read(operation.operands()[1]) }
+  proof opcode_is_right(@view(), operation, a, b)
+  decoded.opcode.apply(a, b)
+}
+
 pub inline fn Core.tag(self, source: TagSource) -> Tag {
+  claim match source {
+    :fixed(tag) => result == tag
+    :of_input(input) => @head(Int(input))?.tag == result
+  }
+
   match source {
     :fixed(tag) => tag
     :of_input(input) => u8(@selector.tag(Int(input)))
   }
+}
+
+pub spec fn Core.unit(self) -> Unit {
+  Unit {
+    bits: range_list(0, bit_count).map(bit => has_bit(@bits, bit)),
+    registers: @file.slots[..register_count],
+    firings: @firings,
+  }
+}
+
+// What it was last told about its queues.
+pub spec fn Core.head(self, input: Port) -> Sample? {
+  tag = @selector.status().tags[input]
+  if tag == no_sample {
+    none
+  } else {
+    Sample { value: @file.slots[first_head + input], tag: u8(tag) }
+  }
+}
+
+pub spec fn Core.free(self, output: Port) -> Int { @selector.status().free[output] }
+
+pub spec fn Core.view(self) -> View {
+  View {
+    unit: @unit(),
+    heads: [@head(0), @head(1), @head(2), @head(3)],
+    free: [@free(0), @free(1), @free(2), @free(3)],
+  }
+}
+
+spec fn is_decoded(program: [Instruction], code: [Decoded]) -> Bool {
+  code.size == program.size
+    and program.size <= max_instructions
+    and every address, instruction in program {
+      code[address].computes(instruction, address) and code[address].writes(instruction.actions)
+    }
+}
+
+spec fn has_constants(program: [Instruction], file: File) -> Bool {
+  program.size <= max_instructions
+    and every address, instruction in program { file.has_constants(instruction, address) }
+}
+
+spec fn are_needs(program: [Instruction], needs: [List<Condition>]) -> Bool {
+  needs.size == program.size and every address, instruction in program {
+    every condition: Condition {
+      needs[address].has(condition) == instruction.demands(condition)
+    }
+  }
+}
+
+pub proof fn status_agrees(core: Core) {
+  claim every condition: Condition {
+    core.status().meets(condition) == core.view().holds(condition)
+  }
+}
+
+proof fn readiness_agrees(core: Core) {
+  claim every address, instruction in core.program {
+    is_ready(core.selector.needs[address], core.status()) == core.view().is_ready(instruction)
+  }
+
+  status_agrees(core)
 }

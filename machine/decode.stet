@@ -2,8 +2,10 @@
 
 import ./design { Wiring }
 import ./instruction {
-  Input, Instruction, Operand, Operation, Output, Tag, port_count, register_count,
+  Action, Bit, Input, Instruction, Operand, Operation, Output, Register, Tag, port_count,
+  register_count,
 }
+import ./meaning { View }
 import ./selector { Address }
 
 // The registers, the inputs' first values and each instruction's two constants share one array, so
@@ -40,6 +42,15 @@ pub fn decode(
   wiring: Wiring,
   edit file: File,
 ) -> Decoded {
+  proved require wiring.can_run(instruction)
+  claim result.computes(instruction, address) and result.writes(instruction.actions)
+  claim file.has_constants(instruction, address)
+  claim every slot in 0..256 {
+    if slot != constant_slot(address, 0) and slot != constant_slot(address, 1) {
+      file.slots[slot] == (old file).slots[slot]
+    }
+  }
+
   [a, b] = instruction.compute.operands()
   var decoded = Decoded {
     opcode: opcode_of(instruction.compute),
@@ -47,20 +58,29 @@ pub fn decode(
     b: file.slot_of(b, u8(first_constant + 2 * address + 1)),
   }
 
-  for action in instruction.actions {
+  for at, action in instruction.actions {
+    invariant decoded.computes(instruction, address) and decoded.writes(instruction.actions[..at])
+
     match action {
       :store(register) => decoded.destination = u8(register)
-      :test(bit) => decoded.tested |= u16(1) << bit
-      :set(bit) => decoded.set |= u16(1) << bit
-      :clear(bit) => decoded.written |= u16(1) << bit
+      :test(bit) => (decoded.tested, decoded.written) =
+        (with_bit(decoded.tested, bit), with_bit(decoded.written, bit))
+      :set(bit) => (decoded.set, decoded.written) =
+        (with_bit(decoded.set, bit), with_bit(decoded.written, bit))
+      :clear(bit) => decoded.written = with_bit(decoded.written, bit)
       :consume(input) | :discard(input) => decoded.removals.push(wiring.inputs[Int(input)])
       :send(output, tag) => decoded.add_send(wiring, output, :fixed(tag))
       :relay(input, output) => decoded.add_send(wiring, output, :of_input(input))
     }
   }
 
-  decoded.written |= decoded.set | decoded.tested
   decoded
+}
+
+fn with_bit(mask: u16, bit: Bit) -> u16 {
+  claim every b in 0..16 { has_bit(result, b) == (has_bit(mask, b) or b == bit) } by bits
+
+  mask | (u16(1) << bit)
 }
 
 fn File.slot_of(edit self, operand: Operand, spare_slot: u8) -> u8 {
@@ -79,6 +99,13 @@ fn Decoded.add_send(edit self, wiring: Wiring, output: Output, tag: TagSource) {
 }
 
 pub inline fn Decoded.next_bits(self, bits: u16, value: Int) -> u16 {
+  claim every b in 0..16 {
+    has_bit(result, b)
+      == ((has_bit(bits, b) and not has_bit(@written, b))
+        or has_bit(@set, b)
+        or (has_bit(@tested, b) and value != 0))
+  }
+
   (bits & ~@written) | @set | (@tested * u16(value != 0))
 }
 
@@ -129,5 +156,50 @@ pub inline fn Opcode.apply(self, a: Int, b: Int) -> Int {
     :equal => Int(a == b)
     :less => Int(a < b)
     :at_most => Int(a <= b)
+  }
+}
+
+spec fn constant_slot(address: Address, operand: Int) -> Int {
+  first_constant + 2 * address + operand
+}
+
+spec fn slot_for(operand: Operand, spare_slot: Int) -> Int {
+  match operand {
+    :register(register) => register
+    :head(input) => first_head + Int(input)
+    :constant(_) => spare_slot
+  }
+}
+
+pub spec fn File.has_constants(self, instruction: Instruction, address: Address) -> Bool {
+  [a, b] = instruction.compute.operands()
+  (if a is :constant(value) { @slots[constant_slot(address, 0)] == value })
+    and (if b is :constant(value) { @slots[constant_slot(address, 1)] == value })
+}
+
+pub spec fn Decoded.computes(self, instruction: Instruction, address: Address) -> Bool {
+  [a, b] = instruction.compute.operands()
+  @opcode == opcode_of(instruction.compute)
+    and @a == slot_for(a, constant_slot(address, 0))
+    and @b == slot_for(b, constant_slot(address, 1))
+}
+
+// It changes the register and the bits that these actions do.
+pub spec fn Decoded.writes(self, actions: [Action]) -> Bool {
+  (@destination < register_count or @destination == unread_slot)
+    and (every register: Register { (@destination == register) == actions.has(:store(register)) })
+    and every bit: Bit {
+      has_bit(@set, bit) == actions.has(:set(bit))
+        and has_bit(@tested, bit) == actions.has(:test(bit))
+        and has_bit(@written, bit)
+          == (actions.has(:set(bit)) or actions.has(:test(bit)) or actions.has(:clear(bit)))
+    }
+}
+
+pub proof fn opcode_is_right(view: View, operation: Operation, a: Int, b: Int) {
+  claim if a == view.read(operation.operands()[0]) and b == view.read(operation.operands()[1]) {
+    opcode_of(operation).apply(a, b) == view.result_of(operation)
+  } by {
+    cases operation
   }
 }

@@ -84,6 +84,9 @@ pub type Design {
   claim has_unique_processors(@processors)
   claim @wiring.size == @processors.size
   claim every at, processor in @processors { @wiring[at].is_for(processor, @queues) }
+  claim every at, processor in @processors {
+    every instruction in processor.program { @wiring[at].can_run(instruction) }
+  }
   claim has_right_ends(@wiring, @queues)
 
 pub fn Design.new(processors: [Processor], queues: [Queue]) -> Design fails DesignError {
@@ -104,6 +107,12 @@ pub fn Design.new(processors: [Processor], queues: [Queue]) -> Design fails Desi
 
   proof counts_agree(processors, wiring, queues)
   check_ends(wiring, queues)
+  prove every at, processor in processors {
+    every instruction in processor.program { wiring[at].can_run(instruction) }
+  } by {
+    sound_can_run(wiring[at], processor, queues)
+  }
+
   Design { processors, queues, wiring, directory }
 }
 

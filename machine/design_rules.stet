@@ -70,6 +70,14 @@ pub spec fn Wiring.is_for(self, processor: Processor, queues: [Queue]) -> Bool {
     }
 }
 
+// The part of being sound that firing relies on.
+pub spec fn Wiring.can_run(self, instruction: Instruction) -> Bool {
+  instruction.has_no_clash() and every action in instruction.actions {
+    (if action is :consume(input) | :discard(input) { Int(input) < @inputs.size })
+      and (if action is :send(output, _) | :relay(_, output) { Int(output) < @outputs.size })
+  }
+}
+
 spec fn are_named(ports: [Size], names: [Text], queues: [Queue]) -> Bool {
   ports.size == names.size
     and every port, queue in ports { queue < queues.size and queues[queue].name() == names[port] }
@@ -112,5 +120,17 @@ proof fn count_by_name(ports: [Size], names: [Text], queues: [Queue]) {
   require has_unique_queues(queues), are_named(ports, names, queues)
   claim every at, queue in queues {
     ports.count(it => it == at) == names.count(name => name == queue.name())
+  }
+}
+
+proof fn sound_can_run(wiring: Wiring, processor: Processor, queues: [Queue]) {
+  require wiring.is_for(processor, queues)
+  claim every instruction in processor.program { wiring.can_run(instruction) } by {
+    prove every action in instruction.actions {
+      (if action is :consume(input) | :discard(input) { instruction.demands(:sample(input)) })
+        and (if action is :send(output, _) | :relay(_, output) {
+          instruction.demands(:room(output, 1))
+        })
+    }
   }
 }

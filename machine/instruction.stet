@@ -116,6 +116,34 @@ pub spec fn Operation.reads(self, input: Input) -> Bool {
   }
 }
 
+pub spec fn Instruction.stores(self, register: Int) -> Bool {
+  @actions.any(action => action is :store(n) and n == register)
+}
+
+pub spec fn Instruction.sets(self, bit: Int) -> Bool {
+  @actions.any(action => action is :set(n) and n == bit)
+}
+
+pub spec fn Instruction.clears(self, bit: Int) -> Bool {
+  @actions.any(action => action is :clear(n) and n == bit)
+}
+
+pub spec fn Instruction.tests(self, bit: Int) -> Bool {
+  @actions.any(action => action is :test(n) and n == bit)
+}
+
+pub spec fn Instruction.removes(self, port: Int) -> Bool {
+  @actions.any(action => action.removes(port))
+}
+
+pub spec fn Action.removes(self, port: Int) -> Bool {
+  self is :consume(input) | :discard(input) and Int(input) == port
+}
+
+pub spec fn Action.sends_to(self, port: Int) -> Bool {
+  self is :send(output, _) | :relay(_, output) and Int(output) == port
+}
+
 // Every operation runs on two operands. A shift's count is the second, and `value` ignores it.
 pub fn Operation.operands(self) -> [Operand; 2] {
   claim every input: Input {

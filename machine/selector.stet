@@ -105,7 +105,10 @@ fn Table.new(needs: [List<Condition>], position: Position, reading: Reading) -> 
   table
 }
 
-pub type Selector { tables: [Table; table_count], needs: ProofOnly<List<List<Condition>>> }
+pub type Selector {
+  tables: [Table; table_count],
+  pub readonly needs: ProofOnly<List<List<Condition>>>,
+}
   claim @needs.size <= max_instructions
   claim every position in 0..table_count { @tables[position].is_for(@needs, position) }
   claim @tables[low_bits].reading < 256 and @tables[high_bits].reading < 256
@@ -246,7 +249,7 @@ proof fn tables_agree(selector: Selector, a: Address) {
   }
 }
 
-spec fn is_ready(conditions: [Condition], status: Status) -> Bool {
+pub spec fn is_ready(conditions: [Condition], status: Status) -> Bool {
   every condition in conditions { status.meets(condition) }
 }
 
