@@ -28,8 +28,7 @@ pub type Core {
 pub fn Core.new(program: [Instruction], wiring: Wiring) -> Core {
   require program.size <= max_instructions
   proved require every instruction in program { wiring.can_run(instruction) }
-  claim result.program == program and result.unit() == Unit.at_start(program)
-  claim every port in 0..port_count { result.head(port) is none and result.free(port) == 0 }
+  claim result.is_new(program)
 
   var file = File {}, code = List<Decoded>()
   for address, instruction in program {
@@ -137,6 +136,8 @@ pub inline fn Core.tag(self, source: TagSource) -> Tag {
 }
 
 pub spec fn Core.unit(self) -> Unit {
+  opaque
+
   Unit {
     bits: range_list(0, bit_count).map(bit => has_bit(@bits, bit)),
     registers: @file.slots[..register_count],
@@ -146,6 +147,8 @@ pub spec fn Core.unit(self) -> Unit {
 
 // What it was last told about its queues.
 pub spec fn Core.head(self, input: Port) -> Sample? {
+  opaque
+
   tag = @selector.status().tags[input]
   if tag == no_sample {
     none
@@ -154,7 +157,11 @@ pub spec fn Core.head(self, input: Port) -> Sample? {
   }
 }
 
-pub spec fn Core.free(self, output: Port) -> Int { @selector.status().free[output] }
+pub spec fn Core.free(self, output: Port) -> Int {
+  opaque
+
+  @selector.status().free[output]
+}
 
 pub spec fn Core.view(self) -> View {
   View {
@@ -162,6 +169,12 @@ pub spec fn Core.view(self) -> View {
     heads: [@head(0), @head(1), @head(2), @head(3)],
     free: [@free(0), @free(1), @free(2), @free(3)],
   }
+}
+
+pub spec fn Core.is_new(self, program: [Instruction]) -> Bool {
+  @program == program
+    and @unit() == Unit.at_start(program)
+    and every port in 0..port_count { @head(port) is none and @free(port) == 0 }
 }
 
 spec fn is_decoded(program: [Instruction], code: [Decoded]) -> Bool {

@@ -3,7 +3,7 @@
 part design_rules
 
 import ./instruction { Flaw, Instruction, port_count }
-import ./selector { max_instructions }
+import ./selector { Port, max_instructions }
 
 pub data Processor {
   name: Text,
@@ -73,6 +73,9 @@ pub type Ports = List<Size> where it.size <= port_count
 
 pub data Wiring { inputs: Ports, outputs: Ports }
 
+// One end of a queue: a processor's position, and one of its inputs or outputs.
+pub data End { core: Size, port: Port }
+
 // A design that has passed its checks. The wiring is in the same order as the processors.
 pub type Design {
   pub readonly processors: List<Processor>,
@@ -88,6 +91,7 @@ pub type Design {
     every instruction in processor.program { @wiring[at].can_run(instruction) }
   }
   claim has_right_ends(@wiring, @queues)
+  claim has_single_ends(@wiring)
 
 pub fn Design.new(processors: [Processor], queues: [Queue]) -> Design fails DesignError {
   claim succeeds == is_valid(processors, queues)
@@ -113,6 +117,7 @@ pub fn Design.new(processors: [Processor], queues: [Queue]) -> Design fails Desi
     sound_can_run(wiring[at], processor, queues)
   }
 
+  proof ends_are_single(wiring, queues)
   Design { processors, queues, wiring, directory }
 }
 

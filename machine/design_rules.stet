@@ -98,6 +98,94 @@ spec fn writer_count(wiring: [Wiring], queue: Int) -> Int {
   wiring.sum(ports => ports.outputs.count(it => it == queue))
 }
 
+// These are none for an end that's the caller's.
+pub spec fn reader_of(wiring: [Wiring], queue: Int) -> End? {
+  opaque
+
+  claim if result is some(end) {
+    end.core < wiring.size and wiring[end.core].inputs.get(end.port) == queue
+  }
+
+  core = try wiring.find_where(ports => ports.inputs.any(it => it == queue))
+  End { core: try Size.of(core), port: try wiring[core].inputs.find_where(it => it == queue) }
+}
+
+pub spec fn writer_of(wiring: [Wiring], queue: Int) -> End? {
+  opaque
+
+  claim if result is some(end) {
+    end.core < wiring.size and wiring[end.core].outputs.get(end.port) == queue
+  }
+
+  core = try wiring.find_where(ports => ports.outputs.any(it => it == queue))
+  End { core: try Size.of(core), port: try wiring[core].outputs.find_where(it => it == queue) }
+}
+
+// Each port is the only reader, or the only writer, of its queue.
+spec fn has_single_ends(wiring: [Wiring]) -> Bool {
+  every core, ports in wiring {
+    (every port, queue in ports.inputs { reader_of(wiring, queue) == End { core, port } })
+      and every port, queue in ports.outputs { writer_of(wiring, queue) == End { core, port } }
+  }
+}
+
+proof fn ends_are_single(wiring: [Wiring], queues: [Queue]) {
+  require has_right_ends(wiring, queues)
+  require every ports in wiring {
+    every queue in ports.inputs + ports.outputs { queue < queues.size }
+  }
+
+  claim has_single_ends(wiring)
+
+  prove every core, ports in wiring {
+    every port, queue in ports.inputs { reader_of(wiring, queue) == End { core, port } }
+  } by {
+    only_reader(wiring, core, port)
+  }
+
+  prove every core, ports in wiring {
+    every port, queue in ports.outputs { writer_of(wiring, queue) == End { core, port } }
+  } by {
+    only_writer(wiring, core, port)
+  }
+}
+
+proof fn only_reader(wiring: [Wiring], core: Size, port: Port) {
+  require core < wiring.size and port < wiring[core].inputs.size
+
+  spec queue = wiring[core].inputs[port]
+
+  require reader_count(wiring, queue) <= 1
+
+  claim reader_of(wiring, queue) == End { core, port }
+
+  unfold reader_of(wiring, queue)
+  prove reader_count(wiring, queue)
+    == reader_count(wiring[..core], queue)
+      + wiring[core].inputs.count(it => it == queue)
+      + reader_count(wiring[core + 1..], queue)
+  prove reader_count(wiring[..core], queue) == 0
+  prove wiring[core].inputs[..port].count(it => it == queue) == 0
+}
+
+proof fn only_writer(wiring: [Wiring], core: Size, port: Port) {
+  require core < wiring.size and port < wiring[core].outputs.size
+
+  spec queue = wiring[core].outputs[port]
+
+  require writer_count(wiring, queue) <= 1
+
+  claim writer_of(wiring, queue) == End { core, port }
+
+  unfold writer_of(wiring, queue)
+  prove writer_count(wiring, queue)
+    == writer_count(wiring[..core], queue)
+      + wiring[core].outputs.count(it => it == queue)
+      + writer_count(wiring[core + 1..], queue)
+  prove writer_count(wiring[..core], queue) == 0
+  prove wiring[core].outputs[..port].count(it => it == queue) == 0
+}
+
 // Counting a queue's ends by its position or by its name comes to the same.
 proof fn counts_agree(processors: [Processor], wiring: [Wiring], queues: [Queue]) {
   require has_unique_queues(queues), wiring.size == processors.size

@@ -11,6 +11,7 @@ pub type Network {
   by_caller: List<Ledger>,       // What has been supplied to each queue, or collected from it.
   pub readonly cycles: Int = 0,  // This counts the cycles in which something fired.
 }
+  claim identical(@engine.design, @design)
 
 pub type Stop =
   | stalled        // Nothing can fire, until the caller supplies or collects.
