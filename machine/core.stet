@@ -17,7 +17,9 @@ pub type Core {
   file: File,
   selector: Selector,
   pub readonly program: ProofOnly<List<Instruction>>,
+  pub readonly wiring: ProofOnly<Wiring>,
 }
+  claim are_routed(@program, @wiring, @code)
   claim @code.size == @program.size
     and @firings.size == @program.size
     and @selector.needs.size == @program.size
@@ -28,18 +30,27 @@ pub type Core {
 pub fn Core.new(program: [Instruction], wiring: Wiring) -> Core {
   require program.size <= max_instructions
   proved require every instruction in program { wiring.can_run(instruction) }
-  claim result.is_new(program)
+  proved require wiring.has_no_repeats()
+  claim result.is_new(program, wiring)
 
   var file = File {}, code = List<Decoded>()
   for address, instruction in program {
     invariant is_decoded(program[..address], code) and has_constants(program[..address], file)
+    invariant are_routed(program[..address], wiring, code)
     invariant every register in 0..register_count { file.slots[register] == 0 }
 
     code.push(decode(instruction, address, wiring, edit file))
   }
 
   selector = Selector(program.map(instruction => instruction.needs()))
-  Core { firings: List.filled(program.size, 0), code, file, selector, program: proof_only(program) }
+  Core {
+    firings: List.filled(program.size, 0),
+    code,
+    file,
+    selector,
+    program: proof_only(program),
+    wiring: proof_only(wiring),
+  }
 }
 
 pub fn Core.status(self) -> Status { @selector.status() }
@@ -171,8 +182,9 @@ pub spec fn Core.view(self) -> View {
   }
 }
 
-pub spec fn Core.is_new(self, program: [Instruction]) -> Bool {
+pub spec fn Core.is_new(self, program: [Instruction], wiring: Wiring) -> Bool {
   @program == program
+    and @wiring == wiring
     and @unit() == Unit.at_start(program)
     and every port in 0..port_count { @head(port) is none and @free(port) == 0 }
 }
@@ -183,6 +195,13 @@ spec fn is_decoded(program: [Instruction], code: [Decoded]) -> Bool {
     and every address, instruction in program {
       code[address].computes(instruction, address) and code[address].writes(instruction.actions)
     }
+}
+
+spec fn are_routed(program: [Instruction], wiring: Wiring, code: [Decoded]) -> Bool {
+  code.size == program.size and every address, instruction in program {
+    code[address].removes(instruction.actions, wiring)
+      and code[address].sends_as(instruction.actions, wiring)
+  }
 }
 
 spec fn has_constants(program: [Instruction], file: File) -> Bool {

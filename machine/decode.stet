@@ -42,7 +42,8 @@ pub fn decode(
   wiring: Wiring,
   edit file: File,
 ) -> Decoded {
-  proved require wiring.can_run(instruction)
+  proved require wiring.can_run(instruction) and wiring.has_no_repeats()
+  claim result.removes(instruction.actions, wiring) and result.sends_as(instruction.actions, wiring)
   claim result.computes(instruction, address) and result.writes(instruction.actions)
   claim file.has_constants(instruction, address)
   claim every slot in 0..256 {
@@ -60,6 +61,8 @@ pub fn decode(
 
   for at, action in instruction.actions {
     invariant decoded.computes(instruction, address) and decoded.writes(instruction.actions[..at])
+    invariant decoded.removes(instruction.actions[..at], wiring)
+    invariant decoded.sends_as(instruction.actions[..at], wiring)
 
     match action {
       :store(register) => decoded.destination = u8(register)
@@ -194,6 +197,41 @@ pub spec fn Decoded.writes(self, actions: [Action]) -> Bool {
         and has_bit(@written, bit)
           == (actions.has(:set(bit)) or actions.has(:test(bit)) or actions.has(:clear(bit)))
     }
+}
+
+// It lists the queue of each input that these actions remove from, once, and no other.
+pub spec fn Decoded.removes(self, actions: [Action], wiring: Wiring) -> Bool {
+  (every queue in @removals { wiring.inputs.has(queue) })
+    and (every port, queue in wiring.inputs {
+      @removals.has(queue) == actions.any(action => action.removes(port))
+    })
+    and every j in 0..@removals.size {
+      every i in 0..j { @removals[i] != @removals[j] }
+    }
+}
+
+// The same for the outputs that they send to, each with its tag.
+pub spec fn Decoded.sends_as(self, actions: [Action], wiring: Wiring) -> Bool {
+  (every send in @sends {
+    any action in actions { send_of(action, wiring) == send }
+  })
+    and (every action in actions {
+      if send_of(action, wiring) is some(send) { @sends.has(send) }
+    })
+    and every j in 0..@sends.size {
+      every i in 0..j { @sends[i].queue != @sends[j].queue }
+    }
+}
+
+pub spec fn send_of(action: Action, wiring: Wiring) -> Send? {
+  match action {
+    :send(output, tag) => Send { queue: try wiring.outputs.get(Int(output)), tag: :fixed(tag) }
+    :relay(input, output) => Send {
+      queue: try wiring.outputs.get(Int(output)),
+      tag: :of_input(input),
+    }
+    else => none
+  }
 }
 
 pub proof fn opcode_is_right(view: View, operation: Operation, a: Int, b: Int) {

@@ -78,6 +78,15 @@ pub spec fn Wiring.can_run(self, instruction: Instruction) -> Bool {
   }
 }
 
+pub spec fn Wiring.has_no_repeats(self) -> Bool {
+  (every j in 0..@inputs.size {
+    every i in 0..j { @inputs[i] != @inputs[j] }
+  })
+    and every j in 0..@outputs.size {
+      every i in 0..j { @outputs[i] != @outputs[j] }
+    }
+}
+
 spec fn are_named(ports: [Size], names: [Text], queues: [Queue]) -> Bool {
   ports.size == names.size
     and every port, queue in ports { queue < queues.size and queues[queue].name() == names[port] }

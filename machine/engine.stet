@@ -5,9 +5,13 @@
 // when the cycle began. Since a queue has one reader and one writer, no other core can take those
 // away, and so the order of the cores can't matter in either phase.
 
+part engine_proofs
+
 import ./core { Core }
+import ./decode { send_of }
 import ./design { Design, End, reader_of, writer_of }
-import ./instruction { Sample, max_slots, port_count }
+import ./instruction { Input, Instruction, Sample, max_slots, port_count }
+import ./meaning { State, Stream, Unit, View, removes_what_is_there, removes_what_it_sees }
 import ./selector { Address, Port, Reading }
 
 // An end is none if it's the caller's.
@@ -16,7 +20,9 @@ type Fifo {
   capacity: Int,
   reader: End? = none,
   writer: End? = none,
+  gone: ProofOnly<List<Sample>> = proof_only([]),  // Every sample that has left, oldest first.
 }
+  claim @samples.size <= @capacity
 
 // No trigger can ask for more than max_slots, so any more room looks the same to it.
 inline fn Fifo.room(self) -> Reading { u16(min(@capacity - @samples.size, max_slots)) }
@@ -58,12 +64,14 @@ pub type Engine {
   claim are_linked(@design, @cores, @fifos)
 
 pub fn Engine.new(design: Design) -> Engine {
-  claim identical(result.design, design)
+  claim identical(result.design, design) and result.state() == State.at_start(design)
 
   var cores = List<Core>(), fifos = design.queues.map(queue => Fifo { capacity: queue.capacity() })
   for core, wiring in design.wiring {
-    invariant cores.size == core
-      and every at in 0..core { cores[at].is_new(design.processors[at].program) }
+    invariant cores.size == core and every at in 0..core {
+      cores[at].is_new(design.processors[at].program, design.wiring[at])
+    }
+
     invariant are_wired_up_to(design, fifos, core, 0, 0)
 
     cores.push(Core(design.processors[core].program, wiring))
@@ -82,6 +90,10 @@ pub fn Engine.new(design: Design) -> Engine {
 
   for done, fifo in fifos {
     invariant are_wired(design, cores, fifos)
+    invariant every at, core in cores {
+      core.unit() == Unit.at_start(design.processors[at].program)
+    }
+
     invariant every at, core in cores {
       every port in 0..port_count {
         core.head(port) is none
@@ -102,6 +114,7 @@ pub fn Engine.new(design: Design) -> Engine {
 
 pub fn Engine.supply(edit self, source: Size, samples: [Sample]) {
   proved require source < @design.queues.size and @design.queues[source] is :source(_)
+  claim @state() == (old self).state().supplied(source, samples)
 
   edit fifo = @fifos[source]
   for sample in samples { fifo.samples.push_back(sample) }
@@ -110,66 +123,193 @@ pub fn Engine.supply(edit self, source: Size, samples: [Sample]) {
 
 pub fn Engine.collect(edit self, sink: Size) -> List<Sample> {
   proved require sink < @design.queues.size and @design.queues[sink].is_sink()
+  claim result == (old self).state().streams[sink].waiting
+  claim @state() == (old self).state().collected(sink)
 
   edit fifo = @fifos[sink]
   samples = replace(edit fifo.samples, Deque()).into_list()
+  fifo.gone = proof_only(fifo.gone + samples)
   fifo.tell_writer(edit @cores)
   samples
 }
 
 pub fn Engine.waiting(self, queue: Size) -> Size { @fifos[queue].samples.size }
 
-pub fn Engine.is_stalled(self) -> Bool { @cores.all(core => core.pick() is none) }
+pub fn Engine.is_stalled(self) -> Bool {
+  claim result == @state().is_stalled(@design)
+
+  proof views_agree(@design, @cores, @fifos)
+  @cores.all(core => core.pick() is none)
+}
 
 data Choice { core: Size, address: Address }
 
 // Runs until nothing is ready, or for max_cycles. Returns the number of cycles that it ran.
 pub fn Engine.run(edit self, max_cycles: Int) -> Int {
+  spec start = (old self).state()
+
+  proved require max_cycles >= 0
+  claim 0 <= result <= max_cycles and @state() == start.after(@design, result)
+  claim every cycle in 0..result { not start.after(@design, cycle).is_stalled(@design) }
+  claim result == max_cycles or @state().is_stalled(@design)
+
   var choices = List.filled(@cores.size, Choice { core: 0, address: 0 })
   for cycle in 0..max_cycles {
-    invariant are_linked(@design, @cores, @fifos)
+    invariant are_linked(@design, @cores, @fifos) and choices.size == @cores.size
+    invariant state_of(@cores, @fifos) == start.after(@design, cycle)
+    invariant every earlier in 0..cycle { not start.after(@design, earlier).is_stalled(@design) }
 
-    // Whether a core is ready is hard to predict, so a choice is always written, and only counted
-    // if it's real.
-    var count = 0
-    for at, core in @cores {
-      address = core.pick()
-      choices[count] = Choice { core: at, address: address else 0 }
-      count += Int(address is not none)
-    }
-
+    count = choose(@cores, edit choices)
+    proof choices_are_winners(@design, @cores, @fifos, choices[..count])
     if count == 0 { return cycle }
-    for choice in choices[..count] { fire(edit @cores, edit @fifos, choice, @design) }
+    fire_all(edit @cores, edit @fifos, choices[..count], @design)
   }
 
   max_cycles
 }
 
-inline fn fire(edit cores: [Core], edit fifos: [Fifo], choice: Choice, design: ProofOnly<Design>) {
-  proved require are_linked(design, cores, fifos)
-  claim are_linked(design, cores, fifos)
+// Lists what the cores that are ready have picked, and returns how many those are.
+inline fn choose(cores: [Core], edit choices: [Choice]) -> Size {
+  proved require choices.size == cores.size
+  claim result <= choices.size and are_picked(choices[..result], cores)
 
-  Choice { core, address } = choice
-  value = cores[core].execute(address)
+  // Whether a core is ready is hard to predict, so a choice is always written, and only counted if
+  // it's real.
+  var count = 0
+  for at, core in cores {
+    invariant count <= at and are_picked(choices[..count], cores[..at])
 
-  // The sends come first, since a removal replaces the tag that a relay copies.
-  for at in 0..cores[core].code[address].sends.size {
-    invariant are_linked(design, cores, fifos)
-
-    send = cores[core].code[address].sends[at]
-    push(
-      edit cores,
-      edit fifos,
-      send.queue,
-      Sample { value, tag: cores[core].tag(send.tag) },
-      design,
-    )
+    address = core.pick()
+    choices[count] = Choice { core: at, address: address else 0 }
+    count += Int(address is not none)
   }
 
-  for at in 0..cores[core].code[address].removals.size {
-    invariant are_linked(design, cores, fifos)
+  count
+}
 
-    pop(edit cores, edit fifos, cores[core].code[address].removals[at], design)
+// The choices may be in any order.
+inline fn fire_all(
+  edit cores: [Core],
+  edit fifos: [Fifo],
+  choices: [Choice],
+  design: ProofOnly<Design>,
+) {
+  spec start = state_of(old cores, old fifos)
+
+  proved require are_linked(design, cores, fifos)
+    and are_winners(choices, design, state_of(cores, fifos))
+  claim are_linked(design, cores, fifos) and state_of(cores, fifos) == start.next(design)
+
+  proof nothing_has_fired(design, start)
+  for at, choice in choices {
+    invariant are_linked(design, cores, fifos)
+    invariant is_partway(state_of(cores, fifos), design, start, choices[..at])
+
+    spec before = state_of(cores, fifos)
+    spec view = start.view(design, choice.core)
+    proof view_still_holds(before, design, start, choices[..at], choice)
+    proof views_agree(design, cores, fifos)
+    fire(edit cores, edit fifos, choice, design, proof_only(view))
+    proof one_more_has_fired(before, state_of(cores, fifos), design, start, choices[..at], choice)
+    prove choices[..at + 1] == choices[..at] + [choice]
+  }
+
+  proof all_have_fired(state_of(cores, fifos), design, start, choices)
+}
+
+// The view is what the core saw when the cycle began.
+inline fn fire(
+  edit cores: [Core],
+  edit fifos: [Fifo],
+  choice: Choice,
+  design: ProofOnly<Design>,
+  view: ProofOnly<View>,
+) {
+  proved require are_linked(design, cores, fifos) and is_chosen(choice, design, view)
+  proved require cores[choice.core].unit() == view.unit
+    and still_has(cores[choice.core].view(), view)
+  claim are_linked(design, cores, fifos)
+  claim is_firing(state_of(old cores, old fifos), state_of(cores, fifos), design, choice, view)
+
+  proof same_result(cores[choice.core].view(), view, instruction_of(choice, design))
+  value = cores[choice.core].execute(choice.address)
+
+  // The sends come first, since a removal replaces the tag that a relay copies.
+  send_all(edit cores, edit fifos, choice, value, design, view)
+  remove_all(edit cores, edit fifos, choice, design, view)
+}
+
+inline fn send_all(
+  edit cores: [Core],
+  edit fifos: [Fifo],
+  choice: Choice,
+  value: Int,
+  design: ProofOnly<Design>,
+  view: ProofOnly<View>,
+) {
+  proved require are_linked(design, cores, fifos) and is_chosen(choice, design, view)
+  proved require still_has(cores[choice.core].view(), view)
+  proved require value == view.result_of(instruction_of(choice, design).compute)
+  claim are_linked(design, cores, fifos) and are_same_but_for_queues(cores, old cores)
+  claim has_heads(cores[choice.core].view(), view)
+  claim every queue, fifo in fifos {
+    fifo.stream() == (old fifos)[queue].stream().after(false, sent_to(queue, design, choice, view))
+  }
+
+  Choice { core, address } = choice
+  spec sends = cores[core].code[address].sends
+  proof sends_are_right(design, cores, fifos, choice, value, view)
+  for at in 0..cores[core].code[address].sends.size {
+    invariant are_linked(design, cores, fifos) and are_same_but_for_queues(cores, old cores)
+    invariant has_heads(cores[core].view(), view)
+    invariant every queue, fifo in fifos {
+      fifo.stream()
+        == if sends[..at].any(send => send.queue == queue) {
+          (old fifos)[queue].stream().after(false, sent_to(queue, design, choice, view))
+        } else {
+          (old fifos)[queue].stream()
+        }
+    }
+
+    send = cores[core].code[address].sends[at]
+    sample = Sample { value, tag: cores[core].tag(send.tag) }
+    prove send == sends[at] and sent_to(send.queue, design, choice, view) == sample
+    prove fifos[send.queue].stream() == (old fifos)[send.queue].stream()
+    push(edit cores, edit fifos, send.queue, sample, design)
+  }
+}
+
+inline fn remove_all(
+  edit cores: [Core],
+  edit fifos: [Fifo],
+  choice: Choice,
+  design: ProofOnly<Design>,
+  view: ProofOnly<View>,
+) {
+  proved require are_linked(design, cores, fifos) and is_chosen(choice, design, view)
+  proved require has_heads(cores[choice.core].view(), view)
+  claim are_linked(design, cores, fifos) and are_same_but_for_queues(cores, old cores)
+  claim every queue, fifo in fifos {
+    fifo.stream() == (old fifos)[queue].stream().after(removes_from(queue, design, choice), none)
+  }
+
+  Choice { core, address } = choice
+  spec removals = cores[core].code[address].removals
+  proof removals_are_right(design, cores, fifos, choice, view)
+  for at in 0..cores[core].code[address].removals.size {
+    invariant are_linked(design, cores, fifos) and are_same_but_for_queues(cores, old cores)
+    invariant every queue, fifo in fifos {
+      fifo.stream()
+        == if removals[..at].has(queue) {
+          (old fifos)[queue].stream().after(true, none)
+        } else {
+          (old fifos)[queue].stream()
+        }
+    }
+
+    queue = cores[core].code[address].removals[at]
+    prove queue == removals[at] and fifos[queue].stream() == (old fifos)[queue].stream()
+    pop(edit cores, edit fifos, queue, design)
   }
 }
 
@@ -181,7 +321,12 @@ inline fn push(
   design: ProofOnly<Design>,
 ) {
   proved require are_linked(design, cores, fifos)
-  claim are_linked(design, cores, fifos)
+  proved require queue < fifos.size
+    and fifos[queue].stream().waiting.size < design.queues[queue].capacity()
+  claim are_linked(design, cores, fifos) and are_same_but_for_queues(cores, old cores)
+  claim every at, core in cores { has_heads(core.view(), (old cores)[at].view()) }
+  claim fifos[queue].stream() == (old fifos)[queue].stream().after(false, sample)
+  claim every at, fifo in fifos { at == queue or fifo.stream() == (old fifos)[at].stream() }
 
   edit fifo = fifos[queue]
   fifo.samples.push_back(sample)
@@ -191,76 +336,14 @@ inline fn push(
 
 inline fn pop(edit cores: [Core], edit fifos: [Fifo], queue: Size, design: ProofOnly<Design>) {
   proved require are_linked(design, cores, fifos)
-  claim are_linked(design, cores, fifos)
+  proved require queue < fifos.size and fifos[queue].stream().waiting.size > 0
+  claim are_linked(design, cores, fifos) and are_same_but_for_queues(cores, old cores)
+  claim fifos[queue].stream() == (old fifos)[queue].stream().after(true, none)
+  claim every at, fifo in fifos { at == queue or fifo.stream() == (old fifos)[at].stream() }
 
   edit fifo = fifos[queue]
-  _ = fifo.samples.pop_front() else panic("an instruction needs each sample that it removes")
+  sample = fifo.samples.pop_front() else panic("an instruction needs each sample that it removes")
+  fifo.gone = proof_only(fifo.gone + [sample])
   fifo.tell_reader(edit cores)
   fifo.tell_writer(edit cores)
-}
-
-// The cores and the fifos are the design's, and each core knows what its queues really hold.
-spec fn are_linked(design: Design, cores: [Core], fifos: [Fifo]) -> Bool {
-  are_wired(design, cores, fifos) and every at, core in cores {
-    every port in 0..port_count {
-      core.head(port)
-          == (if design.wiring[at].inputs.get(port) is some(queue) {
-            fifos[queue].head()
-          } else {
-            none
-          })
-        and core.free(port)
-          == if design.wiring[at].outputs.get(port) is some(queue) {
-            fifos[queue].free()
-          } else {
-            0
-          }
-    }
-  }
-}
-
-spec fn Fifo.head(self) -> Sample? { @samples.items().first() }
-spec fn Fifo.free(self) -> Int { min(@capacity - @samples.size, max_slots) }
-
-spec fn are_wired(design: Design, cores: [Core], fifos: [Fifo]) -> Bool {
-  cores.size == design.processors.size
-    and fifos.size == design.queues.size
-    and (every at, core in cores { core.program == design.processors[at].program })
-    and every at, fifo in fifos {
-      fifo.capacity == design.queues[at].capacity()
-        and fifo.reader == reader_of(design.wiring, at)
-        and fifo.writer == writer_of(design.wiring, at)
-    }
-}
-
-// The fifos are empty, and know of the cores before this one, and of this many of its ports.
-spec fn are_wired_up_to(
-  design: Design,
-  fifos: [Fifo],
-  core: Int,
-  inputs: Int,
-  outputs: Int,
-) -> Bool {
-  fifos.size == design.queues.size and every at, fifo in fifos {
-    fifo.capacity == design.queues[at].capacity()
-      and fifo.samples.size == 0
-      and fifo.reader == if_before(reader_of(design.wiring, at), core, inputs)
-      and fifo.writer == if_before(writer_of(design.wiring, at), core, outputs)
-  }
-}
-
-spec fn if_before(end: End?, core: Int, port: Int) -> End? {
-  if end is some(it) and (it.core < core or (it.core == core and it.port < port)) {
-    end
-  } else {
-    none
-  }
-}
-
-spec fn are_same_but_for_queues(cores: [Core], before: [Core]) -> Bool {
-  cores.size == before.size and every at, core in cores {
-    core.program == before[at].program
-      and core.code == before[at].code
-      and core.unit() == before[at].unit()
-  }
 }

@@ -1,7 +1,10 @@
-// What a processor does, in the plainest terms. Nothing here is built: it's what the claims compare
-// the emulator with, so it mustn't call any of the emulator's code.
+// What a processor and a network do, in the plainest terms. Nothing here is built: it's what the
+// claims compare the emulator with, so it mustn't call any of the emulator's code.
 
-import ./instruction { Condition, Input, Instruction, Operand, Operation, Sample, port_count }
+import ./design { Design, reader_of, writer_of }
+import ./instruction {
+  Condition, Input, Instruction, Operand, Operation, Sample, max_slots, port_count,
+}
 
 // All that belongs to one processor. The firings are counted for each instruction.
 pub spec data Unit { bits: List<Bool>, registers: List<Int>, firings: List<Int> }
@@ -87,4 +90,166 @@ spec fn next_bit(instruction: Instruction, bit: Int, is_on: Bool, value: Int) ->
   if instruction.sets(bit) { return true }
   if instruction.tests(bit) { return value != 0 }
   is_on and not instruction.clears(bit)
+}
+
+// What the instruction sends to an output. It's none if it sends nothing there.
+pub spec fn View.sent_by(self, instruction: Instruction, port: Int) -> Sample? {
+  value = Int.wrap(@result_of(instruction.compute))
+  match instruction.actions.first_where(action => action.sends_to(port)) {
+    some(:send(_, tag)) => Sample { value, tag }
+    some(:relay(input, _)) => Sample { value, tag: @heads[Int(input)]?.tag else 0 }
+    else => none
+  }
+}
+
+// A processor's whole part in one cycle.
+pub spec fn View.next_unit(self, program: [Instruction]) -> Unit {
+  address = @winner(program) else return @unit
+  @unit.after(program[address], address, @result_of(program[address].compute))
+}
+
+pub spec fn View.removes(self, program: [Instruction], port: Int) -> Bool {
+  @winner(program) is some(address) and program[address].removes(port)
+}
+
+pub spec fn View.sends(self, program: [Instruction], port: Int) -> Sample? {
+  @sent_by(program[try @winner(program)], port)
+}
+
+// A queue: the samples that have ever left it, and those that are still there, oldest first.
+pub spec data Stream { gone: List<Sample>, waiting: List<Sample> }
+
+pub spec fn Stream.after(self, is_removed: Bool, arrival: Sample?) -> Stream {
+  count = if is_removed { min(@waiting.size, 1) } else { 0 }
+  Stream {
+    gone: @gone + @waiting[..count],
+    waiting: if arrival is some(sample) { @waiting[count..] + [sample] } else { @waiting[count..] },
+  }
+}
+
+// A whole network, in the order of its design's processors and queues.
+pub spec data State { units: List<Unit>, streams: List<Stream> }
+
+pub spec fn State.fits(self, design: Design) -> Bool {
+  @units.size == design.processors.size and @streams.size == design.queues.size
+}
+
+pub spec fn State.at_start(design: Design) -> State {
+  State {
+    units: design.processors.map(processor => Unit.at_start(processor.program)),
+    streams: design.queues.map(_ => Stream { gone: [], waiting: [] }),
+  }
+}
+
+pub spec fn State.head(self, design: Design, at: Int, port: Int) -> Sample? {
+  queue = try (try design.wiring.get(at)).inputs.get(port)
+  (try @streams.get(queue)).waiting.first()
+}
+
+// No trigger can ask for more than max_slots, so a queue that has no limit has that many free.
+pub spec fn State.free(self, design: Design, at: Int, port: Int) -> Int {
+  wiring = design.wiring.get(at) else return 0
+  queue = wiring.outputs.get(port) else return 0
+  match design.queues[queue] {
+    :source(_) | :sink(_) => max_slots
+    :link(_, capacity) | :bounded_sink(_, capacity) =>
+      min(capacity - (@streams.get(queue)?.waiting.size else 0), max_slots)
+  }
+}
+
+pub spec fn State.view(self, design: Design, at: Int) -> View {
+  opaque
+
+  require 0 <= at < @units.size
+
+  View {
+    unit: @units[at],
+    heads: [@head(design, at, 0), @head(design, at, 1), @head(design, at, 2), @head(design, at, 3)],
+    free: [@free(design, at, 0), @free(design, at, 1), @free(design, at, 2), @free(design, at, 3)],
+  }
+}
+
+// One cycle. Everything is worked out from the state that it began with, so there's no order in it.
+pub spec fn State.next(self, design: Design) -> State {
+  opaque
+
+  require @fits(design)
+  claim result.fits(design)
+
+  State {
+    units: range_list(0, @units.size)
+      .map(at => @view(design, at).next_unit(design.processors[at].program)),
+    streams: range_list(0, @streams.size)
+      .map(queue => @streams[queue].after(@is_removed(design, queue), @arrival(design, queue))),
+  }
+}
+
+pub spec fn State.is_removed(self, design: Design, queue: Int) -> Bool {
+  require @fits(design)
+
+  reader_of(design.wiring, queue) is some(end)
+    and @view(design, end.core).removes(design.processors[end.core].program, end.port)
+}
+
+pub spec fn State.arrival(self, design: Design, queue: Int) -> Sample? {
+  require @fits(design)
+
+  end = try writer_of(design.wiring, queue)
+  @view(design, end.core).sends(design.processors[end.core].program, end.port)
+}
+
+pub spec fn State.is_stalled(self, design: Design) -> Bool {
+  require @fits(design)
+
+  every at, processor in design.processors { @view(design, at).winner(processor.program) is none }
+}
+
+pub spec fn State.after(self, design: Design, cycles: Int) -> State {
+  require @fits(design)
+  claim result.fits(design)
+
+  if cycles <= 0 { self } else { @after(design, cycles - 1).next(design) }
+}
+
+pub spec fn State.supplied(self, source: Int, samples: [Sample]) -> State {
+  require 0 <= source < @streams.size
+
+  Stream { gone, waiting } = @streams[source]
+  State {
+    units: @units,
+    streams: @streams.with_item_at(source, Stream { gone, waiting: waiting + samples }),
+  }
+}
+
+pub spec fn State.collected(self, sink: Int) -> State {
+  require 0 <= sink < @streams.size
+
+  Stream { gone, waiting } = @streams[sink]
+  State {
+    units: @units,
+    streams: @streams.with_item_at(sink, Stream { gone: gone + waiting, waiting: [] }),
+  }
+}
+
+pub proof fn removes_what_it_sees(view: View, instruction: Instruction) {
+  require view.is_ready(instruction)
+  claim every port in 0..port_count {
+    if instruction.removes(port) { view.heads[port] is not none }
+  }
+
+  prove every action in instruction.actions {
+    if action is :consume(input) | :discard(input) { view.holds(:sample(input)) }
+  }
+}
+
+pub proof fn removes_what_is_there(state: State, design: Design, queue: Int) {
+  require state.fits(design), 0 <= queue < state.streams.size
+  claim if state.is_removed(design, queue) { state.streams[queue].waiting.size > 0 }
+
+  if reader_of(design.wiring, queue) is some(end) {
+    view = state.view(design, end.core)
+    program = design.processors[end.core].program
+    unfold state.view(design, end.core)
+    if view.winner(program) is some(address) { removes_what_it_sees(view, program[address]) }
+  }
 }

@@ -1,0 +1,416 @@
+// The terms that the engine's claims use, and the lemmas that prove them.
+
+part of engine
+
+pub spec fn Engine.state(self) -> State {
+  claim result.fits(@design)
+
+  state_of(@cores, @fifos)
+}
+
+spec fn state_of(cores: [Core], fifos: [Fifo]) -> State {
+  State { units: cores.map(core => core.unit()), streams: fifos.map(fifo => fifo.stream()) }
+}
+
+spec fn Fifo.stream(self) -> Stream { Stream { gone: @gone, waiting: @samples.items() } }
+
+// The cores and the fifos are the design's, and each core knows what its queues really hold.
+spec fn are_linked(design: Design, cores: [Core], fifos: [Fifo]) -> Bool {
+  are_wired(design, cores, fifos) and every at, core in cores {
+    every port in 0..port_count {
+      core.head(port)
+          == (if design.wiring[at].inputs.get(port) is some(queue) {
+            fifos[queue].head()
+          } else {
+            none
+          })
+        and core.free(port)
+          == if design.wiring[at].outputs.get(port) is some(queue) {
+            fifos[queue].free()
+          } else {
+            0
+          }
+    }
+  }
+}
+
+spec fn Fifo.head(self) -> Sample? { @samples.items().first() }
+spec fn Fifo.free(self) -> Int { min(@capacity - @samples.size, max_slots) }
+
+spec fn are_wired(design: Design, cores: [Core], fifos: [Fifo]) -> Bool {
+  cores.size == design.processors.size
+    and fifos.size == design.queues.size
+    and (every at, core in cores {
+      core.program == design.processors[at].program and core.wiring == design.wiring[at]
+    })
+    and every at, fifo in fifos {
+      fifo.capacity == design.queues[at].capacity()
+        and fifo.reader == reader_of(design.wiring, at)
+        and fifo.writer == writer_of(design.wiring, at)
+    }
+}
+
+// The fifos are empty, and know of the cores before this one, and of this many of its ports.
+spec fn are_wired_up_to(
+  design: Design,
+  fifos: [Fifo],
+  core: Int,
+  inputs: Int,
+  outputs: Int,
+) -> Bool {
+  fifos.size == design.queues.size and every at, fifo in fifos {
+    fifo.capacity == design.queues[at].capacity()
+      and fifo.samples.size == 0
+      and fifo.gone.size == 0
+      and fifo.reader == if_before(reader_of(design.wiring, at), core, inputs)
+      and fifo.writer == if_before(writer_of(design.wiring, at), core, outputs)
+  }
+}
+
+spec fn if_before(end: End?, core: Int, port: Int) -> End? {
+  if end is some(it) and (it.core < core or (it.core == core and it.port < port)) {
+    end
+  } else {
+    none
+  }
+}
+
+spec fn are_same_but_for_queues(cores: [Core], before: [Core]) -> Bool {
+  cores.size == before.size and every at, core in cores {
+    core.program == before[at].program
+      and core.wiring == before[at].wiring
+      and core.code == before[at].code
+      and core.unit() == before[at].unit()
+  }
+}
+
+proof fn views_agree(design: Design, cores: [Core], fifos: [Fifo]) {
+  require are_linked(design, cores, fifos)
+  claim every at, core in cores { core.view() == state_of(cores, fifos).view(design, at) } by {
+    unfold state_of(cores, fifos).view(design, at)
+    prove every port in 0..port_count {
+      core.head(port) == state_of(cores, fifos).head(design, at, port)
+    }
+
+    prove every port in 0..port_count {
+      core.free(port) == state_of(cores, fifos).free(design, at, port)
+    }
+  }
+}
+
+// Choosing.
+
+spec fn has_core(choices: [Choice], core: Int) -> Bool { choices.any(it => it.core == core) }
+
+spec fn has_no_core_twice(choices: [Choice]) -> Bool {
+  every j in 0..choices.size {
+    every i in 0..j { choices[i].core != choices[j].core }
+  }
+}
+
+spec fn pick_of(core: Core) -> Int? { core.view().winner(core.program) }
+
+spec fn are_picked(choices: [Choice], cores: [Core]) -> Bool {
+  has_no_core_twice(choices)
+    and (every choice in choices {
+      choice.core < cores.size and pick_of(cores[choice.core]) == choice.address
+    })
+    and every at, core in cores { pick_of(core) is none or has_core(choices, at) }
+}
+
+spec fn is_chosen(choice: Choice, design: Design, view: View) -> Bool {
+  choice.core < design.processors.size
+    and view.winner(design.processors[choice.core].program) == choice.address
+}
+
+spec fn instruction_of(choice: Choice, design: Design) -> Instruction {
+  require choice.core < design.processors.size
+  require choice.address < design.processors[choice.core].program.size
+
+  design.processors[choice.core].program[choice.address]
+}
+
+spec fn is_winner(choice: Choice, design: Design, start: State) -> Bool {
+  choice.core < start.units.size and is_chosen(choice, design, start.view(design, choice.core))
+}
+
+spec fn are_winners(choices: [Choice], design: Design, start: State) -> Bool {
+  start.fits(design)
+    and has_no_core_twice(choices)
+    and (every choice in choices { is_winner(choice, design, start) })
+    and every at, processor in design.processors {
+      start.view(design, at).winner(processor.program) is none or has_core(choices, at)
+    }
+}
+
+proof fn choices_are_winners(design: Design, cores: [Core], fifos: [Fifo], choices: [Choice]) {
+  require are_linked(design, cores, fifos), are_picked(choices, cores)
+  claim are_winners(choices, design, state_of(cores, fifos))
+  claim (choices.size == 0) == state_of(cores, fifos).is_stalled(design)
+
+  views_agree(design, cores, fifos)
+  if choices.size > 0 { prove is_winner(choices[0], design, state_of(cores, fifos)) }
+}
+
+// Firing one core.
+
+// The samples that a core saw earlier are still first in their queues.
+spec fn has_heads(now: View, earlier: View) -> Bool {
+  every port in 0..port_count {
+    earlier.heads[port] is none or now.heads[port] == earlier.heads[port]
+  }
+}
+
+// And the slots that it saw are still free.
+spec fn still_has(now: View, earlier: View) -> Bool {
+  has_heads(now, earlier) and every port in 0..port_count { now.free[port] >= earlier.free[port] }
+}
+
+spec fn sent_to(queue: Int, design: Design, choice: Choice, view: View) -> Sample? {
+  require is_chosen(choice, design, view)
+
+  end = try writer_of(design.wiring, queue)
+  if end.core == choice.core {
+    view.sent_by(instruction_of(choice, design), end.port)
+  } else {
+    none
+  }
+}
+
+spec fn removes_from(queue: Int, design: Design, choice: Choice) -> Bool {
+  require choice.core < design.processors.size
+  require choice.address < design.processors[choice.core].program.size
+
+  reader_of(design.wiring, queue) is some(end)
+    and end.core == choice.core
+    and instruction_of(choice, design).removes(end.port)
+}
+
+// All that changes when one core fires.
+spec fn is_firing(before: State, now: State, design: Design, choice: Choice, view: View) -> Bool {
+  require is_chosen(choice, design, view)
+
+  before.fits(design)
+    and now.fits(design)
+    and now.units[choice.core] == view.next_unit(design.processors[choice.core].program)
+    and (every at, unit in now.units { at == choice.core or unit == before.units[at] })
+    and every queue, stream in now.streams {
+      stream == before.streams[queue]
+        .after(false, sent_to(queue, design, choice, view))
+        .after(removes_from(queue, design, choice), none)
+    }
+}
+
+proof fn same_result(now: View, earlier: View, instruction: Instruction) {
+  require now.unit == earlier.unit, has_heads(now, earlier), earlier.is_ready(instruction)
+  claim now.can_read(instruction.compute)
+  claim now.result_of(instruction.compute) == earlier.result_of(instruction.compute)
+
+  prove every input: Input {
+    if instruction.compute.reads(input) { earlier.holds(:sample(input)) }
+  }
+}
+
+proof fn sends_are_right(
+  design: Design,
+  cores: [Core],
+  fifos: [Fifo],
+  choice: Choice,
+  value: Int,
+  view: View,
+) {
+  require are_linked(design, cores, fifos), is_chosen(choice, design, view)
+  require still_has(cores[choice.core].view(), view)
+  require value == view.result_of(instruction_of(choice, design).compute)
+
+  spec sends = cores[choice.core].code[choice.address].sends
+  claim every j in 0..sends.size {
+    every i in 0..j { sends[i].queue != sends[j].queue }
+  }
+
+  claim every send in sends {
+    send.queue < fifos.size
+      and fifos[send.queue].samples.size < design.queues[send.queue].capacity()
+      and sent_to(send.queue, design, choice, view) is some(sample)
+      and sample.value == value
+      and match send.tag {
+        :fixed(tag) => sample.tag == tag
+        :of_input(input) => view.heads[Int(input)]?.tag == sample.tag
+      }
+  }
+
+  claim every queue in 0..fifos.size {
+    sent_to(queue, design, choice, view) is none or sends.any(send => send.queue == queue)
+  }
+
+  instruction = instruction_of(choice, design)
+  wiring = design.wiring[choice.core]
+  prove cores[choice.core].code[choice.address].sends_as(instruction.actions, wiring)
+  prove wiring.can_run(instruction) and view.is_ready(instruction)
+  prove every action in instruction.actions {
+    if action is :send(output, _) | :relay(_, output) {
+      view.holds(:room(output, 1))
+        and instruction.actions.first_where(it => it.sends_to(Int(output))) == action
+    }
+  }
+
+  prove every action in instruction.actions {
+    if action is :relay(input, _) { view.holds(:sample(input)) }
+  }
+}
+
+proof fn removals_are_right(
+  design: Design,
+  cores: [Core],
+  fifos: [Fifo],
+  choice: Choice,
+  view: View,
+) {
+  require are_linked(design, cores, fifos), is_chosen(choice, design, view)
+  require has_heads(cores[choice.core].view(), view)
+
+  spec removals = cores[choice.core].code[choice.address].removals
+  claim every j in 0..removals.size {
+    every i in 0..j { removals[i] != removals[j] }
+  }
+
+  claim every queue in removals { queue < fifos.size and fifos[queue].samples.size > 0 }
+  claim every queue in 0..fifos.size { removals.has(queue) == removes_from(queue, design, choice) }
+
+  instruction = instruction_of(choice, design)
+  prove cores[choice.core].code[choice.address].removes(
+    instruction.actions,
+    design.wiring[choice.core],
+  )
+  removes_what_it_sees(view, instruction)
+}
+
+// Firing them all, in any order.
+
+// The cores that are done have played their part in the cycle that began at `start`, and the rest
+// haven't.
+spec fn is_partway(now: State, design: Design, start: State, done: [Choice]) -> Bool {
+  now.fits(design)
+    and start.fits(design)
+    and (every at, unit in now.units {
+      unit
+        == if has_core(done, at) {
+          start.view(design, at).next_unit(design.processors[at].program)
+        } else {
+          start.units[at]
+        }
+    })
+    and every queue, stream in now.streams {
+      stream == start.streams[queue].after(
+        is_done(reader_of(design.wiring, queue), done) and start.is_removed(design, queue),
+        if is_done(writer_of(design.wiring, queue), done) {
+          start.arrival(design, queue)
+        } else {
+          none
+        },
+      )
+    }
+}
+
+spec fn is_done(end: End?, done: [Choice]) -> Bool { end is some(it) and has_core(done, it.core) }
+
+proof fn nothing_has_fired(design: Design, start: State) {
+  require start.fits(design)
+  claim is_partway(start, design, start, [])
+}
+
+// No other core can take away what this one saw, since it's the only reader of its inputs and the
+// only writer of its outputs.
+proof fn view_still_holds(
+  now: State,
+  design: Design,
+  start: State,
+  done: [Choice],
+  choice: Choice,
+) {
+  require is_partway(now, design, start, done),
+    is_winner(choice, design, start),
+    not has_core(done, choice.core)
+  claim now.view(design, choice.core).unit == start.view(design, choice.core).unit
+  claim still_has(now.view(design, choice.core), start.view(design, choice.core))
+
+  unfold now.view(design, choice.core)
+  unfold start.view(design, choice.core)
+  prove every port in 0..port_count {
+    start.head(design, choice.core, port) is none
+      or now.head(design, choice.core, port) == start.head(design, choice.core, port)
+  }
+
+  prove every port in 0..port_count {
+    now.free(design, choice.core, port) >= start.free(design, choice.core, port)
+  }
+}
+
+proof fn one_more_has_fired(
+  before: State,
+  now: State,
+  design: Design,
+  start: State,
+  done: [Choice],
+  choice: Choice,
+) {
+  require is_partway(before, design, start, done),
+    is_winner(choice, design, start),
+    not has_core(done, choice.core)
+  require is_firing(before, now, design, choice, start.view(design, choice.core))
+  claim is_partway(now, design, start, done + [choice])
+
+  prove every at in 0..now.units.size {
+    has_core(done + [choice], at) == (has_core(done, at) or at == choice.core)
+  }
+
+  prove every queue, stream in now.streams {
+    stream == start.streams[queue].after(
+      is_done(reader_of(design.wiring, queue), done + [choice]) and start.is_removed(design, queue),
+      if is_done(writer_of(design.wiring, queue), done + [choice]) {
+        start.arrival(design, queue)
+      } else {
+        none
+      },
+    )
+  } by {
+    removes_what_is_there(start, design, queue)
+    ends_commute(
+      start.streams[queue],
+      is_done(reader_of(design.wiring, queue), done) and start.is_removed(design, queue),
+      if is_done(writer_of(design.wiring, queue), done) {
+        start.arrival(design, queue)
+      } else {
+        none
+      },
+      removes_from(queue, design, choice),
+      sent_to(queue, design, choice, start.view(design, choice.core)),
+    )
+  }
+}
+
+// A queue's two ends can move in either order, if the sample that's removed was already there.
+proof fn ends_commute(
+  stream: Stream,
+  was_removed: Bool,
+  arrived: Sample?,
+  is_removed: Bool,
+  arrival: Sample?,
+) {
+  require not (was_removed and is_removed), arrived is none or arrival is none
+  require if is_removed { stream.waiting.size > 0 }
+  claim stream.after(was_removed, arrived).after(false, arrival).after(is_removed, none)
+    == stream.after(was_removed or is_removed, if arrived is none { arrival } else { arrived })
+}
+
+proof fn all_have_fired(now: State, design: Design, start: State, choices: [Choice]) {
+  require is_partway(now, design, start, choices), are_winners(choices, design, start)
+  claim now == start.next(design)
+
+  unfold start.next(design)
+  prove every at, unit in now.units { unit == start.next(design).units[at] } by {
+    unfold start.view(design, at)
+  }
+
+  prove every queue, stream in now.streams { stream == start.next(design).streams[queue] }
+}
