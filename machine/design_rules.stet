@@ -231,3 +231,10 @@ proof fn sound_can_run(wiring: Wiring, processor: Processor, queues: [Queue]) {
     }
   }
 }
+
+pub proof fn ends_are_right(design: Design, queue: Size) {
+  require queue < design.queues.size
+  claim (reader_of(design.wiring, queue) is none)
+    == (design.queues[queue] is :sink(_) | :bounded_sink(_, _))
+  claim (writer_of(design.wiring, queue) is none) == (design.queues[queue] is :source(_))
+}

@@ -119,6 +119,8 @@ pub spec fn View.sends(self, program: [Instruction], port: Int) -> Sample? {
 // A queue: the samples that have ever left it, and those that are still there, oldest first.
 pub spec data Stream { gone: List<Sample>, waiting: List<Sample> }
 
+pub spec fn Stream.entered(self) -> [Sample] { @gone + @waiting }
+
 pub spec fn Stream.after(self, is_removed: Bool, arrival: Sample?) -> Stream {
   count = if is_removed { min(@waiting.size, 1) } else { 0 }
   Stream {

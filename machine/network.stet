@@ -1,8 +1,9 @@
 // Processors that share one clock, and the queues between them.
 
-import ./design { Design, DesignError, Processor, Queue }
+import ./design { Design, DesignError, Processor, Queue, is_valid }
 import ./engine { Engine }
 import ./instruction { Sample }
+import ./meaning { State }
 import ./report { Activity, Ledger, Report, activity, ledgers }
 
 pub type Network {
@@ -11,7 +12,20 @@ pub type Network {
   by_caller: List<Ledger>,       // What has been supplied to each queue, or collected from it.
   pub readonly cycles: Int = 0,  // This counts the cycles in which something fired.
 }
-  claim identical(@engine.design, @design)
+  claim identical(@engine.design, @design) and @by_caller.size == @design.queues.size
+
+// These let a claim in another module see inside.
+internal spec fn Network.plan(self) -> Design { @design }
+
+internal spec fn Network.state(self) -> State {
+  claim result.fits(@plan())
+  claim every at, unit in result.units { unit.firings.size == @plan().processors[at].program.size }
+
+  // No queue ever overfills.
+  claim every at, stream in result.streams { stream.waiting.size <= @plan().queues[at].capacity() }
+
+  @engine.state()
+}
 
 pub type Stop =
   | stalled        // Nothing can fire, until the caller supplies or collects.
@@ -30,12 +44,26 @@ NameError is Shown {
 
 // Every queue starts empty, every condition bit off and every register at 0.
 pub fn Network.new(processors: [Processor], queues: [Queue]) -> Network fails DesignError {
+  claim succeeds == is_valid(processors, queues)
+  claim if succeeds {
+    result.plan().processors == processors
+      and result.plan().queues == queues
+      and result.state() == State.at_start(result.plan())
+      and result.cycles == 0
+  }
+
   design = Design(processors, queues)
   Network { design, engine: Engine(design), by_caller: List.filled(queues.size, Ledger {}) }
 }
 
 // Adds samples to a source, behind those that are already waiting there.
 pub fn Network.supply(edit self, source: Str, samples: [Sample]) fails NameError {
+  claim succeeds == any queue in @design.queues { queue is :source(name) and name == source }
+  claim if fails { identical(self, old self) }
+  claim every at, queue in @design.queues {
+    if succeeds and queue.name() == source { @state() == (old self).state().supplied(at, samples) }
+  }
+
   at = @find_queue(source, queue => queue.is_source()) else fail :no_such_source(source)
   @engine.supply(at, samples)
   @by_caller[at].entered += samples.size
@@ -43,6 +71,18 @@ pub fn Network.supply(edit self, source: Str, samples: [Sample]) fails NameError
 
 // Removes and returns all that a sink holds, oldest first.
 pub fn Network.collect(edit self, sink: Str) -> List<Sample> fails NameError {
+  claim succeeds == any queue in @design.queues {
+    queue is :sink(name) | :bounded_sink(name, _) and name == sink
+  }
+
+  claim if fails { identical(self, old self) }
+  claim every at, queue in @design.queues {
+    if succeeds and queue.name() == sink {
+      result == (old self).state().streams[at].waiting
+        and @state() == (old self).state().collected(at)
+    }
+  }
+
   at = @find_queue(sink, queue => queue.is_sink()) else fail :no_such_sink(sink)
   samples = @engine.collect(at)
   @by_caller[at].collected += samples.size
@@ -57,7 +97,22 @@ fn Network.find_queue(self, name: Str, is_wanted: fn(Queue) -> Bool) -> Size? {
 // Runs until every processor is stalled, but for no more than max_cycles, since a program can loop
 // forever without any input.
 pub fn Network.run(edit self, max_cycles: Int) -> Stop {
+  spec start = (old self).state()
+
   require max_cycles >= 0
+  claim 0 <= @cycles - old @cycles <= max_cycles
+  claim @state() == start.after(@design, @cycles - old @cycles)
+
+  // It stops early only for a stall, and counts no cycle in which nothing fired.
+  claim if @state().is_stalled(@design) {
+    result == :stalled
+  } else {
+    result == :out_of_cycles and @cycles == old @cycles + max_cycles
+  }
+
+  claim every cycle in 0..@cycles - old @cycles {
+    not start.after(@design, cycle).is_stalled(@design)
+  }
 
   @cycles += @engine.run(max_cycles)
   if @engine.is_stalled() { :stalled } else { :out_of_cycles }
