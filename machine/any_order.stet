@@ -1,0 +1,191 @@
+// Proves that the order of the processors never changes the result. They're emulated in the order
+// that they're listed, so it compares two networks that list them differently.
+
+import ./design { Design, Processor, Queue, ends_are_right, is_valid, reader_of, writer_of }
+import ./instruction { Sample }
+import ./meaning { State }
+import ./network { Network }
+
+pub type Cycles = Int where it >= 0
+pub type Call = supply(Text, List<Sample>) | run(Cycles) | collect(Text)
+
+// Makes the same calls on both networks, and returns true if they always give the same reply.
+pub fn order_changes_nothing(
+  listed: [Processor],
+  reordered: [Processor],
+  queues: [Queue],
+  calls: [Call],
+) -> Bool {
+  claim if is_permutation(listed, reordered) { result }
+
+  proof if is_permutation(listed, reordered) {
+    if is_valid(listed, queues) { valid_in_any_order(listed, reordered, queues) }
+    if is_valid(reordered, queues) { valid_in_any_order(reordered, listed, queues) }
+  }
+
+  var first = Network(listed, queues) catch _ { return is_refused(reordered, queues) }
+  var second = Network(reordered, queues) catch _ { return false }
+  for call in calls {
+    invariant if is_permutation(listed, reordered) { are_twins(first, second) }
+
+    if not reply_alike(edit first, edit second, call) { return false }
+  }
+
+  true
+}
+
+fn is_refused(processors: [Processor], queues: [Queue]) -> Bool {
+  claim result == not is_valid(processors, queues)
+
+  _ = Network(processors, queues) catch _ { return true }
+  false
+}
+
+fn reply_alike(edit first: Network, edit second: Network, call: Call) -> Bool {
+  claim if are_twins(old first, old second) { result and are_twins(first, second) }
+
+  match call {
+    :supply(name, samples) => supply_alike(edit first, edit second, name, samples)
+    :run(cycles) => run_alike(edit first, edit second, cycles)
+    :collect(name) => collect_alike(edit first, edit second, name)
+  }
+}
+
+fn supply_alike(edit first: Network, edit second: Network, name: Str, samples: [Sample]) -> Bool {
+  claim if are_twins(old first, old second) { result and are_twins(first, second) }
+
+  var refusals = 0
+  first.supply(name, samples) catch _ { refusals += 1 }
+  second.supply(name, samples) catch _ { refusals += 1 }
+  refusals != 1
+}
+
+fn collect_alike(edit first: Network, edit second: Network, name: Str) -> Bool {
+  claim if are_twins(old first, old second) { result and are_twins(first, second) }
+
+  collected(edit first, name) == collected(edit second, name)
+}
+
+fn collected(edit network: Network, name: Str) -> List<Sample>? {
+  network.collect(name) catch _ { return none }
+}
+
+fn run_alike(edit first: Network, edit second: Network, max_cycles: Cycles) -> Bool {
+  claim if are_twins(old first, old second) { result and are_twins(first, second) }
+
+  spec (a, b) = (first, second)
+  stops = (first.run(max_cycles), second.run(max_cycles))
+  proof if are_twins(a, b) {
+    runs_alike(a.plan(), a.state(), b.plan(), b.state(), first.cycles - a.cycles)
+    runs_alike(a.plan(), a.state(), b.plan(), b.state(), second.cycles - b.cycles)
+    prove first.cycles == second.cycles
+  }
+
+  stops.0 == stops.1 and first.cycles == second.cycles
+}
+
+spec fn are_twins(first: Network, second: Network) -> Bool {
+  is_reordering(first.plan(), second.plan())
+    and are_alike(first.plan(), first.state(), second.plan(), second.state())
+    and first.cycles == second.cycles
+}
+
+spec fn is_reordering(a: Design, b: Design) -> Bool {
+  a.queues == b.queues and is_permutation(a.processors, b.processors)
+}
+
+// The queues hold the same samples, and each processor is in the same state wherever it's listed.
+spec fn are_alike(a: Design, x: State, b: Design, y: State) -> Bool {
+  x.fits(a) and y.fits(b) and x.streams == y.streams and every i, first in a.processors {
+    every j, second in b.processors {
+      if first == second { x.units[i] == y.units[j] }
+    }
+  }
+}
+
+proof fn valid_in_any_order(listed: [Processor], reordered: [Processor], queues: [Queue]) {
+  require is_permutation(listed, reordered), is_valid(listed, queues)
+  claim is_valid(reordered, queues)
+}
+
+proof fn sees_alike(a: Design, x: State, b: Design, y: State, i: Size, j: Size) {
+  require is_reordering(a, b), are_alike(a, x, b, y)
+  require i < a.processors.size, j < b.processors.size, a.processors[i] == b.processors[j]
+  claim a.wiring[i] == b.wiring[j] and x.view(a, i) == y.view(b, j)
+
+  prove a.wiring[i].inputs == b.wiring[j].inputs and a.wiring[i].outputs == b.wiring[j].outputs
+
+  unfold x.view(a, i)
+  unfold y.view(b, j)
+}
+
+proof fn moves_alike(a: Design, x: State, b: Design, y: State, queue: Size) {
+  require is_reordering(a, b), are_alike(a, x, b, y), queue < a.queues.size
+  claim x.is_removed(a, queue) == y.is_removed(b, queue)
+  claim x.arrival(a, queue) == y.arrival(b, queue)
+
+  ends_are_right(a, queue)
+  ends_are_right(b, queue)
+  if reader_of(a.wiring, queue) is some(end) {
+    sees_alike(a, x, b, y, end.core, twin(a, b, end.core))
+  }
+
+  if writer_of(a.wiring, queue) is some(end) {
+    sees_alike(a, x, b, y, end.core, twin(a, b, end.core))
+  }
+}
+
+// Where b lists the processor that a has at this position.
+spec fn twin(a: Design, b: Design, at: Size) -> Size {
+  require is_permutation(a.processors, b.processors), at < a.processors.size
+  claim result < b.processors.size and b.processors[result] == a.processors[at]
+
+  b.processors.find(a.processors[at]) else never
+}
+
+proof fn steps_alike(a: Design, x: State, b: Design, y: State) {
+  require is_reordering(a, b), are_alike(a, x, b, y)
+  claim are_alike(a, x.next(a), b, y.next(b))
+
+  unfold x.next(a)
+  unfold y.next(b)
+  prove every queue in 0..a.queues.size {
+    x.next(a).streams[queue] == y.next(b).streams[queue]
+  } by {
+    moves_alike(a, x, b, y, queue)
+  }
+
+  prove every i, first in a.processors {
+    every j, second in b.processors {
+      if first == second { x.next(a).units[i] == y.next(b).units[j] }
+    }
+  } by {
+    sees_alike(a, x, b, y, i, j)
+  }
+}
+
+proof fn stalls_alike(a: Design, x: State, b: Design, y: State) {
+  require is_reordering(a, b), are_alike(a, x, b, y)
+  claim x.is_stalled(a) == y.is_stalled(b)
+
+  prove every i in 0..a.processors.size { x.view(a, i) == y.view(b, twin(a, b, i)) } by {
+    sees_alike(a, x, b, y, i, twin(a, b, i))
+  }
+
+  prove every j in 0..b.processors.size { y.view(b, j) == x.view(a, twin(b, a, j)) } by {
+    sees_alike(a, x, b, y, twin(b, a, j), j)
+  }
+}
+
+proof fn runs_alike(a: Design, x: State, b: Design, y: State, cycles: Int) {
+  require is_reordering(a, b), are_alike(a, x, b, y)
+  claim are_alike(a, x.after(a, cycles), b, y.after(b, cycles))
+  claim x.after(a, cycles).is_stalled(a) == y.after(b, cycles).is_stalled(b)
+
+  if cycles > 0 {
+    runs_alike(a, x, b, y, cycles - 1)
+    steps_alike(a, x.after(a, cycles - 1), b, y.after(b, cycles - 1))
+  }
+
+  stalls_alike(a, x.after(a, cycles), b, y.after(b, cycles))
+}
