@@ -133,7 +133,20 @@ pub fn Engine.collect(edit self, sink: Size) -> List<Sample> {
   samples
 }
 
-pub fn Engine.waiting(self, queue: Size) -> Size { @fifos[queue].samples.size }
+pub fn Engine.waiting(self, queue: Size) -> Size {
+  proved require queue < @design.queues.size
+  claim result == @state().streams[queue].waiting.size
+
+  @fifos[queue].samples.size
+}
+
+pub fn Engine.firings(self, core: Size) -> [Int] {
+  proved require core < @design.processors.size
+  claim result == @state().units[core].firings
+    and result.size == @design.processors[core].program.size
+
+  @cores[core].firings
+}
 
 pub fn Engine.is_stalled(self) -> Bool {
   claim result == @state().is_stalled(@design)

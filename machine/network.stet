@@ -1,9 +1,11 @@
 // Processors that share one clock, and the queues between them.
 
-import ./design { Design, DesignError, Processor, Queue, is_valid }
+import ./counting { counted_after, counted_at_start, is_counted }
+import ./design { Design, DesignError, Processor, Queue, ends_are_right, is_valid }
 import ./engine { Engine }
 import ./instruction { Sample }
 import ./meaning { State }
+import ./promises { running_loses_nothing }
 import ./report { Activity, Ledger, Report, activity, ledgers }
 
 pub type Network {
@@ -12,7 +14,20 @@ pub type Network {
   by_caller: List<Ledger>,       // What has been supplied to each queue, or collected from it.
   pub readonly cycles: Int = 0,  // This counts the cycles in which something fired.
 }
-  claim identical(@engine.design, @design) and @by_caller.size == @design.queues.size
+  claim identical(@engine.design, @design)
+  claim is_counted(@design, @engine.state())
+  claim is_callers_share(@by_caller, @design, @engine.state())
+
+spec fn is_callers_share(by_caller: [Ledger], design: Design, state: State) -> Bool {
+  state.fits(design) and by_caller.size == design.queues.size and every at, ledger in by_caller {
+    ledger.consumed == 0
+      and ledger.discarded == 0
+      and ledger.entered
+        == (if design.queues[at].is_source() { state.streams[at].entered().size } else { 0 })
+      and ledger.collected
+        == if design.queues[at].is_sink() { state.streams[at].gone.size } else { 0 }
+  }
+}
 
 // These let a claim in another module see inside.
 internal spec fn Network.plan(self) -> Design { @design }
@@ -53,6 +68,7 @@ pub fn Network.new(processors: [Processor], queues: [Queue]) -> Network fails De
   }
 
   design = Design(processors, queues)
+  proof counted_at_start(design)
   Network { design, engine: Engine(design), by_caller: List.filled(queues.size, Ledger {}) }
 }
 
@@ -65,6 +81,7 @@ pub fn Network.supply(edit self, source: Str, samples: [Sample]) fails NameError
   }
 
   at = @find_queue(source, queue => queue.is_source()) else fail :no_such_source(source)
+  proof ends_are_right(@design, at)
   @engine.supply(at, samples)
   @by_caller[at].entered += samples.size
 }
@@ -84,6 +101,7 @@ pub fn Network.collect(edit self, sink: Str) -> List<Sample> fails NameError {
   }
 
   at = @find_queue(sink, queue => queue.is_sink()) else fail :no_such_sink(sink)
+  proof ends_are_right(@design, at)
   samples = @engine.collect(at)
   @by_caller[at].collected += samples.size
   samples
@@ -114,11 +132,35 @@ pub fn Network.run(edit self, max_cycles: Int) -> Stop {
     not start.after(@design, cycle).is_stalled(@design)
   }
 
-  @cycles += @engine.run(max_cycles)
+  ran = @engine.run(max_cycles)
+  @cycles += ran
+  proof counted_after(@design, start, ran)
+  prove every at in 0..@design.queues.size {
+    (if @design.queues[at].is_source() {
+      @engine.state().streams[at].entered() == start.streams[at].entered()
+    })
+      and if @design.queues[at].is_sink() {
+        @engine.state().streams[at].gone == start.streams[at].gone
+      }
+  } by {
+    running_loses_nothing(@design, start, ran, at)
+  }
+
   if @engine.is_stalled() { :stalled } else { :out_of_cycles }
 }
 
 pub fn Network.report(self) -> Report {
+  claim result.cycles == @cycles
+  claim every name, _ in result.queues {
+    any queue in @design.queues { queue.name() == name }
+  }
+
+  claim every at, queue in @design.queues {
+    result.queues.get(queue.name()) is some(ledger) and ledger.is_for(@design, @state(), at)
+  } by {
+    ends_are_right(@design, at)
+  }
+
   var processors = Map<Text, Activity>()
   for at, processor in @design.processors {
     processors[processor.name] = activity(processor, @engine.cores[at])

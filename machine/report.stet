@@ -2,9 +2,11 @@
 // each instruction's firings.
 
 import ./core { Core }
-import ./design { Design, Processor }
+import ./counting { Move, ports_are_ends }
+import ./design { Design, Processor, Wiring }
 import ./engine { Engine }
-import ./instruction { Bit, bit_count }
+import ./instruction { Action, Bit, Instruction, bit_count }
+import ./meaning { State }
 import ./stall { Stall, stall_of }
 
 pub data Report { cycles: Int, processors: Map<Text, Activity>, queues: Map<Text, Ledger> }
@@ -27,28 +29,130 @@ pub data Ledger {
 
 // Takes the counts of what the caller has supplied and collected, and adds the processors' share.
 pub fn ledgers(design: Design, engine: Engine, by_caller: [Ledger]) -> Map<Text, Ledger> {
+  proved require identical(engine.design, design) and by_caller.size == design.queues.size
+  claim every name, _ in result {
+    any queue in design.queues { queue.name() == name }
+  }
+
+  claim every at, queue in design.queues {
+    result.get(queue.name()) is some(ledger)
+      and ledger.collected == by_caller[at].collected
+      and ledger.waiting == engine.state().streams[at].waiting.size
+      and every move: Move {
+        ledger.count(move) == by_caller[at].count(move) + move.total(design, engine.state(), at)
+      }
+  }
+
   var totals = copy by_caller
   for at, wiring in design.wiring {
-    for address, instruction in design.processors[at].program {
-      count = engine.cores[at].firings[address]
-      for action in instruction.actions {
-        match action {
-          :consume(input) => totals[wiring.inputs[Int(input)]].consumed += count
-          :discard(input) => totals[wiring.inputs[Int(input)]].discarded += count
-          :send(output, _) | :relay(_, output) =>
-            totals[wiring.outputs[Int(output)]].entered += count
-          :store(_) | :test(_) | :set(_) | :clear(_) => {}
-        }
+    invariant totals.size == by_caller.size and every queue, ledger in totals {
+      ledger.collected == by_caller[queue].collected and every move: Move {
+        ledger.count(move)
+          == by_caller[queue].count(move)
+            + if move.end(design, queue) is some(end) and end.core < at {
+              move.total(design, engine.state(), queue)
+            } else {
+              0
+            }
       }
     }
+
+    proof ports_are_ends(design, at)
+    add_program(edit totals, design.processors[at].program, wiring, engine.firings(at))
   }
 
   var by_name = Map<Text, Ledger>()
   for at, queue in design.queues {
+    invariant every name, _ in by_name {
+      any other in design.queues { other.name() == name }
+    }
+
+    invariant every done in 0..at {
+      by_name.get(design.queues[done].name())
+        == Ledger { ..totals[done], waiting: engine.waiting(done) }
+    }
+
     by_name[queue.name()] = Ledger { ..totals[at], waiting: engine.waiting(at) }
   }
 
   by_name
+}
+
+fn add_program(edit totals: [Ledger], program: [Instruction], wiring: Wiring, firings: [Int]) {
+  proved require wiring.has_no_repeats() and firings.size == program.size
+  proved require every queue in wiring.inputs + wiring.outputs { queue < totals.size }
+  proved require every instruction in program { wiring.can_run(instruction) }
+  claim every queue, ledger in totals {
+    ledger.collected == (old totals)[queue].collected and every move: Move {
+      ledger.count(move)
+        == (old totals)[queue].count(move) + move.times(program, firings, move.port(wiring, queue))
+    }
+  }
+
+  for address, instruction in program {
+    invariant every queue, ledger in totals {
+      ledger.collected == (old totals)[queue].collected and every move: Move {
+        ledger.count(move)
+          == (old totals)[queue].count(move)
+            + move.times(program[..address], firings, move.port(wiring, queue))
+      }
+    }
+
+    add_instruction(edit totals, instruction, wiring, firings[address])
+  }
+}
+
+fn add_instruction(edit totals: [Ledger], instruction: Instruction, wiring: Wiring, count: Int) {
+  proved require wiring.has_no_repeats() and wiring.can_run(instruction)
+  proved require every queue in wiring.inputs + wiring.outputs { queue < totals.size }
+  claim is_added(totals, old totals, instruction.actions, wiring, count)
+
+  for at, action in instruction.actions {
+    invariant is_added(totals, old totals, instruction.actions[..at], wiring, count)
+
+    match action {
+      :consume(input) => totals[wiring.inputs[Int(input)]].consumed += count
+      :discard(input) => totals[wiring.inputs[Int(input)]].discarded += count
+      :send(output, _) | :relay(_, output) => totals[wiring.outputs[Int(output)]].entered += count
+      :store(_) | :test(_) | :set(_) | :clear(_) => {}
+    }
+  }
+}
+
+spec fn is_added(
+  totals: [Ledger],
+  before: [Ledger],
+  actions: [Action],
+  wiring: Wiring,
+  count: Int,
+) -> Bool {
+  totals.size == before.size and every queue, ledger in totals {
+    ledger.collected == before[queue].collected and every move: Move {
+      ledger.count(move)
+        == before[queue].count(move)
+          + if move.is_in(actions, move.port(wiring, queue)) { count } else { 0 }
+    }
+  }
+}
+
+internal spec fn Ledger.count(self, move: Move) -> Int {
+  match move {
+    :consume => @consumed
+    :discard => @discarded
+    :send => @entered
+  }
+}
+
+// The counts are those of the queue's real samples, and they add up.
+internal spec fn Ledger.is_for(self, design: Design, state: State, queue: Int) -> Bool {
+  require state.fits(design), 0 <= queue < design.queues.size
+
+  stream = state.streams[queue]
+  @entered == stream.entered().size
+    and @waiting == stream.waiting.size
+    and @consumed == Move.consume.total(design, state, queue)
+    and @discarded == Move.discard.total(design, state, queue)
+    and @entered == @consumed + @discarded + @collected + @waiting
 }
 
 pub fn activity(processor: Processor, core: Core) -> Activity {
