@@ -55,7 +55,11 @@ pub fn Core.new(program: [Instruction], wiring: Wiring) -> Core {
 
 pub fn Core.status(self) -> Status { @selector.status() }
 
-pub fn Core.registers(self) -> [Int] { @file.slots[..register_count] }
+pub fn Core.registers(self) -> [Int] {
+  claim result == @unit().registers
+
+  @file.slots[..register_count]
+}
 
 pub inline fn Core.see_head(edit self, input: Port, head: Sample?) {
   claim @unit() == (old self).unit()
@@ -182,6 +186,17 @@ pub spec fn Core.view(self) -> View {
   }
 }
 
+// A status is a view's bits, first tags and free slots.
+pub spec fn shows(status: Status, view: View) -> Bool {
+  view.unit.bits.size == bit_count
+    and (every bit in 0..bit_count { has_bit(status.bits, bit) == view.unit.bits[bit] })
+    and every port in 0..port_count {
+      status.free[port] == view.free[port]
+        and status.tags[port]
+          == if view.heads[port] is some(head) { u16(head.tag) } else { no_sample }
+    }
+}
+
 pub spec fn Core.is_new(self, program: [Instruction], wiring: Wiring) -> Bool {
   @program == program
     and @wiring == wiring
@@ -218,6 +233,7 @@ spec fn are_needs(program: [Instruction], needs: [List<Condition>]) -> Bool {
 }
 
 pub proof fn status_agrees(core: Core) {
+  claim shows(core.status(), core.view())
   claim every condition: Condition {
     core.status().meets(condition) == core.view().holds(condition)
   }

@@ -98,6 +98,17 @@ proof fn views_agree(design: Design, cores: [Core], fifos: [Fifo]) {
   }
 }
 
+pub proof fn core_is_current(engine: Engine, at: Size) {
+  require at < engine.design.processors.size
+  claim at < engine.cores.size and engine.cores[at].program == engine.design.processors[at].program
+  claim engine.cores[at].view() == engine.state().view(engine.design, at)
+  claim every port in engine.design.processors[at].inputs.size..port_count {
+    engine.cores[at].view().heads[port] is none
+  }
+
+  views_agree(engine.design, engine.cores, engine.fifos)
+}
+
 // Choosing.
 
 spec fn has_core(choices: [Choice], core: Int) -> Bool { choices.any(it => it.core == core) }

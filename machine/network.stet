@@ -1,12 +1,14 @@
 // Processors that share one clock, and the queues between them.
 
+import ./core { status_agrees }
 import ./counting { counted_after, counted_at_start, is_counted }
 import ./design { Design, DesignError, Processor, Queue, ends_are_right, is_valid }
-import ./engine { Engine }
+import ./engine { Engine, core_is_current }
 import ./instruction { Sample }
 import ./meaning { State }
 import ./promises { running_loses_nothing }
 import ./report { Activity, Ledger, Report, activity, ledgers }
+import ./selector { Status }
 
 pub type Network {
   design: Design,
@@ -40,6 +42,10 @@ internal spec fn Network.state(self) -> State {
   claim every at, stream in result.streams { stream.waiting.size <= @plan().queues[at].capacity() }
 
   @engine.state()
+}
+
+internal spec fn Network.status(self, at: Int) -> Status {
+  @engine.cores.get(at)?.status() else Status {}
 }
 
 pub type Stop =
@@ -161,8 +167,28 @@ pub fn Network.report(self) -> Report {
     ends_are_right(@design, at)
   }
 
+  claim every name, _ in result.processors {
+    any processor in @design.processors { processor.name == name }
+  }
+
+  claim every at, processor in @design.processors {
+    result.processors.get(processor.name) is some(it)
+      and it.is_for(processor, @state().view(@design, at), @status(at))
+  }
+
   var processors = Map<Text, Activity>()
   for at, processor in @design.processors {
+    invariant every name, _ in processors {
+      any other in @design.processors { other.name == name }
+    }
+
+    invariant every done, other in @design.processors[..at] {
+      processors.get(other.name) is some(it)
+        and it.is_for(other, @state().view(@design, done), @status(done))
+    }
+
+    proof core_is_current(@engine, at)
+    proof status_agrees(@engine.cores[at])
     processors[processor.name] = activity(processor, @engine.cores[at])
   }
 

@@ -1,13 +1,14 @@
 // What a network has done so far. It's worked out on request, so that running only has to count
 // each instruction's firings.
 
-import ./core { Core }
+import ./core { Core, shows, status_agrees }
 import ./counting { Move, ports_are_ends }
 import ./design { Design, Processor, Wiring }
 import ./engine { Engine }
 import ./instruction { Action, Bit, Instruction, bit_count }
-import ./meaning { State }
-import ./stall { Stall, stall_of }
+import ./meaning { State, View }
+import ./selector { Status }
+import ./stall { Stall, can_fire, is_possible, is_reason, stall_of }
 
 pub data Report { cycles: Int, processors: Map<Text, Activity>, queues: Map<Text, Ledger> }
 
@@ -156,6 +157,15 @@ internal spec fn Ledger.is_for(self, design: Design, state: State, queue: Int) -
 }
 
 pub fn activity(processor: Processor, core: Core) -> Activity {
+  proved require core.program == processor.program and is_possible(processor, core.status())
+  claim result.is_for(processor, core.view(), core.status())
+
+  proof status_agrees(core)
+  prove core.view().unit.firings == core.firings by { unfold core.unit() }
+  prove every instruction in processor.program {
+    can_fire(instruction, core.status()) == core.view().is_ready(instruction)
+  }
+
   status = core.status()
   var firings = List<(Text, Int)>(), bits_on = List<Bit>()
   for address, instruction in processor.program {
@@ -163,10 +173,24 @@ pub fn activity(processor: Processor, core: Core) -> Activity {
   }
 
   for bit in 0..bit_count {
+    invariant bits_on == range_list(0, bit).filter(it => core.unit().bits[it])
+
     if status.meets(:on(bit)) { bits_on.push(bit) }
   }
 
   Activity { firings, stall: stall_of(processor, status), bits_on, registers: core.registers() }
+}
+
+internal spec fn Activity.is_for(self, processor: Processor, view: View, status: Status) -> Bool {
+  shows(status, view)
+    and @firings.size == processor.program.size
+    and (every at, (name, count) in @firings {
+      name == processor.program[at].name and view.unit.firings.get(at) == count
+    })
+    and @bits_on == range_list(0, bit_count).filter(bit => view.unit.bits[bit])
+    and @registers == view.unit.registers
+    and (@stall is none) == (view.winner(processor.program) is not none)
+    and is_reason(@stall, processor, status)
 }
 
 Report is Shown {
