@@ -1,13 +1,16 @@
 // Proves that the order of the processors never changes the result. They're emulated in the order
 // that they're listed, so it compares two networks that list them differently.
 
+import ./counting { Move }
 import ./design { Design, Processor, Queue, ends_are_right, is_valid, reader_of, writer_of }
 import ./instruction { Sample }
-import ./meaning { State }
+import ./meaning { State, View }
 import ./network { Network }
+import ./report { Activity }
+import ./selector { Status }
 
 pub type Cycles = Int where it >= 0
-pub type Call = supply(Text, List<Sample>) | run(Cycles) | collect(Text)
+pub type Call = supply(Text, List<Sample>) | run(Cycles) | collect(Text) | report
 
 // Makes the same calls on both networks, and returns true if they always give the same reply.
 pub fn order_changes_nothing(
@@ -48,6 +51,7 @@ fn reply_alike(edit first: Network, edit second: Network, call: Call) -> Bool {
     :supply(name, samples) => supply_alike(edit first, edit second, name, samples)
     :run(cycles) => run_alike(edit first, edit second, cycles)
     :collect(name) => collect_alike(edit first, edit second, name)
+    :report => report_alike(first, second)
   }
 }
 
@@ -82,6 +86,38 @@ fn run_alike(edit first: Network, edit second: Network, max_cycles: Cycles) -> B
   }
 
   stops.0 == stops.1 and first.cycles == second.cycles
+}
+
+fn report_alike(first: Network, second: Network) -> Bool {
+  claim if are_twins(first, second) { result }
+
+  (one, other) = (first.report(), second.report())
+  spec (a, x, b, y) = (first.plan(), first.state(), second.plan(), second.state())
+  proof if are_twins(first, second) {
+    prove every at, queue in a.queues {
+      one.queues.get(queue.name()) == other.queues.get(queue.name())
+    } by {
+      counts_alike(:consume, a, x, b, y, at)
+      counts_alike(:discard, a, x, b, y, at)
+    }
+
+    prove every at, processor in a.processors {
+      one.processors.get(processor.name) == other.processors.get(processor.name)
+    } by {
+      j = twin(a, b, at)
+      sees_alike(a, x, b, y, at, j)
+      if one.processors.get(processor.name) is some(mine)
+          and other.processors.get(processor.name) is some(theirs) {
+        one_activity(mine, theirs, processor, x.view(a, at), first.status(at), second.status(j))
+      }
+    }
+
+    prove one.queues == other.queues
+    prove every processor in b.processors { a.processors.has(processor) }
+    prove one.processors == other.processors
+  }
+
+  one == other
 }
 
 spec fn are_twins(first: Network, second: Network) -> Bool {
@@ -133,6 +169,34 @@ proof fn moves_alike(a: Design, x: State, b: Design, y: State, queue: Size) {
   if writer_of(a.wiring, queue) is some(end) {
     sees_alike(a, x, b, y, end.core, twin(a, b, end.core))
   }
+}
+
+proof fn counts_alike(move: Move, a: Design, x: State, b: Design, y: State, queue: Size) {
+  require is_reordering(a, b), are_alike(a, x, b, y), queue < a.queues.size
+  claim move.total(a, x, queue) == move.total(b, y, queue)
+
+  ends_are_right(a, queue)
+  ends_are_right(b, queue)
+  if move.end(a, queue) is some(end) { sees_alike(a, x, b, y, end.core, twin(a, b, end.core)) }
+}
+
+proof fn one_activity(
+  mine: Activity,
+  theirs: Activity,
+  processor: Processor,
+  view: View,
+  first: Status,
+  second: Status,
+) {
+  require mine.is_for(processor, view, first), theirs.is_for(processor, view, second)
+  claim mine == theirs
+
+  same_bits(first.bits, second.bits)
+  prove first == second
+}
+
+proof fn same_bits(a: u16, b: u16) {
+  claim if every bit in 0..16 { has_bit(a, bit) == has_bit(b, bit) } { a == b } by bits
 }
 
 // Where b lists the processor that a has at this position.

@@ -190,6 +190,8 @@ internal spec fn Activity.is_for(self, processor: Processor, view: View, status:
     and @bits_on == range_list(0, bit_count).filter(bit => view.unit.bits[bit])
     and @registers == view.unit.registers
     and (@stall is none) == (view.winner(processor.program) is not none)
+    and is_possible(processor, status)
+    and @stall == stall_of(processor, status)
     and is_reason(@stall, processor, status)
 }
 
