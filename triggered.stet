@@ -3,6 +3,9 @@
 
 pub module
 
+// A release has to prove every index, conversion and shift in the package.
+must only panic explicitly
+
 import ./machine/design
 import ./machine/instruction
 import ./machine/network

@@ -97,10 +97,8 @@ pub inline fn Core.pick(self) -> Address? {
 pub inline fn Core.execute(edit self, address: Address) -> Int {
   spec was = (old self).view()
 
-  claim address < @program.size
-  claim if was.can_read(@program[address].compute) {
-    result == was.result_of(@program[address].compute)
-  }
+  proved require address < @program.size and @view().can_read(@program[address].compute)
+  claim result == was.result_of(@program[address].compute)
 
   claim @unit() == (old self).unit().after(@program[address], address, result)
   claim every port in 0..port_count {
@@ -122,23 +120,22 @@ pub inline fn Core.execute(edit self, address: Address) -> Int {
 }
 
 inline fn Core.compute(self, address: Address) -> Int {
-  claim address < @program.size
-  claim if @view().can_read(@program[address].compute) {
-    result == @view().result_of(@program[address].compute)
-  }
+  proved require address < @program.size and @view().can_read(@program[address].compute)
+  claim result == @view().result_of(@program[address].compute)
 
   decoded = @code[address]
   (a, b) = (@file.slots[decoded.a], @file.slots[decoded.b])
   spec operation = @program[address].compute
   prove decoded.computes(@program[address], address)
     and @file.has_constants(@program[address], address)
-  prove if @view().can_read(operation) { a == @view().read(operation.operands()[0]) }
-  prove if @view().can_read(operation) { b == @view().read(operation.operands()[1]) }
+  prove a == @view().read(operation.operands()[0])
+  prove b == @view().read(operation.operands()[1])
   proof opcode_is_right(@view(), operation, a, b)
   decoded.opcode.apply(a, b)
 }
 
 pub inline fn Core.tag(self, source: TagSource) -> Tag {
+  proved require if source is :of_input(input) { @head(Int(input)) is not none }
   claim match source {
     :fixed(tag) => result == tag
     :of_input(input) => @head(Int(input))?.tag == result

@@ -98,6 +98,8 @@ fn File.slot_of(edit self, operand: Operand, spare_slot: u8) -> u8 {
 }
 
 fn Decoded.add_send(edit self, wiring: Wiring, output: Output, tag: TagSource) {
+  proved require Int(output) < wiring.outputs.size
+
   @sends.push(Send { queue: wiring.outputs[Int(output)], tag })
 }
 
@@ -145,6 +147,8 @@ table opcode_of(operation: Operation) -> Opcode {
 }
 
 pub inline fn Opcode.apply(self, a: Int, b: Int) -> Int {
+  proved require if self is :shift_left | :shift_right { 0 <= b < 64 }
+
   match self {
     :add => a +% b
     :subtract => a -% b

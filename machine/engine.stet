@@ -29,6 +29,7 @@ inline fn Fifo.room(self) -> Reading { u16(min(@capacity - @samples.size, max_sl
 
 // This has to follow every change to the first sample.
 inline fn Fifo.tell_reader(self, edit cores: [Core]) {
+  proved require if @reader is some(end) { end.core < cores.size }
   claim are_same_but_for_queues(cores, old cores)
   claim every at, core in cores {
     every port in 0..port_count {
@@ -43,6 +44,7 @@ inline fn Fifo.tell_reader(self, edit cores: [Core]) {
 
 // This has to follow every change to the number of samples.
 inline fn Fifo.tell_writer(self, edit cores: [Core]) {
+  proved require if @writer is some(end) { end.core < cores.size }
   claim are_same_but_for_queues(cores, old cores)
   claim every at, core in cores {
     every port in 0..port_count {
@@ -355,7 +357,7 @@ inline fn pop(edit cores: [Core], edit fifos: [Fifo], queue: Size, design: Proof
   claim every at, fifo in fifos { at == queue or fifo.stream() == (old fifos)[at].stream() }
 
   edit fifo = fifos[queue]
-  sample = fifo.samples.pop_front() else panic("an instruction needs each sample that it removes")
+  sample = fifo.samples.pop_front() else never
   fifo.gone = proof_only(fifo.gone + [sample])
   fifo.tell_reader(edit cores)
   fifo.tell_writer(edit cores)

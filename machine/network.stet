@@ -7,7 +7,7 @@ import ./engine { Engine, core_is_current }
 import ./instruction { Sample }
 import ./meaning { State }
 import ./promises { running_loses_nothing }
-import ./report { Activity, Ledger, Report, activity, ledgers }
+import ./report { Activity, Ledger, Report, activity, add_to, ledgers }
 import ./selector { Status }
 
 pub type Network {
@@ -89,7 +89,7 @@ pub fn Network.supply(edit self, source: Str, samples: [Sample]) fails NameError
   at = @find_queue(source, queue => queue.is_source()) else fail :no_such_source(source)
   proof ends_are_right(@design, at)
   @engine.supply(at, samples)
-  @by_caller[at].entered += samples.size
+  add_to(edit @by_caller[at].entered, samples.size)
 }
 
 // Removes and returns all that a sink holds, oldest first.
@@ -109,7 +109,7 @@ pub fn Network.collect(edit self, sink: Str) -> List<Sample> fails NameError {
   at = @find_queue(sink, queue => queue.is_sink()) else fail :no_such_sink(sink)
   proof ends_are_right(@design, at)
   samples = @engine.collect(at)
-  @by_caller[at].collected += samples.size
+  add_to(edit @by_caller[at].collected, samples.size)
   samples
 }
 
@@ -139,7 +139,7 @@ pub fn Network.run(edit self, max_cycles: Int) -> Stop {
   }
 
   ran = @engine.run(max_cycles)
-  @cycles += ran
+  add_to(edit @cycles, ran)
   proof counted_after(@design, start, ran)
   prove every at in 0..@design.queues.size {
     (if @design.queues[at].is_source() {

@@ -112,12 +112,18 @@ fn add_instruction(edit totals: [Ledger], instruction: Instruction, wiring: Wiri
     invariant is_added(totals, old totals, instruction.actions[..at], wiring, count)
 
     match action {
-      :consume(input) => totals[wiring.inputs[Int(input)]].consumed += count
-      :discard(input) => totals[wiring.inputs[Int(input)]].discarded += count
-      :send(output, _) | :relay(_, output) => totals[wiring.outputs[Int(output)]].entered += count
+      :consume(input) => add_to(edit totals[wiring.inputs[Int(input)]].consumed, count)
+      :discard(input) => add_to(edit totals[wiring.inputs[Int(input)]].discarded, count)
+      :send(output, _) | :relay(_, output) =>
+        add_to(edit totals[wiring.outputs[Int(output)]].entered, count)
       :store(_) | :test(_) | :set(_) | :clear(_) => {}
     }
   }
+}
+
+// At a billion a second, a count would take nearly 300 years to overflow.
+pub fn add_to(edit total: Int, count: Int) {
+  total = total.checked_add(count) else panic("a count of samples or cycles has passed 2^63")
 }
 
 spec fn is_added(
