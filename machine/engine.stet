@@ -8,9 +8,9 @@
 part engine_proofs
 
 import ./core { Core }
-import ./decode { send_of }
+import ./decode { Decoded, Send, send_of }
 import ./design { Design, End, reader_of, writer_of }
-import ./instruction { Input, Instruction, Sample, max_slots, port_count }
+import ./instruction { Action, Input, Instruction, Sample, Tag, max_slots, port_count }
 import ./meaning { State, Stream, Unit, View, removes_what_is_there, removes_what_it_sees }
 import ./selector { Address, Port, Reading }
 
@@ -119,7 +119,13 @@ pub fn Engine.supply(edit self, source: Size, samples: [Sample]) {
   claim @state() == (old self).state().supplied(source, samples)
 
   edit fifo = @fifos[source]
-  for sample in samples { fifo.samples.push_back(sample) }
+  spec was = fifo.samples.items()
+  for at, sample in samples {
+    invariant fifo.samples.items() == was + samples[..at]
+
+    fifo.samples.push_back(sample)
+  }
+
   fifo.tell_reader(edit @cores)
 }
 
@@ -273,7 +279,7 @@ inline fn send_all(
 
   Choice { core, address } = choice
   spec sends = cores[core].code[address].sends
-  proof sends_are_right(design, cores, fifos, choice, value, view)
+  proof sends_are_right(cores[core].code[address], design, choice, view)
   for at in 0..cores[core].code[address].sends.size {
     invariant are_linked(design, cores, fifos) and are_same_but_for_queues(cores, old cores)
     invariant has_heads(cores[core].view(), view)
@@ -287,6 +293,7 @@ inline fn send_all(
     }
 
     send = cores[core].code[address].sends[at]
+    prove is_due(send, design, choice, view)
     sample = Sample { value, tag: cores[core].tag(send.tag) }
     prove send == sends[at] and sent_to(send.queue, design, choice, view) == sample
     prove fifos[send.queue].stream() == (old fifos)[send.queue].stream()

@@ -222,51 +222,65 @@ proof fn same_result(now: View, earlier: View, instruction: Instruction) {
   }
 }
 
-proof fn sends_are_right(
-  design: Design,
-  cores: [Core],
-  fifos: [Fifo],
-  choice: Choice,
-  value: Int,
-  view: View,
-) {
-  require are_linked(design, cores, fifos), is_chosen(choice, design, view)
-  require still_has(cores[choice.core].view(), view)
-  require value == view.result_of(instruction_of(choice, design).compute)
-
-  spec sends = cores[choice.core].code[choice.address].sends
-  claim every j in 0..sends.size {
-    every i in 0..j { sends[i].queue != sends[j].queue }
+spec fn tag_of(send: Send, view: View) -> Tag? {
+  match send.tag {
+    :fixed(tag) => tag
+    :of_input(input) => view.heads[Int(input)]?.tag
   }
+}
 
-  claim every send in sends {
-    send.queue < fifos.size
-      and fifos[send.queue].samples.size < design.queues[send.queue].capacity()
-      and sent_to(send.queue, design, choice, view) is some(sample)
-      and sample.value == value
-      and match send.tag {
-        :fixed(tag) => sample.tag == tag
-        :of_input(input) => view.heads[Int(input)]?.tag == sample.tag
-      }
-  }
+// The core has room for this send, and it's what the meaning puts in that queue.
+spec fn is_due(send: Send, design: Design, choice: Choice, view: View) -> Bool {
+  require is_chosen(choice, design, view)
 
-  claim every queue in 0..fifos.size {
-    sent_to(queue, design, choice, view) is none or sends.any(send => send.queue == queue)
+  send.queue < design.queues.size
+    and writer_of(design.wiring, send.queue) is some(end)
+    and end.core == choice.core
+    and view.free[end.port] > 0
+    and sent_to(send.queue, design, choice, view) is some(sample)
+    and sample.value == Int.wrap(view.result_of(instruction_of(choice, design).compute))
+    and tag_of(send, view) == sample.tag
+}
+
+proof fn action_is_due(action: Action, design: Design, choice: Choice, view: View) {
+  require is_chosen(choice, design, view), instruction_of(choice, design).actions.has(action)
+  claim if send_of(action, design.wiring[choice.core]) is some(send) {
+    is_due(send, design, choice, view)
   }
 
   instruction = instruction_of(choice, design)
-  wiring = design.wiring[choice.core]
-  prove cores[choice.core].code[choice.address].sends_as(instruction.actions, wiring)
-  prove wiring.can_run(instruction) and view.is_ready(instruction)
-  prove every action in instruction.actions {
-    if action is :send(output, _) | :relay(_, output) {
-      view.holds(:room(output, 1))
-        and instruction.actions.first_where(it => it.sends_to(Int(output))) == action
+  prove design.wiring[choice.core].can_run(instruction) and view.is_ready(instruction)
+  prove if action is :relay(input, _) { view.holds(:sample(input)) }
+  prove if action is :send(output, _) | :relay(_, output) {
+    view.holds(:room(output, 1))
+      and instruction.actions.first_where(it => it.sends_to(Int(output))) == action
+  }
+}
+
+proof fn sender_exists(queue: Size, design: Design, choice: Choice, view: View) {
+  require is_chosen(choice, design, view)
+  claim sent_to(queue, design, choice, view) is none
+    or any action in instruction_of(choice, design).actions {
+      send_of(action, design.wiring[choice.core]) is some(send) and send.queue == queue
     }
+}
+
+proof fn sends_are_right(decoded: Decoded, design: Design, choice: Choice, view: View) {
+  require is_chosen(choice, design, view)
+  require decoded.sends_as(instruction_of(choice, design).actions, design.wiring[choice.core])
+  claim every send in decoded.sends { is_due(send, design, choice, view) }
+  claim every queue in 0..design.queues.size {
+    sent_to(queue, design, choice, view) is none or decoded.sends.any(send => send.queue == queue)
+  } by {
+    sender_exists(queue, design, choice, view)
   }
 
-  prove every action in instruction.actions {
-    if action is :relay(input, _) { view.holds(:sample(input)) }
+  prove every action in instruction_of(choice, design).actions {
+    if send_of(action, design.wiring[choice.core]) is some(send) {
+      is_due(send, design, choice, view)
+    }
+  } by {
+    action_is_due(action, design, choice, view)
   }
 }
 
