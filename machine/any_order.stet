@@ -21,11 +21,6 @@ pub fn order_changes_nothing(
 ) -> Bool {
   claim if is_permutation(listed, reordered) { result }
 
-  proof if is_permutation(listed, reordered) {
-    if is_valid(listed, queues) { valid_in_any_order(listed, reordered, queues) }
-    if is_valid(reordered, queues) { valid_in_any_order(reordered, listed, queues) }
-  }
-
   var first = Network(listed, queues) catch _ { return is_refused(reordered, queues) }
   var second = Network(reordered, queues) catch _ { return false }
   for call in calls {
@@ -82,7 +77,6 @@ fn run_alike(edit first: Network, edit second: Network, max_cycles: Cycles) -> B
   proof if are_twins(a, b) {
     runs_alike(a.plan(), a.state(), b.plan(), b.state(), first.cycles - a.cycles)
     runs_alike(a.plan(), a.state(), b.plan(), b.state(), second.cycles - b.cycles)
-    prove first.cycles == second.cycles
   }
 
   stops.0 == stops.1 and first.cycles == second.cycles
@@ -139,20 +133,12 @@ spec fn are_alike(a: Design, x: State, b: Design, y: State) -> Bool {
   }
 }
 
-proof fn valid_in_any_order(listed: [Processor], reordered: [Processor], queues: [Queue]) {
-  require is_permutation(listed, reordered), is_valid(listed, queues)
-  claim is_valid(reordered, queues)
-}
-
 proof fn sees_alike(a: Design, x: State, b: Design, y: State, i: Size, j: Size) {
   require is_reordering(a, b), are_alike(a, x, b, y)
   require i < a.processors.size, j < b.processors.size, a.processors[i] == b.processors[j]
   claim a.wiring[i] == b.wiring[j] and x.view(a, i) == y.view(b, j)
 
   prove a.wiring[i].inputs == b.wiring[j].inputs and a.wiring[i].outputs == b.wiring[j].outputs
-
-  unfold x.view(a, i)
-  unfold y.view(b, j)
 }
 
 proof fn moves_alike(a: Design, x: State, b: Design, y: State, queue: Size) {
@@ -191,12 +177,7 @@ proof fn one_activity(
   require mine.is_for(processor, view, first), theirs.is_for(processor, view, second)
   claim mine == theirs
 
-  same_bits(first.bits, second.bits)
   prove first == second
-}
-
-proof fn same_bits(a: u16, b: u16) {
-  claim if every bit in 0..16 { has_bit(a, bit) == has_bit(b, bit) } { a == b } by bits
 }
 
 // Where b lists the processor that a has at this position.
@@ -212,7 +193,6 @@ proof fn steps_alike(a: Design, x: State, b: Design, y: State) {
   claim are_alike(a, x.next(a), b, y.next(b))
 
   unfold x.next(a)
-  unfold y.next(b)
   prove every queue in 0..a.queues.size {
     x.next(a).streams[queue] == y.next(b).streams[queue]
   } by {
@@ -234,10 +214,6 @@ proof fn stalls_alike(a: Design, x: State, b: Design, y: State) {
 
   prove every i in 0..a.processors.size { x.view(a, i) == y.view(b, twin(a, b, i)) } by {
     sees_alike(a, x, b, y, i, twin(a, b, i))
-  }
-
-  prove every j in 0..b.processors.size { y.view(b, j) == x.view(a, twin(b, a, j)) } by {
-    sees_alike(a, x, b, y, twin(b, a, j), j)
   }
 }
 

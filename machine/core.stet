@@ -1,6 +1,6 @@
 // One processor as it runs. It never looks at a queue, but is told when one of its own changes.
 
-import ./decode { Decoded, File, TagSource, decode, first_head, opcode_is_right }
+import ./decode { Decoded, File, TagSource, decode, first_head }
 import ./design { Wiring }
 import ./instruction {
   Bit, Condition, Instruction, Register, Sample, Tag, bit_count, port_count, register_count,
@@ -35,8 +35,6 @@ pub fn Core.new(program: [Instruction], wiring: Wiring) -> Core {
 
   var file = File {}, code = List<Decoded>()
   for address, instruction in program {
-    invariant is_decoded(program[..address], code) and has_constants(program[..address], file)
-    invariant are_routed(program[..address], wiring, code)
     invariant every register in 0..register_count { file.slots[register] == 0 }
 
     code.push(decode(instruction, address, wiring, edit file))
@@ -128,9 +126,9 @@ inline fn Core.compute(self, address: Address) -> Int {
   spec operation = @program[address].compute
   prove decoded.computes(@program[address], address)
     and @file.has_constants(@program[address], address)
-  prove a == @view().read(operation.operands()[0])
-  prove b == @view().read(operation.operands()[1])
-  proof opcode_is_right(@view(), operation, a, b)
+
+  // The slots that were decoded hold the operands.
+  prove a == @view().read(operation.operands()[0]) and b == @view().read(operation.operands()[1])
   decoded.opcode.apply(a, b)
 }
 

@@ -70,21 +70,7 @@ pub proof fn counted_at_start(design: Design) {
   state = State.at_start(design)
   prove every move: Move {
     every queue in 0..design.queues.size { move.total(design, state, queue) == 0 }
-  } by {
-    if move.end(design, queue) is some(end) {
-      never_fired(
-        move,
-        design.processors[end.core].program,
-        state.units[end.core].firings,
-        end.port,
-      )
-    }
   }
-}
-
-proof fn never_fired(move: Move, program: [Instruction], firings: [Int], port: Int) {
-  require every count in firings { count == 0 }
-  claim move.times(program, firings, port) == 0
 }
 
 pub proof fn counted_after(design: Design, state: State, cycles: Int) {
@@ -102,16 +88,9 @@ proof fn counted_next(design: Design, state: State) {
   claim is_counted(design, state.next(design))
 
   next = state.next(design)
-  unfold state.next(design)
-  prove every at, unit in next.units {
-    unit.firings.size == design.processors[at].program.size
-  } by {
-    unfold state.view(design, at)
-  }
 
   prove every queue in 0..next.streams.size { is_counted_at(design, next, queue) } by {
     removes_what_is_there(state, design, queue)
-    total_grows(:consume, design, state, queue)
     total_grows(:discard, design, state, queue)
     total_grows(:send, design, state, queue)
     one_move_a_cycle(design, state, queue)
@@ -143,10 +122,8 @@ proof fn total_grows(move: Move, design: Design, state: State, queue: Int) {
   claim move.total(design, state.next(design), queue)
     == move.total(design, state, queue) + if move.is_next(design, state, queue) { 1 } else { 0 }
 
-  unfold state.next(design)
   if move.end(design, queue) is some(end) {
     program = design.processors[end.core].program
-    unfold state.view(design, end.core)
     if state.view(design, end.core).winner(program) is some(address) {
       times_grows(
         move,

@@ -62,7 +62,6 @@ pub fn decode(
   for at, action in instruction.actions {
     invariant decoded.computes(instruction, address) and decoded.writes(instruction.actions[..at])
     invariant decoded.removes(instruction.actions[..at], wiring)
-    invariant decoded.sends_as(instruction.actions[..at], wiring)
 
     match action {
       :store(register) => decoded.destination = u8(register)
@@ -148,6 +147,16 @@ table opcode_of(operation: Operation) -> Opcode {
 
 pub inline fn Opcode.apply(self, a: Int, b: Int) -> Int {
   proved require if self is :shift_left | :shift_right { 0 <= b < 64 }
+  claim every view: View {
+    every operation: Operation {
+      [first, second] = operation.operands()
+      if self == opcode_of(operation) and a == view.read(first) and b == view.read(second) {
+        result == view.result_of(operation)
+      }
+    }
+  } by {
+    cases operation
+  }
 
   match self {
     :add => a +% b
@@ -235,13 +244,5 @@ pub spec fn send_of(action: Action, wiring: Wiring) -> Send? {
       tag: :of_input(input),
     }
     else => none
-  }
-}
-
-pub proof fn opcode_is_right(view: View, operation: Operation, a: Int, b: Int) {
-  claim if a == view.read(operation.operands()[0]) and b == view.read(operation.operands()[1]) {
-    opcode_of(operation).apply(a, b) == view.result_of(operation)
-  } by {
-    cases operation
   }
 }

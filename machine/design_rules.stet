@@ -168,7 +168,6 @@ proof fn only_reader(wiring: [Wiring], core: Size, port: Port) {
 
   claim reader_of(wiring, queue) == End { core, port }
 
-  unfold reader_of(wiring, queue)
   prove reader_count(wiring, queue)
     == reader_count(wiring[..core], queue)
       + wiring[core].inputs.count(it => it == queue)
@@ -186,7 +185,6 @@ proof fn only_writer(wiring: [Wiring], core: Size, port: Port) {
 
   claim writer_of(wiring, queue) == End { core, port }
 
-  unfold writer_of(wiring, queue)
   prove writer_count(wiring, queue)
     == writer_count(wiring[..core], queue)
       + wiring[core].outputs.count(it => it == queue)

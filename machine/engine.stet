@@ -176,9 +176,7 @@ pub fn Engine.run(edit self, max_cycles: Int) -> Int {
 
   var choices = List.filled(@cores.size, Choice { core: 0, address: 0 })
   for cycle in 0..max_cycles {
-    invariant are_linked(@design, @cores, @fifos) and choices.size == @cores.size
     invariant state_of(@cores, @fifos) == start.after(@design, cycle)
-    invariant every earlier in 0..cycle { not start.after(@design, earlier).is_stalled(@design) }
 
     count = choose(@cores, edit choices)
     proof choices_are_winners(@design, @cores, @fifos, choices[..count])
@@ -198,6 +196,7 @@ inline fn choose(cores: [Core], edit choices: [Choice]) -> Size {
   // it's real.
   var count = 0
   for at, core in cores {
+    // The list so far is right for the cores so far.
     invariant count <= at and are_picked(choices[..count], cores[..at])
 
     address = core.pick()
@@ -221,9 +220,8 @@ inline fn fire_all(
     and are_winners(choices, design, state_of(cores, fifos))
   claim are_linked(design, cores, fifos) and state_of(cores, fifos) == start.next(design)
 
-  proof nothing_has_fired(design, start)
   for at, choice in choices {
-    invariant are_linked(design, cores, fifos)
+    // This is why the order can't matter: the state depends only on which cores have fired.
     invariant is_partway(state_of(cores, fifos), design, start, choices[..at])
 
     spec before = state_of(cores, fifos)
@@ -232,7 +230,6 @@ inline fn fire_all(
     proof views_agree(design, cores, fifos)
     fire(edit cores, edit fifos, choice, design, proof_only(view))
     proof one_more_has_fired(before, state_of(cores, fifos), design, start, choices[..at], choice)
-    prove choices[..at + 1] == choices[..at] + [choice]
   }
 
   proof all_have_fired(state_of(cores, fifos), design, start, choices)
@@ -319,7 +316,6 @@ inline fn remove_all(
   spec removals = cores[core].code[address].removals
   proof removals_are_right(design, cores, fifos, choice, view)
   for at in 0..cores[core].code[address].removals.size {
-    invariant are_linked(design, cores, fifos) and are_same_but_for_queues(cores, old cores)
     invariant every queue, fifo in fifos {
       fifo.stream()
         == if removals[..at].has(queue) {
@@ -330,7 +326,6 @@ inline fn remove_all(
     }
 
     queue = cores[core].code[address].removals[at]
-    prove queue == removals[at] and fifos[queue].stream() == (old fifos)[queue].stream()
     pop(edit cores, edit fifos, queue, design)
   }
 }

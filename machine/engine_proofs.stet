@@ -87,7 +87,6 @@ spec fn are_same_but_for_queues(cores: [Core], before: [Core]) -> Bool {
 proof fn views_agree(design: Design, cores: [Core], fifos: [Fifo]) {
   require are_linked(design, cores, fifos)
   claim every at, core in cores { core.view() == state_of(cores, fifos).view(design, at) } by {
-    unfold state_of(cores, fifos).view(design, at)
     prove every port in 0..port_count {
       core.head(port) == state_of(cores, fifos).head(design, at, port)
     }
@@ -160,7 +159,6 @@ proof fn choices_are_winners(design: Design, cores: [Core], fifos: [Fifo], choic
   claim (choices.size == 0) == state_of(cores, fifos).is_stalled(design)
 
   views_agree(design, cores, fifos)
-  if choices.size > 0 { prove is_winner(choices[0], design, state_of(cores, fifos)) }
 }
 
 // Firing one core.
@@ -249,20 +247,11 @@ proof fn action_is_due(action: Action, design: Design, choice: Choice, view: Vie
   }
 
   instruction = instruction_of(choice, design)
-  prove design.wiring[choice.core].can_run(instruction) and view.is_ready(instruction)
   prove if action is :relay(input, _) { view.holds(:sample(input)) }
   prove if action is :send(output, _) | :relay(_, output) {
     view.holds(:room(output, 1))
       and instruction.actions.first_where(it => it.sends_to(Int(output))) == action
   }
-}
-
-proof fn sender_exists(queue: Size, design: Design, choice: Choice, view: View) {
-  require is_chosen(choice, design, view)
-  claim sent_to(queue, design, choice, view) is none
-    or any action in instruction_of(choice, design).actions {
-      send_of(action, design.wiring[choice.core]) is some(send) and send.queue == queue
-    }
 }
 
 proof fn sends_are_right(decoded: Decoded, design: Design, choice: Choice, view: View) {
@@ -271,8 +260,6 @@ proof fn sends_are_right(decoded: Decoded, design: Design, choice: Choice, view:
   claim every send in decoded.sends { is_due(send, design, choice, view) }
   claim every queue in 0..design.queues.size {
     sent_to(queue, design, choice, view) is none or decoded.sends.any(send => send.queue == queue)
-  } by {
-    sender_exists(queue, design, choice, view)
   }
 
   prove every action in instruction_of(choice, design).actions {
@@ -339,11 +326,6 @@ spec fn is_partway(now: State, design: Design, start: State, done: [Choice]) -> 
 
 spec fn is_done(end: End?, done: [Choice]) -> Bool { end is some(it) and has_core(done, it.core) }
 
-proof fn nothing_has_fired(design: Design, start: State) {
-  require start.fits(design)
-  claim is_partway(start, design, start, [])
-}
-
 // No other core can take away what this one saw, since it's the only reader of its inputs and the
 // only writer of its outputs.
 proof fn view_still_holds(
@@ -359,16 +341,7 @@ proof fn view_still_holds(
   claim now.view(design, choice.core).unit == start.view(design, choice.core).unit
   claim still_has(now.view(design, choice.core), start.view(design, choice.core))
 
-  unfold now.view(design, choice.core)
   unfold start.view(design, choice.core)
-  prove every port in 0..port_count {
-    start.head(design, choice.core, port) is none
-      or now.head(design, choice.core, port) == start.head(design, choice.core, port)
-  }
-
-  prove every port in 0..port_count {
-    now.free(design, choice.core, port) >= start.free(design, choice.core, port)
-  }
 }
 
 proof fn one_more_has_fired(
@@ -431,11 +404,4 @@ proof fn ends_commute(
 proof fn all_have_fired(now: State, design: Design, start: State, choices: [Choice]) {
   require is_partway(now, design, start, choices), are_winners(choices, design, start)
   claim now == start.next(design)
-
-  unfold start.next(design)
-  prove every at, unit in now.units { unit == start.next(design).units[at] } by {
-    unfold start.view(design, at)
-  }
-
-  prove every queue, stream in now.streams { stream == start.next(design).streams[queue] }
 }

@@ -251,7 +251,6 @@ pub proof fn removes_what_is_there(state: State, design: Design, queue: Int) {
   if reader_of(design.wiring, queue) is some(end) {
     view = state.view(design, end.core)
     program = design.processors[end.core].program
-    unfold state.view(design, end.core)
     if view.winner(program) is some(address) { removes_what_it_sees(view, program[address]) }
   }
 }

@@ -26,7 +26,6 @@ pub proof fn earliest_ready_fires(design: Design, state: State, at: Size, addres
     }
 
   unfold state.next(design)
-  unfold state.view(design, at)
 }
 
 // Being ready takes the whole trigger, and a slot that's really free for each send.
@@ -48,7 +47,6 @@ pub proof fn ready_means_able(design: Design, state: State, at: Size, address: S
     }
   }
 
-  unfold state.view(design, at)
   prove every action in instruction.actions {
     if action is :send(output, _) | :relay(_, output) { view.holds(:room(output, 1)) }
   }
@@ -69,8 +67,6 @@ pub proof fn only_its_reader_takes_a_sample(design: Design, state: State, at: Si
     gone == state.streams[queue].gone
   }
 
-  unfold state.next(design)
-  unfold state.view(design, at)
   removes_what_is_there(state, design, queue)
 }
 

@@ -91,14 +91,6 @@ fn add_program(edit totals: [Ledger], program: [Instruction], wiring: Wiring, fi
   }
 
   for address, instruction in program {
-    invariant every queue, ledger in totals {
-      ledger.collected == (old totals)[queue].collected and every move: Move {
-        ledger.count(move)
-          == (old totals)[queue].count(move)
-            + move.times(program[..address], firings, move.port(wiring, queue))
-      }
-    }
-
     add_instruction(edit totals, instruction, wiring, firings[address])
   }
 }

@@ -30,7 +30,6 @@ pub fn stall_of(processor: Processor, status: Status) -> Stall? {
 
     unmet = instruction.needs().filter(need => not status.meets(need))
     prove every need: Condition { unmet.has(need) == lacks(instruction, need, status) }
-    prove unmet.is_empty() == can_fire(instruction, status)
     prove unmet.any(need => need is :on(_) | :off(_)) == is_ruled_out(instruction, status)
     if unmet.is_empty() { return none }
     if unmet.any(need => need is :on(_) | :off(_)) { continue }
