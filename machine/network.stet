@@ -19,6 +19,8 @@ pub type Network {
   claim identical(@engine.design, @design)
   claim is_counted(@design, @engine.state())
   claim is_callers_share(@by_caller, @design, @engine.state())
+  claim every method { identical(@design, old @design) }
+  claim every method except [run] { @cycles == old @cycles }
 
 spec fn is_callers_share(by_caller: [Ledger], design: Design, state: State) -> Bool {
   state.fits(design) and by_caller.size == design.queues.size and every at, ledger in by_caller {

@@ -3,7 +3,6 @@
 // rules.
 
 import ./design { Design, ends_are_right }
-
 import ./meaning { State, removes_what_is_there }
 import ./selector { Port }
 
