@@ -23,4 +23,5 @@ SPEC.md is a short brief, so these were decided here.
 - A trigger is refused if two of its conditions contradict each other, or if it asks for more slots than the queue has.
 - A cycle in which nothing fires isn't counted. A run that stalls just as its cycles are used up returns `:stalled`.
 - Sources and plain sinks have no limit but memory.
+- A report lists processors and queues in the order that they were given. A design that breaks several rules is refused for just one, and which can depend on that order.
 - When samples are supplied can change the result, since an instruction whose input is still empty loses to a later one that's ready.

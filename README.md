@@ -63,17 +63,20 @@ A stall is `:waiting` if a sample or some room could end it, `:jammed` if a wron
 Picking an instruction is an AND of ten masks and a count of trailing zeros, however long the program is. The benchmark trims and merges 20 million random readings on seven processors. That's 110 million firings, and took 3.3 s (30 ns each) on one core of a cloud server. A processor takes about 23 KB. To run it: `stet build bench/main.stet -o tmp/bench && tmp/bench`.
 
 ## What's proved, and what's tested
-Proved:
-- Given a processor's bits, first tags and free slots, the masks pick the earliest instruction whose needs all hold, and pick nothing only if there's no such instruction.
-- An instruction's needs include its whole trigger, a sample in each input that it reads or removes from, and a slot in each output that it sends to.
-- Given the same bits, tags and slots, a stall is reported exactly when no instruction's needs all hold.
-- An instruction that passes the check for flaws removes at most one sample from each input, sends at most one to each output, and consumes only samples that it reads.
+machine/meaning.stet says plainly what a cycle does, with no masks or caches, and keeps every sample that has passed through each queue. `Network`, `supply`, `run` and `collect` are proved to do just what it says, for every design, size of queue and number of cycles. So these are proved of the real calls:
+- **Firing.** In each cycle, a processor fires its earliest ready instruction once, and no other. Ready means that its whole trigger holds, the samples that it uses are there, and its outputs have room. Its result, registers, bits and sends are as described above. `run` stops before its limit only when nothing can fire. (machine/promises.stet, machine/network.stet)
+- **No sample is consumed twice or silently dropped.** One that's supplied or sent joins its queue once, at the back, and no queue overfills. It leaves once, from the front, when its reader consumes or discards it or the caller collects it. An instruction only consumes a sample that it reads, and then stores, tests or sends the result. Nothing says that the result depends on the sample, so multiplying it by 0 counts. (machine/promises.stet, machine/instruction.stet)
+- **The order of the processors changes nothing.** Two networks that list the same processors in different orders are both accepted or both refused. After the same calls, they give the same outputs, stops and cycle counts, and equal reports. (machine/any_order.stet)
+- **The report is true.** It has each processor's real firings, bits and registers. Each queue's counts match its samples, and add up. A stall is reported exactly when nothing is ready, is of the right kind, and lists each instruction that the bits allow, with every queue that blocks it and no other. (machine/report.stet, machine/stall_rules.stet)
+- **A design is accepted exactly when it keeps the rules** here and in NOTES.md. (machine/design_rules.stet)
+- **No index, conversion or shift in the package can fail.** Your own `stet prove` checks that again, which takes about half a minute the first time.
 
-Only tested, mostly by comparing random networks with a plain emulator (tests/model.tests):
-- An operation's operands are found correctly. The second and fourth proofs take that for granted.
-- The queues keep each processor's tags and free slots up to date, and the instruction that's picked is carried out correctly.
-- No sample is lost, repeated or reordered within a queue, no queue overfills, and the counts are right.
-- The order of the processors doesn't change the outputs or the report.
-- The reason that's given for a stall is right, a bad design is refused and a good one is accepted.
+The proofs take meaning.stet and the rules beside it as right. So those are also tested, by comparing random networks with a second plain emulator (tests/model.tests), and damaged ones with a second copy of the rules (tests/refusals.tests).
 
-Checked at run time, with a panic: `max_cycles` isn't negative, and a bit, register, shift, slot count or capacity is in range.
+Only tested:
+- Which `DesignError` or `NameError` is given, and what it names.
+- The text of a report, a stall or an error, and the order of an instruction's blockers.
+- That the order of the queues changes nothing.
+- What the demo's processors compute.
+
+Checked at run time, with a panic: `max_cycles` isn't negative, a bit, register, shift, slot count or capacity is in range, and no count passes 2^63. Those counts are the one `panic` and three guards that `stet add` mentions. Nothing is proved about speed or memory.
