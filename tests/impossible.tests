@@ -1,0 +1,68 @@
+// An instruction whose needs could never all hold is refused, and one that only just can is kept.
+
+import triggered { Capacity, Condition, Flaw, Instruction, Network, Processor, Sample, Slots }
+import ./helpers { numbered }
+
+// Keeps a running total in a link to itself, and skips any sample that it can't add.
+fn totaller(capacity: Capacity) -> Network {
+  start = Instruction { name: "start", trigger: [:off(0)], actions: [:send(:out0, 0), :set(0)] }
+  add = Instruction {
+    name: "add",
+    compute: :add(:head(:in0), :head(:in1)),
+    actions: [:consume(:in0), :consume(:in1), :send(:out0, 0), :send(:out1, 0)],
+  }
+
+  skip = Instruction { name: "skip", actions: [:discard(:in0)] }
+  program = [start, add, skip]
+  Network(
+    [Processor { name: "p", inputs: ["in", "total"], outputs: ["total", "out"], program }],
+    [:source("in"), :link("total", capacity), :sink("out")],
+  )
+}
+
+test "a link to itself needs two slots for one instruction to read and write it" {
+  var network = totaller(2)
+  network.supply("in", numbered(4))
+  expect network.run(99) == :stalled
+  expect network.collect("out").map(sample => sample.value) == [0, 1, 3, 6]
+
+  flaw = Flaw.contradiction(:sample(:in1), :room(:out0, 1))
+  expect totaller(1) fails :bad_instruction("p", "add", found) and found == flaw
+}
+
+fn looped(trigger: [Condition], capacity: Capacity) -> Network {
+  program = [Instruction { name: "x", trigger }]
+  Network(
+    [Processor { name: "p", inputs: ["in", "loop"], outputs: ["loop"], program }],
+    [:source("in"), :link("loop", capacity)],
+  )
+}
+
+test "a trigger can't ask for a sample in a link to itself, and for all of its slots too" {
+  slots: Slots = each(1, 2, 256)
+  head: Condition = each(:sample(:in1), :tag(:in1, 7), :not_tag(:in1, 7))
+  room = Condition.room(:out0, slots)
+  expect looped([head, room], slots + 1) succeeds
+  expect looped([:sample(:in0), room], slots) succeeds
+
+  trigger = each([head, room], [room, head])
+  flaw = Flaw.contradiction(head, room)
+  expect looped(trigger, slots) fails :bad_instruction("p", "x", found) and found == flaw
+}
+
+// This is how a trigger asks for any one of several tags.
+fn one_of(tags: [u8]) -> List<Condition> {
+  List
+    .filled_by(256, tag => u8(tag))
+    .filter(tag => not tags.has(tag))
+    .map(tag => Condition.not_tag(:in0, tag))
+}
+
+test "a trigger may rule out all tags but one, and no more" {
+  tag: u8 = each(0, 100, 255)
+  var network = looped(one_of([tag]), 1)
+  network.supply("in", [Sample { value: 0, tag }])
+  expect network.run(1) == :out_of_cycles
+
+  expect looped(one_of([]), 1) fails :bad_instruction("p", "x", _)
+}
