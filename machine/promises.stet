@@ -51,6 +51,19 @@ pub proof fn ready_means_able(design: Design, state: State, at: Size, address: S
   }
 }
 
+// No instruction of an accepted design waits for the impossible: some bits, and some samples that
+// its queues have room for, would make it ready. It doesn't follow that a run ever gets there.
+pub proof fn every_instruction_can_be_ready(design: Design, at: Size, address: Size) {
+  require at < design.processors.size, address < design.processors[at].program.size
+  claim any state: State {
+    state.fits(design)
+      and (every queue, stream in state.streams {
+        stream.waiting.size <= design.queues[queue].capacity()
+      })
+      and state.view(design, at).is_ready(design.processors[at].program[address])
+  }
+}
+
 // A sample leaves an input only when that processor consumes or discards it. It's the one that the
 // processor saw there, and it leaves once.
 pub proof fn only_its_reader_takes_a_sample(design: Design, state: State, at: Size, port: Port) {
