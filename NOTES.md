@@ -20,7 +20,7 @@ SPEC.md is a short brief, so these were decided here.
 - Processors' names are unique, and so are queues'. Instructions may share a name.
 - Two actions of one instruction can't have the same bit, input or output, and only one can be a `store`.
 - `consume` is refused unless the sample is an operand, and the result is stored, tested or sent. An end marker that's only recognized by its tag is removed with `discard`, and counted as discarded.
-- A trigger is refused if two of its conditions contradict each other, or if it asks for more slots than the queue has.
+- An instruction is refused if its needs could never all hold: two of them contradict each other, it rules out all 256 tags, or it asks for more slots than the queue has. In a link from a processor to itself, a sample that it needs takes up a slot, so reading and writing that link at once takes a capacity of 2.
 - A cycle in which nothing fires isn't counted. A run that stalls just as its cycles are used up returns `:stalled`.
 - Sources and plain sinks have no limit but memory.
 - A report lists processors and queues in the order that they were given. A design that breaks several rules is refused for just one, and which can depend on that order.

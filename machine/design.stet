@@ -2,7 +2,7 @@
 
 part design_rules
 
-import ./instruction { Flaw, Instruction, port_count }
+import ./instruction { Condition, Flaw, Instruction, port_count }
 import ./selector { Port, max_instructions }
 
 pub data Processor {
@@ -161,9 +161,38 @@ fn wire(processor: Processor, queues: [Queue], directory: Directory) -> Wiring f
     if instruction.flaw(inputs.size, capacities) is some(flaw) {
       fail :bad_instruction(processor.name, instruction.name, flaw)
     }
+
+    if flaw_at_own_link(instruction, processor, capacities) is some(flaw) {
+      fail :bad_instruction(processor.name, instruction.name, flaw)
+    }
   }
 
   Wiring { inputs, outputs }
+}
+
+// A link from a processor to itself can't hold a sample while all of its slots are free.
+fn flaw_at_own_link(instruction: Instruction, processor: Processor, capacities: [Int]) -> Flaw? {
+  claim (result is none) == fits_own_links(instruction, processor, capacities)
+
+  needs = instruction.needs()
+  for at, room in needs {
+    invariant every earlier in needs[..at] {
+      every head in needs { not overfills(head, earlier, processor, capacities) }
+    }
+
+    :room(output, slots) = room else continue
+    capacity = capacities.get(Int(output)) else continue
+    if slots < capacity { continue }
+    for head in needs {
+      if head is :sample(input) | :tag(input, _) | :not_tag(input, _)
+          and processor.inputs.get(Int(input)) is some(queue)
+          and processor.outputs.get(Int(output)) == queue {
+        return :contradiction(head, room)
+      }
+    }
+  }
+
+  none
 }
 
 fn Directory.find_ports(self, processor: Str, names: [Text]) -> Ports fails DesignError {

@@ -36,14 +36,41 @@ pub spec fn has_unique_processors(processors: [Processor]) -> Bool {
 
 spec fn fits(processor: Processor, queues: [Queue]) -> Bool {
   Processor { inputs, outputs, program, .. } = processor
+  capacities = outputs.map(name => capacity_of(name, queues))
   program.size <= 64
     and inputs.size <= 4
     and outputs.size <= 4
     and (every name in inputs { queues.any(queue => queue.name() == name) })
     and (every name in outputs { queues.any(queue => queue.name() == name) })
     and every instruction in program {
-      instruction.is_sound(inputs.size, outputs.map(name => capacity_of(name, queues)))
+      instruction.is_sound(inputs.size, capacities)
+        and fits_own_links(instruction, processor, capacities)
     }
+}
+
+spec fn fits_own_links(instruction: Instruction, processor: Processor, capacities: [Int]) -> Bool {
+  every head: Condition {
+    every room: Condition {
+      if instruction.demands(head) and instruction.demands(room) {
+        not overfills(head, room, processor, capacities)
+      }
+    }
+  }
+}
+
+// They ask for a sample and for free slots in the same queue, which is too small for both.
+spec fn overfills(
+  head: Condition,
+  room: Condition,
+  processor: Processor,
+  capacities: [Int],
+) -> Bool {
+  head is :sample(input) | :tag(input, _) | :not_tag(input, _)
+    and room is :room(output, slots)
+    and processor.inputs.get(Int(input)) is some(queue)
+    and processor.outputs.get(Int(output)) == queue
+    and capacities.get(Int(output)) is some(capacity)
+    and 1 + slots > capacity
 }
 
 spec fn capacity_of(name: Str, queues: [Queue]) -> Int {
@@ -66,7 +93,9 @@ pub spec fn Wiring.is_for(self, processor: Processor, queues: [Queue]) -> Bool {
     and are_named(@inputs, processor.inputs, queues)
     and are_named(@outputs, processor.outputs, queues)
     and every instruction in processor.program {
-      instruction.is_sound(@inputs.size, @outputs.map(queue => queues[queue].capacity()))
+      capacities = @outputs.map(queue => queues[queue].capacity())
+      instruction.is_sound(@inputs.size, capacities)
+        and fits_own_links(instruction, processor, capacities)
     }
 }
 

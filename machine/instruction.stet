@@ -167,6 +167,7 @@ pub type Flaw =
   | drops_sample(Input)
   // The rest would keep it from ever firing, and a later instruction might get its samples.
   | contradiction(Condition, Condition)
+  | no_tag_left(Input)
   | unconnected_input(Input)
   | unconnected_output(Output)
   | queue_too_small(Output, Slots)
@@ -177,6 +178,7 @@ Flaw is Shown {
       :clash(first, second) => "{first} clashes with {second}"
       :drops_sample(input) => "it consumes {input} without using the value, so use discard"
       :contradiction(first, second) => "{first} and {second} can't both hold"
+      :no_tag_left(input) => "it rules out every tag at {input}"
       :unconnected_input(input) => "{input} has no queue"
       :unconnected_output(output) => "{output} has no queue"
       :queue_too_small(output, slots) => "the queue at {output} has fewer than {slots} slots"
@@ -196,13 +198,19 @@ pub fn Instruction.flaw(self, input_count: Size, capacities: [Int]) -> Flaw? {
     }
   }
 
-  @flaw_in_actions() else { flaw_in_needs(@needs(), input_count, capacities) }
+  @flaw_in_actions() else {
+    flaw_in_needs(@needs(), input_count, capacities) else @flaw_in_tags()
+  }
 }
 
 pub spec fn Instruction.is_sound(self, input_count: Int, capacities: [Int]) -> Bool {
-  @has_no_clash() and @drops_nothing() and @is_consistent() and every condition: Condition {
-    if @demands(condition) { is_connected(condition, input_count, capacities) }
-  }
+  @has_no_clash()
+    and @drops_nothing()
+    and @is_consistent()
+    and @leaves_a_tag()
+    and every condition: Condition {
+      if @demands(condition) { is_connected(condition, input_count, capacities) }
+    }
 }
 
 pub spec fn Instruction.has_no_clash(self) -> Bool {
@@ -224,6 +232,12 @@ pub spec fn Instruction.drops_nothing(self) -> Bool {
 spec fn Instruction.is_consistent(self) -> Bool {
   every first in @trigger {
     every second in @trigger { not rules_out(first, second) }
+  }
+}
+
+spec fn Instruction.leaves_a_tag(self) -> Bool {
+  every input: Input {
+    any tag: Tag { not @trigger.has(:not_tag(input, tag)) }
   }
 }
 
@@ -289,6 +303,26 @@ fn contradicts(first: Condition, second: Condition) -> Bool {
     (:tag(i, a), :not_tag(j, b)) | (:not_tag(i, a), :tag(j, b)) => i == j and a == b
     else => false
   }
+}
+
+fn Instruction.flaw_in_tags(self) -> Flaw? {
+  claim (result is none) == @leaves_a_tag()
+
+  :no_tag_left(try Input.all.first_where(input => @first_tag_left(input) is none))
+}
+
+fn Instruction.first_tag_left(self, input: Input) -> Tag? {
+  claim if result is some(tag) {
+    not @trigger.has(:not_tag(input, tag))
+  } else {
+    every tag: Tag { @trigger.has(:not_tag(input, tag)) }
+  }
+
+  for tag in 0..256 {
+    if not @trigger.has(:not_tag(input, u8(tag))) { return u8(tag) }
+  }
+
+  none
 }
 
 fn Instruction.flaw_in_actions(self) -> Flaw? {

@@ -69,6 +69,7 @@ test message {
   :clash(:set(2), :clear(2))      => "set(2) clashes with clear(2)"
   :drops_sample(:in1)             => "it consumes in1 without using the value, so use discard"
   :contradiction(:on(1), :off(1)) => "on(1) and off(1) can't both hold"
+  :no_tag_left(:in0)              => "it rules out every tag at in0"
   :unconnected_input(:in2)        => "in2 has no queue"
   :unconnected_output(:out2)      => "out2 has no queue"
 }

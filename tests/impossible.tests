@@ -64,5 +64,5 @@ test "a trigger may rule out all tags but one, and no more" {
   network.supply("in", [Sample { value: 0, tag }])
   expect network.run(1) == :out_of_cycles
 
-  expect looped(one_of([]), 1) fails :bad_instruction("p", "x", _)
+  expect looped(one_of([]), 1) fails :bad_instruction("p", "x", :no_tag_left(:in0))
 }

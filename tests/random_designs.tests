@@ -3,9 +3,10 @@
 
 import random { Rng }
 import triggered {
-  Action, Bit, Capacity, Condition, Input, Instruction, Operand, Operation, Output, Processor,
+  Action, Bit, Capacity, Condition, Flaw, Input, Instruction, Operand, Operation, Output, Processor,
   Queue, Register, Sample, Tag,
 }
+import ./model { demands }
 
 const values: List<Int> = [0, 1, -1, 2, 5, -77, Int.min_value(), Int.max_value()]
 
@@ -72,13 +73,43 @@ pub fn random_plan(edit rng: Rng) -> Plan {
   for at, edit processor in plan.processors {
     inputs = Input.all[..processor.inputs.size]
     for address in 0..1 + rng.below(7) {
-      processor.program.push(
-        random_instruction(edit rng, palette, "i{address}", inputs, capacities[at])
-      )
+      loop {
+        instruction = random_instruction(edit rng, palette, "i{address}", inputs, capacities[at])
+        if not flaws_at_own_links(plan.queues, processor, instruction).is_empty() { continue }
+        processor.program.push(instruction)
+        break
+      }
     }
   }
 
   plan
+}
+
+// The pairs of demands that would overfill a queue which the processor both reads and writes.
+pub fn flaws_at_own_links(
+  queues: [Queue],
+  processor: Processor,
+  instruction: Instruction,
+) -> List<Flaw> {
+  var flaws = List<Flaw>()
+  for room in demands(instruction) {
+    :room(output, slots) = room else continue
+    name = processor.outputs.get(Int(output)) else continue
+    if not queues.any(
+      it => it is :link(n, size) | :bounded_sink(n, size) and n == name and size < 1 + slots
+    ) {
+      continue
+    }
+
+    for head in demands(instruction) {
+      if head is :sample(input) | :tag(input, _) | :not_tag(input, _)
+          and processor.inputs.get(Int(input)) == name {
+        flaws.push(:contradiction(head, room))
+      }
+    }
+  }
+
+  flaws
 }
 
 fn random_instruction(

@@ -3,10 +3,10 @@
 
 import random { Rng }
 import triggered {
-  Action, Condition, DesignError, Flaw, Input, Instruction, Network, Output, Processor, Queue,
+  Action, Condition, DesignError, Flaw, Input, Instruction, Network, Output, Processor, Queue, Tag,
 }
 import ./model { demands, reads }
-import ./random_designs { Plan, pick, random_plan }
+import ./random_designs { Plan, flaws_at_own_links, pick, random_plan }
 
 fn name_of(queue: Queue) -> Text {
   match queue {
@@ -80,13 +80,18 @@ fn changed_by(action: Action) -> Text {
 }
 
 fn flaws_in_demands(plan: Plan, processor: Processor, instruction: Instruction) -> List<Flaw> {
-  var flaws = List<Flaw>()
+  var flaws = flaws_at_own_links(plan.queues, processor, instruction)
   for first in instruction.trigger {
     for second in instruction.trigger {
       if rules_out(first, second) {
         flaws.extend([:contradiction(first, second), :contradiction(second, first)])
       }
     }
+  }
+
+  for input in Input.all {
+    excluded = Set.of(instruction.trigger.filter(it => it is :not_tag(i, _) and i == input))
+    if excluded.size == 256 { flaws.push(:no_tag_left(input)) }
   }
 
   for demand in demands(instruction) {
@@ -120,13 +125,20 @@ fn rules_out(first: Condition, second: Condition) -> Bool {
   }
 }
 
+fn all_tags_but(input: Input, spared: Tag?) -> List<Condition> {
+  List
+    .filled_by(256, tag => u8(tag))
+    .filter(tag => tag != spared)
+    .map(tag => Condition.not_tag(input, tag))
+}
+
 // Makes one change to any instruction of any processor. It may well leave the plan valid.
 fn damage_instruction(edit rng: Rng, edit plan: Plan) {
   (bit, tag) = (pick(edit rng, plan.palette.bits), pick(edit rng, plan.palette.tags))
   (input, output) = (pick(edit rng, Input.all), pick(edit rng, Output.all))
   edit processor = plan.processors[rng.below(plan.processors.size)]
   edit instruction = processor.program[rng.below(processor.program.size)]
-  match rng.below(7) {
+  match rng.below(8) {
     0 | 1 | 2 => instruction.trigger.push(pick<Condition>(edit rng, [
       :on(bit),
       :off(bit),
@@ -146,6 +158,7 @@ fn damage_instruction(edit rng: Rng, edit plan: Plan) {
       :discard(input),
     ]))
     5 => instruction.compute = :add(:constant(1), :head(input))
+    6 => instruction.trigger.extend(all_tags_but(input, pick<Tag?>(edit rng, [tag, none])))
     else => instruction.actions.retain(it => it is :set(_) | :clear(_) | :consume(_) | :discard(_))
   }
 }
@@ -191,30 +204,32 @@ fn check_damaged(seed: Int) -> Text {
 }
 
 table kind_of(error: DesignError) -> Str {
-  :duplicate_queue(_)                            => "duplicate_queue"
-  :duplicate_processor(_)                        => "duplicate_processor"
-  :unknown_queue(_, _)                           => "unknown_queue"
-  :too_many_ports(_)                             => "too_many_ports"
-  :too_many_instructions(_)                      => "too_many_instructions"
-  :wrong_readers(_, _, _)                        => "wrong_readers"
-  :wrong_writers(_, _, _)                        => "wrong_writers"
-  :bad_instruction(_, _, :clash(_, _))           => "clash"
-  :bad_instruction(_, _, :drops_sample(_))       => "drops_sample"
-  :bad_instruction(_, _, :contradiction(_, _))   => "contradiction"
-  :bad_instruction(_, _, :unconnected_input(_))  => "unconnected_input"
-  :bad_instruction(_, _, :unconnected_output(_)) => "unconnected_output"
-  :bad_instruction(_, _, :queue_too_small(_, _)) => "queue_too_small"
+  :duplicate_queue(_)                                    => "duplicate_queue"
+  :duplicate_processor(_)                                => "duplicate_processor"
+  :unknown_queue(_, _)                                   => "unknown_queue"
+  :too_many_ports(_)                                     => "too_many_ports"
+  :too_many_instructions(_)                              => "too_many_instructions"
+  :wrong_readers(_, _, _)                                => "wrong_readers"
+  :wrong_writers(_, _, _)                                => "wrong_writers"
+  :bad_instruction(_, _, :clash(_, _))                   => "clash"
+  :bad_instruction(_, _, :drops_sample(_))               => "drops_sample"
+  :bad_instruction(_, _, :contradiction(_, :room(_, _))) => "own_link"
+  :bad_instruction(_, _, :contradiction(_, _))           => "contradiction"
+  :bad_instruction(_, _, :no_tag_left(_))                => "no_tag_left"
+  :bad_instruction(_, _, :unconnected_input(_))          => "unconnected_input"
+  :bad_instruction(_, _, :unconnected_output(_))         => "unconnected_output"
+  :bad_instruction(_, _, :queue_too_small(_, _))         => "queue_too_small"
 }
 
 test "a damaged network is refused just if it breaks a rule, and for a true reason" (seed: Int) {
   _ = check_damaged(seed)
 }
 
-test "the damaged networks reach all 13 kinds of error, and some are accepted" {
+test "the damaged networks reach all 15 kinds of error, and some are accepted" {
   set_time_limit(120s)
   var counts = Map<Text, Int>()
   for seed in 0..600 { counts.increment(check_damaged(seed)) }
-  expect counts.size == 14 and counts["accepted"] > 100
+  expect counts.size == 16 and counts["accepted"] > 100
 }
 
 test "no action that ignores the result lets a sample be consumed, even in the last instruction" {
