@@ -229,13 +229,13 @@ pub spec fn Instruction.drops_nothing(self) -> Bool {
   }
 }
 
-spec fn Instruction.is_consistent(self) -> Bool {
+pub spec fn Instruction.is_consistent(self) -> Bool {
   every first in @trigger {
     every second in @trigger { not rules_out(first, second) }
   }
 }
 
-spec fn Instruction.leaves_a_tag(self) -> Bool {
+pub spec fn Instruction.leaves_a_tag(self) -> Bool {
   every input: Input {
     any tag: Tag { not @trigger.has(:not_tag(input, tag)) }
   }

@@ -2,6 +2,7 @@
 // they do just what meaning.stet does, and these say what follows from that, without repeating its
 // rules.
 
+import ./best_case { best_case_is_ready }
 import ./design { Design, ends_are_right }
 import ./meaning { State, removes_what_is_there }
 import ./selector { Port }
@@ -62,6 +63,8 @@ pub proof fn every_instruction_can_be_ready(design: Design, at: Size, address: S
       })
       and state.view(design, at).is_ready(design.processors[at].program[address])
   }
+
+  best_case_is_ready(design, at, address)
 }
 
 // A sample leaves an input only when that processor consumes or discards it. It's the one that the
