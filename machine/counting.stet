@@ -92,7 +92,6 @@ proof fn counted_next(design: Design, state: State) {
   prove every queue in 0..next.streams.size { is_counted_at(design, next, queue) } by {
     removes_what_is_there(state, design, queue)
     total_grows(:discard, design, state, queue)
-    total_grows(:send, design, state, queue)
     one_move_a_cycle(design, state, queue)
   }
 }

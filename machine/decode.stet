@@ -154,8 +154,6 @@ pub inline fn Opcode.apply(self, a: Int, b: Int) -> Int {
         result == view.result_of(operation)
       }
     }
-  } by {
-    cases operation
   }
 
   match self {

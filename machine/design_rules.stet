@@ -197,10 +197,13 @@ proof fn only_reader(wiring: [Wiring], core: Size, port: Port) {
 
   claim reader_of(wiring, queue) == End { core, port }
 
+  // The count is of earlier processors, this one and later ones.
   prove reader_count(wiring, queue)
     == reader_count(wiring[..core], queue)
       + wiring[core].inputs.count(it => it == queue)
       + reader_count(wiring[core + 1..], queue)
+
+  // This port is the one that it counts, so none comes before it.
   prove reader_count(wiring[..core], queue) == 0
   prove wiring[core].inputs[..port].count(it => it == queue) == 0
 }
@@ -214,10 +217,13 @@ proof fn only_writer(wiring: [Wiring], core: Size, port: Port) {
 
   claim writer_of(wiring, queue) == End { core, port }
 
+  // The count is of earlier processors, this one and later ones.
   prove writer_count(wiring, queue)
     == writer_count(wiring[..core], queue)
       + wiring[core].outputs.count(it => it == queue)
       + writer_count(wiring[core + 1..], queue)
+
+  // This port is the one that it counts, so none comes before it.
   prove writer_count(wiring[..core], queue) == 0
   prove wiring[core].outputs[..port].count(it => it == queue) == 0
 }
