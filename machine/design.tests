@@ -42,6 +42,7 @@ test "a name means one thing" {
   expect error_of([idle("a", [], []), idle("a", [], [])]) == "two processors are named a"
   expect error_of([idle("a", [], ["otu"])]) == "a uses otu, which isn't a declared queue"
   expect Design([], [:source("q"), :sink("q")]) fails :duplicate_queue("q")
+  expect "{DesignError.duplicate_queue("q")}" == "two queues are named q"
 }
 
 test "a processor has to fit the hardware" {

@@ -50,3 +50,11 @@ test "a report can be printed" {
     queue out: 2 entered, 1 collected, 1 waiting
     """
 }
+
+test "a report says when a processor has no program" {
+  expect "{Network([Processor { name: "idle", program: [] }], []).report()}" == """
+    after 0 cycles
+    processor idle: no program
+      halted: its condition bits rule out every instruction
+    """
+}

@@ -1,4 +1,4 @@
-import triggered { Capacity, Instruction, Network, Processor, Sample }
+import triggered { Capacity, Instruction, NameError, Network, Processor, Sample }
 import ./helpers { numbered, repeater }
 
 fn chain(capacity: Capacity) -> Network {
@@ -64,8 +64,11 @@ test "a network with nothing to do stalls at once" {
 test "the caller can only supply a source and collect a sink" {
   var network = chain(1)
   name = each("mid", "typo")
-  expect network.supply(name, numbered(1)) fails :no_such_source(_)
+  expect network.supply(name, numbered(1)) fails :no_such_source(given) and given == name
   expect network.supply("out", numbered(1)) fails :no_such_source("out")
-  expect network.collect(name) fails :no_such_sink(_)
+  expect network.collect(name) fails :no_such_sink(given) and given == name
   expect network.collect("in") fails :no_such_sink("in")
 }
+
+expect "{NameError.no_such_source("typo")}" == "there's no source named typo"
+expect "{NameError.no_such_sink("typo")}" == "there's no sink named typo"
