@@ -10,6 +10,8 @@ test "the order of the processors and queues changes nothing" (seed: Int) {
   if rng.chance(0.5) { plan.processors.reverse() } else { rng.shuffle(edit plan.processors) }
   rng.shuffle(edit plan.queues)
   var reordered = Network(plan.processors, plan.queues)
+  expect reordered.report().processors.keys() == plan.processors.map(it => it.name)
+  expect reordered.report().queues.keys() == plan.queues.map(it => Text(it.name()))
 
   for queue in plan.queues {
     if queue is :source(name) {
