@@ -2,32 +2,47 @@
 
 ## Open questions
 These are for the owner.
-- **Is a sample "silently dropped" if it's consumed but makes no difference?** An instruction may multiply it by 0, or store it in a register that's never read, and it's counted as consumed, not discarded. The plainest cases could be refused, but that would also refuse a gain that's set to 0.
-- **May the caller's timing change the result?** Today it can. An instruction whose input is still empty, or whose bounded sink hasn't been collected, loses to a later one that's ready, even to a `discard`. That follows from the brief's firing rule. The alternative is to make the later one wait.
-- **Should a report point out a deadlock?** A stall's reason looks at one processor. So it's `:waiting` even if the only processor that could end the wait has halted, is waiting for this one, or is this one. The alternative is a fourth kind of stall.
-- **Should an instruction that can never win be refused?** One that's behind an instruction that's always ready, or needs a bit that nothing sets, is accepted, and shows 0 firings.
-- **Should instructions' names be unique?** They needn't be, but a stall or an error gives only the name, so it can't tell two apart. The alternatives are to refuse the repeat, or to give the position too.
-
-SPEC.md is a short brief, so these were decided here.
-- **Does a trigger ask for one free slot, or for a number of them?** It may ask for a number, so that a processor can make sure of room for a whole burst. Each send needs one anyway.
-- **Is trimming a sample "dropping" it?** Yes, so it mustn't be silent. An instruction has to say `discard` to throw a sample away, and each queue's discards are counted.
-- **How large is a "small" processor?** It has 64 instructions, 16 condition bits, 16 registers, 4 inputs and 4 outputs, so that a set of instructions is one machine word. A sample is a 64-bit value and an 8-bit tag. A network may have any number of processors.
-- **What happens on overflow?** Arithmetic wraps at 64 bits, as it does in hardware.
+- **What kind of stall does an ended input or a closed output give?** The ticket keeps the three kinds, so `:jammed` still means a wrong tag and `:halted` the bits. A processor that has closed its output and is done is therefore `:waiting`, and also reported as stopped. The alternative is to call it `:jammed`.
+- **May a trigger ask for an output to be open?** Everything that an action needs is a condition, so the need of a close is one too: `:open(output)`. The ticket didn't ask for triggers to use it, but they can. The alternative is a second, private type for needs.
 
 ## Rules that must always hold
-1. An instruction fires only when its whole trigger holds, the samples that it uses are there, and its outputs have room.
+1. An instruction fires only when its whole trigger holds, the samples that it uses are there, its outputs have room, and each output that it closes, sends to or wants room in is open.
 2. In each cycle, a processor that has a ready instruction fires exactly one, and it's the earliest.
 3. No sample is consumed twice or silently dropped. Each one that enters a queue leaves it once, in order, or is still there, and the counts say which.
-4. The order in which processors are emulated never changes the result.
+4. The order in which processors are emulated never changes the result: no output, verdict or cause.
 5. A processor is reported as stalled exactly when it can't fire, and the reason is true.
+6. A processor that's reported as stopped never fires again, whatever the caller does.
+7. No sample enters a queue after it's closed, and a reader never sees the end before the last sample.
 
 ## Other rules
+Designs:
+- A processor has 64 instructions, 16 condition bits, 16 registers, 4 inputs and 4 outputs. A sample is a 64-bit value and an 8-bit tag. A network may have any number of processors.
 - Each end of a queue belongs to exactly one port or to the caller. To copy a stream, send one result to two outputs.
 - A processor may feed itself through a link, and a port that no instruction uses may still have a queue.
-- Processors' names are unique, and so are queues'.
-- Two actions of one instruction can't have the same bit, input or output, and only one can be a `store`.
-- `consume` is refused unless the sample is an operand, and the result is stored, tested or sent. An end marker that's only recognized by its tag is removed with `discard`, and counted as discarded.
-- An instruction is refused if its needs could never all hold: two of them contradict each other, it rules out all 256 tags, or it asks for more slots than the queue has. In a link from a processor to itself, a sample that it needs takes up one of those slots.
-- A cycle in which nothing fires isn't counted. A run that stalls just as its cycles are used up returns `:stalled`.
+- Processors' names are unique, and so are queues'. Instructions' names needn't be, though a stall or an error gives only the name.
+- A trigger may ask for a number of free slots. Each send needs one anyway.
+- Two actions of one instruction can't have the same bit, input or output, and only one can be a `store`. The exception is that it may send to an output and close it.
+- An instruction has to say `discard` to throw a sample away, and each queue's discards are counted. That includes a marker that's only recognized by its tag.
+- `consume` is refused unless the sample is an operand, and the result is stored, tested or sent. It needn't make a difference: a sample that's multiplied by 0, or stored and never read, counts as consumed.
+- An instruction is refused if its needs could never all hold: two of them contradict each other, it rules out all 256 tags, or it asks for more slots than the queue has. An input can't both have ended and have a sample. In a link from a processor to itself, a sample that it needs takes up one of the slots, and the link can't both have ended and be open.
+- An instruction that can never win, or needs a bit that nothing sets or an end that nothing brings, is accepted.
+- A design that breaks several rules is refused for just one, and which can depend on the order that it's given in.
+
+Running:
+- Arithmetic wraps at 64 bits.
+- The caller's timing may change the result. An instruction whose input is still empty, or whose bounded sink hasn't been collected, loses to a later one that's ready, even to a `discard`.
+- A cycle in which nothing fires isn't counted. A run that stalls just as its cycles are used up returns `:stalled`. So does one that has finished or got stuck.
 - Sources and plain sinks have no limit but memory.
-- A report lists processors and queues in the order that they were given. A design that breaks several rules is refused for just one, and which can depend on that order.
+- Queues start open, never close by themselves and never reopen. Closing one keeps its samples, and a closed sink can still be collected. A queue has *ended* when it's closed and empty.
+- The caller may close a source, any number of times. Supplying it then fails, even with no samples.
+- Closing an output needs no free slot, and others see it in the next cycle.
+
+Reports:
+- A sample or an end that's wanted from an open, empty queue can come only from its writer, and room in an open queue only from its reader. That *helper* is found by the wiring alone, and may be the caller. Any other unmet need is *hopeless*, and so is one whose helper is the processor itself.
+- The *stopped* processors are the largest group in which each member's every instruction has an unmet need that's hopeless, or whose helper is in the group. Samples in their inputs are *stranded*, and still count as waiting.
+- The verdict is the first that fits: *stuck* if a sample is stranded, *running* if something can fire, *finished* if every processor is stopped, and otherwise *waiting*. So a network with no processors has finished, and one that has finished gets stuck if a source that's still open is supplied.
+- A stopped processor *waits on* the stopped helpers of its unmet needs, leaving out any instruction that has a hopeless one. The causes are among the readers of stranded samples and all that their waits lead to: one that waits on none is a *dead end*, and one on a ring of waits is *in deadlock*.
+- A report lists processors, causes and queues in the order that they were given.
+
+The package:
+- A user's first build checks the package again.
