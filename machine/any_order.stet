@@ -10,7 +10,7 @@ import ./report { Activity }
 import ./selector { Status }
 
 pub type Cycles = Int where it >= 0
-pub type Call = supply(Text, List<Sample>) | run(Cycles) | collect(Text) | report
+pub type Call = supply(Text, List<Sample>) | close(Text) | run(Cycles) | collect(Text) | report
 
 // Makes the same calls on both networks, and returns true if they always give the same reply.
 pub fn order_changes_nothing(
@@ -44,6 +44,7 @@ fn reply_alike(edit first: Network, edit second: Network, call: Call) -> Bool {
 
   match call {
     :supply(name, samples) => supply_alike(edit first, edit second, name, samples)
+    :close(name) => close_alike(edit first, edit second, name)
     :run(cycles) => run_alike(edit first, edit second, cycles)
     :collect(name) => collect_alike(edit first, edit second, name)
     :report => report_alike(first, second)
@@ -56,6 +57,15 @@ fn supply_alike(edit first: Network, edit second: Network, name: Str, samples: [
   var refusals = 0
   first.supply(name, samples) catch _ { refusals += 1 }
   second.supply(name, samples) catch _ { refusals += 1 }
+  refusals != 1
+}
+
+fn close_alike(edit first: Network, edit second: Network, name: Str) -> Bool {
+  claim if are_twins(old first, old second) { result and are_twins(first, second) }
+
+  var refusals = 0
+  first.close(name) catch _ { refusals += 1 }
+  second.close(name) catch _ { refusals += 1 }
   refusals != 1
 }
 

@@ -1,5 +1,6 @@
 // Builds the state that suits an instruction best, to prove that it can be ready. It has the bits
-// that the instruction asks for, one sample wherever it needs one, and no other samples.
+// that the instruction asks for, one sample wherever it needs one, and no other samples. Only
+// the inputs that it needs to have ended are closed.
 
 import ./design { Design, Wiring }
 import ./instruction { Condition, Input, Instruction, Sample, Tag, bit_count }
@@ -22,10 +23,12 @@ spec fn best_tag(instruction: Instruction, input: Input) -> Tag {
 }
 
 spec fn best_stream(instruction: Instruction, wiring: Wiring, queue: Int) -> Stream {
+  is_closed =
+    instruction.trigger.any(need => need is :ended(it) and wiring.inputs.get(Int(it)) == queue)
   input = Input.all.first_where(
     it => wiring.inputs.get(Int(it)) == queue and needs_sample(instruction, it)
-  ) else return Stream { gone: [], waiting: [] }
-  Stream { gone: [], waiting: [Sample { value: 0, tag: best_tag(instruction, input) }] }
+  ) else return Stream { gone: [], waiting: [], is_closed }
+  Stream { gone: [], waiting: [Sample { value: 0, tag: best_tag(instruction, input) }], is_closed }
 }
 
 spec fn best_unit(instruction: Instruction) -> Unit {
@@ -77,6 +80,7 @@ proof fn need_is_met(design: Design, at: Size, address: Size, need: Condition) {
         == Sample { value: 0, tag: best_tag(instruction, input) }
       tag_is_accepted(instruction, input)
     }
+    :ended(input) => prove state.has_ended(design, at, Int(input))
     :room(output, slots) => prove state.free(design, at, Int(output)) >= slots
   }
 }

@@ -7,7 +7,7 @@ import ./instruction {
 }
 import ./meaning { Unit, View }
 import ./selector {
-  Address, Port, Reading, Selector, Status, is_ready, max_instructions, no_sample,
+  Address, Port, Reading, Selector, Status, is_ready, max_instructions, no_more_samples, no_sample,
 }
 
 pub type Core {
@@ -59,10 +59,12 @@ pub fn Core.registers(self) -> [Int] {
   @file.slots[..register_count]
 }
 
-pub inline fn Core.see_head(edit self, input: Port, head: Sample?) {
+pub inline fn Core.see_head(edit self, input: Port, head: Sample?, is_closed: Bool) {
   claim @unit() == (old self).unit()
   claim every port in 0..port_count {
     @head(port) == (if port == input { head } else { (old self).head(port) })
+      and @has_ended(port)
+        == (if port == input { is_closed and head is none } else { (old self).has_ended(port) })
       and @free(port) == (old self).free(port)
   }
 
@@ -70,7 +72,7 @@ pub inline fn Core.see_head(edit self, input: Port, head: Sample?) {
     @file.slots[first_head + input] = sample.value
     @selector.see_tag(input, sample.tag)
   } else {
-    @selector.see_tag(input, no_sample)
+    @selector.see_tag(input, if is_closed { no_more_samples } else { no_sample })
   }
 }
 
@@ -79,6 +81,7 @@ pub inline fn Core.see_room(edit self, output: Port, free: Reading) {
   claim every port in 0..port_count {
     @free(port) == (if port == output { free } else { (old self).free(port) })
       and @head(port) == (old self).head(port)
+      and @has_ended(port) == (old self).has_ended(port)
   }
 
   @selector.see_room(output, free)
@@ -100,7 +103,9 @@ pub inline fn Core.execute(edit self, address: Address) -> Int {
 
   claim @unit() == (old self).unit().after(@program[address], address, result)
   claim every port in 0..port_count {
-    @head(port) == (old self).head(port) and @free(port) == (old self).free(port)
+    @head(port) == (old self).head(port)
+      and @has_ended(port) == (old self).has_ended(port)
+      and @free(port) == (old self).free(port)
   }
 
   decoded = @code[address]
@@ -160,11 +165,17 @@ pub spec fn Core.head(self, input: Port) -> Sample? {
   opaque
 
   tag = @selector.status().tags[input]
-  if tag == no_sample {
+  if tag >= no_sample {
     none
   } else {
     Sample { value: @file.slots[first_head + input], tag: u8(tag) }
   }
+}
+
+pub spec fn Core.has_ended(self, input: Port) -> Bool {
+  opaque
+
+  @selector.status().tags[input] == no_more_samples
 }
 
 pub spec fn Core.free(self, output: Port) -> Int {
@@ -177,18 +188,25 @@ pub spec fn Core.view(self) -> View {
   View {
     unit: @unit(),
     heads: [@head(0), @head(1), @head(2), @head(3)],
+    ended: [@has_ended(0), @has_ended(1), @has_ended(2), @has_ended(3)],
     free: [@free(0), @free(1), @free(2), @free(3)],
   }
 }
 
-// A status is a view's bits, first tags and free slots.
+// A status is a view's bits, first tags, ends and free slots.
 pub spec fn shows(status: Status, view: View) -> Bool {
   view.unit.bits.size == bit_count
     and (every bit in 0..bit_count { has_bit(status.bits, bit) == view.unit.bits[bit] })
     and every port in 0..port_count {
       status.free[port] == view.free[port]
         and status.tags[port]
-          == if view.heads[port] is some(head) { u16(head.tag) } else { no_sample }
+          == if view.heads[port] is some(head) {
+            u16(head.tag)
+          } else if view.ended[port] {
+            no_more_samples
+          } else {
+            no_sample
+          }
     }
 }
 
@@ -196,7 +214,9 @@ pub spec fn Core.is_new(self, program: [Instruction], wiring: Wiring) -> Bool {
   @program == program
     and @wiring == wiring
     and @unit() == Unit.at_start(program)
-    and every port in 0..port_count { @head(port) is none and @free(port) == 0 }
+    and every port in 0..port_count {
+      @head(port) is none and not @has_ended(port) and @free(port) == 0
+    }
 }
 
 spec fn is_decoded(program: [Instruction], code: [Decoded]) -> Bool {

@@ -170,21 +170,22 @@ fn wire(processor: Processor, queues: [Queue], directory: Directory) -> Wiring f
   Wiring { inputs, outputs }
 }
 
-// A link from a processor to itself can't hold a sample while all of its slots are free.
+// A link from a processor to itself can't hold a sample while all of its slots are free, or have
+// room once it has ended.
 fn flaw_at_own_link(instruction: Instruction, processor: Processor, capacities: [Int]) -> Flaw? {
   claim (result is none) == fits_own_links(instruction, processor, capacities)
 
   needs = instruction.needs()
   for at, room in needs {
     invariant every earlier in needs[..at] {
-      every head in needs { not overfills(head, earlier, processor, capacities) }
+      every head in needs { not are_at_odds(head, earlier, processor, capacities) }
     }
 
     :room(output, slots) = room else continue
-    capacity = capacities.get(Int(output)) else continue
-    if slots < capacity { continue }
+    needs_every_slot = capacities.get(Int(output)) is some(capacity) and slots >= capacity
     for head in needs {
-      if head is :sample(input) | :tag(input, _) | :not_tag(input, _)
+      if head is :sample(input) | :tag(input, _) | :not_tag(input, _) | :ended(input)
+          and (needs_every_slot or head is :ended(_))
           and processor.inputs.get(Int(input)) is some(queue)
           and processor.outputs.get(Int(output)) == queue {
         return :contradiction(head, room)

@@ -52,10 +52,27 @@ spec fn fits_own_links(instruction: Instruction, processor: Processor, capacitie
   every head: Condition {
     every room: Condition {
       if instruction.demands(head) and instruction.demands(room) {
-        not overfills(head, room, processor, capacities)
+        not are_at_odds(head, room, processor, capacities)
       }
     }
   }
+}
+
+spec fn are_at_odds(
+  head: Condition,
+  room: Condition,
+  processor: Processor,
+  capacities: [Int],
+) -> Bool {
+  overfills(head, room, processor, capacities) or needs_open_and_ended(head, room, processor)
+}
+
+// They ask for the same queue to have ended, and to be open.
+spec fn needs_open_and_ended(head: Condition, room: Condition, processor: Processor) -> Bool {
+  head is :ended(input)
+    and room is :room(output, _)
+    and processor.inputs.get(Int(input)) is some(queue)
+    and processor.outputs.get(Int(output)) == queue
 }
 
 // They ask for a sample and for free slots in the same queue, which is too small for both.

@@ -18,6 +18,7 @@ import ./selector { Address, Port, Reading }
 type Fifo {
   samples: Deque<Sample> = Deque(),
   capacity: Int,
+  is_closed: Bool = false,
   reader: End? = none,
   writer: End? = none,
   gone: ProofOnly<List<Sample>> = proof_only([]),  // Every sample that has left, oldest first.
@@ -27,7 +28,7 @@ type Fifo {
 // No trigger can ask for more than max_slots, so any more room looks the same to it.
 inline fn Fifo.room(self) -> Reading { u16(min(@capacity - @samples.size, max_slots)) }
 
-// This has to follow every change to the first sample.
+// This has to follow every change to the first sample, and a close.
 inline fn Fifo.tell_reader(self, edit cores: [Core]) {
   proved require if @reader is some(end) { end.core < cores.size }
   claim are_same_but_for_queues(cores, old cores)
@@ -35,11 +36,19 @@ inline fn Fifo.tell_reader(self, edit cores: [Core]) {
     every port in 0..port_count {
       core.free(port) == (old cores)[at].free(port)
         and core.head(port)
-          == if @reader == End { core: at, port } { @head() } else { (old cores)[at].head(port) }
+          == (if @reader == End { core: at, port } { @head() } else { (old cores)[at].head(port) })
+        and core.has_ended(port)
+          == (if @reader == End { core: at, port } {
+            @has_ended()
+          } else {
+            (old cores)[at].has_ended(port)
+          })
     }
   }
 
-  if @reader is some(end) { cores[end.core].see_head(end.port, @samples.first()) }
+  if @reader is some(end) {
+    cores[end.core].see_head(end.port, @samples.first(), @is_closed)
+  }
 }
 
 // This has to follow every change to the number of samples.
@@ -49,6 +58,7 @@ inline fn Fifo.tell_writer(self, edit cores: [Core]) {
   claim every at, core in cores {
     every port in 0..port_count {
       core.head(port) == (old cores)[at].head(port)
+        and core.has_ended(port) == (old cores)[at].has_ended(port)
         and core.free(port)
           == if @writer == End { core: at, port } { @free() } else { (old cores)[at].free(port) }
     }
@@ -99,6 +109,7 @@ pub fn Engine.new(design: Design) -> Engine {
     invariant every at, core in cores {
       every port in 0..port_count {
         core.head(port) is none
+          and not core.has_ended(port)
           and core.free(port)
             == if design.wiring[at].outputs.get(port) is some(queue) and queue < done {
               fifos[queue].free()
@@ -129,6 +140,15 @@ pub fn Engine.supply(edit self, source: Size, samples: [Sample]) {
   fifo.tell_reader(edit @cores)
 }
 
+pub fn Engine.close(edit self, source: Size) {
+  proved require source < @design.queues.size and @design.queues[source] is :source(_)
+  claim @state() == (old self).state().closed(source)
+
+  edit fifo = @fifos[source]
+  fifo.is_closed = true
+  fifo.tell_reader(edit @cores)
+}
+
 pub fn Engine.collect(edit self, sink: Size) -> List<Sample> {
   proved require sink < @design.queues.size and @design.queues[sink].is_sink()
   claim result == (old self).state().streams[sink].waiting
@@ -146,6 +166,13 @@ pub fn Engine.waiting(self, queue: Size) -> Size {
   claim result == @state().streams[queue].waiting.size
 
   @fifos[queue].samples.size
+}
+
+pub fn Engine.is_closed(self, queue: Size) -> Bool {
+  proved require queue < @design.queues.size
+  claim result == @state().streams[queue].is_closed
+
+  @fifos[queue].is_closed
 }
 
 pub fn Engine.firings(self, core: Size) -> [Int] {

@@ -12,7 +12,9 @@ spec fn state_of(cores: [Core], fifos: [Fifo]) -> State {
   State { units: cores.map(core => core.unit()), streams: fifos.map(fifo => fifo.stream()) }
 }
 
-spec fn Fifo.stream(self) -> Stream { Stream { gone: @gone, waiting: @samples.items() } }
+spec fn Fifo.stream(self) -> Stream {
+  Stream { gone: @gone, waiting: @samples.items(), is_closed: @is_closed }
+}
 
 // The cores and the fifos are the design's, and each core knows what its queues really hold.
 spec fn are_linked(design: Design, cores: [Core], fifos: [Fifo]) -> Bool {
@@ -24,6 +26,8 @@ spec fn are_linked(design: Design, cores: [Core], fifos: [Fifo]) -> Bool {
           } else {
             none
           })
+        and core.has_ended(port)
+          == (design.wiring[at].inputs.get(port) is some(queue) and fifos[queue].has_ended())
         and core.free(port)
           == if design.wiring[at].outputs.get(port) is some(queue) {
             fifos[queue].free()
@@ -35,6 +39,7 @@ spec fn are_linked(design: Design, cores: [Core], fifos: [Fifo]) -> Bool {
 }
 
 spec fn Fifo.head(self) -> Sample? { @samples.items().first() }
+spec fn Fifo.has_ended(self) -> Bool { @is_closed and @samples.size == 0 }
 spec fn Fifo.free(self) -> Int { min(@capacity - @samples.size, max_slots) }
 
 spec fn are_wired(design: Design, cores: [Core], fifos: [Fifo]) -> Bool {
@@ -50,7 +55,8 @@ spec fn are_wired(design: Design, cores: [Core], fifos: [Fifo]) -> Bool {
     }
 }
 
-// The fifos are empty, and know of the cores before this one, and of this many of its ports.
+// The fifos are open and empty, and know of the cores before this one, and of this many of its
+// ports.
 spec fn are_wired_up_to(
   design: Design,
   fifos: [Fifo],
@@ -62,6 +68,7 @@ spec fn are_wired_up_to(
     fifo.capacity == design.queues[at].capacity()
       and fifo.samples.size == 0
       and fifo.gone.size == 0
+      and not fifo.is_closed
       and fifo.reader == if_before(reader_of(design.wiring, at), core, inputs)
       and fifo.writer == if_before(writer_of(design.wiring, at), core, outputs)
   }
@@ -89,6 +96,7 @@ proof fn views_agree(design: Design, cores: [Core], fifos: [Fifo]) {
   claim every at, core in cores { core.view() == state_of(cores, fifos).view(design, at) } by {
     prove every port in 0..port_count {
       core.head(port) == state_of(cores, fifos).head(design, at, port)
+        and core.has_ended(port) == state_of(cores, fifos).has_ended(design, at, port)
     }
 
     prove every port in 0..port_count {
@@ -102,7 +110,7 @@ pub proof fn core_is_current(engine: Engine, at: Size) {
   claim at < engine.cores.size and engine.cores[at].program == engine.design.processors[at].program
   claim engine.cores[at].view() == engine.state().view(engine.design, at)
   claim every port in engine.design.processors[at].inputs.size..port_count {
-    engine.cores[at].view().heads[port] is none
+    engine.cores[at].view().heads[port] is none and not engine.cores[at].view().ended[port]
   }
 
   views_agree(engine.design, engine.cores, engine.fifos)

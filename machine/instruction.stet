@@ -15,13 +15,14 @@ pub type Shift = Int where 0 <= it < 64
 
 pub data Sample { value: Int, tag: Tag = 0 }
 
-// One part of a trigger. The three about an input are false while it's empty.
+// One part of a trigger. The three about a sample are false while its input is empty.
 pub type Condition =
   | on(Bit)
   | off(Bit)
   | sample(Input)        // A sample is waiting, with any tag.
   | tag(Input, Tag)      // The first sample has this tag.
   | not_tag(Input, Tag)  // The first sample has some other tag.
+  | ended(Input)         // It's closed and empty, so no sample will ever come.
   | room(Output, Slots)  // At least this many slots are free.
 
 // `head` is the value of an input's first sample. Reading it leaves the sample in its queue.
@@ -231,7 +232,9 @@ pub spec fn Instruction.drops_nothing(self) -> Bool {
 
 pub spec fn Instruction.is_consistent(self) -> Bool {
   every first in @trigger {
-    every second in @trigger { not rules_out(first, second) }
+    every second: Condition {
+      if @demands(second) { not rules_out(first, second) }
+    }
   }
 }
 
@@ -253,12 +256,13 @@ spec fn rules_out(first: Condition, second: Condition) -> Bool {
   (first is :on(bit) and second == :off(bit))
     or (first is :tag(input, tag) and second == :not_tag(input, tag))
     or (first is :tag(i, a) and second is :tag(j, b) and i == j and a != b)
+    or (first is :ended(i) and second is :sample(j) | :tag(j, _) | :not_tag(j, _) and i == j)
 }
 
 spec fn is_connected(condition: Condition, input_count: Int, capacities: [Int]) -> Bool {
   match condition {
     :on(_) | :off(_) => true
-    :sample(input) | :tag(input, _) | :not_tag(input, _) => Int(input) < input_count
+    :sample(input) | :tag(input, _) | :not_tag(input, _) | :ended(input) => Int(input) < input_count
     :room(output, slots) => Int(output) < capacities.size and slots <= capacities[Int(output)]
   }
 }
@@ -281,7 +285,7 @@ fn flaw_in_needs(needs: [Condition], input_count: Size, capacities: [Int]) -> Fl
 
     match need {
       :on(_) | :off(_) => {}
-      :sample(input) | :tag(input, _) | :not_tag(input, _) => {
+      :sample(input) | :tag(input, _) | :not_tag(input, _) | :ended(input) => {
         if Int(input) >= input_count { return :unconnected_input(input) }
       }
       :room(output, slots) => {
@@ -301,6 +305,8 @@ fn contradicts(first: Condition, second: Condition) -> Bool {
     (:on(a), :off(b)) | (:off(a), :on(b)) => a == b
     (:tag(i, a), :tag(j, b)) => i == j and a != b
     (:tag(i, a), :not_tag(j, b)) | (:not_tag(i, a), :tag(j, b)) => i == j and a == b
+    (:ended(i), :sample(j) | :tag(j, _) | :not_tag(j, _)) => i == j
+    (:sample(i) | :tag(i, _) | :not_tag(i, _), :ended(j)) => i == j
     else => false
   }
 }

@@ -53,6 +53,10 @@ test flaw_of_trigger {
   [:tag(:in0, 1), :tag(:in0, 1), :tag(:in1, 2)]         => none
   [:tag(:in0, 1), :not_tag(:in0, 2), :not_tag(:in1, 1)] => none
   [:sample(:in2)]                                       => :unconnected_input(:in2)
+  [:ended(:in2)]                                        => :unconnected_input(:in2)
+  [:ended(:in0), :ended(:in0), :sample(:in1)]           => none
+  [:ended(:in0), :tag(:in0, 1)]                         => :contradiction(:ended(:in0), :tag(:in0, 1))
+  [:not_tag(:in1, 1), :ended(:in1)]                     => :contradiction(:not_tag(:in1, 1), :ended(:in1))
   [:room(:out1, 1)]                                     => :unconnected_output(:out1)
   [:room(:out0, 3)]                                     => none
   [:room(:out0, 4)]                                     => :queue_too_small(:out0, 4)
@@ -61,6 +65,17 @@ test flaw_of_trigger {
 test "an action can't use a port that has no queue" {
   expect flaw_of([:discard(:in2)]) == :unconnected_input(:in2)
   expect flaw_of([:send(:out2, 0)]) == :unconnected_output(:out2)
+}
+
+test "an input can't have ended and be used too" {
+  trigger: List<Condition> = [:ended(:in0)]
+  instruction = each(
+    Instruction { name: "x", trigger, actions: [:discard(:in0)] },
+    Instruction { name: "x", trigger, actions: [:relay(:in0, :out0)] },
+    Instruction { name: "x", trigger, compute: :value(:head(:in0)) },
+  )
+
+  expect instruction.flaw(1, [1]) == :contradiction(:ended(:in0), :sample(:in0))
 }
 
 fn message(flaw: Flaw) -> Text { "{flaw}" }

@@ -17,8 +17,13 @@ pub spec fn Unit.at_start(program: [Instruction]) -> Unit {
   }
 }
 
-// All that a processor can see: each input's first sample, and each output's free slots.
-pub spec data View { unit: Unit, heads: [Sample?; port_count], free: [Int; port_count] }
+// All that a processor can see: each input's first sample or its end, and each output's free slots.
+pub spec data View {
+  unit: Unit,
+  heads: [Sample?; port_count],
+  ended: [Bool; port_count],
+  free: [Int; port_count],
+}
 
 pub spec fn View.holds(self, condition: Condition) -> Bool {
   match condition {
@@ -27,6 +32,7 @@ pub spec fn View.holds(self, condition: Condition) -> Bool {
     :sample(input) => @heads[Int(input)] is not none
     :tag(input, tag) => @heads[Int(input)] is some(head) and head.tag == tag
     :not_tag(input, tag) => @heads[Int(input)] is some(head) and head.tag != tag
+    :ended(input) => @ended[Int(input)]
     :room(output, slots) => @free[Int(output)] >= slots
   }
 }
@@ -117,15 +123,17 @@ pub spec fn View.sends(self, program: [Instruction], port: Int) -> Sample? {
 }
 
 // A queue: the samples that have ever left it, and those that are still there, oldest first.
-pub spec data Stream { gone: List<Sample>, waiting: List<Sample> }
+pub spec data Stream { gone: List<Sample>, waiting: List<Sample>, is_closed: Bool }
 
 pub spec fn Stream.entered(self) -> [Sample] { @gone + @waiting }
+pub spec fn Stream.has_ended(self) -> Bool { @is_closed and @waiting.size == 0 }
 
 pub spec fn Stream.after(self, is_removed: Bool, arrival: Sample?) -> Stream {
   count = if is_removed { min(@waiting.size, 1) } else { 0 }
   Stream {
     gone: @gone + @waiting[..count],
     waiting: if arrival is some(sample) { @waiting[count..] + [sample] } else { @waiting[count..] },
+    is_closed: @is_closed,
   }
 }
 
@@ -139,13 +147,20 @@ pub spec fn State.fits(self, design: Design) -> Bool {
 pub spec fn State.at_start(design: Design) -> State {
   State {
     units: design.processors.map(processor => Unit.at_start(processor.program)),
-    streams: design.queues.map(_ => Stream { gone: [], waiting: [] }),
+    streams: design.queues.map(_ => Stream { gone: [], waiting: [], is_closed: false }),
   }
 }
 
 pub spec fn State.head(self, design: Design, at: Int, port: Int) -> Sample? {
   queue = try (try design.wiring.get(at)).inputs.get(port)
   (try @streams.get(queue)).waiting.first()
+}
+
+pub spec fn State.has_ended(self, design: Design, at: Int, port: Int) -> Bool {
+  design.wiring.get(at) is some(wiring)
+    and wiring.inputs.get(port) is some(queue)
+    and @streams.get(queue) is some(stream)
+    and stream.has_ended()
 }
 
 // No trigger can ask for more than max_slots, so a queue that has no limit has that many free.
@@ -167,6 +182,12 @@ pub spec fn State.view(self, design: Design, at: Int) -> View {
   View {
     unit: @units[at],
     heads: [@head(design, at, 0), @head(design, at, 1), @head(design, at, 2), @head(design, at, 3)],
+    ended: [
+      @has_ended(design, at, 0),
+      @has_ended(design, at, 1),
+      @has_ended(design, at, 2),
+      @has_ended(design, at, 3),
+    ],
     free: [@free(design, at, 0), @free(design, at, 1), @free(design, at, 2), @free(design, at, 3)],
   }
 }
@@ -216,20 +237,29 @@ pub spec fn State.after(self, design: Design, cycles: Int) -> State {
 pub spec fn State.supplied(self, source: Int, samples: [Sample]) -> State {
   require 0 <= source < @streams.size
 
-  Stream { gone, waiting } = @streams[source]
+  Stream { gone, waiting, is_closed } = @streams[source]
   State {
     units: @units,
-    streams: @streams.with_item_at(source, Stream { gone, waiting: waiting + samples }),
+    streams: @streams.with_item_at(source, Stream { gone, waiting: waiting + samples, is_closed }),
+  }
+}
+
+pub spec fn State.closed(self, source: Int) -> State {
+  require 0 <= source < @streams.size
+
+  State {
+    units: @units,
+    streams: @streams.with_item_at(source, Stream { ..@streams[source], is_closed: true }),
   }
 }
 
 pub spec fn State.collected(self, sink: Int) -> State {
   require 0 <= sink < @streams.size
 
-  Stream { gone, waiting } = @streams[sink]
+  Stream { gone, waiting, is_closed } = @streams[sink]
   State {
     units: @units,
-    streams: @streams.with_item_at(sink, Stream { gone: gone + waiting, waiting: [] }),
+    streams: @streams.with_item_at(sink, Stream { gone: gone + waiting, waiting: [], is_closed }),
   }
 }
 

@@ -51,21 +51,22 @@ internal spec fn Network.status(self, at: Int) -> Status {
 }
 
 pub type Stop =
-  | stalled        // Nothing can fire, until the caller supplies or collects.
+  | stalled        // Nothing can fire, unless the caller supplies, closes or collects.
   | out_of_cycles  // Something is ready, and another run would carry on from here.
 
-pub type NameError = no_such_source(Text) | no_such_sink(Text)
+pub type NameError = no_such_source(Text) | no_such_sink(Text) | closed_source(Text)
 
 NameError is Shown {
   fn text(self) -> Text {
     match self {
       :no_such_source(name) => "there's no source named {name}"
       :no_such_sink(name) => "there's no sink named {name}"
+      :closed_source(name) => "the source {name} is closed"
     }
   }
 }
 
-// Every queue starts empty, every condition bit off and every register at 0.
+// Every queue starts open and empty, every condition bit off and every register at 0.
 pub fn Network.new(processors: [Processor], queues: [Queue]) -> Network fails DesignError {
   claim succeeds == is_valid(processors, queues)
   claim if succeeds {
@@ -82,16 +83,33 @@ pub fn Network.new(processors: [Processor], queues: [Queue]) -> Network fails De
 
 // Adds samples to a source, behind those that are already waiting there.
 pub fn Network.supply(edit self, source: Str, samples: [Sample]) fails NameError {
-  claim succeeds == any queue in @design.queues { queue is :source(name) and name == source }
+  claim succeeds == any at, queue in @design.queues {
+    queue is :source(name) and name == source and not (old self).state().streams[at].is_closed
+  }
+
   claim if fails { identical(self, old self) }
   claim every at, queue in @design.queues {
     if succeeds and queue.name() == source { @state() == (old self).state().supplied(at, samples) }
   }
 
   at = @find_queue(source, queue => queue.is_source()) else fail :no_such_source(source)
+  if @engine.is_closed(at) { fail :closed_source(source) }
   proof ends_are_right(@design, at)
   @engine.supply(at, samples)
   add_to(edit @by_caller[at].entered, samples.size)
+}
+
+// Says that a source will get no more samples. Those that are waiting there are read as usual, and
+// closing it again changes nothing.
+pub fn Network.close(edit self, source: Str) fails NameError {
+  claim succeeds == any queue in @design.queues { queue is :source(name) and name == source }
+  claim if fails { identical(self, old self) }
+  claim every at, queue in @design.queues {
+    if succeeds and queue.name() == source { @state() == (old self).state().closed(at) }
+  }
+
+  at = @find_queue(source, queue => queue.is_source()) else fail :no_such_source(source)
+  @engine.close(at)
 }
 
 // Removes and returns all that a sink holds, oldest first.

@@ -19,13 +19,14 @@ pub data Activity {
   registers: List<Int>,
 }
 
-// Where a queue's samples have gone. The first number is the sum of the other four.
+// Where a queue's samples have gone. The first number is the sum of the next four.
 pub data Ledger {
   entered: Int = 0,
   consumed: Int = 0,
   discarded: Int = 0,
   collected: Int = 0,
   waiting: Int = 0,
+  is_closed: Bool = false,
 }
 
 // Takes the counts of what the caller has supplied and collected, and adds the processors' share.
@@ -39,6 +40,7 @@ pub fn ledgers(design: Design, engine: Engine, by_caller: [Ledger]) -> Map<Text,
     result.get(queue.name()) is some(ledger)
       and ledger.collected == by_caller[at].collected
       and ledger.waiting == engine.state().streams[at].waiting.size
+      and ledger.is_closed == engine.state().streams[at].is_closed
       and every move: Move {
         ledger.count(move) == by_caller[at].count(move) + move.total(design, engine.state(), at)
       }
@@ -69,11 +71,18 @@ pub fn ledgers(design: Design, engine: Engine, by_caller: [Ledger]) -> Map<Text,
     }
 
     invariant every done in 0..at {
-      by_name.get(design.queues[done].name())
-        == Ledger { ..totals[done], waiting: engine.waiting(done) }
+      by_name.get(design.queues[done].name()) == Ledger {
+        ..totals[done],
+        waiting: engine.waiting(done),
+        is_closed: engine.is_closed(done),
+      }
     }
 
-    by_name[queue.name()] = Ledger { ..totals[at], waiting: engine.waiting(at) }
+    by_name[queue.name()] = Ledger {
+      ..totals[at],
+      waiting: engine.waiting(at),
+      is_closed: engine.is_closed(at),
+    }
   }
 
   by_name
@@ -149,6 +158,7 @@ internal spec fn Ledger.is_for(self, design: Design, state: State, queue: Int) -
   stream = state.streams[queue]
   @entered == stream.entered().size
     and @waiting == stream.waiting.size
+    and @is_closed == stream.is_closed
     and @consumed == Move.consume.total(design, state, queue)
     and @discarded == Move.discard.total(design, state, queue)
     and @entered == @consumed + @discarded + @collected + @waiting
@@ -216,6 +226,7 @@ Ledger is Shown {
     if @discarded > 0 { text.add(", {@discarded} discarded") }
     if @collected > 0 { text.add(", {@collected} collected") }
     if @waiting > 0 { text.add(", {@waiting} waiting") }
+    if @is_closed { text.add(", closed") }
     text
   }
 }

@@ -1,21 +1,24 @@
 // Picks the instruction to fire, at a cost that doesn't depend on the size of the program.
 //
 // All that a trigger can look at is ten small numbers, called readings: two bytes of condition
-// bits, the first tag in each input, and the free slots in each output. For each value of each
-// reading, a table has a mask of the instructions that accept it. So the ready instructions are the
-// AND of ten masks, and the winner is the lowest bit. A mask is only looked up when its reading
-// changes, so a processor that's waiting doesn't poll its queues.
+// bits, the first tag in each input or its end, and the free slots in each output. For each value
+// of each reading, a table has a mask of the instructions that accept it. So the ready instructions
+// are the AND of ten masks, and the winner is the lowest bit. A mask is only looked up when its
+// reading changes, so a processor that's waiting doesn't poll its queues.
 
 import masks
 import ./instruction { Bit, Condition, max_slots, port_count }
 
 pub const max_instructions = 64  // A mask has a bit for each.
+const max_reading = max_slots + 1
 
 pub type Address = Int where 0 <= it < max_instructions
 pub type Port = Int where 0 <= it < port_count
-pub type Reading = u16 where it <= max_slots
+pub type Reading = u16 where it <= max_reading
 
-pub const no_sample: Reading = 256  // What an empty input reads as. No tag is this large.
+// What an empty input reads as, while it's open and once it's closed. No tag is this large.
+pub const no_sample: Reading = 256
+pub const no_more_samples: Reading = 257
 
 // What a processor's triggers see in one cycle.
 pub data Status {
@@ -29,9 +32,10 @@ pub fn Status.meets(self, condition: Condition) -> Bool {
   match condition {
     :on(bit) => (@bits >> bit) & 1 == 1
     :off(bit) => (@bits >> bit) & 1 == 0
-    :sample(input) => @tags[Int(input)] != no_sample
+    :sample(input) => @tags[Int(input)] < no_sample
     :tag(input, tag) => @tags[Int(input)] == tag
-    :not_tag(input, tag) => @tags[Int(input)] != no_sample and @tags[Int(input)] != tag
+    :not_tag(input, tag) => @tags[Int(input)] < no_sample and @tags[Int(input)] != tag
+    :ended(input) => @tags[Int(input)] == no_more_samples
     :room(output, slots) => @free[Int(output)] >= slots
   }
 }
@@ -47,7 +51,7 @@ type Position = Int where 0 <= it < table_count
 
 // The current masks are kept apart on purpose. Side by side, they'd be read by one vector load,
 // which has to wait for the separate stores that have just changed them.
-type Table { reading: Reading, current: u64, masks: [u64; max_slots + 1] }
+type Table { reading: Reading, current: u64, masks: [u64; max_reading + 1] }
 
 inline fn Table.see(edit self, reading: Reading) {
   @reading = reading
@@ -56,14 +60,14 @@ inline fn Table.see(edit self, reading: Reading) {
 
 // Takes an instruction out of the masks of the readings that don't meet one of its conditions.
 fn Table.restrict(edit self, address: Address, condition: Condition) {
-  claim every r in 0..=max_slots {
+  claim every r in 0..=max_reading {
     every a in 0..max_instructions {
       has_bit(@masks[r], a)
         == (has_bit((old @masks)[r], a) and (a != address or accepts(condition, r)))
     }
   }
 
-  for reading in 0..max_slots + 1 {
+  for reading in 0..max_reading + 1 {
     if not accepts(condition, reading) { @masks[reading] = without(@masks[reading], address) }
   }
 }
@@ -85,10 +89,10 @@ fn Table.new(needs: [List<Condition>], position: Position, reading: Reading) -> 
   require needs.size <= max_instructions
   claim result.is_for(needs, position) and result.reading == reading
 
-  var table = Table { reading, current: 0, masks: [first_addresses(needs.size); max_slots + 1] }
+  var table = Table { reading, current: 0, masks: [first_addresses(needs.size); max_reading + 1] }
   for address, conditions in needs {
     for at, condition in conditions {
-      invariant every r in 0..=max_slots {
+      invariant every r in 0..=max_reading {
         every a in 0..max_instructions {
           has_bit(table.masks[r], a)
             == (a < needs.size
@@ -119,7 +123,7 @@ pub fn Selector.new(needs: [List<Condition>]) -> Selector {
   require needs.size <= max_instructions
   claim result.needs == needs and result.status() == Status {}
 
-  var tables = [Table { reading: 0, current: 0, masks: [0; max_slots + 1] }; table_count]
+  var tables = [Table { reading: 0, current: 0, masks: [0; max_reading + 1] }; table_count]
   for position in 0..table_count {
     is_input = first_input <= position < first_output
     tables[position] = Table(needs, position, if is_input { no_sample } else { 0 })
@@ -140,7 +144,7 @@ pub fn Selector.status(self) -> Status {
 fn table_of(condition: Condition) -> Position {
   match condition {
     :on(bit) | :off(bit) => if bit < 8 { low_bits } else { high_bits }
-    :sample(input) | :tag(input, _) | :not_tag(input, _) => first_input + Int(input)
+    :sample(input) | :tag(input, _) | :not_tag(input, _) | :ended(input) => first_input + Int(input)
     :room(output, _) => first_output + Int(output)
   }
 }
@@ -150,9 +154,10 @@ fn accepts(condition: Condition, reading: Int) -> Bool {
   match condition {
     :on(bit) => (reading >> (bit % 8)) & 1 == 1
     :off(bit) => (reading >> (bit % 8)) & 1 == 0
-    :sample(_) => reading != no_sample
+    :sample(_) => reading < no_sample
     :tag(_, tag) => reading == tag
-    :not_tag(_, tag) => reading != no_sample and reading != tag
+    :not_tag(_, tag) => reading < no_sample and reading != tag
+    :ended(_) => reading == no_more_samples
     :room(_, slots) => reading >= slots
   }
 }
@@ -261,7 +266,7 @@ spec fn allows(conditions: [Condition], position: Position, reading: Int) -> Boo
 }
 
 spec fn Table.is_for(self, needs: [List<Condition>], position: Position) -> Bool {
-  @current == @masks[@reading] and every r in 0..=max_slots {
+  @current == @masks[@reading] and every r in 0..=max_reading {
     every a in 0..max_instructions {
       has_bit(@masks[r], a) == (a < needs.size and allows(needs[a], position, r))
     }

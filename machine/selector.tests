@@ -22,6 +22,7 @@ test "the earliest ready instruction wins" {
 test "an empty input has neither a tag nor any other tag" {
   var selector = Selector([[:tag(:in0, 0)], [:not_tag(:in0, 0)], [:sample(:in0)]])
   expect selector.pick_for(Status {}) is none
+  expect selector.pick_for(Status { tags: [no_more_samples; 4] }) is none
 }
 
 test "an empty program never fires, and the last of a full one can" {
@@ -39,11 +40,16 @@ test "each condition looks at its own bit or port" {
   }
 
   for port in 0..port_count {
-    var with_sample = Status {}, with_room = Status {}
+    var with_sample = Status {}, with_end = Status {}, with_room = Status {}
     with_sample.tags[port] = 9
+    with_end.tags[port] = no_more_samples
     with_room.free[port] = max_slots
-    conditions.extend([:tag(Input.all[port], 9), :room(Output.all[port], max_slots)])
-    statuses.extend([with_sample, with_room])
+    conditions.extend([
+      :tag(Input.all[port], 9),
+      :ended(Input.all[port]),
+      :room(Output.all[port], max_slots),
+    ])
+    statuses.extend([with_sample, with_end, with_room])
   }
 
   var selector = Selector(conditions.map(condition => [condition]))

@@ -4,12 +4,12 @@ part stall_rules
 
 import ./design { Processor }
 import ./instruction { Bit, Condition, Instruction, Slots, Tag, port_count }
-import ./selector { Status, no_sample }
+import ./selector { Status, no_more_samples, no_sample }
 
 // Only a processor's own firing changes its bits or removes its samples. So an instruction that's
 // ruled out by the bits isn't listed, and one that sees a wrong tag can't end the stall.
 pub type Stall =
-  | waiting(List<Wait>)  // One of these only lacks a sample or room.
+  | waiting(List<Wait>)  // One of these sees no wrong tag. What it lacks may never come.
   | jammed(List<Wait>)   // Each of these sees a wrong tag, so it will never fire again.
   | halted               // Its bits rule out every instruction, so it will never fire again.
 
@@ -17,6 +17,8 @@ pub data Wait { instruction: Text, blockers: List<Blocker> }
 
 pub type Blocker =
   | empty(queue: Text)
+  | ended(queue: Text)      // It's empty, and closed too.
+  | not_ended(queue: Text)  // It's still open, or still has samples.
   | wrong_tag(queue: Text, found: Tag)
   | no_room(queue: Text, free: Int, needed: Slots)
 
@@ -65,7 +67,19 @@ fn blockers(processor: Processor, status: Status, unmet: [Condition]) -> List<Bl
       need => need is :sample(input) | :tag(input, _) | :not_tag(input, _) and Int(input) == port
     ) {
       tag = status.tags[port]
-      found.push(if tag == no_sample { :empty(queue) } else { :wrong_tag(queue, u8(tag)) })
+      found.push(
+        if tag == no_sample {
+          :empty(queue)
+        } else if tag == no_more_samples {
+          :ended(queue)
+        } else {
+          :wrong_tag(queue, u8(tag))
+        }
+      )
+    }
+
+    if unmet.any(need => need is :ended(input) and Int(input) == port) {
+      found.push(:not_ended(queue))
     }
   }
 
@@ -106,6 +120,8 @@ Blocker is Shown {
   fn text(self) -> Text {
     match self {
       :empty(queue) => "{queue} is empty"
+      :ended(queue) => "{queue} has ended"
+      :not_ended(queue) => "{queue} hasn't ended"
       :wrong_tag(queue, found) => "{queue} starts with tag {found}"
       :no_room(queue, 0, 1) => "{queue} is full"
       :no_room(queue, free, needed) => "{queue} has {free} of the {needed} free slots needed"

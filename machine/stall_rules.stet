@@ -2,7 +2,7 @@
 
 part of stall
 
-// It has no more ports than the hardware does, and an input that has no queue is empty.
+// It has no more ports than the hardware does, and an input that has no queue is open and empty.
 pub spec fn is_possible(processor: Processor, status: Status) -> Bool {
   processor.inputs.size <= port_count
     and processor.outputs.size <= port_count
@@ -88,8 +88,10 @@ spec fn blocker_for(need: Condition, processor: Processor, status: Status) -> Bl
     :sample(input) | :tag(input, _) | :not_tag(input, _) => {
       queue = try processor.inputs.get(Int(input))
       tag = status.tags[Int(input)]
-      if tag == no_sample { :empty(queue) } else { :wrong_tag(queue, u8(tag)) }
+      if tag < no_sample { return :wrong_tag(queue, u8(tag)) }
+      if status.meets(:ended(input)) { :ended(queue) } else { :empty(queue) }
     }
+    :ended(input) => :not_ended(try processor.inputs.get(Int(input)))
     :room(output, slots) =>
       :no_room(try processor.outputs.get(Int(output)), status.free[Int(output)], slots)
   }
@@ -105,7 +107,7 @@ spec fn are_listed(
   status: Status,
 ) -> Bool {
   every need in unmet {
-    is_reached = (need is :sample(input) | :tag(input, _) | :not_tag(input, _)
+    is_reached = (need is :sample(input) | :tag(input, _) | :not_tag(input, _) | :ended(input)
         and Int(input) < inputs)
       or (need is :room(output, _) and Int(output) < outputs)
     if is_reached and blocker_for(need, processor, status) is some(blocker) {

@@ -13,8 +13,17 @@ fn compare_with_model(seed: Int) -> Report {
     for queue in plan.queues {
       if queue is :source(name) {
         samples = random_samples(edit rng, plan.palette, rng.below(9))
-        network.supply(name, samples)
-        model.supply(name, samples)
+        if model.is_closed(name) {
+          expect network.supply(name, samples) fails :closed_source(given) and given == name
+        } else {
+          network.supply(name, samples)
+          model.supply(name, samples)
+        }
+
+        if plan.palette.has_ends and rng.chance(0.3) {
+          network.close(name)
+          model.close(name)
+        }
       }
     }
 
@@ -42,7 +51,7 @@ test "a random network behaves as the plain model does" (seed: Int) { _ = compar
 test "the random networks are busy, and reach every kind of stall" {
   set_time_limit(120s)
   var kinds = Set<Text>(), consumed = 0, discarded = 0, collected = 0
-  for seed in 0..180 {
+  for seed in 0..360 {
     report = compare_with_model(seed)
     for _, activity in report.processors {
       kinds.add(if activity.stall is some(stall) { "{stall}".cut(':').0 } else { "ready" })

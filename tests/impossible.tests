@@ -50,6 +50,15 @@ test "a trigger can't ask for a sample in a link to itself, and for all of its s
   expect looped(trigger, slots) fails :bad_instruction("p", "x", found) and found == flaw
 }
 
+test "a trigger can't ask for a link to itself to have ended, and for room in it too" {
+  expect looped([:ended(:in0), :room(:out0, 1)], 9) succeeds
+  expect looped([:room(:out0, 1), :ended(:in1)], 9) fails :bad_instruction(
+    "p",
+    "x",
+    :contradiction(:ended(:in1), :room(:out0, 1)),
+  )
+}
+
 // This is how a trigger asks for any one of several tags.
 fn one_of(tags: [u8]) -> List<Condition> {
   List

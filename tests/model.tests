@@ -37,6 +37,11 @@ pub fn Model.supply(edit self, name: Str, samples: [Sample]) {
   line.ledger.entered += samples.size
 }
 
+pub fn Model.close(edit self, name: Str) { @lines[name].ledger.is_closed = true }
+pub fn Model.is_closed(self, name: Str) -> Bool { @lines[name].ledger.is_closed }
+
+fn Model.has_ended(self, name: Str) -> Bool { @is_closed(name) and @lines[name].samples.is_empty() }
+
 pub fn Model.collect(edit self, name: Str) -> List<Sample> {
   edit line = @lines[name]
   line.ledger.collected += line.samples.size
@@ -106,6 +111,7 @@ fn Model.holds(self, unit: Unit, condition: Condition) -> Bool {
     :sample(input) => @head(unit, input) is not none
     :tag(input, tag) => @head(unit, input) is some(head) and head.tag == tag
     :not_tag(input, tag) => @head(unit, input) is some(head) and head.tag != tag
+    :ended(input) => @has_ended(unit.processor.inputs[Int(input)])
     :room(output, slots) => not (@free(unit, output) is some(free) and free < slots)
   }
 }
@@ -194,15 +200,15 @@ pub fn Model.report(self) -> Report {
 fn Model.stall(self, unit: Unit) -> Stall? {
   if @winner(unit) is not none { return none }
 
-  var waits = List<Wait>(), can_wake = false
+  var waits = List<Wait>(), is_waiting = false
   for instruction in unit.processor.program {
     if instruction.trigger.any(it => it is :on(_) | :off(_) and not @holds(unit, it)) { continue }
     blockers = @blockers(unit, demands(instruction).filter(it => not @holds(unit, it)))
-    if blockers.all(it => it is :empty(_) | :no_room(_, _, _)) { can_wake = true }
+    if blockers.all(it => it is not :wrong_tag(_, _)) { is_waiting = true }
     waits.push(Wait { instruction: instruction.name, blockers })
   }
 
-  if can_wake { :waiting(waits) } else if waits.is_empty() { :halted } else { :jammed(waits) }
+  if is_waiting { :waiting(waits) } else if waits.is_empty() { :halted } else { :jammed(waits) }
 }
 
 fn Model.blockers(self, unit: Unit, unmet: [Condition]) -> List<Blocker> {
@@ -212,8 +218,12 @@ fn Model.blockers(self, unit: Unit, unmet: [Condition]) -> List<Blocker> {
       name = unit.processor.inputs[Int(input)]
       at_inputs[Int(input)] = match @head(unit, input) {
         some(head) => Blocker.wrong_tag(name, head.tag)
-        none => Blocker.empty(name)
+        none => if @is_closed(name) { Blocker.ended(name) } else { Blocker.empty(name) }
       }
+    }
+
+    if condition is :ended(input) {
+      at_inputs[Int(input)] = Blocker.not_ended(unit.processor.inputs[Int(input)])
     }
 
     if condition is :room(output, slots) and @free(unit, output) is some(free) {

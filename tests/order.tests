@@ -18,6 +18,10 @@ test "the order of the processors and queues changes nothing" (seed: Int) {
       samples = random_samples(edit rng, plan.palette, 30)
       listed.supply(name, samples)
       reordered.supply(name, samples)
+      if plan.palette.has_ends and rng.chance(0.7) {
+        listed.close(name)
+        reordered.close(name)
+      }
     }
   }
 

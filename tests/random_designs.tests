@@ -10,7 +10,8 @@ import ./model { demands }
 
 const values: List<Int> = [0, 1, -1, 2, 5, -77, Int.min_value(), Int.max_value()]
 
-pub data Palette { bits: List<Bit>, tags: List<Tag>, registers: List<Register> }
+// Half of the networks close nothing, and ask for no end.
+pub data Palette { bits: List<Bit>, tags: List<Tag>, registers: List<Register>, has_ends: Bool }
 
 pub data Plan { palette: Palette, processors: List<Processor>, queues: List<Queue> = [] }
 
@@ -18,14 +19,16 @@ pub fn pick<T: Copy>(edit rng: Rng, items: [T]) -> T { items[rng.below(items.siz
 
 // Slips are likeliest at the ends of a range or of a byte, so those come up more often.
 fn random_palette(edit rng: Rng) -> Palette {
+  has_ends = rng.chance(0.5)
   if rng.chance(0.3) {
-    return Palette { bits: [0, 7, 8, 15], tags: [0, 1, 255], registers: [0, 15] }
+    return Palette { bits: [0, 7, 8, 15], tags: [0, 1, 255], registers: [0, 15], has_ends }
   }
 
   Palette {
     bits: rng.sample(List<Bit>.filled_by(16, bit => bit), 4),
     tags: rng.sample(List<Tag>.filled_by(256, tag => u8(tag)), 3),
     registers: rng.sample(List<Register>.filled_by(16, register => register), 2),
+    has_ends,
   }
 }
 
@@ -74,7 +77,9 @@ pub fn random_plan(edit rng: Rng) -> Plan {
     inputs = Input.all[..processor.inputs.size]
     for address in 0..1 + rng.below(7) {
       loop {
-        instruction = random_instruction(edit rng, palette, "i{address}", inputs, capacities[at])
+        var instruction =
+          random_instruction(edit rng, palette, "i{address}", inputs, capacities[at])
+        if palette.has_ends { add_ends(edit rng, edit instruction, inputs) }
         if not flaws_at_own_links(plan.queues, processor, instruction).is_empty() { continue }
         processor.program.push(instruction)
         break
@@ -85,7 +90,15 @@ pub fn random_plan(edit rng: Rng) -> Plan {
   plan
 }
 
-// The pairs of demands that would overfill a queue which the processor both reads and writes.
+fn add_ends(edit rng: Rng, edit instruction: Instruction, inputs: [Input]) {
+  for input in inputs {
+    wants_sample =
+      demands(instruction).any(it => it is :sample(i) | :tag(i, _) | :not_tag(i, _) and i == input)
+    if not wants_sample and rng.chance(0.3) { instruction.trigger.push(:ended(input)) }
+  }
+}
+
+// The pairs of demands that can't both hold of a queue which the processor both reads and writes.
 pub fn flaws_at_own_links(
   queues: [Queue],
   processor: Processor,
@@ -95,14 +108,17 @@ pub fn flaws_at_own_links(
   for room in demands(instruction) {
     :room(output, slots) = room else continue
     name = processor.outputs.get(Int(output)) else continue
-    if not queues.any(
+    is_too_small = queues.any(
       it => it is :link(n, size) | :bounded_sink(n, size) and n == name and size < 1 + slots
-    ) {
-      continue
-    }
+    )
 
     for head in demands(instruction) {
-      if head is :sample(input) | :tag(input, _) | :not_tag(input, _)
+      if head is :ended(input) and processor.inputs.get(Int(input)) == name {
+        flaws.push(:contradiction(head, room))
+      }
+
+      if is_too_small
+          and head is :sample(input) | :tag(input, _) | :not_tag(input, _)
           and processor.inputs.get(Int(input)) == name {
         flaws.push(:contradiction(head, room))
       }
@@ -119,7 +135,7 @@ fn random_instruction(
   inputs: [Input],
   capacities: [Int],
 ) -> Instruction {
-  Palette { bits, tags, registers } = palette
+  Palette { bits, tags, registers, .. } = palette
   var trigger = List<Condition>(), actions: List<Action> = [:store(pick(edit rng, registers))]
   for bit in bits {
     if rng.chance(0.2) {

@@ -82,7 +82,7 @@ fn changed_by(action: Action) -> Text {
 fn flaws_in_demands(plan: Plan, processor: Processor, instruction: Instruction) -> List<Flaw> {
   var flaws = flaws_at_own_links(plan.queues, processor, instruction)
   for first in instruction.trigger {
-    for second in instruction.trigger {
+    for second in demands(instruction) {
       if rules_out(first, second) {
         flaws.extend([:contradiction(first, second), :contradiction(second, first)])
       }
@@ -95,7 +95,7 @@ fn flaws_in_demands(plan: Plan, processor: Processor, instruction: Instruction) 
   }
 
   for demand in demands(instruction) {
-    if demand is :sample(input) | :tag(input, _) | :not_tag(input, _)
+    if demand is :sample(input) | :tag(input, _) | :not_tag(input, _) | :ended(input)
         and Int(input) >= processor.inputs.size {
       flaws.push(:unconnected_input(input))
     }
@@ -121,6 +121,7 @@ fn rules_out(first: Condition, second: Condition) -> Bool {
     :on(bit) => second == :off(bit)
     :tag(input, tag) => second == :not_tag(input, tag)
       or (second is :tag(same, other) and same == input and other != tag)
+    :ended(input) => second is :sample(same) | :tag(same, _) | :not_tag(same, _) and same == input
     else => false
   }
 }
@@ -145,6 +146,7 @@ fn damage_instruction(edit rng: Rng, edit plan: Plan) {
       :sample(input),
       :tag(input, tag),
       :not_tag(input, tag),
+      :ended(input),
       :room(output, 1 + rng.below(4)),
     ]))
     3 | 4 => instruction.actions.push(pick<Action>(edit rng, [
