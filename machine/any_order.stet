@@ -155,6 +155,7 @@ proof fn moves_alike(a: Design, x: State, b: Design, y: State, queue: Size) {
   require is_reordering(a, b), are_alike(a, x, b, y), queue < a.queues.size
   claim x.is_removed(a, queue) == y.is_removed(b, queue)
   claim x.arrival(a, queue) == y.arrival(b, queue)
+  claim x.is_closing(a, queue) == y.is_closing(b, queue)
 
   ends_are_right(a, queue)
   ends_are_right(b, queue)

@@ -81,7 +81,8 @@ proof fn need_is_met(design: Design, at: Size, address: Size, need: Condition) {
       tag_is_accepted(instruction, input)
     }
     :ended(input) => prove state.has_ended(design, at, Int(input))
-    :room(output, slots) => prove state.free(design, at, Int(output)) >= slots
+    :room(output, slots) => prove state.free(design, at, Int(output)) is some(free) and free >= slots
+    :open(output) => prove state.free(design, at, Int(output)) is not none
   }
 }
 

@@ -7,7 +7,8 @@ import ./instruction {
 }
 import ./meaning { Unit, View }
 import ./selector {
-  Address, Port, Reading, Selector, Status, is_ready, max_instructions, no_more_samples, no_sample,
+  Address, Port, Reading, Selector, Status, is_ready, max_instructions, no_more_room,
+  no_more_samples, no_sample,
 }
 
 pub type Core {
@@ -79,7 +80,7 @@ pub inline fn Core.see_head(edit self, input: Port, head: Sample?, is_closed: Bo
 pub inline fn Core.see_room(edit self, output: Port, free: Reading) {
   claim @unit() == (old self).unit()
   claim every port in 0..port_count {
-    @free(port) == (if port == output { free } else { (old self).free(port) })
+    @free(port) == (if port == output { free_of(free) } else { (old self).free(port) })
       and @head(port) == (old self).head(port)
       and @has_ended(port) == (old self).has_ended(port)
   }
@@ -178,10 +179,14 @@ pub spec fn Core.has_ended(self, input: Port) -> Bool {
   @selector.status().tags[input] == no_more_samples
 }
 
-pub spec fn Core.free(self, output: Port) -> Int {
+pub spec fn Core.free(self, output: Port) -> Int? {
   opaque
 
-  @selector.status().free[output]
+  free_of(@selector.status().free[output])
+}
+
+pub spec fn free_of(reading: Reading) -> Int? {
+  if reading == no_more_room { none } else { Int(reading) }
 }
 
 pub spec fn Core.view(self) -> View {
@@ -198,7 +203,7 @@ pub spec fn shows(status: Status, view: View) -> Bool {
   view.unit.bits.size == bit_count
     and (every bit in 0..bit_count { has_bit(status.bits, bit) == view.unit.bits[bit] })
     and every port in 0..port_count {
-      status.free[port] == view.free[port]
+      free_of(status.free[port]) == view.free[port]
         and status.tags[port]
           == if view.heads[port] is some(head) {
             u16(head.tag)
@@ -231,6 +236,7 @@ spec fn are_routed(program: [Instruction], wiring: Wiring, code: [Decoded]) -> B
   code.size == program.size and every address, instruction in program {
     code[address].removes(instruction.actions, wiring)
       and code[address].sends_as(instruction.actions, wiring)
+      and code[address].closes(instruction.actions, wiring)
   }
 }
 

@@ -28,6 +28,7 @@ pub data Decoded {
 
   removals: List<Size> = [],  // The positions of the queues that lose a sample.
   sends: List<Send> = [],
+  closings: List<Size> = [],
 
   // These are masks of condition bits.
   written: u16 = 0,
@@ -44,6 +45,7 @@ pub fn decode(
 ) -> Decoded {
   proved require wiring.can_run(instruction) and wiring.has_no_repeats()
   claim result.removes(instruction.actions, wiring) and result.sends_as(instruction.actions, wiring)
+  claim result.closes(instruction.actions, wiring)
   claim result.computes(instruction, address) and result.writes(instruction.actions)
   claim file.has_constants(instruction, address)
   claim every slot in 0..256 {
@@ -62,6 +64,7 @@ pub fn decode(
   for at, action in instruction.actions {
     invariant decoded.computes(instruction, address) and decoded.writes(instruction.actions[..at])
     invariant decoded.removes(instruction.actions[..at], wiring)
+    invariant decoded.closes(instruction.actions[..at], wiring)
 
     match action {
       :store(register) => decoded.destination = u8(register)
@@ -73,6 +76,7 @@ pub fn decode(
       :consume(input) | :discard(input) => decoded.removals.push(wiring.inputs[Int(input)])
       :send(output, tag) => decoded.add_send(wiring, output, :fixed(tag))
       :relay(input, output) => decoded.add_send(wiring, output, :of_input(input))
+      :close(output) => decoded.closings.push(wiring.outputs[Int(output)])
     }
   }
 
@@ -232,6 +236,13 @@ pub spec fn Decoded.sends_as(self, actions: [Action], wiring: Wiring) -> Bool {
     and every j in 0..@sends.size {
       every i in 0..j { @sends[i].queue != @sends[j].queue }
     }
+}
+
+// It lists the queue of each output that they close, and no other.
+pub spec fn Decoded.closes(self, actions: [Action], wiring: Wiring) -> Bool {
+  (every queue in @closings { wiring.outputs.has(queue) }) and every port, queue in wiring.outputs {
+    @closings.has(queue) == actions.any(action => action.closes(port))
+  }
 }
 
 pub spec fn send_of(action: Action, wiring: Wiring) -> Send? {

@@ -170,8 +170,8 @@ fn wire(processor: Processor, queues: [Queue], directory: Directory) -> Wiring f
   Wiring { inputs, outputs }
 }
 
-// A link from a processor to itself can't hold a sample while all of its slots are free, or have
-// room once it has ended.
+// A link from a processor to itself can't hold a sample while all of its slots are free, or be
+// open once it has ended.
 fn flaw_at_own_link(instruction: Instruction, processor: Processor, capacities: [Int]) -> Flaw? {
   claim (result is none) == fits_own_links(instruction, processor, capacities)
 
@@ -181,8 +181,10 @@ fn flaw_at_own_link(instruction: Instruction, processor: Processor, capacities: 
       every head in needs { not are_at_odds(head, earlier, processor, capacities) }
     }
 
-    :room(output, slots) = room else continue
-    needs_every_slot = capacities.get(Int(output)) is some(capacity) and slots >= capacity
+    :room(output, _) | :open(output) = room else continue
+    needs_every_slot = room is :room(_, slots)
+      and capacities.get(Int(output)) is some(capacity)
+      and slots >= capacity
     for head in needs {
       if head is :sample(input) | :tag(input, _) | :not_tag(input, _) | :ended(input)
           and (needs_every_slot or head is :ended(_))

@@ -70,7 +70,7 @@ spec fn are_at_odds(
 // They ask for the same queue to have ended, and to be open.
 spec fn needs_open_and_ended(head: Condition, room: Condition, processor: Processor) -> Bool {
   head is :ended(input)
-    and room is :room(output, _)
+    and room is :room(output, _) | :open(output)
     and processor.inputs.get(Int(input)) is some(queue)
     and processor.outputs.get(Int(output)) == queue
 }
@@ -120,7 +120,9 @@ pub spec fn Wiring.is_for(self, processor: Processor, queues: [Queue]) -> Bool {
 pub spec fn Wiring.can_run(self, instruction: Instruction) -> Bool {
   instruction.has_no_clash() and every action in instruction.actions {
     (if action is :consume(input) | :discard(input) { Int(input) < @inputs.size })
-      and (if action is :send(output, _) | :relay(_, output) { Int(output) < @outputs.size })
+      and (if action is :send(output, _) | :relay(_, output) | :close(output) {
+        Int(output) < @outputs.size
+      })
   }
 }
 
@@ -278,6 +280,7 @@ proof fn sound_can_run(wiring: Wiring, processor: Processor, queues: [Queue]) {
         and (if action is :send(output, _) | :relay(_, output) {
           instruction.demands(:room(output, 1))
         })
+        and (if action is :close(output) { instruction.demands(:open(output)) })
     }
   }
 }

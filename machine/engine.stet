@@ -3,7 +3,7 @@
 // A cycle has two phases: every core picks an instruction, and then they all fire. Picking changes
 // nothing. Firing decides nothing, and only uses samples that were there, and slots that were free,
 // when the cycle began. Since a queue has one reader and one writer, no other core can take those
-// away, and so the order of the cores can't matter in either phase.
+// away or close their queues, and so the order of the cores can't matter in either phase.
 
 part engine_proofs
 
@@ -12,7 +12,7 @@ import ./decode { Decoded, Send, send_of }
 import ./design { Design, End, reader_of, writer_of }
 import ./instruction { Action, Input, Instruction, Sample, Tag, max_slots, port_count }
 import ./meaning { State, Stream, Unit, View, removes_what_is_there, removes_what_it_sees }
-import ./selector { Address, Port, Reading }
+import ./selector { Address, Port, Reading, no_more_room }
 
 // An end is none if it's the caller's.
 type Fifo {
@@ -26,7 +26,9 @@ type Fifo {
   claim @samples.size <= @capacity
 
 // No trigger can ask for more than max_slots, so any more room looks the same to it.
-inline fn Fifo.room(self) -> Reading { u16(min(@capacity - @samples.size, max_slots)) }
+inline fn Fifo.room(self) -> Reading {
+  if @is_closed { no_more_room } else { u16(min(@capacity - @samples.size, max_slots)) }
+}
 
 // This has to follow every change to the first sample, and a close.
 inline fn Fifo.tell_reader(self, edit cores: [Core]) {
@@ -51,7 +53,7 @@ inline fn Fifo.tell_reader(self, edit cores: [Core]) {
   }
 }
 
-// This has to follow every change to the number of samples.
+// This has to follow every change to the number of samples, and a close.
 inline fn Fifo.tell_writer(self, edit cores: [Core]) {
   proved require if @writer is some(end) { end.core < cores.size }
   claim are_same_but_for_queues(cores, old cores)
@@ -144,9 +146,7 @@ pub fn Engine.close(edit self, source: Size) {
   proved require source < @design.queues.size and @design.queues[source] is :source(_)
   claim @state() == (old self).state().closed(source)
 
-  edit fifo = @fifos[source]
-  fifo.is_closed = true
-  fifo.tell_reader(edit @cores)
+  close(edit @cores, edit @fifos, source, @design)
 }
 
 pub fn Engine.collect(edit self, sink: Size) -> List<Sample> {
@@ -282,6 +282,7 @@ inline fn fire(
   // The sends come first, since a removal replaces the tag that a relay copies.
   send_all(edit cores, edit fifos, choice, value, design, view)
   remove_all(edit cores, edit fifos, choice, design, view)
+  close_all(edit cores, edit fifos, choice, design, view)
 }
 
 inline fn send_all(
@@ -357,6 +358,32 @@ inline fn remove_all(
   }
 }
 
+inline fn close_all(
+  edit cores: [Core],
+  edit fifos: [Fifo],
+  choice: Choice,
+  design: ProofOnly<Design>,
+  view: ProofOnly<View>,
+) {
+  proved require are_linked(design, cores, fifos) and is_chosen(choice, design, view)
+  claim are_linked(design, cores, fifos) and are_same_but_for_queues(cores, old cores)
+  claim every queue, fifo in fifos {
+    fifo.stream() == (old fifos)[queue].stream().closed_if(closes(queue, design, choice))
+  }
+
+  Choice { core, address } = choice
+  spec closings = cores[core].code[address].closings
+  proof closings_are_right(cores[core].code[address], design, choice, view)
+  for at in 0..cores[core].code[address].closings.size {
+    invariant every queue, fifo in fifos {
+      fifo.stream() == (old fifos)[queue].stream().closed_if(closings[..at].has(queue))
+    }
+
+    queue = cores[core].code[address].closings[at]
+    close(edit cores, edit fifos, queue, design)
+  }
+}
+
 inline fn push(
   edit cores: [Core],
   edit fifos: [Fifo],
@@ -388,6 +415,18 @@ inline fn pop(edit cores: [Core], edit fifos: [Fifo], queue: Size, design: Proof
   edit fifo = fifos[queue]
   sample = fifo.samples.pop_front() else never
   fifo.gone = proof_only(fifo.gone + [sample])
+  fifo.tell_reader(edit cores)
+  fifo.tell_writer(edit cores)
+}
+
+fn close(edit cores: [Core], edit fifos: [Fifo], queue: Size, design: ProofOnly<Design>) {
+  proved require are_linked(design, cores, fifos) and queue < fifos.size
+  claim are_linked(design, cores, fifos) and are_same_but_for_queues(cores, old cores)
+  claim fifos[queue].stream() == (old fifos)[queue].stream().closed_if(true)
+  claim every at, fifo in fifos { at == queue or fifo.stream() == (old fifos)[at].stream() }
+
+  edit fifo = fifos[queue]
+  fifo.is_closed = true
   fifo.tell_reader(edit cores)
   fifo.tell_writer(edit cores)
 }

@@ -40,7 +40,10 @@ spec fn are_linked(design: Design, cores: [Core], fifos: [Fifo]) -> Bool {
 
 spec fn Fifo.head(self) -> Sample? { @samples.items().first() }
 spec fn Fifo.has_ended(self) -> Bool { @is_closed and @samples.size == 0 }
-spec fn Fifo.free(self) -> Int { min(@capacity - @samples.size, max_slots) }
+
+spec fn Fifo.free(self) -> Int? {
+  if @is_closed { none } else { min(@capacity - @samples.size, max_slots) }
+}
 
 spec fn are_wired(design: Design, cores: [Core], fifos: [Fifo]) -> Bool {
   cores.size == design.processors.size
@@ -180,7 +183,8 @@ spec fn has_heads(now: View, earlier: View) -> Bool {
 
 // And the slots that it saw are still free.
 spec fn still_has(now: View, earlier: View) -> Bool {
-  has_heads(now, earlier) and every port in 0..port_count { now.free[port] >= earlier.free[port] }
+  has_heads(now, earlier)
+    and every port in 0..port_count { (now.free[port] else 0) >= (earlier.free[port] else 0) }
 }
 
 spec fn sent_to(queue: Int, design: Design, choice: Choice, view: View) -> Sample? {
@@ -203,6 +207,15 @@ spec fn removes_from(queue: Int, design: Design, choice: Choice) -> Bool {
     and instruction_of(choice, design).removes(end.port)
 }
 
+spec fn closes(queue: Int, design: Design, choice: Choice) -> Bool {
+  require choice.core < design.processors.size
+  require choice.address < design.processors[choice.core].program.size
+
+  writer_of(design.wiring, queue) is some(end)
+    and end.core == choice.core
+    and instruction_of(choice, design).closes(end.port)
+}
+
 // All that changes when one core fires.
 spec fn is_firing(before: State, now: State, design: Design, choice: Choice, view: View) -> Bool {
   require is_chosen(choice, design, view)
@@ -212,9 +225,11 @@ spec fn is_firing(before: State, now: State, design: Design, choice: Choice, vie
     and now.units[choice.core] == view.next_unit(design.processors[choice.core].program)
     and (every at, unit in now.units { at == choice.core or unit == before.units[at] })
     and every queue, stream in now.streams {
-      stream == before.streams[queue]
-        .after(false, sent_to(queue, design, choice, view))
-        .after(removes_from(queue, design, choice), none)
+      stream
+        == before.streams[queue]
+          .after(false, sent_to(queue, design, choice, view))
+          .after(removes_from(queue, design, choice), none)
+          .closed_if(closes(queue, design, choice))
     }
 }
 
@@ -242,7 +257,7 @@ spec fn is_due(send: Send, design: Design, choice: Choice, view: View) -> Bool {
   send.queue < design.queues.size
     and writer_of(design.wiring, send.queue) is some(end)
     and end.core == choice.core
-    and view.free[end.port] > 0
+    and (view.free[end.port] else 0) > 0
     and sent_to(send.queue, design, choice, view) is some(sample)
     and sample.value == Int.wrap(view.result_of(instruction_of(choice, design).compute))
     and tag_of(send, view) == sample.tag
@@ -305,6 +320,15 @@ proof fn removals_are_right(
   removes_what_it_sees(view, instruction)
 }
 
+proof fn closings_are_right(decoded: Decoded, design: Design, choice: Choice, view: View) {
+  require is_chosen(choice, design, view)
+  require decoded.closes(instruction_of(choice, design).actions, design.wiring[choice.core])
+  claim every queue in decoded.closings { queue < design.queues.size }
+  claim every queue in 0..design.queues.size {
+    decoded.closings.has(queue) == closes(queue, design, choice)
+  }
+}
+
 // Firing them all, in any order.
 
 // The cores that are done have played their part in the cycle that began at `start`, and the rest
@@ -321,14 +345,18 @@ spec fn is_partway(now: State, design: Design, start: State, done: [Choice]) -> 
         }
     })
     and every queue, stream in now.streams {
-      stream == start.streams[queue].after(
-        is_done(reader_of(design.wiring, queue), done) and start.is_removed(design, queue),
-        if is_done(writer_of(design.wiring, queue), done) {
-          start.arrival(design, queue)
-        } else {
-          none
-        },
-      )
+      stream
+        == start.streams[queue].after(
+          is_done(reader_of(design.wiring, queue), done) and start.is_removed(design, queue),
+          if is_done(writer_of(design.wiring, queue), done) {
+            start.arrival(design, queue)
+          } else {
+            none
+          },
+        )
+          .closed_if(
+            is_done(writer_of(design.wiring, queue), done) and start.is_closing(design, queue)
+          )
     }
 }
 
@@ -371,14 +399,20 @@ proof fn one_more_has_fired(
   }
 
   prove every queue, stream in now.streams {
-    stream == start.streams[queue].after(
-      is_done(reader_of(design.wiring, queue), done + [choice]) and start.is_removed(design, queue),
-      if is_done(writer_of(design.wiring, queue), done + [choice]) {
-        start.arrival(design, queue)
-      } else {
-        none
-      },
-    )
+    stream
+      == start.streams[queue].after(
+        is_done(reader_of(design.wiring, queue), done + [choice])
+          and start.is_removed(design, queue),
+        if is_done(writer_of(design.wiring, queue), done + [choice]) {
+          start.arrival(design, queue)
+        } else {
+          none
+        },
+      )
+        .closed_if(
+          is_done(writer_of(design.wiring, queue), done + [choice])
+            and start.is_closing(design, queue)
+        )
   } by {
     removes_what_is_there(start, design, queue)
     ends_commute(
@@ -389,8 +423,10 @@ proof fn one_more_has_fired(
       } else {
         none
       },
+      is_done(writer_of(design.wiring, queue), done) and start.is_closing(design, queue),
       removes_from(queue, design, choice),
       sent_to(queue, design, choice, start.view(design, choice.core)),
+      closes(queue, design, choice),
     )
   }
 }
@@ -400,13 +436,20 @@ proof fn ends_commute(
   stream: Stream,
   was_removed: Bool,
   arrived: Sample?,
+  was_closed: Bool,
   is_removed: Bool,
   arrival: Sample?,
+  is_closing: Bool,
 ) {
   require not (was_removed and is_removed), arrived is none or arrival is none
   require if is_removed { stream.waiting.size > 0 }
-  claim stream.after(was_removed, arrived).after(false, arrival).after(is_removed, none)
+  claim stream.after(was_removed, arrived)
+      .closed_if(was_closed)
+      .after(false, arrival)
+      .after(is_removed, none)
+      .closed_if(is_closing)
     == stream.after(was_removed or is_removed, if arrived is none { arrival } else { arrived })
+      .closed_if(was_closed or is_closing)
 }
 
 proof fn all_have_fired(now: State, design: Design, start: State, choices: [Choice]) {

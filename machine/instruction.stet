@@ -23,7 +23,8 @@ pub type Condition =
   | tag(Input, Tag)      // The first sample has this tag.
   | not_tag(Input, Tag)  // The first sample has some other tag.
   | ended(Input)         // It's closed and empty, so no sample will ever come.
-  | room(Output, Slots)  // At least this many slots are free.
+  | room(Output, Slots)  // It's open, and at least this many slots are free.
+  | open(Output)         // It hasn't been closed.
 
 // `head` is the value of an input's first sample. Reading it leaves the sample in its queue.
 pub type Operand = head(Input) | register(Register) | constant(Int)
@@ -47,10 +48,11 @@ pub type Operation =
 
 // An instruction's actions all happen at once, so their order doesn't matter.
 pub type Action =
-  | store(Register)       // Puts the result in a register.
-  | test(Bit)             // Turns a bit on if the result isn't 0, and otherwise off.
-  | send(Output, Tag)     // Sends the result with this tag.
+  | store(Register)  // Puts the result in a register.
+  | test(Bit)  // Turns a bit on if the result isn't 0, and otherwise off.
+  | send(Output, Tag)  // Sends the result with this tag.
   | relay(Input, Output)  // Sends the result with the tag of the input's first sample.
+  | close(Output)  // Nothing more will be sent, after any sample that this instruction sends.
   | set(Bit)
   | clear(Bit)
   | consume(Input)  // Removes the first sample, whose value went into the result.
@@ -64,7 +66,8 @@ pub data Instruction {
 }
 
 // Returns all that has to hold for the instruction to fire: its trigger, a sample in each input
-// that it uses, and a free slot in each output that it sends to.
+// that it uses, a free slot in each output that it sends to, and each one that it closes still
+// open.
 pub fn Instruction.needs(self) -> List<Condition> {
   claim every condition: Condition { result.has(condition) == @demands(condition) }
 
@@ -77,6 +80,7 @@ pub fn Instruction.needs(self) -> List<Condition> {
     match action {
       :send(output, _) => needs.push(:room(output, 1))
       :relay(input, output) => needs.extend([:sample(input), :room(output, 1)])
+      :close(output) => needs.push(:open(output))
       :consume(input) | :discard(input) => needs.push(:sample(input))
       :store(_) | :test(_) | :set(_) | :clear(_) => {}
     }
@@ -95,6 +99,7 @@ pub spec fn Action.demands(self, condition: Condition) -> Bool {
   match self {
     :send(output, _) => condition == :room(output, 1)
     :relay(input, output) => condition == :sample(input) or condition == :room(output, 1)
+    :close(output) => condition == :open(output)
     :consume(input) | :discard(input) => condition == :sample(input)
     :store(_) | :test(_) | :set(_) | :clear(_) => false
   }
@@ -137,6 +142,14 @@ pub spec fn Instruction.removes(self, port: Int) -> Bool {
   @actions.any(action => action.removes(port))
 }
 
+pub spec fn Instruction.closes(self, port: Int) -> Bool {
+  @actions.any(action => action.closes(port))
+}
+
+pub spec fn Action.closes(self, port: Int) -> Bool {
+  self is :close(output) and Int(output) == port
+}
+
 pub spec fn Action.removes(self, port: Int) -> Bool {
   self is :consume(input) | :discard(input) and Int(input) == port
 }
@@ -162,7 +175,8 @@ pub fn Operation.operands(self) -> [Operand; 2] {
 
 // Why an instruction is refused.
 pub type Flaw =
-  // Two actions have the same bit, input or output, or both store the result.
+  // Two actions have the same bit, input or output, or both store the result. But a send and a
+  // close may share an output.
   | clash(Action, Action)
   // It would consume a sample without using its value, which only `discard` may do.
   | drops_sample(Input)
@@ -247,6 +261,7 @@ pub spec fn Instruction.leaves_a_tag(self) -> Bool {
 spec fn clash(first: Action, second: Action) -> Bool {
   move_at_same_port(first, second)
     or (first is :store(_) and second is :store(_))
+    or (first is :close(_) and second == first)
     or (first is :test(a) | :set(a) | :clear(a)
       and second is :test(b) | :set(b) | :clear(b)
       and a == b)
@@ -264,6 +279,7 @@ spec fn is_connected(condition: Condition, input_count: Int, capacities: [Int]) 
     :on(_) | :off(_) => true
     :sample(input) | :tag(input, _) | :not_tag(input, _) | :ended(input) => Int(input) < input_count
     :room(output, slots) => Int(output) < capacities.size and slots <= capacities[Int(output)]
+    :open(output) => Int(output) < capacities.size
   }
 }
 
@@ -291,6 +307,9 @@ fn flaw_in_needs(needs: [Condition], input_count: Size, capacities: [Int]) -> Fl
       :room(output, slots) => {
         capacity = capacities.get(Int(output)) else return :unconnected_output(output)
         if slots > capacity { return :queue_too_small(output, slots) }
+      }
+      :open(output) => {
+        if Int(output) >= capacities.size { return :unconnected_output(output) }
       }
     }
   }
@@ -352,12 +371,12 @@ fn Instruction.flaw_in_actions(self) -> Flaw? {
 fn Action.uses_result(self) -> Bool {
   match self {
     :store(_) | :test(_) | :send(_, _) | :relay(_, _) => true
-    :set(_) | :clear(_) | :consume(_) | :discard(_) => false
+    :set(_) | :clear(_) | :consume(_) | :discard(_) | :close(_) => false
   }
 }
 
 // What an action changes. The registers count as one target, since they have one write port.
-type Target = registers | bit(Bit) | input(Input) | output(Output)
+type Target = registers | bit(Bit) | input(Input) | output(Output) | end_of(Output)
 
 fn Action.target(self) -> Target {
   match self {
@@ -365,5 +384,6 @@ fn Action.target(self) -> Target {
     :test(bit) | :set(bit) | :clear(bit) => :bit(bit)
     :consume(input) | :discard(input) => :input(input)
     :send(output, _) | :relay(_, output) => :output(output)
+    :close(output) => :end_of(output)
   }
 }

@@ -27,6 +27,7 @@ test "two actions can't have the same target" {
     (:consume(:in0), :consume(:in0)),
     (:consume(:in0), :discard(:in0)),
     (:send(:out1, 0), :relay(:in0, :out1)),
+    (:close(:out1), :close(:out1)),
     (:set(2), :clear(2)),
     (:test(2), :set(2)),
     (:store(0), :store(1)),
@@ -37,6 +38,10 @@ test "two actions can't have the same target" {
 
 test "one result can go to several places" {
   expect flaw_of([:send(:out0, 0), :send(:out1, 0), :test(0), :test(1), :store(0)]) is none
+}
+
+test "an instruction may send to an output and close it" {
+  expect flaw_of([:close(:out0), :send(:out0, 0), :relay(:in0, :out1), :close(:out1)]) is none
 }
 
 fn flaw_of_trigger(trigger: [Condition]) -> Flaw? {
@@ -64,6 +69,7 @@ test flaw_of_trigger {
 
 test "an action can't use a port that has no queue" {
   expect flaw_of([:discard(:in2)]) == :unconnected_input(:in2)
+  expect flaw_of([:close(:out2)]) == :unconnected_output(:out2)
   expect flaw_of([:send(:out2, 0)]) == :unconnected_output(:out2)
 }
 

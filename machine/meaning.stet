@@ -18,11 +18,12 @@ pub spec fn Unit.at_start(program: [Instruction]) -> Unit {
 }
 
 // All that a processor can see: each input's first sample or its end, and each output's free slots.
+// Those are none if the output is closed.
 pub spec data View {
   unit: Unit,
   heads: [Sample?; port_count],
   ended: [Bool; port_count],
-  free: [Int; port_count],
+  free: [Int?; port_count],
 }
 
 pub spec fn View.holds(self, condition: Condition) -> Bool {
@@ -33,7 +34,8 @@ pub spec fn View.holds(self, condition: Condition) -> Bool {
     :tag(input, tag) => @heads[Int(input)] is some(head) and head.tag == tag
     :not_tag(input, tag) => @heads[Int(input)] is some(head) and head.tag != tag
     :ended(input) => @ended[Int(input)]
-    :room(output, slots) => @free[Int(output)] >= slots
+    :room(output, slots) => @free[Int(output)] is some(free) and free >= slots
+    :open(output) => @free[Int(output)] is not none
   }
 }
 
@@ -118,6 +120,10 @@ pub spec fn View.removes(self, program: [Instruction], port: Int) -> Bool {
   @winner(program) is some(address) and program[address].removes(port)
 }
 
+pub spec fn View.closes(self, program: [Instruction], port: Int) -> Bool {
+  @winner(program) is some(address) and program[address].closes(port)
+}
+
 pub spec fn View.sends(self, program: [Instruction], port: Int) -> Sample? {
   @sent_by(program[try @winner(program)], port)
 }
@@ -135,6 +141,10 @@ pub spec fn Stream.after(self, is_removed: Bool, arrival: Sample?) -> Stream {
     waiting: if arrival is some(sample) { @waiting[count..] + [sample] } else { @waiting[count..] },
     is_closed: @is_closed,
   }
+}
+
+pub spec fn Stream.closed_if(self, is_closing: Bool) -> Stream {
+  Stream { ..self, is_closed: @is_closed or is_closing }
 }
 
 // A whole network, in the order of its design's processors and queues.
@@ -164,9 +174,10 @@ pub spec fn State.has_ended(self, design: Design, at: Int, port: Int) -> Bool {
 }
 
 // No trigger can ask for more than max_slots, so a queue that has no limit has that many free.
-pub spec fn State.free(self, design: Design, at: Int, port: Int) -> Int {
+pub spec fn State.free(self, design: Design, at: Int, port: Int) -> Int? {
   wiring = design.wiring.get(at) else return 0
   queue = wiring.outputs.get(port) else return 0
+  if @streams.get(queue)?.is_closed == true { return none }
   match design.queues[queue] {
     :source(_) | :sink(_) => max_slots
     :link(_, capacity) | :bounded_sink(_, capacity) =>
@@ -202,8 +213,10 @@ pub spec fn State.next(self, design: Design) -> State {
   State {
     units: range_list(0, @units.size)
       .map(at => @view(design, at).next_unit(design.processors[at].program)),
-    streams: range_list(0, @streams.size)
-      .map(queue => @streams[queue].after(@is_removed(design, queue), @arrival(design, queue))),
+    streams: range_list(0, @streams.size).map(
+      queue => @streams[queue].after(@is_removed(design, queue), @arrival(design, queue))
+        .closed_if(@is_closing(design, queue))
+    ),
   }
 }
 
@@ -219,6 +232,13 @@ pub spec fn State.arrival(self, design: Design, queue: Int) -> Sample? {
 
   end = try writer_of(design.wiring, queue)
   @view(design, end.core).sends(design.processors[end.core].program, end.port)
+}
+
+pub spec fn State.is_closing(self, design: Design, queue: Int) -> Bool {
+  require @fits(design)
+
+  writer_of(design.wiring, queue) is some(end)
+    and @view(design, end.core).closes(design.processors[end.core].program, end.port)
 }
 
 pub spec fn State.is_stalled(self, design: Design) -> Bool {
@@ -247,10 +267,7 @@ pub spec fn State.supplied(self, source: Int, samples: [Sample]) -> State {
 pub spec fn State.closed(self, source: Int) -> State {
   require 0 <= source < @streams.size
 
-  State {
-    units: @units,
-    streams: @streams.with_item_at(source, Stream { ..@streams[source], is_closed: true }),
-  }
+  State { units: @units, streams: @streams.with_item_at(source, @streams[source].closed_if(true)) }
 }
 
 pub spec fn State.collected(self, sink: Int) -> State {

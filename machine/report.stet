@@ -117,7 +117,7 @@ fn add_instruction(edit totals: [Ledger], instruction: Instruction, wiring: Wiri
       :discard(input) => add_to(edit totals[wiring.inputs[Int(input)]].discarded, count)
       :send(output, _) | :relay(_, output) =>
         add_to(edit totals[wiring.outputs[Int(output)]].entered, count)
-      :store(_) | :test(_) | :set(_) | :clear(_) => {}
+      :store(_) | :test(_) | :set(_) | :clear(_) | :close(_) => {}
     }
   }
 }

@@ -20,6 +20,8 @@ pub type Reading = u16 where it <= max_reading
 pub const no_sample: Reading = 256
 pub const no_more_samples: Reading = 257
 
+pub const no_more_room: Reading = max_slots + 1  // What a closed output reads as.
+
 // What a processor's triggers see in one cycle.
 pub data Status {
   bits: u16 = 0,
@@ -36,7 +38,8 @@ pub fn Status.meets(self, condition: Condition) -> Bool {
     :tag(input, tag) => @tags[Int(input)] == tag
     :not_tag(input, tag) => @tags[Int(input)] < no_sample and @tags[Int(input)] != tag
     :ended(input) => @tags[Int(input)] == no_more_samples
-    :room(output, slots) => @free[Int(output)] >= slots
+    :room(output, slots) => slots <= @free[Int(output)] < no_more_room
+    :open(output) => @free[Int(output)] != no_more_room
   }
 }
 
@@ -145,7 +148,7 @@ fn table_of(condition: Condition) -> Position {
   match condition {
     :on(bit) | :off(bit) => if bit < 8 { low_bits } else { high_bits }
     :sample(input) | :tag(input, _) | :not_tag(input, _) | :ended(input) => first_input + Int(input)
-    :room(output, _) => first_output + Int(output)
+    :room(output, _) | :open(output) => first_output + Int(output)
   }
 }
 
@@ -158,7 +161,8 @@ fn accepts(condition: Condition, reading: Int) -> Bool {
     :tag(_, tag) => reading == tag
     :not_tag(_, tag) => reading < no_sample and reading != tag
     :ended(_) => reading == no_more_samples
-    :room(_, slots) => reading >= slots
+    :room(_, slots) => slots <= reading < no_more_room
+    :open(_) => reading != no_more_room
   }
 }
 

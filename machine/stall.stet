@@ -4,7 +4,7 @@ part stall_rules
 
 import ./design { Processor }
 import ./instruction { Bit, Condition, Instruction, Slots, Tag, port_count }
-import ./selector { Status, no_more_samples, no_sample }
+import ./selector { Status, no_more_room, no_more_samples, no_sample }
 
 // Only a processor's own firing changes its bits or removes its samples. So an instruction that's
 // ruled out by the bits isn't listed, and one that sees a wrong tag can't end the stall.
@@ -21,6 +21,7 @@ pub type Blocker =
   | not_ended(queue: Text)  // It's still open, or still has samples.
   | wrong_tag(queue: Text, found: Tag)
   | no_room(queue: Text, free: Int, needed: Slots)
+  | closed(queue: Text)
 
 // Returns none if some instruction is ready.
 pub fn stall_of(processor: Processor, status: Status) -> Stall? {
@@ -86,7 +87,11 @@ fn blockers(processor: Processor, status: Status, unmet: [Condition]) -> List<Bl
   for port, queue in processor.outputs {
     invariant are_listed(found, unmet, port_count, port, processor, status)
 
-    if unmet.filter_map(need => slots_needed(need, port)).max() is some(needed) {
+    if status.free[port] == no_more_room {
+      if unmet.any(need => need is :room(output, _) | :open(output) and Int(output) == port) {
+        found.push(:closed(queue))
+      }
+    } else if unmet.filter_map(need => slots_needed(need, port)).max() is some(needed) {
       found.push(:no_room(queue, status.free[port], needed))
     }
   }
@@ -125,6 +130,7 @@ Blocker is Shown {
       :wrong_tag(queue, found) => "{queue} starts with tag {found}"
       :no_room(queue, 0, 1) => "{queue} is full"
       :no_room(queue, free, needed) => "{queue} has {free} of the {needed} free slots needed"
+      :closed(queue) => "{queue} is closed"
     }
   }
 }

@@ -92,8 +92,12 @@ spec fn blocker_for(need: Condition, processor: Processor, status: Status) -> Bl
       if status.meets(:ended(input)) { :ended(queue) } else { :empty(queue) }
     }
     :ended(input) => :not_ended(try processor.inputs.get(Int(input)))
-    :room(output, slots) =>
-      :no_room(try processor.outputs.get(Int(output)), status.free[Int(output)], slots)
+    :room(output, slots) => {
+      queue = try processor.outputs.get(Int(output))
+      if not status.meets(:open(output)) { return :closed(queue) }
+      :no_room(queue, status.free[Int(output)], slots)
+    }
+    :open(output) => :closed(try processor.outputs.get(Int(output)))
   }
 }
 
@@ -109,7 +113,7 @@ spec fn are_listed(
   every need in unmet {
     is_reached = (need is :sample(input) | :tag(input, _) | :not_tag(input, _) | :ended(input)
         and Int(input) < inputs)
-      or (need is :room(output, _) and Int(output) < outputs)
+      or (need is :room(output, _) | :open(output) and Int(output) < outputs)
     if is_reached and blocker_for(need, processor, status) is some(blocker) {
       found.any(it => it.covers(blocker))
     }

@@ -1,6 +1,8 @@
 // An instruction whose needs could never all hold is refused, and one that only just can is kept.
 
-import triggered { Capacity, Condition, Flaw, Instruction, Network, Processor, Sample, Slots }
+import triggered {
+  Action, Capacity, Condition, Flaw, Instruction, Network, Processor, Sample, Slots,
+}
 import ./helpers { numbered }
 
 // Keeps a running total in a link to itself, and skips any sample that it can't add.
@@ -30,8 +32,8 @@ test "a link to itself needs two slots for one instruction to read and write it"
   expect totaller(1) fails :bad_instruction("p", "add", found) and found == flaw
 }
 
-fn looped(trigger: [Condition], capacity: Capacity) -> Network {
-  program = [Instruction { name: "x", trigger }]
+fn looped(trigger: [Condition], capacity: Capacity, actions: [Action] = []) -> Network {
+  program = [Instruction { name: "x", trigger, actions }]
   Network(
     [Processor { name: "p", inputs: ["in", "loop"], outputs: ["loop"], program }],
     [:source("in"), :link("loop", capacity)],
@@ -57,6 +59,19 @@ test "a trigger can't ask for a link to itself to have ended, and for room in it
     "x",
     :contradiction(:ended(:in1), :room(:out0, 1)),
   )
+}
+
+test "an instruction can't send to a link to itself, or close it, once it has ended" {
+  (action, need): (Action, Condition) =
+    each((:send(:out0, 0), :room(:out0, 1)), (:close(:out0), :open(:out0)))
+
+  expect looped([:ended(:in0), :sample(:in1)], 2, [action]) succeeds
+  expect looped([:ended(:in1)], 2, [action]) fails :bad_instruction("p", "x", found)
+    and found == :contradiction(:ended(:in1), need)
+}
+
+test "an instruction can close a link to itself that's full" {
+  expect looped([:sample(:in1)], 1, [:close(:out0)]) succeeds
 }
 
 // This is how a trigger asks for any one of several tags.

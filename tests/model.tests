@@ -77,6 +77,7 @@ pub fn demands(instruction: Instruction) -> List<Condition> {
 
   for action in instruction.actions {
     if action is :send(output, _) | :relay(_, output) { all.push(:room(output, 1)) }
+    if action is :close(output) { all.push(:open(output)) }
   }
 
   all
@@ -112,7 +113,9 @@ fn Model.holds(self, unit: Unit, condition: Condition) -> Bool {
     :tag(input, tag) => @head(unit, input) is some(head) and head.tag == tag
     :not_tag(input, tag) => @head(unit, input) is some(head) and head.tag != tag
     :ended(input) => @has_ended(unit.processor.inputs[Int(input)])
-    :room(output, slots) => not (@free(unit, output) is some(free) and free < slots)
+    :room(output, slots) =>
+      @holds(unit, :open(output)) and not (@free(unit, output) is some(free) and free < slots)
+    :open(output) => not @is_closed(unit.processor.outputs[Int(output)])
   }
 }
 
@@ -138,6 +141,7 @@ fn Model.fire(edit self, before: Model, at: Int, address: Int) {
       :set(bit) => @units[at].bits[bit] = true
       :clear(bit) => @units[at].bits[bit] = false
       :send(output, tag) => @supply(was.processor.outputs[Int(output)], [Sample { value, tag }])
+      :close(output) => @close(was.processor.outputs[Int(output)])
       :relay(input, output) => {
         head = before.head(was, input) else panic("it was ready")
         @supply(was.processor.outputs[Int(output)], [Sample { value, tag: head.tag }])
@@ -226,7 +230,9 @@ fn Model.blockers(self, unit: Unit, unmet: [Condition]) -> List<Blocker> {
       at_inputs[Int(input)] = Blocker.not_ended(unit.processor.inputs[Int(input)])
     }
 
-    if condition is :room(output, slots) and @free(unit, output) is some(free) {
+    if condition is :room(output, _) | :open(output) and not @holds(unit, :open(output)) {
+      at_outputs[Int(output)] = Blocker.closed(unit.processor.outputs[Int(output)])
+    } else if condition is :room(output, slots) and @free(unit, output) is some(free) {
       if at_outputs[Int(output)] is some(:no_room(_, _, more)) and more > slots { continue }
       at_outputs[Int(output)] = Blocker.no_room(unit.processor.outputs[Int(output)], free, slots)
     }

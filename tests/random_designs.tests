@@ -79,7 +79,10 @@ pub fn random_plan(edit rng: Rng) -> Plan {
       loop {
         var instruction =
           random_instruction(edit rng, palette, "i{address}", inputs, capacities[at])
-        if palette.has_ends { add_ends(edit rng, edit instruction, inputs) }
+        if palette.has_ends {
+          add_ends(edit rng, edit instruction, inputs, Output.all[..processor.outputs.size])
+        }
+
         if not flaws_at_own_links(plan.queues, processor, instruction).is_empty() { continue }
         processor.program.push(instruction)
         break
@@ -90,11 +93,19 @@ pub fn random_plan(edit rng: Rng) -> Plan {
   plan
 }
 
-fn add_ends(edit rng: Rng, edit instruction: Instruction, inputs: [Input]) {
+fn add_ends(edit rng: Rng, edit instruction: Instruction, inputs: [Input], outputs: [Output]) {
   for input in inputs {
     wants_sample =
       demands(instruction).any(it => it is :sample(i) | :tag(i, _) | :not_tag(i, _) and i == input)
     if not wants_sample and rng.chance(0.3) { instruction.trigger.push(:ended(input)) }
+  }
+
+  close_chance = if instruction.trigger.any(it => it is :ended(_)) { 0.5 } else { 0.1 }
+  for output in outputs {
+    if rng.chance(0.05) { instruction.trigger.push(:open(output)) }
+    if rng.chance(close_chance) {
+      instruction.actions.insert(rng.below(instruction.actions.size + 1), :close(output))
+    }
   }
 }
 
@@ -106,11 +117,12 @@ pub fn flaws_at_own_links(
 ) -> List<Flaw> {
   var flaws = List<Flaw>()
   for room in demands(instruction) {
-    :room(output, slots) = room else continue
+    :room(output, _) | :open(output) = room else continue
     name = processor.outputs.get(Int(output)) else continue
-    is_too_small = queues.any(
-      it => it is :link(n, size) | :bounded_sink(n, size) and n == name and size < 1 + slots
-    )
+    is_too_small = room is :room(_, slots)
+      and queues.any(
+        it => it is :link(n, size) | :bounded_sink(n, size) and n == name and size < 1 + slots
+      )
 
     for head in demands(instruction) {
       if head is :ended(input) and processor.inputs.get(Int(input)) == name {

@@ -76,6 +76,7 @@ fn changed_by(action: Action) -> Text {
     :test(bit) | :set(bit) | :clear(bit) => "bit {bit}"
     :consume(input) | :discard(input) => "{input}"
     :send(output, _) | :relay(_, output) => "{output}"
+    :close(output) => "the end of {output}"
   }
 }
 
@@ -100,15 +101,16 @@ fn flaws_in_demands(plan: Plan, processor: Processor, instruction: Instruction) 
       flaws.push(:unconnected_input(input))
     }
 
-    :room(output, slots) = demand else continue
+    :room(output, _) | :open(output) = demand else continue
     name = processor.outputs.get(Int(output)) else {
       flaws.push(:unconnected_output(output))
       continue
     }
 
-    if plan.queues.any(
-      it => it is :link(n, size) | :bounded_sink(n, size) and n == name and size < slots
-    ) {
+    if demand is :room(_, slots)
+        and plan.queues.any(
+          it => it is :link(n, size) | :bounded_sink(n, size) and n == name and size < slots
+        ) {
       flaws.push(:queue_too_small(output, slots))
     }
   }
@@ -147,6 +149,7 @@ fn damage_instruction(edit rng: Rng, edit plan: Plan) {
       :tag(input, tag),
       :not_tag(input, tag),
       :ended(input),
+      :open(output),
       :room(output, 1 + rng.below(4)),
     ]))
     3 | 4 => instruction.actions.push(pick<Action>(edit rng, [
@@ -156,6 +159,7 @@ fn damage_instruction(edit rng: Rng, edit plan: Plan) {
       :clear(bit),
       :send(output, tag),
       :relay(input, output),
+      :close(output),
       :consume(input),
       :discard(input),
     ]))
@@ -206,21 +210,21 @@ fn check_damaged(seed: Int) -> Text {
 }
 
 table kind_of(error: DesignError) -> Str {
-  :duplicate_queue(_)                                    => "duplicate_queue"
-  :duplicate_processor(_)                                => "duplicate_processor"
-  :unknown_queue(_, _)                                   => "unknown_queue"
-  :too_many_ports(_)                                     => "too_many_ports"
-  :too_many_instructions(_)                              => "too_many_instructions"
-  :wrong_readers(_, _, _)                                => "wrong_readers"
-  :wrong_writers(_, _, _)                                => "wrong_writers"
-  :bad_instruction(_, _, :clash(_, _))                   => "clash"
-  :bad_instruction(_, _, :drops_sample(_))               => "drops_sample"
-  :bad_instruction(_, _, :contradiction(_, :room(_, _))) => "own_link"
-  :bad_instruction(_, _, :contradiction(_, _))           => "contradiction"
-  :bad_instruction(_, _, :no_tag_left(_))                => "no_tag_left"
-  :bad_instruction(_, _, :unconnected_input(_))          => "unconnected_input"
-  :bad_instruction(_, _, :unconnected_output(_))         => "unconnected_output"
-  :bad_instruction(_, _, :queue_too_small(_, _))         => "queue_too_small"
+  :duplicate_queue(_)                            => "duplicate_queue"
+  :duplicate_processor(_)                        => "duplicate_processor"
+  :unknown_queue(_, _)                           => "unknown_queue"
+  :too_many_ports(_)                             => "too_many_ports"
+  :too_many_instructions(_)                      => "too_many_instructions"
+  :wrong_readers(_, _, _)                        => "wrong_readers"
+  :wrong_writers(_, _, _)                        => "wrong_writers"
+  :bad_instruction(_, _, :clash(_, _))           => "clash"
+  :bad_instruction(_, _, :drops_sample(_))       => "drops_sample"
+  :bad_instruction(_, _, :contradiction(_, :room(_, _) | :open(_))) => "own_link"
+  :bad_instruction(_, _, :contradiction(_, _))   => "contradiction"
+  :bad_instruction(_, _, :no_tag_left(_))        => "no_tag_left"
+  :bad_instruction(_, _, :unconnected_input(_))  => "unconnected_input"
+  :bad_instruction(_, _, :unconnected_output(_)) => "unconnected_output"
+  :bad_instruction(_, _, :queue_too_small(_, _)) => "queue_too_small"
 }
 
 test "a damaged network is refused just if it breaks a rule, and for a true reason" (seed: Int) {
@@ -235,7 +239,7 @@ test "the damaged networks reach all 15 kinds of error, and some are accepted" {
 }
 
 test "no action that ignores the result lets a sample be consumed, even in the last instruction" {
-  other: Action = each(:set(3), :clear(3), :discard(:in1))
+  other: Action = each(:set(3), :clear(3), :discard(:in1), :close(:out0))
   drop = Instruction {
     name: "drop",
     compute: :value(:head(:in0)),
@@ -244,7 +248,7 @@ test "no action that ignores the result lets a sample be consumed, even in the l
 
   program = List.filled(63, Instruction { name: "filler" }) + [drop]
   expect refusal_of(
-    [Processor { name: "p", inputs: ["a", "b"], program }],
-    [:source("a"), :source("b")],
+    [Processor { name: "p", inputs: ["a", "b"], outputs: ["c"], program }],
+    [:source("a"), :source("b"), :sink("c")],
   ) == :bad_instruction("p", "drop", :drops_sample(:in0))
 }

@@ -1,5 +1,5 @@
 import triggered { Instruction, Network, Processor, Sample, Stall, Wait }
-import ./helpers { numbered, repeater }
+import ./helpers { numbered, repeater, stall_text }
 
 fn alone(program: [Instruction]) -> Network {
   Network(
@@ -8,11 +8,7 @@ fn alone(program: [Instruction]) -> Network {
   )
 }
 
-fn stall(network: Network, name: Str = "p") -> Stall? { network.report().processors[name].stall }
-
-fn stall_text(network: Network, name: Str = "p") -> Text {
-  if stall(network, name) is some(reason) { "{reason}" } else { "ready" }
-}
+fn stall(network: Network) -> Stall? { network.report().processors["p"].stall }
 
 test "the reason follows what the caller supplies and collects, even between runs" {
   sum = Instruction {
