@@ -28,6 +28,7 @@ fn main() {
 ```text
 [7, 100]
 after 3 cycles
+verdict: waiting for the caller
 processor trim: skip 1, clip 2
   waiting: skip (raw is empty)
   waiting: clip (raw is empty)

@@ -23,6 +23,7 @@ pub type DesignError = design.DesignError
 
 // Seeing what happened.
 pub type Report = report.Report
+pub type Verdict = report.Verdict
 pub type Activity = report.Activity
 pub type Ledger = report.Ledger
 pub type Stall = stall.Stall

@@ -175,6 +175,21 @@ pub fn Engine.is_closed(self, queue: Size) -> Bool {
   @fifos[queue].is_closed
 }
 
+// These are none for an end that's the caller's.
+pub fn Engine.reader(self, queue: Size) -> End? {
+  proved require queue < @design.queues.size
+  claim result == reader_of(@design.wiring, queue)
+
+  @fifos[queue].reader
+}
+
+pub fn Engine.writer(self, queue: Size) -> End? {
+  proved require queue < @design.queues.size
+  claim result == writer_of(@design.wiring, queue)
+
+  @fifos[queue].writer
+}
+
 pub fn Engine.firings(self, core: Size) -> [Int] {
   proved require core < @design.processors.size
   claim result == @state().units[core].firings

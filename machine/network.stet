@@ -7,8 +7,9 @@ import ./engine { Engine, core_is_current }
 import ./instruction { Sample }
 import ./meaning { State }
 import ./promises { running_loses_nothing }
-import ./report { Activity, Ledger, Report, activity, add_to, ledgers }
+import ./report { Activity, Ledger, Report, activity, add_to, ledgers, verdict }
 import ./selector { Status }
+import ./stopping { hopes_in, stopped_among }
 
 pub type Network {
   design: Design,
@@ -212,5 +213,13 @@ pub fn Network.report(self) -> Report {
     processors[processor.name] = activity(processor, @engine.cores[at])
   }
 
-  Report { cycles: @cycles, processors, queues: ledgers(@design, @engine, @by_caller) }
+  stopped = stopped_among(hopes_in(@design, @engine))
+  queues = ledgers(@design, @engine, @by_caller, stopped)
+  Report {
+    cycles: @cycles,
+    verdict: verdict(@design, @engine, stopped, queues),
+    stopped,
+    processors,
+    queues,
+  }
 }

@@ -10,7 +10,20 @@ import ./meaning { State, View }
 import ./selector { Status }
 import ./stall { Stall, can_fire, is_possible, is_reason, stall_of }
 
-pub data Report { cycles: Int, processors: Map<Text, Activity>, queues: Map<Text, Ledger> }
+pub data Report {
+  cycles: Int,
+  verdict: Verdict,
+  stopped: Set<Text>,  // These processors will never fire again.
+  processors: Map<Text, Activity>,
+  queues: Map<Text, Ledger>,
+}
+
+// A report gives the first of these that fits.
+pub type Verdict =
+  | stuck     // A sample is stranded.
+  | running   // Something can fire.
+  | finished  // Every processor is stopped.
+  | waiting   // It needs the caller to supply, close or collect.
 
 pub data Activity {
   firings: List<(Text, Int)>,  // Each instruction's name and count, in the program's order.
@@ -26,11 +39,17 @@ pub data Ledger {
   discarded: Int = 0,
   collected: Int = 0,
   waiting: Int = 0,
+  stranded: Int = 0,  // These are waiting too, but their reader is stopped.
   is_closed: Bool = false,
 }
 
 // Takes the counts of what the caller has supplied and collected, and adds the processors' share.
-pub fn ledgers(design: Design, engine: Engine, by_caller: [Ledger]) -> Map<Text, Ledger> {
+pub fn ledgers(
+  design: Design,
+  engine: Engine,
+  by_caller: [Ledger],
+  stopped: Set<Text>,
+) -> Map<Text, Ledger> {
   proved require identical(engine.design, design) and by_caller.size == design.queues.size
   claim every name, _ in result {
     any queue in design.queues { queue.name() == name }
@@ -78,14 +97,27 @@ pub fn ledgers(design: Design, engine: Engine, by_caller: [Ledger]) -> Map<Text,
       }
     }
 
+    is_stranded = engine.reader(at) is some(end) and stopped.has(design.processors[end.core].name)
     by_name[queue.name()] = Ledger {
       ..totals[at],
       waiting: engine.waiting(at),
+      stranded: if is_stranded { engine.waiting(at) } else { 0 },
       is_closed: engine.is_closed(at),
     }
   }
 
   by_name
+}
+
+pub fn verdict(
+  design: Design,
+  engine: Engine,
+  stopped: Set<Text>,
+  queues: Map<Text, Ledger>,
+) -> Verdict {
+  if queues.any((_, ledger) => ledger.stranded > 0) { return :stuck }
+  if not engine.is_stalled() { return :running }
+  if design.processors.all(processor => stopped.has(processor.name)) { :finished } else { :waiting }
 }
 
 fn add_program(edit totals: [Ledger], program: [Instruction], wiring: Wiring, firings: [Int]) {
@@ -205,17 +237,37 @@ internal spec fn Activity.is_for(self, processor: Processor, view: View, status:
 
 Report is Shown {
   fn text(self) -> Text {
-    var lines: List<Text> = ["after {@cycles.with_noun("cycle", "cycles")}"]
+    var lines: List<Text> = [
+      "after {@cycles.with_noun("cycle", "cycles")}",
+      "verdict: {@verdict_text()}",
+    ]
     for name, each_activity in @processors {
       counts = each_activity.firings.map(((instruction, count)) => "{instruction} {count}")
+      mark = if @stopped.has(name) { " (stopped)" } else { "" }
       lines.push(
-        "processor {name}: {if counts.is_empty() { "no program" } else { counts.join(", ") }}"
+        "processor {name}{mark}: {if counts.is_empty() { "no program" } else { counts.join(", ") }}"
       )
       if each_activity.stall is some(stall) { lines.extend(stall.lines().map(line => "  {line}")) }
     }
 
     for name, ledger in @queues { lines.push("queue {name}: {ledger}") }
     lines.join("\n")
+  }
+}
+
+fn Report.verdict_text(self) -> Text {
+  match @verdict {
+    :stuck => {
+      var places = List<Text>()
+      for name, ledger in @queues {
+        if ledger.stranded > 0 { places.push("{ledger.stranded} stranded in {name}") }
+      }
+
+      "stuck, with {places.join(", ")}"
+    }
+    :running => "running"
+    :finished => "finished"
+    :waiting => "waiting for the caller"
   }
 }
 
@@ -226,6 +278,7 @@ Ledger is Shown {
     if @discarded > 0 { text.add(", {@discarded} discarded") }
     if @collected > 0 { text.add(", {@collected} collected") }
     if @waiting > 0 { text.add(", {@waiting} waiting") }
+    if @stranded > 0 { text.add(" ({@stranded} stranded)") }
     if @is_closed { text.add(", closed") }
     text
   }

@@ -74,7 +74,7 @@ test "a last sample that's sent with a close comes before the end, in any order"
   report = network.report()
   expect report.processors["a"].firings == [("last", 1)]
   expect report.processors["b"].firings == [("end", 1), ("pass", 1)]
-  expect network.collect("out") == samples_of([7])
+  expect report.verdict == :finished and network.collect("out") == samples_of([7])
 }
 
 test "others see a close in the next cycle" {
@@ -92,11 +92,12 @@ test "a close needs no free slot, and a closed sink can be collected" {
   network.supply("in", samples_of([1, 2, 3, 4]))
   network.close("in")
   expect network.run(99) == :stalled
+  expect network.report().verdict == :waiting and network.report().stopped.is_empty()
   expect stall_text(network, "b") == "waiting: end (in hasn't ended)\nwaiting: pass (out is full)"
 
   expect network.collect("out") == samples_of([1, 2])
   expect network.run(99) == :stalled and network.report().queues["out"].is_closed
-  expect network.collect("out") == samples_of([3, 4])
+  expect network.report().verdict == :finished and network.collect("out") == samples_of([3, 4])
   expect stall_text(network, "b")
     == "waiting: end (out is closed)\nwaiting: pass (in has ended, out is closed)"
 }

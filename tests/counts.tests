@@ -40,6 +40,7 @@ test "the report accounts for every sample" {
 test "a report can be printed" {
   expect "{filtered().report()}" == """
     after 5 cycles
+    verdict: waiting for the caller
     processor filter: skip 1, keep 3
       waiting: skip (in starts with tag 0)
       waiting: keep (mid is full)
@@ -54,7 +55,8 @@ test "a report can be printed" {
 test "a report says when a processor has no program" {
   expect "{Network([Processor { name: "idle", program: [] }], []).report()}" == """
     after 0 cycles
-    processor idle: no program
+    verdict: finished
+    processor idle (stopped): no program
       halted: its condition bits rule out every instruction
     """
 }

@@ -4,7 +4,7 @@
 
 import triggered {
   Action, Activity, Bit, Blocker, Condition, Input, Instruction, Ledger, Operand, Operation, Output,
-  Processor, Queue, Report, Sample, Stall, Stop, Wait,
+  Processor, Queue, Report, Sample, Stall, Stop, Verdict, Wait,
 }
 
 type Line { samples: List<Sample> = [], capacity: Int?, ledger: Ledger = Ledger {} }
@@ -183,9 +183,19 @@ fn Model.read(self, unit: Unit, operand: Operand) -> i128 {
 }
 
 pub fn Model.report(self) -> Report {
-  var report = Report { cycles: @cycles, processors: Map(), queues: Map() }
+  stopped = @stopped()
+  var report = Report {
+    cycles: @cycles,
+    verdict: @verdict(stopped),
+    stopped,
+    processors: Map(),
+    queues: Map(),
+  }
+
   for name, line in @lines {
-    report.queues[name] = Ledger { ..line.ledger, waiting: line.samples.size }
+    waiting = line.samples.size
+    stranded = if @reader(name) is some(reader) and stopped.has(reader) { waiting } else { 0 }
+    report.queues[name] = Ledger { ..line.ledger, waiting, stranded }
   }
 
   for unit in @units {
@@ -239,4 +249,62 @@ fn Model.blockers(self, unit: Unit, unmet: [Condition]) -> List<Blocker> {
   }
 
   at_inputs.filter_map(it => it) + at_outputs.filter_map(it => it)
+}
+
+// These are none for the caller.
+fn Model.reader(self, queue: Str) -> Text? {
+  (try @units.first_where(it => it.processor.inputs.any(name => name == queue))).processor.name
+}
+
+fn Model.writer(self, queue: Str) -> Text? {
+  (try @units.first_where(it => it.processor.outputs.any(name => name == queue))).processor.name
+}
+
+type Help = hopeless | from(Text?)
+
+// Returns who could help with each of the instruction's unmet needs.
+fn Model.help(self, unit: Unit, instruction: Instruction) -> List<Help> {
+  demands(instruction).filter(need => not @holds(unit, need)).map(need => {
+    var help = Help.hopeless
+    if need is :sample(input) | :tag(input, _) | :not_tag(input, _) | :ended(input) {
+      queue = unit.processor.inputs[Int(input)]
+      if not @is_closed(queue) and @lines[queue].samples.is_empty() { help = :from(@writer(queue)) }
+    }
+
+    if need is :room(output, _) {
+      queue = unit.processor.outputs[Int(output)]
+      if not @is_closed(queue) { help = :from(@reader(queue)) }
+    }
+
+    if help == :from(unit.processor.name) { Help.hopeless } else { help }
+  })
+}
+
+// Tries every group of processors, and keeps the largest that fits the definition.
+fn Model.stopped(self) -> Set<Text> {
+  var groups: List<List<Unit>> = [[]]
+  for unit in @units { groups += groups.map(group => group + [unit]) }
+  largest = groups.filter(group => @is_stopped(group)).max_by(group => group.size)
+  Set.of((largest else panic("the empty group fits")).map(unit => unit.processor.name))
+}
+
+fn Model.is_stopped(self, group: [Unit]) -> Bool {
+  group.all(unit => unit.processor.program.all(instruction => {
+    @help(unit, instruction).any(help => {
+      help is :hopeless or group.any(member => help == :from(member.processor.name))
+    })
+  }))
+}
+
+fn Model.holders_of_stranded(self, stopped: Set<Text>) -> List<Text> {
+  @units
+    .filter(unit => unit.processor.inputs.any(queue => not @lines[queue].samples.is_empty()))
+    .map(unit => unit.processor.name)
+    .filter(name => stopped.has(name))
+}
+
+fn Model.verdict(self, stopped: Set<Text>) -> Verdict {
+  if not @holders_of_stranded(stopped).is_empty() { return :stuck }
+  if @units.any(unit => @winner(unit) is not none) { return :running }
+  if stopped.size == @units.size { :finished } else { :waiting }
 }

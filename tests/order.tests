@@ -11,6 +11,8 @@ test "the order of the processors and queues changes nothing" (seed: Int) {
   rng.shuffle(edit plan.queues)
   var reordered = Network(plan.processors, plan.queues)
   expect reordered.report().processors.keys() == plan.processors.map(it => it.name)
+  stopped = reordered.report().stopped
+  expect stopped.keys() == plan.processors.map(it => it.name).filter(name => stopped.has(name))
   expect reordered.report().queues.keys() == plan.queues.map(it => Text(it.name()))
 
   for queue in plan.queues {
