@@ -42,7 +42,7 @@ Reports:
 - The *stopped* processors are the largest group in which each member's every instruction has an unmet need that's hopeless, or whose helper is in the group. Samples in their inputs are *stranded*, and still count as waiting.
 - The verdict is the first that fits: *stuck* if a sample is stranded, *running* if something can fire, *finished* if every processor is stopped, and otherwise *waiting*. So a network with no processors has finished, and one that has finished gets stuck if a source that's still open is supplied.
 - A stopped processor *waits on* the stopped helpers of its unmet needs, leaving out any instruction that has a hopeless one. The causes are among the readers of stranded samples and all that their waits lead to: one that waits on none is a *dead end*, and one on a ring of waits is *in deadlock*.
-- A report lists processors, causes and queues in the order that they were given.
+- A report lists processors and queues in the order that they were given, and causes in order of name.
 
 The package:
 - A user's first build checks the package again.

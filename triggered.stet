@@ -6,6 +6,7 @@ pub module
 // A release has to prove every index, conversion and shift in the package.
 must only panic explicitly
 
+import ./machine/causes
 import ./machine/design
 import ./machine/instruction
 import ./machine/network
@@ -24,6 +25,7 @@ pub type DesignError = design.DesignError
 // Seeing what happened.
 pub type Report = report.Report
 pub type Verdict = report.Verdict
+pub type Cause = causes.Cause
 pub type Activity = report.Activity
 pub type Ledger = report.Ledger
 pub type Stall = stall.Stall

@@ -1,5 +1,6 @@
 // Processors that share one clock, and the queues between them.
 
+import ./causes { causes_of }
 import ./core { status_agrees }
 import ./counting { counted_after, counted_at_start, is_counted }
 import ./design { Design, DesignError, Processor, Queue, ends_are_right, is_valid }
@@ -9,7 +10,7 @@ import ./meaning { State }
 import ./promises { running_loses_nothing }
 import ./report { Activity, Ledger, Report, activity, add_to, ledgers, verdict }
 import ./selector { Status }
-import ./stopping { hopes_in, stopped_among }
+import ./stopping { holders_among, hopes_in, stopped_among, waits_among }
 
 pub type Network {
   design: Design,
@@ -213,11 +214,13 @@ pub fn Network.report(self) -> Report {
     processors[processor.name] = activity(processor, @engine.cores[at])
   }
 
-  stopped = stopped_among(hopes_in(@design, @engine))
+  hopes = hopes_in(@design, @engine)
+  stopped = stopped_among(hopes)
   queues = ledgers(@design, @engine, @by_caller, stopped)
   Report {
     cycles: @cycles,
     verdict: verdict(@design, @engine, stopped, queues),
+    causes: causes_of(holders_among(@design, @engine, stopped), waits_among(hopes, stopped)),
     stopped,
     processors,
     queues,

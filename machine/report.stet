@@ -1,6 +1,7 @@
 // What a network has done so far. It's worked out on request, so that running only has to count
 // each instruction's firings.
 
+import ./causes { Cause }
 import ./core { Core, shows, status_agrees }
 import ./counting { Move, ports_are_ends }
 import ./design { Design, Processor, Wiring }
@@ -13,7 +14,8 @@ import ./stall { Stall, can_fire, is_possible, is_reason, stall_of }
 pub data Report {
   cycles: Int,
   verdict: Verdict,
-  stopped: Set<Text>,  // These processors will never fire again.
+  causes: Map<Text, Cause>,  // These processors got it stuck. They're in order of name.
+  stopped: Set<Text>,        // These processors will never fire again.
   processors: Map<Text, Activity>,
   queues: Map<Text, Ledger>,
 }
@@ -241,6 +243,11 @@ Report is Shown {
       "after {@cycles.with_noun("cycle", "cycles")}",
       "verdict: {@verdict_text()}",
     ]
+    for name, cause in @causes {
+      reason = if @processors.get(name)?.stall is some(stall) { ": {stall.reason()}" } else { "" }
+      lines.push("  {name} is {cause}{reason}")
+    }
+
     for name, each_activity in @processors {
       counts = each_activity.firings.map(((instruction, count)) => "{instruction} {count}")
       mark = if @stopped.has(name) { " (stopped)" } else { "" }

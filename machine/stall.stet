@@ -107,7 +107,15 @@ pub fn Stall.lines(self) -> List<Text> {
   match self {
     :waiting(waits) => waits.map(wait => "waiting: {wait}")
     :jammed(waits) => waits.map(wait => "jammed: {wait}")
-    :halted => ["halted: its condition bits rule out every instruction"]
+    :halted => ["halted: {@reason()}"]
+  }
+}
+
+// All that blocks it, on one line.
+pub fn Stall.reason(self) -> Text {
+  match self {
+    :waiting(waits) | :jammed(waits) => waits.map(wait => "{wait}").join(", ")
+    :halted => "its condition bits rule out every instruction"
   }
 }
 

@@ -107,3 +107,30 @@ fn dependents_of(hopes: Map<Text, List<Hope>>) -> Map<Text, List<Text>> {
 
   dependents
 }
+
+// Returns each pair of a stopped processor and a stopped one that it hopes for help from.
+pub fn waits_among(hopes: Map<Text, List<Hope>>, stopped: Set<Text>) -> Set<(Text, Text)> {
+  var waits = Set<(Text, Text)>()
+  for name, own_hopes in hopes {
+    for hope in own_hopes {
+      for other in hope {
+        if stopped.has(name) and stopped.has(other) { waits.add((name, other)) }
+      }
+    }
+  }
+
+  waits
+}
+
+// Returns the readers of stranded samples.
+pub fn holders_among(design: Design, engine: Engine, stopped: Set<Text>) -> Set<Text> {
+  proved require identical(engine.design, design)
+
+  var holders = Set<Text>()
+  for at, processor in design.processors {
+    has_samples = design.wiring[at].inputs.any(queue => engine.waiting(queue) > 0)
+    if has_samples and stopped.has(processor.name) { holders.add(processor.name) }
+  }
+
+  holders
+}

@@ -1,5 +1,5 @@
 import random
-import triggered { Network, Report, Verdict }
+import triggered { Cause, Network, Report, Verdict }
 import ./model { Model }
 import ./random_designs { random_plan, random_samples }
 
@@ -48,12 +48,14 @@ fn compare_with_model(seed: Int) -> Report {
 
 test "a random network behaves as the plain model does" (seed: Int) { _ = compare_with_model(seed) }
 
-test "the random networks are busy, and reach every kind of stall and verdict" {
+test "the random networks are busy, and reach every kind of stall, verdict and cause" {
   set_time_limit(120s)
-  var kinds = Set<Text>(), verdicts = Set<Verdict>(), consumed = 0, discarded = 0, collected = 0
+  var kinds = Set<Text>(), verdicts = Set<Verdict>(), causes = Set<Cause>()
+  var consumed = 0, discarded = 0, collected = 0
   for seed in 0..360 {
     report = compare_with_model(seed)
     verdicts.add(report.verdict)
+    causes.extend(report.causes.values())
     for _, activity in report.processors {
       kinds.add(if activity.stall is some(stall) { "{stall}".cut(':').0 } else { "ready" })
     }
@@ -66,6 +68,6 @@ test "the random networks are busy, and reach every kind of stall and verdict" {
   }
 
   expect kinds == Set<Text>.of(["ready", "waiting", "jammed", "halted"])
-  expect verdicts == Set.of(Verdict.all)
+  expect verdicts == Set.of(Verdict.all) and causes == Set.of(Cause.all)
   expect consumed > 600 and discarded > 600 and collected > 600
 }

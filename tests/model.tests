@@ -3,8 +3,8 @@
 // counted as it moves.
 
 import triggered {
-  Action, Activity, Bit, Blocker, Condition, Input, Instruction, Ledger, Operand, Operation, Output,
-  Processor, Queue, Report, Sample, Stall, Stop, Verdict, Wait,
+  Action, Activity, Bit, Blocker, Cause, Condition, Input, Instruction, Ledger, Operand, Operation,
+  Output, Processor, Queue, Report, Sample, Stall, Stop, Verdict, Wait,
 }
 
 type Line { samples: List<Sample> = [], capacity: Int?, ledger: Ledger = Ledger {} }
@@ -187,6 +187,7 @@ pub fn Model.report(self) -> Report {
   var report = Report {
     cycles: @cycles,
     verdict: @verdict(stopped),
+    causes: @causes(stopped),
     stopped,
     processors: Map(),
     queues: Map(),
@@ -307,4 +308,36 @@ fn Model.verdict(self, stopped: Set<Text>) -> Verdict {
   if not @holders_of_stranded(stopped).is_empty() { return :stuck }
   if @units.any(unit => @winner(unit) is not none) { return :running }
   if stopped.size == @units.size { :finished } else { :waiting }
+}
+
+fn Model.waits_on(self, name: Str, stopped: Set<Text>) -> List<Text> {
+  unit = @units.first_where(it => it.processor.name == name) else panic("it's a processor")
+  var helpers = List<Text>()
+  for instruction in unit.processor.program {
+    help = @help(unit, instruction)
+    if help.has(:hopeless) { continue }
+    helpers.extend(stopped.filter(other => help.has(:from(other))).keys())
+  }
+
+  helpers
+}
+
+// Returns these, and all that their waits lead to.
+fn Model.follow(self, take names: List<Text>, stopped: Set<Text>) -> List<Text> {
+  for _ in @units {
+    for other in names.flat_map(name => @waits_on(name, stopped)) { _ = names.push_unique(other) }
+  }
+
+  names
+}
+
+fn Model.causes(self, stopped: Set<Text>) -> Map<Text, Cause> {
+  var causes = Map<Text, Cause>()
+  for name in @follow(@holders_of_stranded(stopped), stopped) {
+    helpers = @waits_on(name, stopped)
+    if helpers.is_empty() { causes[name] = :dead_end }
+    if @follow(helpers, stopped).has(name) { causes[name] = :deadlock }
+  }
+
+  causes
 }

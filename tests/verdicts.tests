@@ -1,5 +1,5 @@
 import random
-import triggered { Instruction, Network, Processor, Report, Sample }
+import triggered { Cause, Instruction, Network, Processor, Report, Sample }
 import ./helpers { numbered, pass, repeater, samples_of }
 import ./random_designs { random_plan, random_samples }
 
@@ -11,6 +11,8 @@ fn settled(edit network: Network) -> Report {
 fn stranded(report: Report) -> List<(Text, Int)> {
   report.queues.map((name, it) => (name, it.stranded)).filter(it => it.1 != 0)
 }
+
+fn causes(report: Report) -> List<(Text, Cause)> { report.causes.map((name, it) => (name, it)) }
 
 fn merger() -> Processor {
   (compared, is_east) = (0, 1)
@@ -109,6 +111,13 @@ test "a deadlock is stuck, even while its source is open" {
   expect report.cycles == 3 and report.verdict == :stuck
   expect report.stopped.keys() == ["fork", "thin", "join", "tail"]
   expect stranded(report) == [("raw", 3), ("left", 2)] and report.queues["raw"].waiting == 3
+  expect causes(report) == [("fork", :deadlock), ("join", :deadlock), ("thin", :deadlock)]
+  expect "{report}".lines()[1..5].join("\n") == """
+    verdict: stuck, with 3 stranded in raw, 2 stranded in left
+      fork is in deadlock: copy (left is full)
+      join is in deadlock: add (thinned is empty)
+      thin is in deadlock: pass (right is empty)
+    """
 }
 
 test "a jam stops the processor that feeds it, and no other" {
@@ -123,9 +132,11 @@ test "a jam stops the processor that feeds it, and no other" {
   report = settled(edit network)
   expect network.collect("out") == samples_of([1]) and report.verdict == :stuck
   expect stranded(report) == [("raw", 2), ("mid", 2)] and report.stopped.keys() == ["a", "b"]
+  expect causes(report) == [("b", :dead_end)]
   expect "{report}" == """
     after 3 cycles
     verdict: stuck, with 2 stranded in raw, 2 stranded in mid
+      b is a dead end: pass (mid starts with tag 1)
     processor a (stopped): pass 3
       waiting: pass (mid is full)
     processor b (stopped): pass 1
@@ -163,7 +174,10 @@ fn merged_without_an_end(east: [Int]) -> Report {
 test "an end that isn't passed on gets a merge stuck only if it has samples left" {
   report = merged_without_an_end([1, 4, 6])
   expect report.verdict == :stuck and stranded(report) == [("east", 2)]
-  expect merged_without_an_end([1]).verdict == :finished
+  expect causes(report) == [("relay", :dead_end)]
+
+  drained = merged_without_an_end([1])
+  expect drained.verdict == :finished and drained.causes.is_empty()
 }
 
 test "a processor can't help itself" {
@@ -176,6 +190,8 @@ test "a network that has finished gets stuck if an open source is supplied" {
   expect network.report().verdict == :finished
   network.supply("in", numbered(1))
   expect network.report().verdict == :stuck
+  expect "{network.report()}".lines()[2]
+    == "  p is a dead end: its condition bits rule out every instruction"
 }
 
 expect Network([], []).report().verdict == :finished
@@ -199,6 +215,7 @@ test "whatever the caller does, what's stopped never fires and what's closed get
     _ = network.run(rng.below(3))
     now = network.report()
     expect now.stopped.has_all(before.stopped)
+    expect (now.verdict == :stuck) == not now.causes.is_empty()
     for name in before.stopped {
       expect now.processors[name].firings == before.processors[name].firings
     }

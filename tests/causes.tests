@@ -1,0 +1,91 @@
+// The random networks seldom have more than one ring, so these are built from a graph of waits.
+
+import random
+import triggered { Condition, Input, Instruction, Network, Processor, Queue }
+import ./helpers { numbered }
+import ./model { Model }
+
+data Plan { processors: List<Processor>, queues: List<Queue> }
+
+// Each processor has a source that it never reads, and an instruction that needs a sample from each
+// processor that it's paired with. One that's paired with none has no program.
+fn plan_of(count: Size, waits: [(Int, Int)]) -> Plan {
+  var processors =
+    List.filled_by(count, at => Processor { name: "p{at}", inputs: ["s{at}"], program: [] })
+  var queues = List.filled_by(count, at => Queue.source("s{at}"))
+  for at, (waiter, helper) in waits {
+    queues.push(:link("q{at}", 1))
+    processors[waiter].inputs.push("q{at}")
+    processors[helper].outputs.push("q{at}")
+  }
+
+  for edit processor in processors {
+    trigger = Input.all[1..processor.inputs.size].map(input => Condition.sample(input))
+    if not trigger.is_empty() {
+      processor.program.push(Instruction { name: "wait", trigger })
+    }
+  }
+
+  Plan { processors, queues }
+}
+
+// Strands a sample at p0.
+fn causes_of(plan: Plan) -> Text {
+  var network = Network(plan.processors, plan.queues)
+  network.supply("s0", numbered(1))
+  network.report().causes.map((name, cause) => "{name} {cause.name}").join(", ")
+}
+
+fn causes(waits: [(Int, Int)]) -> Text { causes_of(plan_of(6, waits)) }
+
+test causes {
+  []                               => "p0 dead_end"
+  [(0, 0)]                         => "p0 dead_end"
+  [(0, 1), (1, 2), (0, 3)]         => "p2 dead_end, p3 dead_end"
+  [(0, 1), (0, 2), (1, 3), (2, 3)] => "p3 dead_end"
+  [(0, 1), (1, 2), (2, 1)]         => "p1 deadlock, p2 deadlock"
+  [(0, 1), (1, 0), (1, 2)]         => "p0 deadlock, p1 deadlock, p2 dead_end"
+  [(1, 0), (1, 2), (2, 1)]         => "p0 dead_end"
+  [(0, 1), (1, 0), (1, 2), (2, 3), (3, 4), (4, 3)] => "p0 deadlock, p1 deadlock, p3 deadlock, p4 deadlock"
+}
+
+test "an instruction that has a hopeless need waits on nobody" {
+  var plan = plan_of(2, [(0, 1), (1, 0)])
+  plan.processors[1].program[0].trigger.push(:on(0))
+  expect causes_of(plan) == "p1 dead_end"
+}
+
+test "a helper that isn't stopped isn't waited on" {
+  var plan = plan_of(3, [(0, 1), (0, 2)])
+  plan.processors[1].program.push(Instruction { name: "spin" })
+  expect causes_of(plan) == "p2 dead_end"
+}
+
+test "any graph of waits has the model's causes, in any order" (seed: Int) {
+  var rng = random.new(seed), waits = List<(Int, Int)>()
+  for _ in 0..rng.below(12) {
+    (waiter, helper) = (rng.below(6), rng.below(6))
+    if waits.count(it => it.0 == waiter) < 3 and waits.count(it => it.1 == helper) < 4 {
+      waits.push((waiter, helper))
+    }
+  }
+
+  var plan = plan_of(6, waits)
+  for edit processor in plan.processors {
+    if processor.inputs.size > 1 and rng.chance(0.3) {
+      processor.program.push(Instruction { name: "or", trigger: [:sample(:in1)] })
+    }
+
+    if rng.chance(0.1) { processor.program.push(Instruction { name: "spin" }) }
+  }
+
+  var model = Model(plan.processors, plan.queues)
+  rng.shuffle(edit plan.processors)
+  var network = Network(plan.processors, plan.queues)
+  for source in rng.sample(List.filled_by(6, at => "s{at}"), 2) {
+    network.supply(source, numbered(1))
+    model.supply(source, numbered(1))
+  }
+
+  expect network.report() == model.report()
+}
