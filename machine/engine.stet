@@ -9,7 +9,7 @@ part engine_proofs
 
 import ./core { Core }
 import ./decode { Decoded, Send, send_of }
-import ./design { Design, End, reader_of, writer_of }
+import ./design { Capacity, Design, End, reader_of, writer_of }
 import ./instruction { Action, Input, Instruction, Sample, Tag, max_slots, port_count }
 import ./meaning { State, Stream, Unit, View, removes_what_is_there, removes_what_it_sees }
 import ./selector { Address, Port, Reading, no_more_room }
@@ -17,7 +17,7 @@ import ./selector { Address, Port, Reading, no_more_room }
 // An end is none if it's the caller's.
 type Fifo {
   samples: Deque<Sample> = Deque(),
-  capacity: Int,
+  capacity: Capacity,
   is_closed: Bool = false,
   reader: End? = none,
   writer: End? = none,
@@ -416,7 +416,7 @@ inline fn push(
 
   edit fifo = fifos[queue]
   fifo.samples.push_back(sample)
-  fifo.tell_reader(edit cores)
+  if fifo.samples.size == 1 { fifo.tell_reader(edit cores) }  // It only sees the first sample.
   fifo.tell_writer(edit cores)
 }
 
