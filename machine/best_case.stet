@@ -3,7 +3,7 @@
 // the inputs that it needs to have ended are closed.
 
 import ./design { Design, Wiring }
-import ./instruction { Condition, Input, Instruction, Sample, Tag, bit_count }
+import ./instruction { Condition, Input, Instruction, Output, Sample, Slots, Tag, bit_count }
 import ./meaning { State, Stream, Unit }
 
 spec fn needs_sample(instruction: Instruction, input: Input) -> Bool {
@@ -72,6 +72,12 @@ proof fn need_is_met(design: Design, at: Size, address: Size, need: Condition) {
   claim state.view(design, at).holds(need)
 
   unfold state.view(design, at)
+  prove if need is :room(output, _) | :open(output) {
+    design.wiring[at].outputs.get(Int(output)) is some(queue) and not state.streams[queue].is_closed
+  } by {
+    prove every other in instruction.trigger { instruction.demands(other) }
+  }
+
   match need {
     :on(_) | :off(_) => {}
     :sample(input) | :tag(input, _) | :not_tag(input, _) => {
@@ -81,9 +87,24 @@ proof fn need_is_met(design: Design, at: Size, address: Size, need: Condition) {
       tag_is_accepted(instruction, input)
     }
     :ended(input) => prove state.has_ended(design, at, Int(input))
-    :room(output, slots) => prove state.free(design, at, Int(output)) is some(free) and free >= slots
+    :room(output, slots) => {
+      leaves_room(design, at, address, output, slots)
+      prove state.free(design, at, Int(output)) is some(free) and free >= slots
+    }
     :open(output) => prove state.free(design, at, Int(output)) is not none
   }
+}
+
+proof fn leaves_room(design: Design, at: Size, address: Size, output: Output, slots: Slots) {
+  require at < design.processors.size, address < design.processors[at].program.size
+
+  spec instruction = design.processors[at].program[address]
+
+  require instruction.demands(:room(output, slots))
+
+  claim design.wiring[at].outputs.get(Int(output)) is some(queue)
+    and best_stream(instruction, design.wiring[at], queue).waiting.size + slots
+      <= design.queues[queue].capacity()
 }
 
 proof fn tag_is_accepted(instruction: Instruction, input: Input) {

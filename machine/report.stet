@@ -10,6 +10,7 @@ import ./instruction { Action, Bit, Instruction, bit_count }
 import ./meaning { State, View }
 import ./selector { Status }
 import ./stall { Stall, can_fire, is_possible, is_reason, stall_of }
+import ./stopping { stranded_in }
 
 pub data Report {
   cycles: Int,
@@ -61,6 +62,7 @@ pub fn ledgers(
     result.get(queue.name()) is some(ledger)
       and ledger.collected == by_caller[at].collected
       and ledger.waiting == engine.state().streams[at].waiting.size
+      and ledger.stranded == stranded_in(design, engine.state(), stopped, at)
       and ledger.is_closed == engine.state().streams[at].is_closed
       and every move: Move {
         ledger.count(move) == by_caller[at].count(move) + move.total(design, engine.state(), at)
@@ -95,6 +97,7 @@ pub fn ledgers(
       by_name.get(design.queues[done].name()) == Ledger {
         ..totals[done],
         waiting: engine.waiting(done),
+        stranded: stranded_in(design, engine.state(), stopped, done),
         is_closed: engine.is_closed(done),
       }
     }

@@ -17,18 +17,34 @@ pub type Hope = List<Text>
 // Returns each processor's hopes, by its name.
 pub fn hopes_in(design: Design, engine: Engine) -> Map<Text, List<Hope>> {
   proved require identical(engine.design, design)
+  claim are_all_hopes(result, design, engine.state())
 
   var hopes = Map<Text, List<Hope>>()
-  for at, processor in design.processors { hopes[processor.name] = hopes_of(design, engine, at) }
+  for at, processor in design.processors {
+    invariant every name, _ in hopes {
+      any other in design.processors { other.name == name }
+    }
+
+    invariant every done, other in design.processors[..at] {
+      hopes.get(other.name) is some(own)
+        and are_hopes(own, design, engine.state(), done, other.program)
+    }
+
+    hopes[processor.name] = hopes_of(design, engine, at)
+  }
 
   hopes
 }
 
 fn hopes_of(design: Design, engine: Engine, at: Size) -> List<Hope> {
   proved require identical(engine.design, design) and at < design.processors.size
+  claim are_hopes(result, design, engine.state(), at, design.processors[at].program)
 
+  program = design.processors[at].program
   var hopes = List<Hope>()
-  for instruction in design.processors[at].program {
+  for address, instruction in program {
+    invariant are_hopes(hopes, design, engine.state(), at, program[..address])
+
     if hope_of(design, engine, at, instruction) is some(hope) { hopes.push(hope) }
   }
 
@@ -39,10 +55,27 @@ fn hopes_of(design: Design, engine: Engine, at: Size) -> List<Hope> {
 fn hope_of(design: Design, engine: Engine, at: Size, instruction: Instruction) -> Hope? {
   proved require identical(engine.design, design) and at < design.processors.size
   proved require design.processors[at].program.has(instruction)
+  claim if result is some(hope) {
+    is_hope(hope, design, engine.state(), at, instruction)
+  } else {
+    depends_on(design, engine.state(), at, instruction, :nobody)
+  }
 
+  proof core_is_current(engine, at)
+  proof status_agrees(engine.cores[at])
   status = engine.cores[at].status()
+  needs = instruction.needs()
   var hope = Hope()
-  for need in instruction.needs() {
+  for done, need in needs {
+    invariant every name in hope {
+      depends_on(design, engine.state(), at, instruction, :processor(name))
+    }
+
+    invariant every earlier in needs[..done] {
+      who = helper(design, engine.state(), at, earlier)
+      status.meets(earlier) or who is :caller or (who is :processor(name) and hope.has(name))
+    }
+
     if status.meets(need) { continue }
     match helper_of(design, engine, at, need) {
       :nobody => return none
@@ -82,22 +115,44 @@ fn helper_of(design: Design, engine: Engine, at: Size, need: Condition) -> Helpe
 // It starts with all the processors, and takes out those that don't belong. One is only looked at
 // again when a helper of its own has left, so a long chain takes linear time.
 pub fn stopped_among(hopes: Map<Text, List<Hope>>) -> Set<Text> {
+  claim holds_itself(hopes, result) and has_every_group(hopes, result)
+
   dependents = dependents_of(hopes)
   var group = Set.of(hopes.keys()), pending = hopes.keys()
   while pending.pop() is some(name) {
+    invariant has_every_group(hopes, group)
+    invariant every member in group {
+      hopes.get(member) is some(own) and (pending.has(member) or all_need(own, group))
+    }
+
     decreases (group.size, pending.size)
 
     if group.has(name) and not hopes[name].all(hope => hope.any(it => group.has(it))) {
+      spec before = group
       _ = group.swap_remove(name)
       if dependents.get(name) is some(names) { pending.extend(names) }
+      prove every member, own in hopes {
+        if all_need(own, before) and not pending.has(member) { all_need(own, group) }
+      } by {
+        prove every hope in own { not hope.has(name) }
+      }
     }
   }
 
-  Set.of(hopes.keys().filter(name => group.has(name)))
+  // Removals have shuffled the group.
+  stopped = Set.of(hopes.keys().filter(name => group.has(name)))
+  prove every name: Text { stopped.has(name) == group.has(name) }
+  stopped
 }
 
 // Returns, for each helper, the processors that hope for its help.
 fn dependents_of(hopes: Map<Text, List<Hope>>) -> Map<Text, List<Text>> {
+  claim every name, own in hopes {
+    every hope in own {
+      every other in hope { result.get(other) is some(names) and names.has(name) }
+    }
+  }
+
   var dependents = Map<Text, List<Text>>()
   for name, own_hopes in hopes {
     for hope in own_hopes {
@@ -110,13 +165,25 @@ fn dependents_of(hopes: Map<Text, List<Hope>>) -> Map<Text, List<Text>> {
 
 // Returns each pair of a stopped processor and a stopped one that it hopes for help from.
 pub fn waits_among(hopes: Map<Text, List<Hope>>, stopped: Set<Text>) -> Set<(Text, Text)> {
+  claim every waiter: Text {
+    every other: Text {
+      result.has((waiter, other)) == is_wait(hopes, stopped, waiter, other)
+    }
+  }
+
   var waits = Set<(Text, Text)>()
   for name, own_hopes in hopes {
-    for hope in own_hopes {
-      for other in hope {
-        if stopped.has(name) and stopped.has(other) { waits.add((name, other)) }
+    invariant every waiter: Text {
+      every other: Text {
+        waits.has((waiter, other))
+          == (not _rest.has(waiter) and is_wait(hopes, stopped, waiter, other))
       }
     }
+
+    if not stopped.has(name) { continue }
+    helpers = own_hopes.flat_map(hope => hope).filter(other => stopped.has(other))
+    prove every other: Text { helpers.has(other) == is_wait(hopes, stopped, name, other) }
+    waits.extend(helpers.map(other => (name, other)))
   }
 
   waits
@@ -125,9 +192,17 @@ pub fn waits_among(hopes: Map<Text, List<Hope>>, stopped: Set<Text>) -> Set<(Tex
 // Returns the readers of stranded samples.
 pub fn holders_among(design: Design, engine: Engine, stopped: Set<Text>) -> Set<Text> {
   proved require identical(engine.design, design)
+  claim are_holders(result, design, engine.state(), stopped)
 
   var holders = Set<Text>()
   for at, processor in design.processors {
+    invariant every name: Text {
+      holders.has(name)
+        == (stopped.has(name) and any done in 0..at {
+          design.processors[done].name == name and has_input(design, engine.state(), done)
+        })
+    }
+
     has_samples = design.wiring[at].inputs.any(queue => engine.waiting(queue) > 0)
     if has_samples and stopped.has(processor.name) { holders.add(processor.name) }
   }

@@ -28,3 +28,234 @@ spec fn owner(design: Design, at: Size, end: End?) -> Helper {
     some(it) => :processor(design.processors[it.core].name)
   }
 }
+
+pub spec fn is_unmet(
+  design: Design,
+  state: State,
+  at: Size,
+  instruction: Instruction,
+  need: Condition,
+) -> Bool {
+  require state.fits(design), at < design.processors.size
+
+  instruction.demands(need) and not state.view(design, at).holds(need)
+}
+
+// The instruction has an unmet need that only this helper could meet. If that's nobody, the need is
+// hopeless.
+pub spec fn depends_on(
+  design: Design,
+  state: State,
+  at: Size,
+  instruction: Instruction,
+  who: Helper,
+) -> Bool {
+  opaque
+
+  require state.fits(design), at < design.processors.size
+
+  any need: Condition {
+    is_unmet(design, state, at, instruction, need) and helper(design, state, at, need) == who
+  }
+}
+
+pub spec fn is_held_by(
+  design: Design,
+  state: State,
+  at: Size,
+  instruction: Instruction,
+  group: Set<Text>,
+) -> Bool {
+  require state.fits(design), at < design.processors.size
+
+  depends_on(design, state, at, instruction, :nobody)
+    or any name in group { depends_on(design, state, at, instruction, :processor(name)) }
+}
+
+// Each member's every instruction has an unmet need that's hopeless, or whose helper is a member.
+pub spec fn is_stopped_group(design: Design, state: State, group: Set<Text>) -> Bool {
+  opaque
+
+  state.fits(design)
+    and (every name in group {
+      any processor in design.processors { processor.name == name }
+    })
+    and every at, processor in design.processors {
+      if group.has(processor.name) {
+        every instruction in processor.program { is_held_by(design, state, at, instruction, group) }
+      }
+    }
+}
+
+pub spec fn are_the_stopped(design: Design, state: State, stopped: Set<Text>) -> Bool {
+  is_stopped_group(design, state, stopped) and every group: Set<Text> {
+    if is_stopped_group(design, state, group) {
+      every name in group { stopped.has(name) }
+    }
+  }
+}
+
+pub spec fn stranded_in(design: Design, state: State, stopped: Set<Text>, queue: Int) -> Int {
+  require state.fits(design), 0 <= queue < design.queues.size
+
+  end = reader_of(design.wiring, queue) else return 0
+  if stopped.has(design.processors[end.core].name) { state.streams[queue].waiting.size } else { 0 }
+}
+
+pub spec fn has_input(design: Design, state: State, at: Size) -> Bool {
+  require state.fits(design), at < design.processors.size
+
+  any queue in design.wiring[at].inputs { state.streams[queue].waiting.size > 0 }
+}
+
+// They're just the readers of stranded samples.
+pub spec fn are_holders(
+  holders: Set<Text>,
+  design: Design,
+  state: State,
+  stopped: Set<Text>,
+) -> Bool {
+  state.fits(design) and every name: Text {
+    holders.has(name)
+      == (stopped.has(name) and any at, processor in design.processors {
+        processor.name == name and has_input(design, state, at)
+      })
+  }
+}
+
+// An instruction of the waiter's has no hopeless need, and depends on the other processor.
+pub spec fn hopes_for(design: Design, state: State, waiter: Text, other: Text) -> Bool {
+  require state.fits(design)
+
+  any at, processor in design.processors {
+    processor.name == waiter and any instruction in processor.program {
+      not depends_on(design, state, at, instruction, :nobody)
+        and depends_on(design, state, at, instruction, :processor(other))
+    }
+  }
+}
+
+pub spec fn are_waits(
+  waits: Set<(Text, Text)>,
+  design: Design,
+  state: State,
+  stopped: Set<Text>,
+) -> Bool {
+  state.fits(design) and every waiter: Text {
+    every other: Text {
+      waits.has((waiter, other))
+        == (stopped.has(waiter) and stopped.has(other) and hopes_for(design, state, waiter, other))
+    }
+  }
+}
+
+// The rest tie the lists of hopes to those terms.
+
+spec fn is_hope(
+  hope: [Text],
+  design: Design,
+  state: State,
+  at: Size,
+  instruction: Instruction,
+) -> Bool {
+  require state.fits(design), at < design.processors.size
+
+  not depends_on(design, state, at, instruction, :nobody) and every name: Text {
+    hope.has(name) == depends_on(design, state, at, instruction, :processor(name))
+  }
+}
+
+spec fn are_hopes(
+  hopes: [Hope],
+  design: Design,
+  state: State,
+  at: Size,
+  program: [Instruction],
+) -> Bool {
+  require state.fits(design), at < design.processors.size
+
+  (every hope in hopes {
+    any instruction in program { is_hope(hope, design, state, at, instruction) }
+  })
+    and every instruction in program {
+      depends_on(design, state, at, instruction, :nobody)
+        or any hope in hopes { is_hope(hope, design, state, at, instruction) }
+    }
+}
+
+pub spec fn are_all_hopes(hopes: Map<Text, List<Hope>>, design: Design, state: State) -> Bool {
+  state.fits(design)
+    and (every name, _ in hopes {
+      any processor in design.processors { processor.name == name }
+    })
+    and every at, processor in design.processors {
+      hopes.get(processor.name) is some(own)
+        and are_hopes(own, design, state, at, processor.program)
+    }
+}
+
+spec fn all_need(hopes: [Hope], group: Set<Text>) -> Bool {
+  every hope in hopes {
+    any name in hope { group.has(name) }
+  }
+}
+
+spec fn holds_itself(hopes: Map<Text, List<Hope>>, group: Set<Text>) -> Bool {
+  every name in group { hopes.get(name) is some(own) and all_need(own, group) }
+}
+
+// No group that holds itself has a member outside this one.
+spec fn has_every_group(hopes: Map<Text, List<Hope>>, group: Set<Text>) -> Bool {
+  every other: Set<Text> {
+    if holds_itself(hopes, other) {
+      every name in other { group.has(name) }
+    }
+  }
+}
+
+spec fn is_wait(
+  hopes: Map<Text, List<Hope>>,
+  stopped: Set<Text>,
+  waiter: Text,
+  other: Text,
+) -> Bool {
+  stopped.has(waiter)
+    and stopped.has(other)
+    and hopes.get(waiter) is some(own)
+    and any hope in own { hope.has(other) }
+}
+
+proof fn groups_agree(
+  hopes: Map<Text, List<Hope>>,
+  design: Design,
+  state: State,
+  group: Set<Text>,
+) {
+  require are_all_hopes(hopes, design, state)
+  claim holds_itself(hopes, group) == is_stopped_group(design, state, group)
+
+  prove every at, processor in design.processors {
+    hopes.get(processor.name) is some(own)
+      and all_need(own, group) == every instruction in processor.program {
+        is_held_by(design, state, at, instruction, group)
+      }
+  }
+}
+
+pub proof fn stopped_are_right(
+  hopes: Map<Text, List<Hope>>,
+  design: Design,
+  state: State,
+  stopped: Set<Text>,
+) {
+  require are_all_hopes(hopes, design, state),
+    holds_itself(hopes, stopped),
+    has_every_group(hopes, stopped)
+  claim are_the_stopped(design, state, stopped)
+
+  prove every group: Set<Text> {
+    holds_itself(hopes, group) == is_stopped_group(design, state, group)
+  } by {
+    groups_agree(hopes, design, state, group)
+  }
+}
