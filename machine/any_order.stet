@@ -1,13 +1,20 @@
 // Proves that the order of the processors never changes the result. They're emulated in the order
 // that they're listed, so it compares two networks that list them differently.
 
+part any_order_stopped
+
+import ./causes { Cause, causes_of, order_is_ignored }
 import ./counting { Move }
-import ./design { Design, Processor, Queue, ends_are_right, is_valid, reader_of, writer_of }
-import ./instruction { Sample }
+import ./design { Design, End, Processor, Queue, ends_are_right, is_valid, reader_of, writer_of }
+import ./instruction { Condition, Instruction, Sample }
 import ./meaning { State, View }
 import ./network { Network }
-import ./report { Activity }
+import ./report { Activity, are_causes, verdict_for }
 import ./selector { Status }
+import ./stopping {
+  Helper, are_holders, are_the_stopped, are_waits, depends_on, has_input, helper, hopes_for,
+  is_held_by, is_stopped_group, stranded_in,
+}
 
 pub type Cycles = Int where it >= 0
 pub type Call = supply(Text, List<Sample>) | close(Text) | run(Cycles) | collect(Text) | report
@@ -98,6 +105,9 @@ fn report_alike(first: Network, second: Network) -> Bool {
   (one, other) = (first.report(), second.report())
   spec (a, x, b, y) = (first.plan(), first.state(), second.plan(), second.state())
   proof if are_twins(first, second) {
+    stops_alike(a, x, b, y, one.stopped, other.stopped)
+    verdicts_alike(a, x, b, y, one.stopped, other.stopped)
+    causes_alike(a, x, b, y, one.stopped, other.stopped, one.causes, other.causes)
     prove every at, queue in a.queues {
       one.queues.get(queue.name()) == other.queues.get(queue.name())
     } by {

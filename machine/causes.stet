@@ -21,6 +21,19 @@ pub fn causes_of(starts: Set<Text>, waits: Set<(Text, Text)>) -> Map<Text, Cause
   search(starts.keys().sorted(), waits.keys().sorted())
 }
 
+pub proof fn order_is_ignored(
+  starts: Set<Text>,
+  waits: Set<(Text, Text)>,
+  same_starts: Set<Text>,
+  same_waits: Set<(Text, Text)>,
+) {
+  require starts == same_starts, waits == same_waits
+  claim identical(causes_of(starts, waits), causes_of(same_starts, same_waits))
+
+  same_members_sorted(starts.keys().sorted(), same_starts.keys().sorted(), (a, b) => a < b)
+  same_members_sorted(waits.keys().sorted(), same_waits.keys().sorted(), (a, b) => a < b)
+}
+
 fn search(starts: [Text], waits: [(Text, Text)]) -> Map<Text, Cause> {
   var awaited = Map<Text, List<Text>>()
   for (waiter, helper) in waits { awaited.get_or_insert(waiter, []).push(helper) }

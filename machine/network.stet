@@ -8,9 +8,14 @@ import ./engine { Engine, core_is_current }
 import ./instruction { Sample }
 import ./meaning { State }
 import ./promises { running_loses_nothing }
-import ./report { Activity, Ledger, Report, activity, add_to, ledgers, verdict }
+import ./report {
+  Activity, Ledger, Report, activity, add_to, are_causes, ledgers, verdict, verdict_for,
+}
 import ./selector { Status }
-import ./stopping { holders_among, hopes_in, stopped_among, waits_among }
+import ./stopping {
+  are_the_stopped, holders_among, hopes_in, stopped_among, stopped_are_right, stranded_in,
+  waits_among, waits_are_right,
+}
 
 pub type Network {
   design: Design,
@@ -179,12 +184,17 @@ pub fn Network.run(edit self, max_cycles: Int) -> Stop {
 
 pub fn Network.report(self) -> Report {
   claim result.cycles == @cycles
+  claim are_the_stopped(@design, @state(), result.stopped)
+  claim result.verdict == verdict_for(@design, @state(), result.stopped)
+  claim are_causes(result.causes, @design, @state(), result.stopped)
   claim every name, _ in result.queues {
     any queue in @design.queues { queue.name() == name }
   }
 
   claim every at, queue in @design.queues {
-    result.queues.get(queue.name()) is some(ledger) and ledger.is_for(@design, @state(), at)
+    result.queues.get(queue.name()) is some(ledger)
+      and ledger.is_for(@design, @state(), at)
+      and ledger.stranded == stranded_in(@design, @state(), result.stopped, at)
   } by {
     ends_are_right(@design, at)
   }
@@ -216,11 +226,14 @@ pub fn Network.report(self) -> Report {
 
   hopes = hopes_in(@design, @engine)
   stopped = stopped_among(hopes)
+  waits = waits_among(hopes, stopped)
+  proof stopped_are_right(hopes, @design, @state(), stopped)
+  proof waits_are_right(hopes, @design, @state(), stopped, waits)
   queues = ledgers(@design, @engine, @by_caller, stopped)
   Report {
     cycles: @cycles,
     verdict: verdict(@design, @engine, stopped, queues),
-    causes: causes_of(holders_among(@design, @engine, stopped), waits_among(hopes, stopped)),
+    causes: causes_of(holders_among(@design, @engine, stopped), waits),
     stopped,
     processors,
     queues,

@@ -1,7 +1,7 @@
 // What a network has done so far. It's worked out on request, so that running only has to count
 // each instruction's firings.
 
-import ./causes { Cause }
+import ./causes { Cause, causes_of }
 import ./core { Core, shows, status_agrees }
 import ./counting { Move, ports_are_ends }
 import ./design { Design, Processor, Wiring }
@@ -10,7 +10,7 @@ import ./instruction { Action, Bit, Instruction, bit_count }
 import ./meaning { State, View }
 import ./selector { Status }
 import ./stall { Stall, can_fire, is_possible, is_reason, stall_of }
-import ./stopping { stranded_in }
+import ./stopping { are_holders, are_waits, stranded_in }
 
 pub data Report {
   cycles: Int,
@@ -120,9 +120,56 @@ pub fn verdict(
   stopped: Set<Text>,
   queues: Map<Text, Ledger>,
 ) -> Verdict {
+  proved require identical(engine.design, design)
+  proved require every name, _ in queues {
+    any queue in design.queues { queue.name() == name }
+  }
+
+  proved require every at, queue in design.queues {
+    queues.get(queue.name())?.stranded == stranded_in(design, engine.state(), stopped, at)
+  }
+
+  claim result == verdict_for(design, engine.state(), stopped)
+
   if queues.any((_, ledger) => ledger.stranded > 0) { return :stuck }
   if not engine.is_stalled() { return :running }
   if design.processors.all(processor => stopped.has(processor.name)) { :finished } else { :waiting }
+}
+
+internal spec fn verdict_for(design: Design, state: State, stopped: Set<Text>) -> Verdict {
+  opaque
+
+  require state.fits(design)
+
+  if any queue in 0..design.queues.size { stranded_in(design, state, stopped, queue) > 0 } {
+    return :stuck
+  }
+
+  if not state.is_stalled(design) { return :running }
+  if every processor in design.processors { stopped.has(processor.name) } {
+    :finished
+  } else {
+    :waiting
+  }
+}
+
+// The search for them started at the right processors, and was given the right waits.
+internal spec fn are_causes(
+  causes: Map<Text, Cause>,
+  design: Design,
+  state: State,
+  stopped: Set<Text>,
+) -> Bool {
+  opaque
+
+  any starts: Set<Text> {
+    any waits: Set<(Text, Text)> {
+      are_holders(starts, design, state, stopped)
+        and are_waits(waits, design, state, stopped)
+        and causes_of(starts, waits) returns _
+        and identical(causes, causes_of(starts, waits))
+    }
+  }
 }
 
 fn add_program(edit totals: [Ledger], program: [Instruction], wiring: Wiring, firings: [Int]) {

@@ -259,3 +259,20 @@ pub proof fn stopped_are_right(
     groups_agree(hopes, design, state, group)
   }
 }
+
+pub proof fn waits_are_right(
+  hopes: Map<Text, List<Hope>>,
+  design: Design,
+  state: State,
+  stopped: Set<Text>,
+  waits: Set<(Text, Text)>,
+) {
+  require are_all_hopes(hopes, design, state)
+  require every waiter: Text {
+    every other: Text {
+      waits.has((waiter, other)) == is_wait(hopes, stopped, waiter, other)
+    }
+  }
+
+  claim are_waits(waits, design, state, stopped)
+}
