@@ -28,7 +28,8 @@ pub proof fn earliest_ready_fires(design: Design, state: State, at: Size, addres
   unfold state.next(design)
 }
 
-// Being ready takes the whole trigger, and a slot that's really free for each send.
+// Being ready takes the whole trigger, a slot that's really free for each send, and an open queue
+// for each send or close.
 pub proof fn ready_means_able(design: Design, state: State, at: Size, address: Size) {
   require state.fits(design),
     at < design.processors.size,
@@ -47,13 +48,22 @@ pub proof fn ready_means_able(design: Design, state: State, at: Size, address: S
     }
   }
 
+  claim every port, queue in design.wiring[at].outputs {
+    if instruction.actions.any(action => action.sends_to(port) or action.closes(port))
+        or instruction.trigger.any(need => need is :room(output, _) and Int(output) == port) {
+      not state.streams[queue].is_closed
+    }
+  }
+
   prove every action in instruction.actions {
-    if action is :send(output, _) | :relay(_, output) { view.holds(:room(output, 1)) }
+    (if action is :send(output, _) | :relay(_, output) { view.holds(:room(output, 1)) })
+      and (if action is :close(output) { view.holds(:open(output)) })
   }
 }
 
-// No instruction of an accepted design waits for the impossible: some bits, and some samples that
-// its queues have room for, would make it ready. It doesn't follow that a run ever gets there.
+// No instruction of an accepted design waits for the impossible: some bits, some closes, and some
+// samples that its queues have room for, would make it ready. It doesn't follow that a run ever
+// gets there.
 pub proof fn every_instruction_can_be_ready(design: Design, at: Size, address: Size) {
   require at < design.processors.size, address < design.processors[at].program.size
   claim any state: State {

@@ -1,0 +1,312 @@
+// Proves that what's stopped stays stopped, and what's closed stays closed, whatever the caller
+// does.
+
+import ./any_order { Call }
+import ./design { Design, End, ends_are_right, reader_of, writer_of }
+import ./instruction { Condition, Input }
+import ./meaning { State, Stream }
+import ./network { Network }
+import ./promises { ready_means_able }
+import ./stopping { helper, is_held_by, is_stopped_group }
+
+// Makes the calls, and returns true if each processor that was reported as stopped before them is
+// still stopped and stalled, and hasn't fired.
+pub fn stopped_never_fires(take network: Network, calls: [Call]) -> Bool {
+  claim result
+
+  spec (design, start) = (network.plan(), network.state())
+  before = network.report()
+  for call in calls {
+    invariant identical(network.plan(), design)
+    invariant is_frozen(design, start, network.state(), before.stopped)
+
+    make(edit network, call)
+  }
+
+  after = network.report()
+  proof none_is_ready(design, network.state(), before.stopped)
+  prove every name in before.stopped { after.stopped.has(name) }
+  prove every processor in design.processors {
+    if before.stopped.has(processor.name) {
+      before.processors.get(processor.name) is some(earlier)
+        and after.processors.get(processor.name) is some(later)
+        and later.stall is not none
+        and later.firings == earlier.firings
+    }
+  }
+
+  prove every name in before.stopped {
+    any processor in design.processors { processor.name == name }
+  } by {
+    unfold is_stopped_group(design, start, before.stopped)
+  }
+
+  before.stopped.all(name => {
+    after.stopped.has(name)
+      and before.processors.get(name) is some(earlier)
+      and after.processors.get(name) is some(later)
+      and later.stall is not none
+      and later.firings == earlier.firings
+  })
+}
+
+// Makes the calls, and returns true if each queue that was closed before them still is, and no
+// sample has entered it.
+pub fn closed_gets_nothing(take network: Network, calls: [Call]) -> Bool {
+  claim result
+
+  spec (design, start) = (network.plan(), network.state())
+  before = network.report()
+  for call in calls {
+    invariant identical(network.plan(), design) and stays_closed(start, network.state())
+
+    make(edit network, call)
+  }
+
+  after = network.report()
+  before.queues.all((name, earlier) => {
+    not earlier.is_closed
+      or (after.queues.get(name) is some(later)
+        and later.is_closed
+        and later.entered == earlier.entered)
+  })
+}
+
+// A reader sees the end just when it has taken every sample that entered a closed queue. By the
+// claim above, there will never be another.
+pub proof fn end_comes_last(design: Design, state: State, at: Size, input: Input) {
+  require state.fits(design),
+    at < design.processors.size,
+    Int(input) < design.wiring[at].inputs.size
+
+  spec stream = state.streams[design.wiring[at].inputs[Int(input)]]
+
+  claim state.view(design, at).holds(:ended(input))
+    == (stream.is_closed and stream.gone == stream.entered())
+
+  unfold state.view(design, at)
+}
+
+// A call that's refused changes nothing, so the caller just carries on.
+fn make(edit network: Network, call: Call) {
+  spec design = (old network).plan()
+  spec was = (old network).state()
+
+  claim identical(network.plan(), design) and stays_closed(was, network.state())
+  claim every group: Set<Text> {
+    if is_stopped_group(design, was, group) { is_frozen(design, was, network.state(), group) }
+  }
+
+  spec cycles = network.cycles
+  match call {
+    :supply(name, samples) => network.supply(name, samples) catch _ {}
+    :close(name) => network.close(name) catch _ {}
+    :collect(name) => _ = network.collect(name) catch _ {}
+    :run(max_cycles) => _ = network.run(max_cycles)
+    :report => {}
+  }
+
+  proof if call is :run(_) {
+    closed_after(design, was, network.cycles - cycles)
+    prove every group: Set<Text> {
+      if is_stopped_group(design, was, group) { is_frozen(design, was, network.state(), group) }
+    } by {
+      frozen_after(design, was, group, network.cycles - cycles)
+    }
+  } else {
+    prove is_callers_move(design, was, network.state())
+    prove every group: Set<Text> {
+      if is_stopped_group(design, was, group) { is_frozen(design, was, network.state(), group) }
+    } by {
+      frozen_by_caller(design, was, network.state(), group)
+    }
+  }
+}
+
+spec fn stays_closed(was: State, now: State) -> Bool {
+  now.streams.size == was.streams.size and every queue, stream in was.streams {
+    if stream.is_closed {
+      now.streams[queue].is_closed and now.streams[queue].entered() == stream.entered()
+    }
+  }
+}
+
+// The group is still stopped, and none of its members has changed.
+spec fn is_frozen(design: Design, was: State, now: State, group: Set<Text>) -> Bool {
+  was.fits(design)
+    and now.fits(design)
+    and is_stopped_group(design, now, group)
+    and every at, processor in design.processors {
+      if group.has(processor.name) { now.units[at] == was.units[at] }
+    }
+}
+
+// Only the caller's ends of the queues have moved.
+spec fn is_callers_move(design: Design, was: State, now: State) -> Bool {
+  was.fits(design)
+    and now.fits(design)
+    and now.units == was.units
+    and stays_closed(was, now)
+    and every queue, stream in was.streams {
+      match design.queues[queue] {
+        :source(_) => stream.waiting.is_prefix_of(now.streams[queue].waiting)
+          and now.streams[queue].gone == stream.gone
+        :link(_, _) => now.streams[queue] == stream
+        :sink(_) | :bounded_sink(_, _) => now.streams[queue].is_closed == stream.is_closed
+          and now.streams[queue].waiting.size <= stream.waiting.size
+      }
+    }
+}
+
+spec fn is_member(design: Design, end: End?, group: Set<Text>) -> Bool {
+  end is some(it)
+    and design.processors.get(it.core) is some(processor)
+    and group.has(processor.name)
+}
+
+// No member has changed, or done anything at its end of a queue.
+spec fn is_untouched(design: Design, was: State, now: State, group: Set<Text>) -> Bool {
+  was.fits(design)
+    and now.fits(design)
+    and stays_closed(was, now)
+    and (every at, processor in design.processors {
+      if group.has(processor.name) { now.units[at] == was.units[at] }
+    })
+    and every queue, stream in was.streams {
+      is_untouched_at(
+        stream,
+        now.streams[queue],
+        is_member(design, reader_of(design.wiring, queue), group),
+        is_member(design, writer_of(design.wiring, queue), group),
+      )
+    }
+}
+
+spec fn is_untouched_at(was: Stream, now: Stream, by_reader: Bool, by_writer: Bool) -> Bool {
+  (if by_reader { was.waiting.is_prefix_of(now.waiting) })
+    and (if by_writer {
+      now.is_closed == was.is_closed and now.waiting.size <= was.waiting.size
+    })
+    and (if was.is_closed { now.is_closed and now.waiting.size <= was.waiting.size })
+}
+
+// This is the heart of it: a need that held a member back still does.
+proof fn need_stays_unmet(
+  design: Design,
+  was: State,
+  now: State,
+  group: Set<Text>,
+  at: Size,
+  need: Condition,
+) {
+  require is_untouched(design, was, now, group),
+    at < design.processors.size,
+    group.has(design.processors[at].name)
+  require not was.view(design, at).holds(need)
+
+  spec who = helper(design, was, at, need)
+
+  claim if who is :nobody or (who is :processor(name) and group.has(name)) {
+    not now.view(design, at).holds(need) and helper(design, now, at, need) == who
+  }
+
+  unfold was.view(design, at)
+  unfold now.view(design, at)
+}
+
+proof fn still_stopped(design: Design, was: State, now: State, group: Set<Text>) {
+  require is_untouched(design, was, now, group), is_stopped_group(design, was, group)
+  claim is_frozen(design, was, now, group)
+
+  unfold is_stopped_group(design, was, group)
+  prove every at, processor in design.processors {
+    if group.has(processor.name) {
+      every instruction in processor.program { is_held_by(design, now, at, instruction, group) }
+    }
+  } by {
+    prove every need: Condition {
+      who = helper(design, was, at, need)
+      if not was.view(design, at).holds(need)
+          and (who is :nobody or (who is :processor(name) and group.has(name))) {
+        not now.view(design, at).holds(need) and helper(design, now, at, need) == who
+      }
+    } by {
+      need_stays_unmet(design, was, now, group, at, need)
+    }
+  }
+}
+
+proof fn none_is_ready(design: Design, state: State, group: Set<Text>) {
+  require state.fits(design), is_stopped_group(design, state, group)
+  claim every at, processor in design.processors {
+    if group.has(processor.name) { state.view(design, at).winner(processor.program) is none }
+  }
+
+  unfold is_stopped_group(design, state, group)
+}
+
+proof fn frozen_by_caller(design: Design, was: State, now: State, group: Set<Text>) {
+  require is_callers_move(design, was, now), is_stopped_group(design, was, group)
+  claim is_frozen(design, was, now, group)
+
+  prove every queue, stream in was.streams {
+    is_untouched_at(
+      stream,
+      now.streams[queue],
+      is_member(design, reader_of(design.wiring, queue), group),
+      is_member(design, writer_of(design.wiring, queue), group),
+    )
+  } by {
+    ends_are_right(design, queue)
+  }
+
+  still_stopped(design, was, now, group)
+}
+
+proof fn frozen_after(design: Design, state: State, group: Set<Text>, cycles: Int) {
+  require state.fits(design), is_stopped_group(design, state, group)
+  claim is_frozen(design, state, state.after(design, cycles), group)
+
+  if cycles > 0 {
+    frozen_after(design, state, group, cycles - 1)
+    was = state.after(design, cycles - 1)
+    none_is_ready(design, was, group)
+    closed_next(design, was)
+    unfold was.next(design)
+    still_stopped(design, was, was.next(design), group)
+  }
+}
+
+proof fn closed_after(design: Design, state: State, cycles: Int) {
+  require state.fits(design)
+  claim stays_closed(state, state.after(design, cycles))
+
+  if cycles > 0 {
+    closed_after(design, state, cycles - 1)
+    closed_next(design, state.after(design, cycles - 1))
+  }
+}
+
+proof fn closed_next(design: Design, state: State) {
+  require state.fits(design)
+  claim every queue, stream in state.streams {
+    if stream.is_closed { state.arrival(design, queue) is none }
+  } by {
+    nothing_arrives(design, state, queue)
+  }
+
+  claim stays_closed(state, state.next(design))
+
+  unfold state.next(design)
+}
+
+proof fn nothing_arrives(design: Design, state: State, queue: Size) {
+  require state.fits(design), queue < design.queues.size
+  claim if state.streams[queue].is_closed { state.arrival(design, queue) is none }
+
+  if writer_of(design.wiring, queue) is some(end)
+      and state.view(design, end.core).winner(design.processors[end.core].program)
+        is some(address) {
+    ready_means_able(design, state, end.core, address)
+  }
+}
