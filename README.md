@@ -1,5 +1,5 @@
 # triggered
-A Stet package that emulates small processors with no program counter. Each instruction has a trigger over condition bits, input tags and free output slots, and in every cycle each processor fires its earliest instruction that's ready. You write the instructions, connect the processors by named queues and supply tagged samples. You get back the output streams, the firing counts, and the reason that each stalled processor is waiting.
+A Stet package that emulates small processors with no program counter. Each instruction has a trigger over condition bits, input tags and free output slots, and in every cycle each processor fires its earliest instruction that's ready. You write the instructions, connect the processors by named queues and supply tagged samples. You get back the output streams, the firing counts, the reason that each stalled processor is waiting, and whether the network finished or got stuck.
 
 Add it to a program with `stet add PATH_TO_THIS_FOLDER radio/triggered`. This one throws away flagged samples, and clips the rest at 100:
 
@@ -43,44 +43,124 @@ A processor has up to 64 instructions, in order of priority. It has 16 condition
 
 | Field | What goes in it |
 |-|-|
-| `trigger` | Conditions that must all hold: `:on(bit)`, `:off(bit)`, `:sample(input)`, `:tag(input, tag)`, `:not_tag(input, tag)` and `:room(output, slots)`, for up to 256 slots. An instruction also waits for a sample in each input that it uses, and for a slot in each output that it sends to. |
+| `trigger` | Conditions that must all hold: `:on(bit)`, `:off(bit)`, `:sample(input)`, `:tag(input, tag)`, `:not_tag(input, tag)`, `:ended(input)`, `:open(output)` and `:room(output, slots)`, for up to 256 slots. An instruction also waits for a sample in each input that it uses, and for a slot in each output that it sends to. It isn't ready if an output that it closes, sends to or wants room in is closed. |
 | `compute` | The result, which is 0 if you leave this out. It's `:value(a)`, or `:add`, `:subtract`, `:multiply`, `:min`, `:max`, `:bit_and`, `:bit_or`, `:bit_xor`, `:equal`, `:less` or `:at_most` of `(a, b)`, or `:shift_left` or `:shift_right` of `(a, count)`. An operand is `:head(input)`, `:register(n)` or `:constant(n)`. Arithmetic is signed and wraps, and a comparison gives 1 or 0. |
-| `actions` | These happen all at once. `:store(register)` keeps the result, `:test(bit)` records whether it's nonzero, `:send(output, tag)` sends it, and `:relay(input, output)` sends it with that input's tag. `:set(bit)` and `:clear(bit)` change a bit. `:consume(input)` removes a sample whose value was used, and `:discard(input)` throws one away. |
+| `actions` | These happen all at once. `:store(register)` keeps the result, `:test(bit)` records whether it's nonzero, `:send(output, tag)` sends it, and `:relay(input, output)` sends it with that input's tag. `:set(bit)` and `:clear(bit)` change a bit. `:consume(input)` removes a sample whose value was used, and `:discard(input)` throws one away. `:close(output)` closes an output, after any sample that the instruction sends there, and needs no free slot. |
 
 ## Networks
 | Call | What it does |
 |-|-|
 | `Network(processors, queues)` | Builds a network. A queue is `:source(name)`, `:link(name, capacity)`, `:sink(name)` or `:bounded_sink(name, capacity)`. It fails with a `DesignError` if something is miswired, or an instruction is ambiguous, contradicts itself or would drop a sample without saying so. |
-| `supply(source, samples)` | Adds samples to a source. |
-| `run(max_cycles)` | Runs until nothing can fire (`:stalled`) or the cycles are used up (`:out_of_cycles`). You can supply, collect and run again. |
+| `supply(source, samples)` | Adds samples to a source. It fails with `:closed_source` if that's closed. |
+| `close(source)` | Says that a source will get no more samples. Those that it has are still read. |
+| `run(max_cycles)` | Runs until nothing can fire (`:stalled`) or the cycles are used up (`:out_of_cycles`). You can supply, close, collect and run again. |
 | `collect(sink)` | Removes and returns what a sink holds. |
-| `report()` | Returns `processors[name]`, with `firings`, `stall`, `bits_on` and `registers`, and `queues[name]`, which counts the samples that `entered`, and were `consumed`, `discarded`, `collected` or are still `waiting`. |
+| `report()` | Returns the `verdict`, its `causes` and the `stopped` processors. It also has `processors[name]`, with `firings`, `stall`, `bits_on` and `registers`, and `queues[name]`, which counts the samples that `entered`, and were `consumed`, `discarded`, `collected` or are still `waiting`, and says how many of those are `stranded` and whether the queue `is_closed`. |
 
-All the processors share one clock, and see the queues as they were when the cycle began. So a sample that's sent can be read in the next cycle, and a slot that's freed can be filled in the next cycle. A link needs a capacity of 2 to carry a sample in every cycle. So does a link from a processor to itself, if one instruction both reads and writes it.
+All the processors share one clock, and see the queues as they were when the cycle began. So a sample that's sent, or a close, is seen in the next cycle, and a slot that's freed can be filled in the next cycle. A link needs a capacity of 2 to carry a sample in every cycle. So does a link from a processor to itself, if one instruction both reads and writes it.
 
 An instruction whose output is full loses to a later one that's ready. So give a `discard` a trigger of its own: one that's just the last resort also throws away good samples whenever the output is full.
 
-A stall is `:waiting` if a sample or some room could end it, `:jammed` if a wrong tag blocks every instruction that the bits allow, or `:halted` if the bits allow none. The first two list those instructions, with each queue that blocks them. `:waiting` doesn't say that the sample or the room will ever come, so a deadlock is `:waiting` too.
+A stall is `:halted` if the bits allow no instruction, `:jammed` if a wrong tag blocks every one that they allow, and otherwise `:waiting`. The last two list those instructions, with each queue that blocks them: an input is `:empty`, `:ended`, `:not_ended` or has a `:wrong_tag`, and an output has `:no_room` or is `:closed`. `:waiting` doesn't say that what's wanted will ever come. For that, see whether the processor is stopped.
+
+## Ending a stream
+The caller closes a source, and an instruction closes an output. A queue has *ended* once it's closed and empty. Nothing closes by itself, so each processor has to pass the end on. This merge does:
+
+```stet
+import radio/triggered { Condition, Input, Instruction, Network, Processor, Sample }
+
+const compared = 0
+const east_is_first = 1
+
+fn pass(name: Str, input: Input, trigger: [Condition]) -> Instruction {
+  Instruction {
+    name,
+    trigger,
+    compute: :value(:head(input)),
+    actions: [:consume(input), :relay(input, :out0), :clear(compared)],
+  }
+}
+
+fn main() {
+  program = [
+    Instruction {
+      name: "compare",
+      trigger: [:off(compared)],
+      compute: :at_most(:head(:in0), :head(:in1)),
+      actions: [:test(east_is_first), :set(compared)],
+    },
+    pass("take_east", :in0, [:on(compared), :on(east_is_first)]),
+    pass("take_west", :in1, [:on(compared), :off(east_is_first)]),
+    pass("drain_east", :in0, [:ended(:in1)]),
+    pass("drain_west", :in1, [:ended(:in0)]),
+    Instruction { name: "end", trigger: [:ended(:in0), :ended(:in1)], actions: [:close(:out0)] },
+  ]
+
+  merge = Processor { name: "merge", inputs: ["east", "west"], outputs: ["merged"], program }
+  var network = Network([merge], [:source("east"), :source("west"), :sink("merged")])
+  network.supply("east", [1, 4, 6].map(value => Sample { value }))
+  network.supply("west", [2, 3].map(value => Sample { value }))
+  run_and_print(edit network)
+  network.close("west")
+  run_and_print(edit network)
+  network.close("east")
+  run_and_print(edit network)
+}
+
+fn run_and_print(edit network: Network) {
+  _ = network.run(1000)
+  values = network.collect("merged").map(sample => sample.value)
+  Console.print("{values}, {network.report().verdict}")
+}
+```
+```text
+[1, 2, 3], waiting
+[4, 6], waiting
+[], finished
+```
+
+## Finished or stuck
+A processor is *stopped* if each of its instructions needs something that can't come, or that could only come from another stopped processor. That's judged by the wiring, and NOTES.md has the exact rule. A stopped processor never fires again, so the samples in its inputs are *stranded*. The verdict is the first of these that fits:
+
+| Verdict | When |
+|-|-|
+| `:stuck` | A sample is stranded. |
+| `:running` | Something can fire. |
+| `:finished` | Every processor is stopped. The sinks may still have samples to collect, and needn't be closed. |
+| `:waiting` | It needs the caller to supply, close or collect. |
+
+A stuck report starts at the readers of stranded samples, and follows what they wait on. Its `causes` has each processor that it finds to be a `:dead_end`, which waits on no other, or in `:deadlock`, on a ring of waits. Its text begins with them, and with what blocks each:
+
+    after 3 cycles
+    verdict: stuck, with 3 stranded in raw, 2 stranded in left
+      fork is in deadlock: copy (left is full)
+      join is in deadlock: add (thinned is empty)
+      thin is in deadlock: pass (right is empty)
+
+A dead end whose input "has ended" has often forgotten to close its output.
 
 ## Speed
-Picking an instruction is an AND of ten masks and a count of trailing zeros, however long the program is. The benchmark trims and merges 20 million random readings on seven processors. That's 110 million firings, and took 3.3 s (30 ns each) on one core of a cloud server. A processor takes about 23 KB, and adds to the time of every cycle even while it's stalled, so one sample took 4 s to cross a chain of 16,000. To run it: `stet build bench/main.stet -o tmp/bench && tmp/bench`.
+Picking an instruction is an AND of ten masks and a count of trailing zeros, however long the program is. The benchmark trims and merges 20 million random readings on seven processors. That's 110 million firings, and took 3.3 s (30 ns each) on one core of a cloud server. A processor takes about 23 KB, and adds to the time of every cycle even while it's stalled, so one sample took 4 s to cross a chain of 16,000. A report takes time in proportion to the network, apart from sorting a stuck one's names. To run it: `stet build bench/main.stet -o tmp/bench && tmp/bench`.
 
 ## What's proved, and what's tested
-machine/meaning.stet says plainly what a cycle does, with no masks or caches, and keeps every sample that has passed through each queue. `Network`, `supply`, `run` and `collect` are proved to do just what it says, for every design, size of queue and number of cycles. So these are proved of the real calls:
-- **Firing.** In each cycle, a processor fires its earliest ready instruction once, and no other. Ready means that its whole trigger holds, the samples that it uses are there, and its outputs have room. Its result, registers, bits and sends are as described above. `run` stops before its limit only when nothing can fire. (machine/promises.stet, machine/network.stet)
+machine/meaning.stet says plainly what a cycle does, with no masks or caches, and keeps every sample that has passed through each queue. `Network`, `supply`, `close`, `run` and `collect` are proved to do just what it says, for every design, size of queue and number of cycles. So these are proved of the real calls:
+- **Firing.** In each cycle, a processor fires its earliest ready instruction once, and no other. Ready means that its whole trigger holds, the samples that it uses are there, and its outputs have room and aren't closed. Its result, registers, bits, sends and closes are as described above. `run` stops before its limit only when nothing can fire. (machine/promises.stet, machine/network.stet)
 - **No sample is consumed twice or silently dropped.** One that's supplied or sent joins its queue once, at the back, and no queue overfills. It leaves once, from the front, when its reader consumes or discards it or the caller collects it. An instruction only consumes a sample that it reads, and then stores, tests or sends the result. Nothing says that the result depends on the sample or is ever used, so multiplying it by 0 counts, and so does storing it in a register that's never read. (machine/promises.stet, machine/instruction.stet)
-- **The order of the processors changes nothing.** Two networks that list the same processors in different orders are both accepted or both refused. After the same calls, they give the same outputs, stops and cycle counts, and equal reports. (machine/any_order.stet)
-- **The report is true.** It has each processor's real firings, bits and registers. Each queue's counts match its samples, and add up. A stall is reported exactly when nothing is ready, is of the right kind, and lists each instruction that the bits allow, with every queue that blocks it and no other. (machine/report.stet, machine/stall_rules.stet)
+- **A closed queue gets nothing.** Whatever calls follow, it stays closed and no sample enters it. Its reader sees the end exactly when it has taken the last sample. (machine/for_good.stet)
+- **A processor that's reported as stopped never fires again,** whatever calls follow, and every later report has it as stopped. (machine/for_good.stet)
+- **The order of the processors changes nothing.** Two networks that list the same processors in different orders are both accepted or both refused. After the same calls, they give the same outputs, stops and cycle counts, and equal reports, verdicts and causes included. (machine/any_order.stet)
+- **The report is true.** It has each processor's real firings, bits and registers. Each queue's counts match its samples, and add up. A stall is reported exactly when nothing is ready, is of the right kind, and lists each instruction that the bits allow, with every queue that blocks it and no other. The closed queues, the stopped processors, the stranded samples and the verdict are just those that NOTES.md defines. (machine/report.stet, machine/stall_rules.stet, machine/stopping_rules.stet)
 - **A design is accepted exactly when it keeps the rules** here and in NOTES.md. (machine/design_rules.stet)
-- **No accepted instruction asks for the impossible.** Some bits, and some samples that fit in its queues, would make it ready. Nothing says that a run gets there, or that an earlier instruction wouldn't win. (machine/promises.stet)
+- **No accepted instruction asks for the impossible.** Some bits, some closes, and some samples that fit in its queues, would make it ready. Nothing says that a run gets there, or that an earlier instruction wouldn't win. (machine/promises.stet)
 - **No index, conversion or shift in the package can fail.** Your own `stet prove` checks that again, which takes about half a minute the first time.
 
 The proofs take meaning.stet and the rules beside it as right. So those are also tested, by comparing random networks with a second plain emulator (tests/model.tests), and damaged ones with a second copy of the rules (tests/refusals.tests).
 
 Only tested:
 - Which `DesignError` or `NameError` is given, and what it names.
+- Which processors are causes. The readers of stranded samples and the waits are proved right, but following the waits and finding their rings is only tested. It uses Stet's `graph` package, and the proofs suppose that it returns.
 - The text of a report, a stall or an error, and that an instruction's blockers are in order, with no repeats.
-- That a report lists processors and queues in the order given, and that the order of the queues changes nothing else.
+- That a report lists processors and queues in the order given and causes by name, and that the order of the queues changes nothing else.
 - What the demo's processors compute.
 
 Checked at run time, with a panic: `max_cycles` isn't negative, a bit, register, shift, slot count or capacity is in range, and no count passes 2^63. Those counts are the one `panic` and three guards that `stet add` mentions. Nothing is proved about speed or memory.

@@ -1,5 +1,5 @@
 #!/bin/sh
-# Adds the package to an empty program, and runs and proves README.md's example there. A user's
+# Adds the package to an empty program, and runs and proves README.md's examples there. A user's
 # project proves the package's guards again, so a proof that only just passes here could fail there.
 set -eu
 
@@ -8,14 +8,19 @@ app=$(mktemp -d)
 trap 'rm -rf "$app"' EXIT
 cd "$app"
 
-block() { sed -n "/^\`\`\`$1\$/,/^\`\`\`\$/p" "$package/README.md" | sed '1d;$d'; }
+# Prints the nth block in this language.
+block() {
+  awk -v start="\`\`\`$1" -v n="$2" '/^```/ { on = $0 == start && ++seen == n; next } on' "$package/README.md"
+}
 
 stet new . tool empty
 stet add "$package" radio/triggered
 rm -f src/*.tests
-block stet > src/main.stet
-block text > expected.txt
 
-stet run src/main.stet > printed.txt
-diff expected.txt printed.txt
-stet prove --thorough
+for example in 1 2; do
+  block stet $example > src/main.stet
+  block text $example > expected.txt
+  stet run src/main.stet > printed.txt
+  diff expected.txt printed.txt
+  stet prove --thorough
+done
