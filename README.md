@@ -163,4 +163,4 @@ Only tested:
 - That a report lists processors and queues in the order given and causes by name, and that the order of the queues changes nothing else.
 - What the demo's processors compute.
 
-Checked at run time, with a panic: `max_cycles` isn't negative, a bit, register, shift, slot count or capacity is in range, and no count passes 2^63. Those counts are the one `panic` and three guards that `stet add` mentions. Nothing is proved about speed or memory.
+Checked at run time, with a panic: `max_cycles` isn't negative, a bit, register, shift, slot count or capacity is in range, and no count passes 2^63. Those counts are one `panic` and the three guards that `stet add` mentions. Its other four panics are in the `graph` package, which finds the rings. Nothing is proved about speed or memory.

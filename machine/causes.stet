@@ -37,7 +37,7 @@ pub proof fn order_is_ignored(
 fn search(starts: [Text], waits: [(Text, Text)]) -> Map<Text, Cause> {
   var awaited = Map<Text, List<Text>>()
   for (waiter, helper) in waits { awaited.get_or_insert(waiter, []).push(helper) }
-  reached = graph.reachable(starts, name => awaited.get(name) else [])
+  reached = reached_from(starts, copy awaited)
   names = reached.keys().sorted()
 
   // A processor never waits on itself, so a ring has at least two.
@@ -51,4 +51,17 @@ fn search(starts: [Text], waits: [(Text, Text)]) -> Map<Text, Cause> {
   }
 
   causes
+}
+
+// Unlike graph.reachable, this is proved to end, since it uses up each processor's waits.
+fn reached_from(take pending: List<Text>, take awaited: Map<Text, List<Text>>) -> Set<Text> {
+  var reached = Set<Text>()
+  while pending.pop() is some(name) {
+    decreases (awaited.size, pending.size)
+
+    reached.add(name)
+    if awaited.swap_remove(name) is some(helpers) { pending.extend(helpers) }
+  }
+
+  reached
 }

@@ -127,9 +127,9 @@ pub fn stopped_among(hopes: Map<Text, List<Hope>>) -> Set<Text> {
 
     decreases (group.size, pending.size)
 
-    if group.has(name) and not hopes[name].all(hope => hope.any(it => group.has(it))) {
-      spec before = group
-      _ = group.swap_remove(name)
+    spec before = group
+    is_free = group.has(name) and not hopes[name].all(hope => hope.any(it => group.has(it)))
+    if is_free and group.swap_remove(name) {
       if dependents.get(name) is some(names) { pending.extend(names) }
       prove every member, own in hopes {
         if all_need(own, before) and not pending.has(member) { all_need(own, group) }
