@@ -213,7 +213,6 @@ proof fn steps_alike(a: Design, x: State, b: Design, y: State) {
   require is_reordering(a, b), are_alike(a, x, b, y)
   claim are_alike(a, x.next(a), b, y.next(b))
 
-  unfold x.next(a)
   prove every queue in 0..a.queues.size {
     x.next(a).streams[queue] == y.next(b).streams[queue]
   } by {

@@ -64,8 +64,6 @@ proof fn group_carries_over(a: Design, x: State, b: Design, y: State, group: Set
   require is_reordering(a, b), are_alike(a, x, b, y), is_stopped_group(a, x, group)
   claim is_stopped_group(b, y, group)
 
-  unfold is_stopped_group(a, x, group)
-  prove every processor in a.processors { b.processors.has(processor) }
   prove every j, processor in b.processors {
     if group.has(processor.name) {
       every instruction in processor.program { is_held_by(b, y, j, instruction, group) }
@@ -80,6 +78,7 @@ proof fn stops_alike(a: Design, x: State, b: Design, y: State, mine: Set<Text>, 
   require are_the_stopped(a, x, mine), are_the_stopped(b, y, theirs)
   claim mine == theirs
 
+  // Each is a stopped group of the other network too, where the other is the largest.
   group_carries_over(a, x, b, y, mine)
   group_carries_over(b, y, a, x, theirs)
 }
@@ -106,7 +105,6 @@ proof fn verdicts_alike(
     ends_alike(a, x, b, y, queue)
   }
 
-  prove every processor in a.processors { b.processors.has(processor) }
   prove every processor in b.processors { a.processors.has(processor) }
 }
 

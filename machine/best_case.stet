@@ -71,7 +71,6 @@ proof fn need_is_met(design: Design, at: Size, address: Size, need: Condition) {
 
   claim state.view(design, at).holds(need)
 
-  unfold state.view(design, at)
   prove if need is :room(output, _) | :open(output) {
     design.wiring[at].outputs.get(Int(output)) is some(queue) and not state.streams[queue].is_closed
   } by {

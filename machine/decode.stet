@@ -64,7 +64,6 @@ pub fn decode(
   for at, action in instruction.actions {
     invariant decoded.computes(instruction, address) and decoded.writes(instruction.actions[..at])
     invariant decoded.removes(instruction.actions[..at], wiring)
-    invariant decoded.closes(instruction.actions[..at], wiring)
 
     match action {
       :store(register) => decoded.destination = u8(register)

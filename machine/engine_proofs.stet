@@ -376,8 +376,6 @@ proof fn view_still_holds(
     not has_core(done, choice.core)
   claim now.view(design, choice.core).unit == start.view(design, choice.core).unit
   claim still_has(now.view(design, choice.core), start.view(design, choice.core))
-
-  unfold start.view(design, choice.core)
 }
 
 proof fn one_more_has_fired(

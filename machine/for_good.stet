@@ -83,8 +83,6 @@ pub proof fn end_comes_last(design: Design, state: State, at: Size, input: Input
 
   claim state.view(design, at).holds(:ended(input))
     == (stream.is_closed and stream.gone == stream.entered())
-
-  unfold state.view(design, at)
 }
 
 // A call that's refused changes nothing, so the caller just carries on.
@@ -241,8 +239,6 @@ proof fn none_is_ready(design: Design, state: State, group: Set<Text>) {
   claim every at, processor in design.processors {
     if group.has(processor.name) { state.view(design, at).winner(processor.program) is none }
   }
-
-  unfold is_stopped_group(design, state, group)
 }
 
 proof fn frozen_by_caller(design: Design, was: State, now: State, group: Set<Text>) {
@@ -296,8 +292,6 @@ proof fn closed_next(design: Design, state: State) {
   }
 
   claim stays_closed(state, state.next(design))
-
-  unfold state.next(design)
 }
 
 proof fn nothing_arrives(design: Design, state: State, queue: Size) {

@@ -24,8 +24,6 @@ pub proof fn earliest_ready_fires(design: Design, state: State, at: Size, addres
     } else {
       0
     }
-
-  unfold state.next(design)
 }
 
 // Being ready takes the whole trigger, a slot that's really free for each send, and an open queue
@@ -109,8 +107,6 @@ pub proof fn every_sample_arrives_once(design: Design, state: State, at: Size, p
     } else {
       state.streams[queue].entered()
     }
-
-  unfold state.next(design)
 }
 
 // However long it runs, a source keeps just what was supplied, a sink loses nothing, and what has

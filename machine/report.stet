@@ -253,10 +253,7 @@ pub fn activity(processor: Processor, core: Core) -> Activity {
   claim result.is_for(processor, core.view(), core.status())
 
   proof status_agrees(core)
-  prove core.view().unit.firings == core.firings by { unfold core.unit() }
-  prove every instruction in processor.program {
-    can_fire(instruction, core.status()) == core.view().is_ready(instruction)
-  }
+  prove core.view().unit.firings == core.firings
 
   status = core.status()
   var firings = List<(Text, Int)>(), bits_on = List<Bit>()
@@ -265,8 +262,6 @@ pub fn activity(processor: Processor, core: Core) -> Activity {
   }
 
   for bit in 0..bit_count {
-    invariant bits_on == range_list(0, bit).filter(it => core.unit().bits[it])
-
     if status.meets(:on(bit)) { bits_on.push(bit) }
   }
 

@@ -21,10 +21,6 @@ pub fn hopes_in(design: Design, engine: Engine) -> Map<Text, List<Hope>> {
 
   var hopes = Map<Text, List<Hope>>()
   for at, processor in design.processors {
-    invariant every name, _ in hopes {
-      any other in design.processors { other.name == name }
-    }
-
     invariant every done, other in design.processors[..at] {
       hopes.get(other.name) is some(own)
         and are_hopes(own, design, engine.state(), done, other.program)
