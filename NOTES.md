@@ -2,17 +2,17 @@
 
 ## Open questions
 These are for the owner.
-- **What kind of stall does an ended input or a closed output give?** The ticket keeps the three kinds, so `:jammed` still means a wrong tag and `:halted` the bits. A processor that has closed its output and is done is therefore `:waiting`, and also reported as stopped. The alternative is to call it `:jammed`.
-- **May a trigger ask for an output to be open?** Everything that an action needs is a condition, so the need of a close is one too: `:open(output)`. The ticket didn't ask for triggers to use it, but they can. The alternative is a second, private type for needs.
+- **Should a setting be able to wake a stopped processor?** The ticket lets the caller set any bit, but rule 6 says that a stopped processor never fires again, and the ticket doesn't change that. So the rule is kept, and `set_bit` fails with `:stopped_processor` if the processor is stopped and wouldn't be afterward. A report changes nothing, so that's so whether or not one was asked for. The cost is that a bit can't start or resume a processor that it holds back altogether, even before the first run, or switch one to another input once the one that it's reading has ended. One alternative is to weaken rule 6 to "until the caller sets one of its bits", so that *stuck* and *finished* are no longer final. Another is to count the caller as the helper for a bit, which changes the reports of networks that set nothing.
 
 ## Rules that must always hold
 1. An instruction fires only when its whole trigger holds, the samples that it uses are there, its outputs have room, and each output that it closes, sends to or wants room in is open.
-2. In each cycle, a processor that has a ready instruction fires exactly one, and it's the earliest.
+2. In each cycle, a processor that has a ready instruction fires exactly one, and it's the earliest. That holds after a setting too.
 3. No sample is consumed twice or silently dropped. Each one that enters a queue leaves it once, in order, or is still there, and the counts say which.
 4. The order in which processors are emulated never changes the result: no output, verdict or cause.
-5. A processor is reported as stalled exactly when it can't fire, and the reason is true.
+5. A processor is reported as stalled exactly when it can't fire, and the reason is true. That holds after a setting too.
 6. A processor that's reported as stopped never fires again, whatever the caller does.
 7. No sample enters a queue after it's closed, and a reader never sees the end before the last sample.
+8. A setting changes only the one register or bit that it names. It moves no sample, and changes no count.
 
 ## Other rules
 Designs:
@@ -21,6 +21,7 @@ Designs:
 - A processor may feed itself through a link, and a port that no instruction uses may still have a queue.
 - Processors' names are unique, and so are queues'. Instructions' names needn't be, though a stall or an error gives only the name.
 - A trigger may ask for a number of free slots. Each send needs one anyway.
+- A trigger may ask for an output to be open.
 - Two actions of one instruction can't have the same bit, input or output, and only one can be a `store`. The exception is that it may send to an output and close it.
 - An instruction has to say `discard` to throw a sample away, and each queue's discards are counted. That includes a marker that's only recognized by its tag.
 - `consume` is refused unless the sample is an operand, and the result is stored, tested or sent. It needn't make a difference: a sample that's multiplied by 0, or stored and never read, counts as consumed.
@@ -37,8 +38,14 @@ Running:
 - The caller may close a source, any number of times. Supplying it then fails, even with no samples.
 - Closing an output needs no free slot, and others see it in the next cycle.
 
+Settings:
+- Before or between runs, the caller may give a processor's register any 64-bit value, or turn one of its bits on or off. That takes no cycle, the next cycle and the next report see it, and it lasts until an instruction or the caller changes it. Setting what's already there is harmless.
+- A setting fails if the name isn't a processor's, or if it would wake a stopped processor, which is to leave it no longer stopped. It then changes nothing. Any other setting is accepted, including one of a stopped processor's registers, a bit that leaves it stopped, and a bit that stops it for good.
+- A register's or a bit's number has the same type as in an instruction, so one that's out of range is a compile error or a panic.
+
 Reports:
-- A sample or an end that's wanted from an open, empty queue can come only from its writer, and room in an open queue only from its reader. That *helper* is found by the wiring alone, and may be the caller. Any other unmet need is *hopeless*, and so is one whose helper is the processor itself.
+- A stall is *jammed* only by wrong tags, and *halted* only by the bits. So a processor that's blocked by an ended input or a closed output is *waiting*, though it may also be stopped.
+- A sample or an end that's wanted from an open, empty queue can come only from its writer, and room in an open queue only from its reader. That *helper* is found by the wiring alone, and may be the caller. Any other unmet need is *hopeless*, even a bit's, and so is one whose helper is the processor itself.
 - The *stopped* processors are the largest group in which each member's every instruction has an unmet need that's hopeless, or whose helper is in the group. Samples in their inputs are *stranded*, and still count as waiting.
 - The verdict is the first that fits: *stuck* if a sample is stranded, *running* if something can fire, *finished* if every processor is stopped, and otherwise *waiting*. So a network with no processors has finished, and one that has finished gets stuck if a source that's still open is supplied.
 - A stopped processor *waits on* the stopped helpers of its unmet needs, leaving out any instruction that has a hopeless one. The causes are among the readers of stranded samples and all that their waits lead to: one that waits on none is a *dead end*, and one on a ring of waits is *in deadlock*.
