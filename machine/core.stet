@@ -60,6 +60,10 @@ pub fn Core.registers(self) -> [Int] {
   @file.slots[..register_count]
 }
 
+pub fn Core.set_register(edit self, register: Register, value: Int) {
+  @file.slots[register] = value
+}
+
 pub inline fn Core.see_head(edit self, input: Port, head: Sample?, is_closed: Bool) {
   claim @unit() == (old self).unit()
   claim every port in 0..port_count {

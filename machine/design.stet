@@ -82,8 +82,10 @@ pub type Design {
   pub readonly queues: List<Queue>,
   pub readonly wiring: List<Wiring>,
   directory: Directory,
+  positions: Map<Text, Size>,  // Finds a processor by its name.
 }
   claim @directory.is_for(@queues)
+  claim are_positions(@positions, @processors)
   claim has_unique_processors(@processors)
   claim @wiring.size == @processors.size
   claim every at, processor in @processors { @wiring[at].is_for(processor, @queues) }
@@ -98,14 +100,12 @@ pub fn Design.new(processors: [Processor], queues: [Queue]) -> Design fails Desi
   claim if succeeds { result.processors == processors and result.queues == queues }
 
   directory = Directory(queues)
-  var wiring = List<Wiring>(), names = Set<Text>()
+  var wiring = List<Wiring>(), positions = Map<Text, Size>()
   for at, processor in processors {
-    invariant every name in names {
-      any earlier in processors[..at] { earlier.name == name }
-    }
+    invariant are_positions(positions, processors[..at])
 
-    if names.has(processor.name) { fail :duplicate_processor(processor.name) }
-    names.add(processor.name)
+    if positions.has(processor.name) { fail :duplicate_processor(processor.name) }
+    positions[processor.name] = at
     wiring.push(wire(processor, queues, directory))
   }
 
@@ -118,7 +118,16 @@ pub fn Design.new(processors: [Processor], queues: [Queue]) -> Design fails Desi
   }
 
   proof ends_are_single(wiring, queues)
-  Design { processors, queues, wiring, directory }
+  Design { processors, queues, wiring, directory, positions }
+}
+
+pub fn Design.find_processor(self, name: Str) -> Size? {
+  claim if result is some(at) { at < @processors.size and @processors[at].name == name }
+  claim every at, processor in @processors {
+    if processor.name == name { result == at }
+  }
+
+  @positions.get(name)
 }
 
 pub fn Design.find_queue(self, name: Str) -> Size? {

@@ -104,6 +104,11 @@ spec fn Directory.is_for(self, queues: [Queue]) -> Bool {
     and every name, at in @positions { at < queues.size and queues[at].name() == name }
 }
 
+spec fn are_positions(positions: Map<Text, Size>, processors: [Processor]) -> Bool {
+  (every at, processor in processors { positions.get(processor.name) == at })
+    and every name, at in positions { at < processors.size and processors[at].name == name }
+}
+
 // Each port has the queue that the processor names, and every instruction is sound for those.
 pub spec fn Wiring.is_for(self, processor: Processor, queues: [Queue]) -> Bool {
   processor.program.size <= max_instructions

@@ -10,7 +10,7 @@ part engine_proofs
 import ./core { Core }
 import ./decode { Decoded, Send, send_of }
 import ./design { Capacity, Design, End, reader_of, writer_of }
-import ./instruction { Action, Input, Instruction, Sample, Tag, max_slots, port_count }
+import ./instruction { Action, Input, Instruction, Register, Sample, Tag, max_slots, port_count }
 import ./meaning { State, Stream, Unit, View, removes_what_is_there, removes_what_it_sees }
 import ./selector { Address, Port, Reading, no_more_room }
 
@@ -159,6 +159,12 @@ pub fn Engine.collect(edit self, sink: Size) -> List<Sample> {
   fifo.gone = proof_only(fifo.gone + samples)
   fifo.tell_writer(edit @cores)
   samples
+}
+
+pub fn Engine.set_register(edit self, core: Size, register: Register, value: Int) {
+  proved require core < @design.processors.size
+
+  @cores[core].set_register(register, value)
 }
 
 pub fn Engine.waiting(self, queue: Size) -> Size {

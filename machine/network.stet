@@ -5,7 +5,7 @@ import ./core { status_agrees }
 import ./counting { counted_after, counted_at_start, is_counted }
 import ./design { Design, DesignError, Processor, Queue, ends_are_right, is_valid }
 import ./engine { Engine, core_is_current }
-import ./instruction { Sample }
+import ./instruction { Register, Sample }
 import ./meaning { State }
 import ./promises { running_loses_nothing }
 import ./report {
@@ -61,13 +61,18 @@ pub type Stop =
   | stalled        // Nothing can fire, unless the caller supplies, closes or collects.
   | out_of_cycles  // Something is ready, and another run would carry on from here.
 
-pub type NameError = no_such_source(Text) | no_such_sink(Text) | closed_source(Text)
+pub type NameError =
+  | no_such_source(Text)
+  | no_such_sink(Text)
+  | no_such_processor(Text)
+  | closed_source(Text)
 
 NameError is Shown {
   fn text(self) -> Text {
     match self {
       :no_such_source(name) => "there's no source named {name}"
       :no_such_sink(name) => "there's no sink named {name}"
+      :no_such_processor(name) => "there's no processor named {name}"
       :closed_source(name) => "the source {name} is closed"
     }
   }
@@ -143,6 +148,13 @@ pub fn Network.collect(edit self, sink: Str) -> List<Sample> fails NameError {
 fn Network.find_queue(self, name: Str, is_wanted: fn(Queue) -> Bool) -> Size? {
   at = try @design.find_queue(name)
   if is_wanted(@design.queues[at]) { at } else { none }
+}
+
+// Gives one of a processor's registers a value, which the next cycle sees.
+pub fn Network.set_register(edit self, processor: Str, register: Register, value: Int)
+    fails NameError {
+  at = @design.find_processor(processor) else fail :no_such_processor(processor)
+  @engine.set_register(at, register, value)
 }
 
 // Runs until every processor is stalled, but for no more than max_cycles, since a program can loop
