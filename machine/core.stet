@@ -64,6 +64,15 @@ pub fn Core.set_register(edit self, register: Register, value: Int) {
   @file.slots[register] = value
 }
 
+pub fn Core.set_bit(edit self, bit: Bit, is_on: Bool) {
+  @bits = with_bit_as(@bits, bit, is_on)
+  @selector.see_bits(@bits)
+}
+
+fn with_bit_as(bits: u16, bit: Bit, is_on: Bool) -> u16 {
+  if is_on { bits | (u16(1) << bit) } else { bits & ~(u16(1) << bit) }
+}
+
 pub inline fn Core.see_head(edit self, input: Port, head: Sample?, is_closed: Bool) {
   claim @unit() == (old self).unit()
   claim every port in 0..port_count {

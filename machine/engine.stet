@@ -10,7 +10,9 @@ part engine_proofs
 import ./core { Core }
 import ./decode { Decoded, Send, send_of }
 import ./design { Capacity, Design, End, reader_of, writer_of }
-import ./instruction { Action, Input, Instruction, Register, Sample, Tag, max_slots, port_count }
+import ./instruction {
+  Action, Bit, Input, Instruction, Register, Sample, Tag, max_slots, port_count,
+}
 import ./meaning { State, Stream, Unit, View, removes_what_is_there, removes_what_it_sees }
 import ./selector { Address, Port, Reading, no_more_room }
 
@@ -165,6 +167,12 @@ pub fn Engine.set_register(edit self, core: Size, register: Register, value: Int
   proved require core < @design.processors.size
 
   @cores[core].set_register(register, value)
+}
+
+pub fn Engine.set_bit(edit self, core: Size, bit: Bit, is_on: Bool) {
+  proved require core < @design.processors.size
+
+  @cores[core].set_bit(bit, is_on)
 }
 
 pub fn Engine.waiting(self, queue: Size) -> Size {

@@ -5,7 +5,7 @@ import ./core { status_agrees }
 import ./counting { counted_after, counted_at_start, is_counted }
 import ./design { Design, DesignError, Processor, Queue, ends_are_right, is_valid }
 import ./engine { Engine, core_is_current }
-import ./instruction { Register, Sample }
+import ./instruction { Bit, Register, Sample }
 import ./meaning { State }
 import ./promises { running_loses_nothing }
 import ./report {
@@ -58,7 +58,7 @@ internal spec fn Network.status(self, at: Int) -> Status {
 }
 
 pub type Stop =
-  | stalled        // Nothing can fire, unless the caller supplies, closes or collects.
+  | stalled        // Nothing can fire, unless the caller supplies, closes, collects or sets a bit.
   | out_of_cycles  // Something is ready, and another run would carry on from here.
 
 pub type NameError =
@@ -66,6 +66,7 @@ pub type NameError =
   | no_such_sink(Text)
   | no_such_processor(Text)
   | closed_source(Text)
+  | stopped_processor(Text)  // It's stopped, and the setting would wake it.
 
 NameError is Shown {
   fn text(self) -> Text {
@@ -74,6 +75,8 @@ NameError is Shown {
       :no_such_sink(name) => "there's no sink named {name}"
       :no_such_processor(name) => "there's no processor named {name}"
       :closed_source(name) => "the source {name} is closed"
+      :stopped_processor(name) =>
+        "the processor {name} is stopped for good, and that setting would wake it"
     }
   }
 }
@@ -155,6 +158,24 @@ pub fn Network.set_register(edit self, processor: Str, register: Register, value
     fails NameError {
   at = @design.find_processor(processor) else fail :no_such_processor(processor)
   @engine.set_register(at, register, value)
+}
+
+// Turns one of a processor's condition bits on or off, which the next cycle sees. A stopped
+// processor never fires again, so this fails if it's stopped and wouldn't be afterward.
+pub fn Network.set_bit(edit self, processor: Str, bit: Bit, is_on: Bool) fails NameError {
+  at = @design.find_processor(processor) else fail :no_such_processor(processor)
+  if @engine.cores[at].status().meets(:on(bit)) == is_on { return }
+
+  was_stopped = @is_stopped(processor)
+  @engine.set_bit(at, bit, is_on)
+  if was_stopped and not @is_stopped(processor) {
+    @engine.set_bit(at, bit, not is_on)
+    fail :stopped_processor(processor)
+  }
+}
+
+fn Network.is_stopped(self, processor: Str) -> Bool {
+  stopped_among(hopes_in(@design, @engine)).has(processor)
 }
 
 // Runs until every processor is stalled, but for no more than max_cycles, since a program can loop

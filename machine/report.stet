@@ -26,7 +26,7 @@ pub type Verdict =
   | stuck     // A sample is stranded.
   | running   // Something can fire.
   | finished  // Every processor is stopped.
-  | waiting   // It needs the caller to supply, close or collect.
+  | waiting   // It needs the caller to supply, close, collect or set a bit.
 
 pub data Activity {
   firings: List<(Text, Int)>,  // Each instruction's name and count, in the program's order.

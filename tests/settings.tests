@@ -1,5 +1,7 @@
-import triggered { Instruction, NameError, Network, Operation, Processor, Register, Sample }
-import ./helpers { pass, samples_of }
+import sim
+import tasks
+import triggered { Bit, Instruction, NameError, Network, Operation, Processor, Register, Sample }
+import ./helpers { pass, repeater, samples_of, stall_text }
 
 fn alone(program: [Instruction]) -> Network {
   Network(
@@ -71,13 +73,175 @@ test "each register takes any value, and the report changes in nothing else" {
   expect drain(edit network) == [5 ^ value]
 }
 
+// The values, of which one has tag 1.
+fn flagging(flagged: Int, values: [Int]) -> List<Sample> {
+  values.map(value => Sample { value, tag: u8(value == flagged) })
+}
+
+test "a bit switches trimming off, and on again" {
+  var network = alone([
+    Instruction { ..pass(), name: "bypass", trigger: [:on(15)] },
+    Instruction { name: "skip", trigger: [:tag(:in0, 1)], actions: [:discard(:in0)] },
+    pass(),
+  ])
+
+  expect feed(edit network, flagging(2, [1, 2, 3])) == [1, 3]
+  network.set_bit("p", 15, true)
+  network.set_bit("p", 15, true)
+  expect feed(edit network, flagging(5, [4, 5])) == [4, 5]
+  network.set_bit("p", 15, false)
+  expect feed(edit network, flagging(6, [6, 7])) == [7]
+  expect network.report().processors["p"].firings == [("bypass", 2), ("skip", 2), ("pass", 3)]
+}
+
+fn switch() -> Network {
+  program = [
+    Instruction { ..pass(:in0), name: "take_east", trigger: [:off(0)] },
+    Instruction { ..pass(:in1), name: "take_west", trigger: [:on(0)] },
+  ]
+
+  Network(
+    [Processor { name: "p", inputs: ["east", "west"], outputs: ["out"], program }],
+    [:source("east"), :source("west"), :sink("out")],
+  )
+}
+
+test "a report shows a bit, and the stall that it ends, with no run in between" {
+  var network = switch()
+  network.supply("west", samples_of([8]))
+  expect drain(edit network) == [] and network.report().verdict == :waiting
+  expect stall_text(network) == "waiting: take_east (east is empty)"
+
+  network.set_bit("p", 0, true)
+  report = network.report()
+  expect report.processors["p"].bits_on == [0] and report.processors["p"].stall is none
+  expect report.cycles == 0 and report.verdict == :running
+  expect drain(edit network) == [8] and stall_text(network) == "waiting: take_west (west is empty)"
+}
+
+test "each bit can be set alone, and lasts until an instruction changes it" {
+  all = List<Bit>.filled_by(16, it => it)
+  (bit, others_are_on) = (each(all), each(false, true))
+  once = Instruction { name: "once", trigger: [:on(bit)], actions: [:send(:out0, 0), :clear(bit)] }
+  var network = alone([once, pass()])
+  others = all.filter(it => others_are_on and it != bit)
+  for other in others { network.set_bit("p", other, true) }
+  expect drain(edit network) == []
+
+  network.set_bit("p", bit, true)
+  expect network.report().processors["p"].bits_on == (others + [bit]).sorted()
+  network.set_bit("p", bit, false)
+  expect network.report().processors["p"].bits_on == others and drain(edit network) == []
+
+  network.set_bit("p", bit, true)
+  expect drain(edit network) == [0] and network.report().processors["p"].bits_on == others
+}
+
+test "a setting can't wake a processor that its bits have stopped" {
+  var network = alone([Instruction { ..pass(), trigger: [:on(0), :on(1)] }])
+  network.supply("raw", samples_of([1]))
+
+  // These leave it stopped.
+  network.set_register("p", 3, 9)
+  network.set_bit("p", 1, false)
+  network.set_bit("p", 0, true)
+  before = network.report()
+  expect before.processors["p"].registers[3] == 9 and before.processors["p"].bits_on == [0]
+  expect before.stopped.has("p")
+
+  expect network.set_bit("p", 1, true) fails :stopped_processor("p")
+  expect network.report() == before and drain(edit network) == []
+}
+
+test "a setting can't wake a processor whose input has ended, even if it would only wait" {
+  var network = switch()
+  network.close("east")
+  expect network.set_bit("p", 0, true) fails :stopped_processor("p")
+  expect network.report().verdict == :finished
+}
+
+test "a setting can't break a deadlock, but may move it" {
+  program = [
+    Instruction { ..pass(:in0), trigger: [:off(0), :off(1)] },
+    Instruction { ..pass(:in0), trigger: [:on(0)] },
+    Instruction { ..pass(:in1), trigger: [:on(1)] },
+  ]
+
+  var network = Network(
+    [
+      Processor { name: "p", inputs: ["back", "raw"], outputs: ["forth"], program },
+      repeater("q", "forth", "back"),
+    ],
+    [:source("raw"), :link("forth", 1), :link("back", 1)],
+  )
+
+  network.supply("raw", samples_of([1]))
+  expect network.set_bit("p", 1, true) fails :stopped_processor("p")
+  expect network.set_bit("p", 0, true) succeeds
+  expect network.report().causes["p"] == :deadlock
+}
+
+test "a setting may stop a processor for good" {
+  var network = alone([Instruction { ..pass(), trigger: [:off(0)] }])
+  network.set_bit("p", 0, true)
+  expect network.report().verdict == :finished
+  expect network.set_bit("p", 0, false) fails :stopped_processor("p")
+}
+
+test "a processor that also waits on an open source can be paused and resumed" {
+  program = [
+    Instruction { ..pass(), trigger: [:on(0)] },
+    Instruction { name: "idle", actions: [:discard(:in1)] },
+  ]
+
+  var network = Network(
+    [Processor { name: "p", inputs: ["raw", "spare"], outputs: ["out"], program }],
+    [:source("raw"), :source("spare"), :sink("out")],
+  )
+
+  for value in [1, 2] {
+    expect feed(edit network, samples_of([value])) == [] and network.report().verdict == :waiting
+    network.set_bit("p", 0, true)
+    expect drain(edit network) == [value]
+    network.set_bit("p", 0, false)
+  }
+}
+
+type Use = in_an_instruction | as_a_register | as_a_bit
+
+fn panics(use: Use, number: Int) -> Bool {
+  tasks.isolated(() => {
+    var network = clipper()
+    match use {
+      :in_an_instruction => _ = alone([sending(:min(:head(:in0), :register(number)))])
+      :as_a_register => network.set_register("p", number, 1)
+      :as_a_bit => network.set_bit("p", number, true)
+    }
+
+    false
+  }) catch tasks.StopReport(_) {
+    true
+  }
+}
+
+test "a number that's out of range panics, as it does in an instruction" {
+  sim.allow_panics(1)
+  number = each(-1, 0, 15, 16)
+  expect panics(each(Use.all), number) == (number is -1 | 16)
+}
+
 test "only a processor can be set" {
   var network = clipper()
   network.set_register("p", 0, 100)
   network.supply("raw", samples_of([7, 250]))
   (name, before) = (each("nobody", "raw", ""), network.report())
   expect network.set_register(name, 0, 1) fails :no_such_processor(given) and given == name
+  expect network.set_bit(name, 0, each(true, false)) fails :no_such_processor(given)
+    and given == name
   expect network.report() == before
 }
 
 expect "{NameError.no_such_processor("typo")}" == "there's no processor named typo"
+
+expect "{NameError.stopped_processor("p")}"
+  == "the processor p is stopped for good, and that setting would wake it"
