@@ -1,11 +1,21 @@
 import random
 import triggered { Cause, Network, Report, Verdict }
 import ./model { Model }
-import ./random_designs { random_plan, random_samples }
+import ./random_designs { Setting, random_plan, random_samples, random_setting, try_setting }
+
+fn set_both(edit network: Network, edit model: Model, setting: Setting) {
+  is_accepted = try_setting(edit network, setting)
+  match setting {
+    :register(name, register, value) => model.set_register(name, register, value)
+    :bit(name, bit, is_on) => expect model.set_bit(name, bit, is_on) == is_accepted
+  }
+
+  expect network.report() == model.report()
+}
 
 // Runs a random network on the package and the model, in several bursts, and compares all that a
 // caller can see after each. Returns the last report.
-fn compare_with_model(seed: Int) -> Report {
+fn compare_with_model(seed: Int, settings_per_run: Size = 0) -> Report {
   var rng = random.new(seed)
   plan = random_plan(edit rng)
   var network = Network(plan.processors, plan.queues), model = Model(plan.processors, plan.queues)
@@ -25,6 +35,10 @@ fn compare_with_model(seed: Int) -> Report {
           model.close(name)
         }
       }
+    }
+
+    for _ in 0..settings_per_run {
+      set_both(edit network, edit model, random_setting(edit rng, plan))
     }
 
     cycles = rng.below(16)
@@ -47,6 +61,11 @@ fn compare_with_model(seed: Int) -> Report {
 }
 
 test "a random network behaves as the plain model does" (seed: Int) { _ = compare_with_model(seed) }
+
+test "so does one whose caller sets registers and bits" (seed: Int) {
+  set_time_limit(120s)
+  _ = compare_with_model(seed, settings_per_run: 3)
+}
 
 test "the random networks are busy, and reach every kind of stall, verdict and cause" {
   set_time_limit(120s)

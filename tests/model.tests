@@ -4,7 +4,7 @@
 
 import triggered {
   Action, Activity, Bit, Blocker, Cause, Condition, Input, Instruction, Ledger, Operand, Operation,
-  Output, Processor, Queue, Report, Sample, Stall, Stop, Verdict, Wait,
+  Output, Processor, Queue, Register, Report, Sample, Stall, Stop, Verdict, Wait,
 }
 
 type Line { samples: List<Sample> = [], capacity: Int?, ledger: Ledger = Ledger {} }
@@ -46,6 +46,24 @@ pub fn Model.collect(edit self, name: Str) -> List<Sample> {
   edit line = @lines[name]
   line.ledger.collected += line.samples.size
   replace(edit line.samples, [])
+}
+
+pub fn Model.set_register(edit self, name: Str, register: Register, value: Int) {
+  for edit unit in @units {
+    if unit.processor.name == name { unit.registers[register] = value }
+  }
+}
+
+// Returns false, and changes nothing, if any processor that's stopped would no longer be.
+pub fn Model.set_bit(edit self, name: Str, bit: Bit, is_on: Bool) -> Bool {
+  var after = copy self
+  for edit unit in after.units {
+    if unit.processor.name == name { unit.bits[bit] = is_on }
+  }
+
+  if not after.stopped().has_all(@stopped()) { return false }
+  @units = after.units
+  true
 }
 
 pub fn Model.run(edit self, max_cycles: Int) -> Stop {

@@ -1,9 +1,9 @@
 import random
 import triggered { Network }
-import ./random_designs { random_plan, random_samples }
+import ./random_designs { random_plan, random_samples, random_setting, try_setting }
 
 // Processors are emulated in the order that they're listed, so this reorders them.
-test "the order of the processors and queues changes nothing" (seed: Int) {
+test "the order of the processors and queues changes nothing" (seed: Int, has_settings: Bool) {
   var rng = random.new(seed)
   var plan = random_plan(edit rng)
   var listed = Network(plan.processors, plan.queues)
@@ -28,6 +28,11 @@ test "the order of the processors and queues changes nothing" (seed: Int) {
   }
 
   for _ in 0..40 {
+    if has_settings and rng.chance(0.3) {
+      setting = random_setting(edit rng, plan)
+      expect try_setting(edit listed, setting) == try_setting(edit reordered, setting)
+    }
+
     expect listed.run(1) == reordered.run(1)
     expect listed.report() == reordered.report()
     for queue in plan.queues {

@@ -3,8 +3,8 @@
 
 import random { Rng }
 import triggered {
-  Action, Bit, Capacity, Condition, Flaw, Input, Instruction, Operand, Operation, Output, Processor,
-  Queue, Register, Sample, Tag,
+  Action, Bit, Capacity, Condition, Flaw, Input, Instruction, Network, Operand, Operation, Output,
+  Processor, Queue, Register, Sample, Tag,
 }
 import ./model { demands }
 
@@ -41,6 +41,30 @@ pub fn random_samples(edit rng: Rng, palette: Palette, count: Size) -> List<Samp
     value: random_value(edit rng),
     tag: pick(edit rng, palette.tags),
   })
+}
+
+pub type Setting = register(Text, Register, Int) | bit(Text, Bit, Bool)
+
+pub fn random_setting(edit rng: Rng, plan: Plan) -> Setting {
+  name = pick(edit rng, plan.processors).name
+  if rng.chance(0.3) {
+    :register(name, pick(edit rng, plan.palette.registers), random_value(edit rng))
+  } else {
+    :bit(name, pick(edit rng, plan.palette.bits), rng.chance(0.5))
+  }
+}
+
+// Returns false if it's refused because it would wake a stopped processor.
+pub fn try_setting(edit network: Network, setting: Setting) -> Bool {
+  match setting {
+    :register(name, register, value) => network.set_register(name, register, value)
+    :bit(name, bit, is_on) => network.set_bit(name, bit, is_on) catch :stopped_processor(given) {
+      expect given == name
+      return false
+    }
+  }
+
+  true
 }
 
 pub fn random_plan(edit rng: Rng) -> Plan {

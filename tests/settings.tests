@@ -1,7 +1,11 @@
+import random
 import sim
 import tasks
-import triggered { Bit, Instruction, NameError, Network, Operation, Processor, Register, Sample }
+import triggered {
+  Bit, Instruction, Ledger, NameError, Network, Operation, Processor, Register, Sample,
+}
 import ./helpers { pass, repeater, samples_of, stall_text }
+import ./random_designs { random_plan, random_samples, random_setting, try_setting }
 
 fn alone(program: [Instruction]) -> Network {
   Network(
@@ -205,6 +209,56 @@ test "a processor that also waits on an open source can be paused and resumed" {
     expect drain(edit network) == [value]
     network.set_bit("p", 0, false)
   }
+}
+
+// This doesn't rely on the model. It also shows that random settings reach each kind of outcome.
+test "a setting changes nothing but what it names, and what follows from that" {
+  set_time_limit(120s)
+  var refused = 0, left_stopped = 0, stopped = 0, readied = 0
+  for seed in 0..60 {
+    var rng = random.new(seed)
+    plan = random_plan(edit rng)
+    var network = Network(plan.processors, plan.queues)
+    for queue in plan.queues {
+      if queue is :source(name) {
+        network.supply(name, random_samples(edit rng, plan.palette, 9))
+      }
+    }
+
+    for _ in 0..20 {
+      _ = network.run(rng.below(2))
+      (setting, before) = (random_setting(edit rng, plan), network.report())
+      if not try_setting(edit network, setting) {
+        expect setting is :bit(name, _, _) and before.stopped.has(name)
+        expect network.report() == before
+        refused += 1
+        continue
+      }
+
+      after = network.report()
+      var expected = copy before.processors
+      match setting {
+        :register(name, register, value) => expected[name].registers[register] = value
+        :bit(name, bit, is_on) => {
+          edit it = expected[name]
+          it.bits_on =
+            (it.bits_on.filter(other => other != bit) + [bit].filter(_ => is_on)).sorted()
+          it.stall = after.processors[name].stall
+          was = before.processors[name]
+          left_stopped += Int(before.stopped.has(name) and it.bits_on != was.bits_on)
+          stopped += Int(after.stopped.size > before.stopped.size)
+          readied += Int(was.stall is not none and it.stall is none)
+        }
+      }
+
+      expect after.processors == expected and after.cycles == before.cycles
+      for name, was in before.queues {
+        expect Ledger { ..after.queues[name], stranded: was.stranded } == was
+      }
+    }
+  }
+
+  expect refused >= 5 and left_stopped >= 5 and stopped >= 5 and readied >= 5
 }
 
 type Use = in_an_instruction | as_a_register | as_a_bit

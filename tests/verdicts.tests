@@ -1,7 +1,7 @@
 import random
 import triggered { Cause, Instruction, Network, Processor, Report, Sample }
 import ./helpers { numbered, pass, repeater, samples_of }
-import ./random_designs { random_plan, random_samples }
+import ./random_designs { random_plan, random_samples, random_setting, try_setting }
 
 fn settled(edit network: Network) -> Report {
   expect network.run(999) == :stalled
@@ -199,6 +199,7 @@ expect Network([], []).report().verdict == :finished
 // This doesn't rely on the definitions that the package and the model share.
 test "whatever the caller does, what's stopped never fires and what's closed gets nothing" (
   seed: Int,
+  has_settings: Bool,
 ) {
   var rng = random.new(seed)
   plan = random_plan(edit rng)
@@ -210,6 +211,10 @@ test "whatever the caller does, what's stopped never fires and what's closed get
         network.supply(name, random_samples(edit rng, plan.palette, rng.below(4)))
       some(:sink(name) | :bounded_sink(name, _)) => _ = network.collect(name)
       else => {}
+    }
+
+    if has_settings {
+      _ = try_setting(edit network, random_setting(edit rng, plan))
     }
 
     _ = network.run(rng.below(3))
