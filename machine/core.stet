@@ -65,12 +65,8 @@ pub fn Core.set_register(edit self, register: Register, value: Int) {
 }
 
 pub fn Core.set_bit(edit self, bit: Bit, is_on: Bool) {
-  @bits = with_bit_as(@bits, bit, is_on)
+  @bits = @status().with_bit(bit, is_on).bits
   @selector.see_bits(@bits)
-}
-
-fn with_bit_as(bits: u16, bit: Bit, is_on: Bool) -> u16 {
-  if is_on { bits | (u16(1) << bit) } else { bits & ~(u16(1) << bit) }
 }
 
 pub inline fn Core.see_head(edit self, input: Port, head: Sample?, is_closed: Bool) {

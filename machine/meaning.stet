@@ -17,6 +17,13 @@ pub spec fn Unit.at_start(program: [Instruction]) -> Unit {
   }
 }
 
+pub spec fn Unit.with_bit(self, bit: Int, is_on: Bool) -> Unit {
+  Unit {
+    ..self,
+    bits: range_list(0, @bits.size).map(at => if at == bit { is_on } else { @bits[at] }),
+  }
+}
+
 // All that a processor can see: each input's first sample or its end, and each output's free slots.
 // Those are none if the output is closed.
 pub spec data View {
@@ -278,6 +285,12 @@ pub spec fn State.collected(self, sink: Int) -> State {
     units: @units,
     streams: @streams.with_item_at(sink, Stream { gone: gone + waiting, waiting: [], is_closed }),
   }
+}
+
+pub spec fn State.with_bit(self, at: Int, bit: Int, is_on: Bool) -> State {
+  require 0 <= at < @units.size
+
+  State { units: @units.with_item_at(at, @units[at].with_bit(bit, is_on)), streams: @streams }
 }
 
 pub proof fn removes_what_it_sees(view: View, instruction: Instruction) {

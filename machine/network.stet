@@ -14,7 +14,7 @@ import ./report {
 import ./selector { Status }
 import ./stopping {
   are_the_stopped, holders_among, hopes_in, stopped_among, stopped_are_right, stranded_in,
-  waits_among, waits_are_right,
+  waits_among, waits_are_right, wakes,
 }
 
 pub type Network {
@@ -164,18 +164,8 @@ pub fn Network.set_register(edit self, processor: Str, register: Register, value
 // processor never fires again, so this fails if it's stopped and wouldn't be afterward.
 pub fn Network.set_bit(edit self, processor: Str, bit: Bit, is_on: Bool) fails NameError {
   at = @design.find_processor(processor) else fail :no_such_processor(processor)
-  if @engine.cores[at].status().meets(:on(bit)) == is_on { return }
-
-  was_stopped = @is_stopped(processor)
+  if wakes(@design, @engine, at, bit, is_on) { fail :stopped_processor(processor) }
   @engine.set_bit(at, bit, is_on)
-  if was_stopped and not @is_stopped(processor) {
-    @engine.set_bit(at, bit, not is_on)
-    fail :stopped_processor(processor)
-  }
-}
-
-fn Network.is_stopped(self, processor: Str) -> Bool {
-  stopped_among(hopes_in(@design, @engine)).has(processor)
 }
 
 // Runs until every processor is stalled, but for no more than max_cycles, since a program can loop

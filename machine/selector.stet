@@ -43,6 +43,14 @@ pub fn Status.meets(self, condition: Condition) -> Bool {
   }
 }
 
+pub fn Status.with_bit(self, bit: Bit, is_on: Bool) -> Status {
+  Status { ..self, bits: with_bit_as(@bits, bit, is_on) }
+}
+
+fn with_bit_as(bits: u16, bit: Bit, is_on: Bool) -> u16 {
+  if is_on { bits | (u16(1) << bit) } else { bits & ~(u16(1) << bit) }
+}
+
 // These are the positions of the readings' tables.
 const low_bits = 0
 const high_bits = 1

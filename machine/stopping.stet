@@ -5,8 +5,9 @@ part stopping_rules
 import ./design { Design, End, reader_of, writer_of }
 import ./engine { Engine, core_is_current }
 import ./core { status_agrees }
-import ./instruction { Condition, Instruction }
+import ./instruction { Bit, Condition, Instruction }
 import ./meaning { State }
+import ./selector { Status }
 
 // Who could meet a need that's unmet.
 pub type Helper = nobody | caller | processor(Text)
@@ -26,49 +27,61 @@ pub fn hopes_in(design: Design, engine: Engine) -> Map<Text, List<Hope>> {
         and are_hopes(own, design, engine.state(), done, other.program)
     }
 
-    hopes[processor.name] = hopes_of(design, engine, at)
+    proof core_is_current(engine, at)
+    proof status_agrees(engine.cores[at])
+    status = engine.cores[at].status()
+    hopes[processor.name] = hopes_of(design, engine, at, status, proof_only(engine.state()))
   }
 
   hopes
 }
 
-fn hopes_of(design: Design, engine: Engine, at: Size) -> List<Hope> {
-  proved require identical(engine.design, design) and at < design.processors.size
-  claim are_hopes(result, design, engine.state(), at, design.processors[at].program)
+// Returns the hopes that a processor has, or would have, with this status.
+fn hopes_of(
+  design: Design,
+  engine: Engine,
+  at: Size,
+  status: Status,
+  state: ProofOnly<State>,
+) -> List<Hope> {
+  proved require is_supposed(design, engine, at, status, state)
+  claim are_hopes(result, design, state, at, design.processors[at].program)
 
   program = design.processors[at].program
   var hopes = List<Hope>()
   for address, instruction in program {
-    invariant are_hopes(hopes, design, engine.state(), at, program[..address])
+    invariant are_hopes(hopes, design, state, at, program[..address])
 
-    if hope_of(design, engine, at, instruction) is some(hope) { hopes.push(hope) }
+    if hope_of(design, engine, at, instruction, status, state) is some(hope) { hopes.push(hope) }
   }
 
   hopes
 }
 
 // Returns none if the instruction has a hopeless need.
-fn hope_of(design: Design, engine: Engine, at: Size, instruction: Instruction) -> Hope? {
-  proved require identical(engine.design, design) and at < design.processors.size
+fn hope_of(
+  design: Design,
+  engine: Engine,
+  at: Size,
+  instruction: Instruction,
+  status: Status,
+  state: ProofOnly<State>,
+) -> Hope? {
+  proved require is_supposed(design, engine, at, status, state)
   proved require design.processors[at].program.has(instruction)
   claim if result is some(hope) {
-    is_hope(hope, design, engine.state(), at, instruction)
+    is_hope(hope, design, state, at, instruction)
   } else {
-    depends_on(design, engine.state(), at, instruction, :nobody)
+    depends_on(design, state, at, instruction, :nobody)
   }
 
-  proof core_is_current(engine, at)
-  proof status_agrees(engine.cores[at])
-  status = engine.cores[at].status()
   needs = instruction.needs()
   var hope = Hope()
   for done, need in needs {
-    invariant every name in hope {
-      depends_on(design, engine.state(), at, instruction, :processor(name))
-    }
+    invariant every name in hope { depends_on(design, state, at, instruction, :processor(name)) }
 
     invariant every earlier in needs[..done] {
-      who = helper(design, engine.state(), at, earlier)
+      who = helper(design, state, at, earlier)
       status.meets(earlier) or who is :caller or (who is :processor(name) and hope.has(name))
     }
 
@@ -139,6 +152,24 @@ pub fn stopped_among(hopes: Map<Text, List<Hope>>) -> Set<Text> {
   stopped = Set.of(hopes.keys().filter(name => group.has(name)))
   prove every name: Text { stopped.has(name) == group.has(name) }
   stopped
+}
+
+// Returns true if the processor is stopped, and wouldn't be with its bit set this way. Any other
+// that's stopped stays so as long as this one does.
+pub fn wakes(design: Design, engine: Engine, at: Size, bit: Bit, is_on: Bool) -> Bool {
+  proved require identical(engine.design, design) and at < design.processors.size
+
+  spec (was, now) = (engine.state(), engine.state().with_bit(at, bit, is_on))
+  status = engine.cores[at].status()
+  before = hopes_of(design, engine, at, status, proof_only(was))
+  after = hopes_of(design, engine, at, status.with_bit(bit, is_on), proof_only(now))
+
+  // Most settings give it no new hope, and those needn't look at the rest of the network.
+  if after.all(hope => before.has(hope)) { return false }
+
+  hopes = hopes_in(design, engine)
+  stopped = stopped_among(hopes)
+  stopped.has(design.processors[at].name) and not after.all(hope => hope.any(it => stopped.has(it)))
 }
 
 // Returns, for each helper, the processors that hope for its help.

@@ -151,6 +151,21 @@ pub spec fn are_waits(
 
 // The rest tie the lists of hopes to those terms.
 
+// The state has the engine's queues, and the status is what this processor sees in it.
+spec fn is_supposed(
+  design: Design,
+  engine: Engine,
+  at: Size,
+  status: Status,
+  state: State,
+) -> Bool {
+  identical(engine.design, design)
+    and at < design.processors.size
+    and state.fits(design)
+    and state.streams == engine.state().streams
+    and every need: Condition { status.meets(need) == state.view(design, at).holds(need) }
+}
+
 spec fn is_hope(
   hope: [Text],
   design: Design,

@@ -164,25 +164,36 @@ test "a setting can't wake a processor whose input has ended, even if it would o
   expect network.report().verdict == :finished
 }
 
-test "a setting can't break a deadlock, but may move it" {
+test "a processor in deadlock can be switched to a writer that's stopped, and to no other" {
   program = [
-    Instruction { ..pass(:in0), trigger: [:off(0), :off(1)] },
-    Instruction { ..pass(:in0), trigger: [:on(0)] },
-    Instruction { ..pass(:in1), trigger: [:on(1)] },
+    Instruction { ..pass(:in0), trigger: [:off(0)] },
+    Instruction { ..pass(:in1), trigger: [:on(0)] },
+    Instruction { ..pass(:in2), trigger: [:on(1)] },
+    Instruction { ..pass(:in3), trigger: [:on(2)] },
   ]
 
   var network = Network(
     [
-      Processor { name: "p", inputs: ["back", "raw"], outputs: ["forth"], program },
+      Processor { name: "p", inputs: ["back", "dead", "live", "raw"], outputs: ["forth"], program },
       repeater("q", "forth", "back"),
+      Processor { name: "halted", outputs: ["dead"], program: [] },
+      repeater("relay", "far", "live"),
     ],
-    [:source("raw"), :link("forth", 1), :link("back", 1)],
+    [
+      :source("raw"),
+      :source("far"),
+      :link("forth", 1),
+      :link("back", 1),
+      :link("dead", 1),
+      :link("live", 1),
+    ],
   )
 
   network.supply("raw", samples_of([1]))
-  expect network.set_bit("p", 1, true) fails :stopped_processor("p")
-  expect network.set_bit("p", 0, true) succeeds
-  expect network.report().causes["p"] == :deadlock
+  expect network.report().causes.keys() == ["p", "q"]
+  expect network.set_bit("p", each(1, 2), true) fails :stopped_processor("p")
+  network.set_bit("p", 0, true)
+  expect network.report().causes.keys() == ["halted"]
 }
 
 test "a setting may stop a processor for good" {
