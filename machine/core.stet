@@ -61,10 +61,24 @@ pub fn Core.registers(self) -> [Int] {
 }
 
 pub fn Core.set_register(edit self, register: Register, value: Int) {
+  claim @unit() == (old self).unit().with_register(register, value)
+  claim every port in 0..port_count {
+    @head(port) == (old self).head(port)
+      and @has_ended(port) == (old self).has_ended(port)
+      and @free(port) == (old self).free(port)
+  }
+
   @file.slots[register] = value
 }
 
 pub fn Core.set_bit(edit self, bit: Bit, is_on: Bool) {
+  claim @unit() == (old self).unit().with_bit(bit, is_on)
+  claim every port in 0..port_count {
+    @head(port) == (old self).head(port)
+      and @has_ended(port) == (old self).has_ended(port)
+      and @free(port) == (old self).free(port)
+  }
+
   @bits = @status().with_bit(bit, is_on).bits
   @selector.see_bits(@bits)
 }

@@ -165,12 +165,14 @@ pub fn Engine.collect(edit self, sink: Size) -> List<Sample> {
 
 pub fn Engine.set_register(edit self, core: Size, register: Register, value: Int) {
   proved require core < @design.processors.size
+  claim @state() == (old self).state().with_register(core, register, value)
 
   @cores[core].set_register(register, value)
 }
 
 pub fn Engine.set_bit(edit self, core: Size, bit: Bit, is_on: Bool) {
   proved require core < @design.processors.size
+  claim @state() == (old self).state().with_bit(core, bit, is_on)
 
   @cores[core].set_bit(bit, is_on)
 }

@@ -17,6 +17,14 @@ pub spec fn Unit.at_start(program: [Instruction]) -> Unit {
   }
 }
 
+pub spec fn Unit.with_register(self, register: Int, value: Int) -> Unit {
+  Unit {
+    ..self,
+    registers: range_list(0, @registers.size)
+      .map(at => if at == register { value } else { @registers[at] }),
+  }
+}
+
 pub spec fn Unit.with_bit(self, bit: Int, is_on: Bool) -> Unit {
   Unit {
     ..self,
@@ -284,6 +292,15 @@ pub spec fn State.collected(self, sink: Int) -> State {
   State {
     units: @units,
     streams: @streams.with_item_at(sink, Stream { gone: gone + waiting, waiting: [], is_closed }),
+  }
+}
+
+pub spec fn State.with_register(self, at: Int, register: Int, value: Int) -> State {
+  require 0 <= at < @units.size
+
+  State {
+    units: @units.with_item_at(at, @units[at].with_register(register, value)),
+    streams: @streams,
   }
 }
 

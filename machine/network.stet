@@ -14,7 +14,7 @@ import ./report {
 import ./selector { Status }
 import ./stopping {
   are_the_stopped, holders_among, hopes_in, stopped_among, stopped_are_right, stranded_in,
-  waits_among, waits_are_right, wakes,
+  waits_among, waits_are_right, wakes, would_wake,
 }
 
 pub type Network {
@@ -156,6 +156,14 @@ fn Network.find_queue(self, name: Str, is_wanted: fn(Queue) -> Bool) -> Size? {
 // Gives one of a processor's registers a value, which the next cycle sees.
 pub fn Network.set_register(edit self, processor: Str, register: Register, value: Int)
     fails NameError {
+  claim succeeds == any it in @design.processors { it.name == processor }
+  claim if fails { identical(self, old self) }
+  claim every at, it in @design.processors {
+    if it.name == processor {
+      @state() == (old self).state().with_register(at, register, value)
+    }
+  }
+
   at = @design.find_processor(processor) else fail :no_such_processor(processor)
   @engine.set_register(at, register, value)
 }
@@ -163,6 +171,15 @@ pub fn Network.set_register(edit self, processor: Str, register: Register, value
 // Turns one of a processor's condition bits on or off, which the next cycle sees. A stopped
 // processor never fires again, so this fails if it's stopped and wouldn't be afterward.
 pub fn Network.set_bit(edit self, processor: Str, bit: Bit, is_on: Bool) fails NameError {
+  claim succeeds == any at, it in @design.processors {
+    it.name == processor and not would_wake(@design, (old self).state(), at, bit, is_on)
+  }
+
+  claim if fails { identical(self, old self) }
+  claim every at, it in @design.processors {
+    if succeeds and it.name == processor { @state() == (old self).state().with_bit(at, bit, is_on) }
+  }
+
   at = @design.find_processor(processor) else fail :no_such_processor(processor)
   if wakes(@design, @engine, at, bit, is_on) { fail :stopped_processor(processor) }
   @engine.set_bit(at, bit, is_on)

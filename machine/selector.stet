@@ -48,6 +48,10 @@ pub fn Status.with_bit(self, bit: Bit, is_on: Bool) -> Status {
 }
 
 fn with_bit_as(bits: u16, bit: Bit, is_on: Bool) -> u16 {
+  claim every b in 0..16 {
+    has_bit(result, b) == if b == bit { is_on } else { has_bit(bits, b) }
+  } by bits
+
   if is_on { bits | (u16(1) << bit) } else { bits & ~(u16(1) << bit) }
 }
 
