@@ -6,18 +6,26 @@ part any_order_stopped
 import ./causes { Cause, causes_of, order_is_ignored }
 import ./counting { Move }
 import ./design { Design, End, Processor, Queue, ends_are_right, is_valid, reader_of, writer_of }
-import ./instruction { Condition, Instruction, Sample }
+import ./instruction { Bit, Condition, Instruction, Register, Sample }
 import ./meaning { State, View }
 import ./network { Network }
 import ./report { Activity, are_causes, verdict_for }
 import ./selector { Status }
 import ./stopping {
   Helper, are_holders, are_the_stopped, are_waits, depends_on, has_input, helper, hopes_for,
-  is_held_by, is_stopped_group, stranded_in,
+  is_all_held_by, is_held_by, is_stopped_group, stranded_in, would_wake,
 }
 
 pub type Cycles = Int where it >= 0
-pub type Call = supply(Text, List<Sample>) | close(Text) | run(Cycles) | collect(Text) | report
+
+pub type Call =
+  | supply(Text, List<Sample>)
+  | close(Text)
+  | set_register(Text, Register, Int)
+  | set_bit(Text, Bit, Bool)
+  | run(Cycles)
+  | collect(Text)
+  | report
 
 // Makes the same calls on both networks, and returns true if they always give the same reply.
 pub fn order_changes_nothing(
@@ -52,6 +60,9 @@ fn reply_alike(edit first: Network, edit second: Network, call: Call) -> Bool {
   match call {
     :supply(name, samples) => supply_alike(edit first, edit second, name, samples)
     :close(name) => close_alike(edit first, edit second, name)
+    :set_register(name, register, value) =>
+      set_register_alike(edit first, edit second, name, register, value)
+    :set_bit(name, bit, is_on) => set_bit_alike(edit first, edit second, name, bit, is_on)
     :run(cycles) => run_alike(edit first, edit second, cycles)
     :collect(name) => collect_alike(edit first, edit second, name)
     :report => report_alike(first, second)
@@ -73,6 +84,60 @@ fn close_alike(edit first: Network, edit second: Network, name: Str) -> Bool {
   var refusals = 0
   first.close(name) catch _ { refusals += 1 }
   second.close(name) catch _ { refusals += 1 }
+  refusals != 1
+}
+
+fn set_register_alike(
+  edit first: Network,
+  edit second: Network,
+  name: Str,
+  register: Register,
+  value: Int,
+) -> Bool {
+  claim if are_twins(old first, old second) { result and are_twins(first, second) }
+
+  spec (a, x, b, y) = (first.plan(), first.state(), second.plan(), second.state())
+  var refusals = 0
+  first.set_register(name, register, value) catch _ { refusals += 1 }
+  second.set_register(name, register, value) catch _ { refusals += 1 }
+  proof if is_reordering(a, b) and are_alike(a, x, b, y) {
+    prove every processor in b.processors { a.processors.has(processor) }
+    if a.processors.find_where(it => it.name == name) is some(i) {
+      j = twin(a, b, i)
+      prove are_alike(
+        a,
+        x.with_register(i, register, value),
+        b,
+        y.with_register(j, register, value),
+      )
+    }
+  }
+
+  refusals != 1
+}
+
+fn set_bit_alike(
+  edit first: Network,
+  edit second: Network,
+  name: Str,
+  bit: Bit,
+  is_on: Bool,
+) -> Bool {
+  claim if are_twins(old first, old second) { result and are_twins(first, second) }
+
+  spec (a, x, b, y) = (first.plan(), first.state(), second.plan(), second.state())
+  var refusals = 0
+  first.set_bit(name, bit, is_on) catch _ { refusals += 1 }
+  second.set_bit(name, bit, is_on) catch _ { refusals += 1 }
+  proof if is_reordering(a, b) and are_alike(a, x, b, y) {
+    prove every processor in b.processors { a.processors.has(processor) }
+    if a.processors.find_where(it => it.name == name) is some(i) {
+      j = twin(a, b, i)
+      waking_carries_over(a, x, b, y, i, j, bit, is_on)
+      waking_carries_over(b, y, a, x, j, i, bit, is_on)
+    }
+  }
+
   refusals != 1
 }
 

@@ -7,7 +7,10 @@ import ./instruction { Condition, Input }
 import ./meaning { State, Stream }
 import ./network { Network }
 import ./promises { ready_means_able }
-import ./stopping { helper, is_held_by, is_stopped_group }
+import ./stopping {
+  are_the_stopped, depends_as_before, group_outlasts, helper, is_held_by, is_stopped_group,
+  would_wake,
+}
 
 // Makes the calls, and returns true if each processor that was reported as stopped before them is
 // still stopped and stalled, and hasn't fired.
@@ -16,15 +19,20 @@ pub fn stopped_never_fires(take network: Network, calls: [Call]) -> Bool {
 
   spec (design, start) = (network.plan(), network.state())
   before = network.report()
+  var stopped = copy before.stopped
   for call in calls {
     invariant identical(network.plan(), design)
-    invariant is_frozen(design, start, network.state(), before.stopped)
+    invariant are_the_stopped(design, network.state(), stopped)
+    invariant every name in before.stopped { stopped.has(name) }
+    invariant has_not_fired(design, start, network.state(), before.stopped)
 
     make(edit network, call)
+    prove is_stopped_group(design, network.state(), stopped)
+    stopped = network.report().stopped
   }
 
   after = network.report()
-  proof none_is_ready(design, network.state(), before.stopped)
+  proof none_is_ready(design, network.state(), after.stopped)
   prove every name in before.stopped { after.stopped.has(name) }
   prove every processor in design.processors {
     if before.stopped.has(processor.name) {
@@ -92,6 +100,14 @@ fn make(edit network: Network, call: Call) {
 
   claim identical(network.plan(), design) and stays_closed(was, network.state())
   claim every group: Set<Text> {
+    if are_the_stopped(design, was, group) {
+      is_stopped_group(design, network.state(), group)
+        and has_not_fired(design, was, network.state(), group)
+    }
+  }
+
+  // Nothing but a setting changes a stopped processor at all.
+  claim call is :set_register(_, _, _) | :set_bit(_, _, _) or every group: Set<Text> {
     if is_stopped_group(design, was, group) { is_frozen(design, was, network.state(), group) }
   }
 
@@ -99,6 +115,8 @@ fn make(edit network: Network, call: Call) {
   match call {
     :supply(name, samples) => network.supply(name, samples) catch _ {}
     :close(name) => network.close(name) catch _ {}
+    :set_register(name, register, value) => network.set_register(name, register, value) catch _ {}
+    :set_bit(name, bit, is_on) => network.set_bit(name, bit, is_on) catch _ {}
     :collect(name) => _ = network.collect(name) catch _ {}
     :run(max_cycles) => _ = network.run(max_cycles)
     :report => {}
@@ -110,6 +128,26 @@ fn make(edit network: Network, call: Call) {
       if is_stopped_group(design, was, group) { is_frozen(design, was, network.state(), group) }
     } by {
       frozen_after(design, was, group, network.cycles - cycles)
+    }
+  } else if call is :set_register(name, _, _) | :set_bit(name, _, _) {
+    now = network.state()
+    if design.processors.find_where(it => it.name == name) is some(at) {
+      prove now.units[at].bits == was.units[at].bits
+        or (call is :set_bit(_, bit, is_on)
+          and now == was.with_bit(at, bit, is_on)
+          and not would_wake(design, was, at, bit, is_on))
+      prove every group: Set<Text> {
+        if are_the_stopped(design, was, group) { is_stopped_group(design, now, group) }
+      } by {
+        unfold is_stopped_group(design, was, group)
+        if now.units[at].bits == was.units[at].bits {
+          depends_as_before(design, was, now, at)
+        } else if call is :set_bit(_, bit, is_on) {
+          unfold would_wake(design, was, at, bit, is_on)
+        }
+
+        group_outlasts(design, was, now, at, group)
+      }
     }
   } else {
     prove is_callers_move(design, was, network.state())
@@ -126,6 +164,12 @@ spec fn stays_closed(was: State, now: State) -> Bool {
     if stream.is_closed {
       now.streams[queue].is_closed and now.streams[queue].entered() == stream.entered()
     }
+  }
+}
+
+spec fn has_not_fired(design: Design, was: State, now: State, group: Set<Text>) -> Bool {
+  was.fits(design) and now.fits(design) and every at, processor in design.processors {
+    if group.has(processor.name) { now.units[at].firings == was.units[at].firings }
   }
 }
 
