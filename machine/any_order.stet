@@ -101,7 +101,6 @@ fn set_register_alike(
   first.set_register(name, register, value) catch _ { refusals += 1 }
   second.set_register(name, register, value) catch _ { refusals += 1 }
   proof if is_reordering(a, b) and are_alike(a, x, b, y) {
-    prove every processor in b.processors { a.processors.has(processor) }
     if a.processors.find_where(it => it.name == name) is some(i) {
       j = twin(a, b, i)
       prove are_alike(

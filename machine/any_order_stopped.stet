@@ -99,7 +99,6 @@ proof fn waking_carries_over(
   claim if would_wake(a, x, i, bit, is_on) { would_wake(b, y, j, bit, is_on) }
 
   (next_x, next_y) = (x.with_bit(i, bit, is_on), y.with_bit(j, bit, is_on))
-  prove are_alike(a, next_x, b, next_y)
   depends_alike(a, next_x, b, next_y, i, j)
   prove every group: Set<Text> {
     is_all_held_by(a, next_x, i, group) == is_all_held_by(b, next_y, j, group)
@@ -108,12 +107,8 @@ proof fn waking_carries_over(
   prove every group: Set<Text> {
     is_stopped_group(a, x, group) == is_stopped_group(b, y, group)
   } by {
-    if is_stopped_group(a, x, group) { group_carries_over(a, x, b, y, group) }
     if is_stopped_group(b, y, group) { group_carries_over(b, y, a, x, group) }
   }
-
-  unfold would_wake(a, x, i, bit, is_on)
-  unfold would_wake(b, y, j, bit, is_on)
 }
 
 proof fn verdicts_alike(

@@ -27,6 +27,8 @@ pub fn stopped_never_fires(take network: Network, calls: [Call]) -> Bool {
     invariant has_not_fired(design, start, network.state(), before.stopped)
 
     make(edit network, call)
+
+    // The group is still a stopped one, so the next report has all of it.
     prove is_stopped_group(design, network.state(), stopped)
     stopped = network.report().stopped
   }
@@ -45,8 +47,6 @@ pub fn stopped_never_fires(take network: Network, calls: [Call]) -> Bool {
 
   prove every name in before.stopped {
     any processor in design.processors { processor.name == name }
-  } by {
-    unfold is_stopped_group(design, start, before.stopped)
   }
 
   before.stopped.all(name => {

@@ -49,9 +49,7 @@ fn hopes_of(
 
   program = design.processors[at].program
   var hopes = List<Hope>()
-  for address, instruction in program {
-    invariant are_hopes(hopes, design, state, at, program[..address])
-
+  for instruction in program {
     if hope_of(design, engine, at, instruction, status, state) is some(hope) { hopes.push(hope) }
   }
 

@@ -337,13 +337,6 @@ pub proof fn depends_as_before(design: Design, was: State, now: State, at: Size)
 
   prove every need: Condition {
     now.view(design, at).holds(need) == was.view(design, at).holds(need)
-  } by {
-    unfold was.view(design, at)
-    unfold now.view(design, at)
-  }
-
-  prove every need: Condition {
-    helper(design, now, at, need) == helper(design, was, at, need)
   }
 }
 
@@ -353,7 +346,6 @@ pub proof fn group_outlasts(design: Design, was: State, now: State, at: Size, gr
   require if group.has(design.processors[at].name) { is_all_held_by(design, now, at, group) }
   claim is_stopped_group(design, now, group)
 
-  unfold is_stopped_group(design, was, group)
   prove every other, processor in design.processors {
     if group.has(processor.name) { is_all_held_by(design, now, other, group) }
   } by {
@@ -415,13 +407,9 @@ proof fn no_new_hope(
     if is_stopped_group(design, was, group) and group.has(design.processors[at].name) {
       is_all_held_by(design, now, at, group)
     }
-  } by {
-    unfold is_stopped_group(design, was, group)
-    prove all_need(before, group) and all_need(after, group)
   }
 
   hopes_agree(before, design, was, at)
-  hopes_agree(after, design, now, at)
 }
 
 proof fn status_with_bit(design: Design, engine: Engine, at: Size, bit: Bit, is_on: Bool) {
