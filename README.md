@@ -53,7 +53,9 @@ A processor has up to 64 instructions, in order of priority. It has 16 condition
 | `Network(processors, queues)` | Builds a network. A queue is `:source(name)`, `:link(name, capacity)`, `:sink(name)` or `:bounded_sink(name, capacity)`. It fails with a `DesignError` if something is miswired, or an instruction is ambiguous, contradicts itself or would drop a sample without saying so. |
 | `supply(source, samples)` | Adds samples to a source. It fails with `:closed_source` if that's closed. |
 | `close(source)` | Says that a source will get no more samples. Those that it has are still read. |
-| `run(max_cycles)` | Runs until nothing can fire (`:stalled`) or the cycles are used up (`:out_of_cycles`). You can supply, close, collect and run again. |
+| `set_register(processor, register, value)` | Gives a register any 64-bit value. |
+| `set_bit(processor, bit, is_on)` | Turns a condition bit on or off. It fails with `:stopped_processor` if that would wake a stopped processor. |
+| `run(max_cycles)` | Runs until nothing can fire (`:stalled`) or the cycles are used up (`:out_of_cycles`). You can supply, close, collect, make settings and run again. |
 | `collect(sink)` | Removes and returns what a sink holds. |
 | `report()` | Returns the `verdict`, its `causes` and the `stopped` processors. It also has `processors[name]`, with `firings`, `stall`, `bits_on` and `registers`, and `queues[name]`, which counts the samples that `entered`, and were `consumed`, `discarded`, `collected` or are still `waiting`, and says how many of those are `stranded` and whether the queue `is_closed`. |
 
@@ -127,7 +129,7 @@ A processor is *stopped* if each of its instructions needs something that can't 
 | `:stuck` | A sample is stranded. |
 | `:running` | Something can fire. |
 | `:finished` | Every processor is stopped. The sinks may still have samples to collect, and needn't be closed. |
-| `:waiting` | It needs the caller to supply, close or collect. |
+| `:waiting` | It needs the caller to supply, close, collect or set a bit. |
 
 A stuck report starts at the readers of stranded samples, and follows what they wait on. Its `causes` has each processor that it finds to be a `:dead_end`, which waits on no other, or in `:deadlock`, on a ring of waits. Its text begins with them, and with what blocks each:
 
@@ -139,15 +141,55 @@ A stuck report starts at the readers of stranded samples, and follows what they 
 
 A dead end whose input "has ended" has often forgotten to close its output.
 
+## Changing a threshold or a mode
+Before the first run or between runs, the caller can set a processor's register or condition bit. A setting takes no cycle and moves no sample. The next cycle and the next report see it, and it lasts until an instruction or the caller changes it. This keeps a threshold in a register:
+
+```stet
+import radio/triggered { Instruction, Network, Processor, Register, Sample }
+
+const threshold: Register = 0
+
+fn main() {
+  clip = Instruction {
+    name: "clip",
+    compute: :min(:head(:in0), :register(threshold)),
+    actions: [:consume(:in0), :relay(:in0, :out0)],
+  }
+
+  trim = Processor { name: "trim", inputs: ["raw"], outputs: ["clean"], program: [clip] }
+  var network = Network([trim], [:source("raw"), :sink("clean")])
+
+  network.set_register("trim", threshold, 100)
+  observe(edit network, [7, 250])
+  network.set_register("trim", threshold, 50)
+  observe(edit network, [60, 20])
+}
+
+fn observe(edit network: Network, values: [Int]) {
+  network.supply("raw", values.map(value => Sample { value }))
+  _ = network.run(1000)
+  Console.print("{network.collect("clean").map(sample => sample.value)}")
+}
+```
+```text
+[7, 100]
+[50, 20]
+```
+
+A name that isn't a processor's fails with `:no_such_processor`, and a setting that fails changes nothing.
+
+**A setting can't wake a stopped processor.** `set_bit` fails with `:stopped_processor` if the processor is stopped and wouldn't be afterward, whether or not you've asked for a report. A processor whose bits rule out every instruction is stopped, even before the first run. So to start or pause one with a bit, also give it an instruction that waits on a spare source, which you leave open and empty. Switch a processor away from an input before that ends.
+
 ## Speed
-Picking an instruction is an AND of ten masks and a count of trailing zeros, however long the program is. The benchmark trims and merges 20 million random readings on seven processors. That's 110 million firings, and took 3.3 s (30 ns each) on one core of a cloud server. A processor takes about 23 KB, and adds to the time of every cycle even while it's stalled, so one sample took 4 s to cross a chain of 16,000. A report takes time in proportion to the network, apart from sorting a stuck one's names. To run it: `stet build bench/main.stet -o tmp/bench && tmp/bench`.
+Picking an instruction is an AND of ten masks and a count of trailing zeros, however long the program is. The benchmark trims and merges 20 million random readings on seven processors. That's 110 million firings, and took 3.3 s (30 ns each) on one core of a cloud server. A processor takes about 23 KB, and adds to the time of every cycle even while it's stalled, so one sample took 4 s to cross a chain of 16,000. A report takes time in proportion to the network, apart from sorting a stuck one's names. A setting looks only at its processor, unless a bit changes what that could be waiting for, and then it can take nearly as long as a report. To run the benchmark: `stet build bench/main.stet -o tmp/bench && tmp/bench`.
 
 ## What's proved, and what's tested
-machine/meaning.stet says plainly what a cycle does, with no masks or caches, and keeps every sample that has passed through each queue. `Network`, `supply`, `close`, `run` and `collect` are proved to do just what it says, for every design, size of queue and number of cycles. So these are proved of the real calls:
+machine/meaning.stet says plainly what a cycle does, with no masks or caches, and keeps every sample that has passed through each queue. `Network`, `supply`, `close`, `set_register`, `set_bit`, `run` and `collect` are proved to do just what it says, for every design, size of queue and number of cycles. So these are proved of the real calls:
 - **Firing.** In each cycle, a processor fires its earliest ready instruction once, and no other. Ready means that its whole trigger holds, the samples that it uses are there, and its outputs have room and aren't closed. Its result, registers, bits, sends and closes are as described above. `run` stops before its limit only when nothing can fire. (machine/promises.stet, machine/network.stet)
 - **No sample is consumed twice or silently dropped.** One that's supplied or sent joins its queue once, at the back, and no queue overfills. It leaves once, from the front, when its reader consumes or discards it or the caller collects it. An instruction only consumes a sample that it reads, and then stores, tests or sends the result. Nothing says that the result depends on the sample or is ever used, so multiplying it by 0 counts, and so does storing it in a register that's never read. (machine/promises.stet, machine/instruction.stet)
+- **A setting changes only the register or bit that it names,** and no sample or count. One that fails changes nothing. It fails just when the name isn't a processor's, or the bit would wake a stopped processor. That a refused bit would really have left it no longer stopped supposes that two sets of names fit in one. All the rest of this list holds after settings too. (machine/network.stet, machine/stopping_rules.stet)
 - **A closed queue gets nothing.** Whatever calls follow, it stays closed and no sample enters it. Its reader sees the end exactly when it has taken the last sample. (machine/for_good.stet)
-- **A processor that's reported as stopped never fires again,** whatever calls follow, and every later report has it as stopped. (machine/for_good.stet)
+- **A processor that's reported as stopped never fires again,** whatever calls follow, settings included, and every later report has it as stopped. (machine/for_good.stet)
 - **The order of the processors changes nothing.** Two networks that list the same processors in different orders are both accepted or both refused. After the same calls, they give the same outputs, stops and cycle counts, and equal reports, verdicts and causes included. (machine/any_order.stet)
 - **The report is true.** It has each processor's real firings, bits and registers. Each queue's counts match its samples, and add up. A stall is reported exactly when nothing is ready, is of the right kind, and lists each instruction that the bits allow, with every queue that blocks it and no other. The closed queues, the stopped processors, the stranded samples and the verdict are just those that NOTES.md defines. (machine/report.stet, machine/stall_rules.stet, machine/stopping_rules.stet)
 - **A design is accepted exactly when it keeps the rules** here and in NOTES.md. (machine/design_rules.stet)
