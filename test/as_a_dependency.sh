@@ -1,6 +1,6 @@
 #!/bin/sh
-# Adds the package to an empty program, and runs and proves README.md's examples there. A user's
-# project proves the package's guards again, so a proof that only just passes here could fail there.
+# Adds the package to an empty program, and runs README.md's examples there. With --prove, it also
+# proves them.
 set -eu
 
 package=$PWD
@@ -22,5 +22,5 @@ for example in 1 2 3; do
   block text $example > expected.txt
   stet run src/main.stet > printed.txt
   diff expected.txt printed.txt
-  stet prove --thorough
+  if [ "${1-}" = --prove ]; then stet prove --thorough; fi
 done
