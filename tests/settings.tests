@@ -98,16 +98,18 @@ test "a bit switches trimming off, and on again" {
   expect network.report().processors["p"].firings == [("bypass", 2), ("skip", 2), ("pass", 3)]
 }
 
-fn switch() -> Network {
+// It passes from its first input while bit 0 is off, and from its second while it's on.
+fn picker(first: Str, second: Str) -> Processor {
   program = [
-    Instruction { ..pass(:in0), name: "take_east", trigger: [:off(0)] },
-    Instruction { ..pass(:in1), name: "take_west", trigger: [:on(0)] },
+    Instruction { ..pass(:in0), name: "take_{first}", trigger: [:off(0)] },
+    Instruction { ..pass(:in1), name: "take_{second}", trigger: [:on(0)] },
   ]
 
-  Network(
-    [Processor { name: "p", inputs: ["east", "west"], outputs: ["out"], program }],
-    [:source("east"), :source("west"), :sink("out")],
-  )
+  Processor { name: "p", inputs: [first, second], outputs: ["out"], program }
+}
+
+fn switch() -> Network {
+  Network([picker("east", "west")], [:source("east"), :source("west"), :sink("out")])
 }
 
 test "a report shows a bit, and the stall that it ends, with no run in between" {
@@ -121,6 +123,93 @@ test "a report shows a bit, and the stall that it ends, with no run in between" 
   expect report.processors["p"].bits_on == [0] and report.processors["p"].stall is none
   expect report.cycles == 0 and report.verdict == :running
   expect drain(edit network) == [8] and stall_text(network) == "waiting: take_west (west is empty)"
+}
+
+// Nothing is stopped or stranded, and it's up to the caller.
+fn is_idle(network: Network) -> Bool {
+  report = network.report()
+  report.verdict == :waiting
+    and report.stopped.is_empty()
+    and report.queues.all((_, ledger) => ledger.stranded == 0)
+}
+
+test "a bit pauses a processor and resumes it, and can still be set once that has finished" {
+  var network = alone([Instruction { ..pass(), trigger: [:off(0)] }])
+  network.supply("raw", samples_of([1, 2, 3]))
+  expect network.run(1) == :out_of_cycles and network.collect("out") == samples_of([1])
+
+  network.set_bit("p", 0, true)
+  expect drain(edit network) == [] and is_idle(network)
+  expect network.report().processors["p"].stall == :halted
+  network.set_bit("p", 0, false)
+  expect drain(edit network) == [2, 3]
+
+  network.close("raw")
+  expect network.report().verdict == :finished
+  for is_on in [true, false] {
+    network.set_bit("p", 0, is_on)
+    expect network.report().verdict == :finished
+  }
+}
+
+test "a change of mode can take two settings" {
+  var network = alone([
+    Instruction { ..pass(), name: "normal", trigger: [:off(0), :off(1)] },
+    Instruction { ..pass(), name: "calibrate", trigger: [:on(0), :on(1)] },
+  ])
+
+  network.supply("raw", samples_of([1, 2, 3]))
+  network.set_bit("p", 0, true)
+  network.set_bit("p", 1, true)
+  expect drain(edit network) == [1, 2, 3]
+  expect network.report().processors["p"].firings == [("normal", 0), ("calibrate", 3)]
+}
+
+test "a bypass can be turned on after an odd tag has arrived" {
+  var network = alone([
+    Instruction { ..pass(), name: "bypass", trigger: [:on(15)] },
+    Instruction { ..pass(), trigger: [:tag(:in0, 0)] },
+  ])
+
+  expect feed(edit network, [Sample { value: 1, tag: 9 }] + samples_of([2, 3])) == []
+  expect stall_text(network) == "jammed: pass (raw starts with tag 9)" and is_idle(network)
+  network.set_bit("p", 15, true)
+  expect drain(edit network) == [1, 2, 3]
+}
+
+test "a processor can be switched to west once east has ended" {
+  var network = switch()
+  network.supply("east", samples_of([1]))
+  network.supply("west", samples_of([8]))
+  network.close("east")
+  network.close("west")
+  expect drain(edit network) == [1] and is_idle(network)
+  network.set_bit("p", 0, true)
+  expect drain(edit network) == [8] and network.report().verdict == :finished
+}
+
+test "a processor can be switched away from a writer that has stopped" {
+  var network = Network(
+    [picker("link", "east"), repeater("feed", "west", "link")],
+    [:source("east"), :source("west"), :link("link", 2), :sink("out")],
+  )
+
+  network.supply("east", samples_of([8]))
+  network.close("west")
+  network.set_bit("p", 0, true)
+  expect drain(edit network) == [8]
+  expect network.report().stopped.keys() == ["feed"] and network.report().verdict == :waiting
+}
+
+test "a processor that writes its own bit stops itself for good" {
+  once = Instruction { ..pass(), trigger: [:off(0)], actions: pass().actions + [:set(0)] }
+  var network = alone([once])
+  expect feed(edit network, samples_of([1, 2])) == [1]
+
+  report = network.report()
+  expect report.stopped.keys() == ["p"] and report.causes.get("p") == :dead_end
+  expect report.verdict == :stuck and report.queues["raw"].stranded == 1
+  expect network.set_bit("p", 0, false) fails :stopped_processor("p")
 }
 
 test "each bit can be set alone, and lasts until an instruction changes it" {
