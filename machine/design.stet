@@ -12,6 +12,13 @@ pub data Processor {
   program: List<Instruction>,  // An earlier instruction has priority over a later one.
 }
 
+// No instruction sets the bit, clears it or records a result in it, so only the caller changes it.
+pub spec fn Processor.is_callers(self, bit: Int) -> Bool {
+  every instruction in @program {
+    not (instruction.sets(bit) or instruction.clears(bit) or instruction.tests(bit))
+  }
+}
+
 pub type Capacity = Int where it >= 1
 
 pub type Queue =

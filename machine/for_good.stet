@@ -3,7 +3,7 @@
 
 import ./any_order { Call }
 import ./design { Design, End, ends_are_right, reader_of, writer_of }
-import ./instruction { Condition, Input }
+import ./instruction { Bit, Condition, Input }
 import ./meaning { State, Stream }
 import ./network { Network }
 import ./promises { ready_means_able }
@@ -56,6 +56,20 @@ pub fn stopped_never_fires(take network: Network, calls: [Call]) -> Bool {
       and later.stall is not none
       and later.firings == earlier.firings
   })
+}
+
+// Sets a bit, and returns true if that's accepted, and changes neither who is stopped nor what's
+// stranded. So nothing that's done with a caller's bit is for good.
+pub fn callers_bit_is_free(take network: Network, name: Str, bit: Bit, is_on: Bool) -> Bool {
+  spec design = (old network).plan()
+
+  claim if any it in design.processors { it.name == name and it.is_callers(bit) } { result }
+
+  before = network.report()
+  network.set_bit(name, bit, is_on) catch _ { return false }
+  after = network.report()
+  after.stopped == before.stopped
+    and before.queues.all((queue, earlier) => after.queues.get(queue)?.stranded == earlier.stranded)
 }
 
 // Makes the calls, and returns true if each queue that was closed before them still is, and no

@@ -180,6 +180,11 @@ pub fn Network.set_bit(edit self, processor: Str, bit: Bit, is_on: Bool) fails N
     if succeeds and it.name == processor { @state() == (old self).state().with_bit(at, bit, is_on) }
   }
 
+  // A caller's bit is set without the search that looks at the whole network.
+  claim if any it in @design.processors { it.name == processor and it.is_callers(bit) } {
+    hopes_in never called
+  }
+
   at = @design.find_processor(processor) else fail :no_such_processor(processor)
   if wakes(@design, @engine, at, bit, is_on) { fail :stopped_processor(processor) }
   @engine.set_bit(at, bit, is_on)

@@ -279,12 +279,19 @@ fn Model.writer(self, queue: Str) -> Text? {
   (try @units.first_where(it => it.processor.outputs.any(name => name == queue))).processor.name
 }
 
+pub fn is_callers(processor: Processor, bit: Bit) -> Bool {
+  actions = processor.program.flat_map(instruction => instruction.actions)
+  not (actions.has(:set(bit)) or actions.has(:clear(bit)) or actions.has(:test(bit)))
+}
+
 type Help = hopeless | from(Text?)
 
 // Returns who could help with each of the instruction's unmet needs.
 fn Model.help(self, unit: Unit, instruction: Instruction) -> List<Help> {
   demands(instruction).filter(need => not @holds(unit, need)).map(need => {
     var help = Help.hopeless
+    if need is :on(bit) | :off(bit) and is_callers(unit.processor, bit) { help = :from(none) }
+
     if need is :sample(input) | :tag(input, _) | :not_tag(input, _) | :ended(input) {
       queue = unit.processor.inputs[Int(input)]
       if not @is_closed(queue) and @lines[queue].samples.is_empty() { help = :from(@writer(queue)) }

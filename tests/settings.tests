@@ -5,6 +5,7 @@ import triggered {
   Bit, Instruction, Ledger, NameError, Network, Operation, Processor, Register, Sample,
 }
 import ./helpers { pass, repeater, samples_of, stall_text }
+import ./model { is_callers }
 import ./random_designs { random_plan, random_samples, random_setting, try_setting }
 
 fn alone(program: [Instruction]) -> Network {
@@ -359,6 +360,31 @@ test "a setting changes nothing but what it names, and what follows from that" {
   }
 
   expect refused >= 5 and left_stopped >= 5 and stopped >= 5 and readied >= 5
+}
+
+test "a caller's bit is never refused, and stops, strands and blames nothing" (seed: Int) {
+  var rng = random.new(seed)
+  plan = random_plan(edit rng)
+  var network = Network(plan.processors, plan.queues)
+  for queue in plan.queues {
+    if queue is :source(name) {
+      network.supply(name, random_samples(edit rng, plan.palette, rng.below(9)))
+      if rng.chance(0.3) { network.close(name) }
+    }
+  }
+
+  for processor in plan.processors {
+    for bit in plan.palette.bits.filter(bit => is_callers(processor, bit)) {
+      for is_on in [true, rng.chance(0.5)] {
+        _ = network.run(rng.below(3))
+        before = network.report()
+        network.set_bit(processor.name, bit, is_on)
+        after = network.report()
+        expect after.stopped == before.stopped and after.causes == before.causes
+        expect after.queues == before.queues
+      }
+    }
+  }
 }
 
 type Use = in_an_instruction | as_a_register | as_a_bit
