@@ -1,8 +1,7 @@
 # Notes
 
 ## Open questions
-These are for the owner.
-- **Should a setting be able to wake a stopped processor?** The ticket lets the caller set any bit, but rule 6 says that a stopped processor never fires again, and the ticket doesn't change that. So the rule is kept, and `set_bit` fails with `:stopped_processor` if the processor is stopped and wouldn't be afterward. A report changes nothing, so that's so whether or not one was asked for. The cost is that a bit can't start or resume a processor that it holds back altogether, even before the first run, or switch one to another input once the one that it's reading has ended. One alternative is to weaken rule 6 to "until the caller sets one of its bits", so that *stuck* and *finished* are no longer final. Another is to count the caller as the helper for a bit, which changes the reports of networks that set nothing.
+There are none.
 
 ## Rules that must always hold
 1. An instruction fires only when its whole trigger holds, the samples that it uses are there, its outputs have room, and each output that it closes, sends to or wants room in is open.
@@ -13,6 +12,7 @@ These are for the owner.
 6. A processor that's reported as stopped never fires again, whatever the caller does.
 7. No sample enters a queue after it's closed, and a reader never sees the end before the last sample.
 8. A setting changes only the one register or bit that it names. It moves no sample, and changes no count.
+9. Setting a bit that's the caller's is never refused, and never changes who is stopped.
 
 ## Other rules
 Designs:
@@ -40,12 +40,13 @@ Running:
 
 Settings:
 - Before or between runs, the caller may give a processor's register any 64-bit value, or turn one of its bits on or off. That takes no cycle, the next cycle and the next report see it, and it lasts until an instruction or the caller changes it. Setting what's already there is harmless.
-- A setting fails if the name isn't a processor's, or if it would wake a stopped processor, which is to leave it no longer stopped. It then changes nothing. Any other setting is accepted, including one of a stopped processor's registers, a bit that leaves it stopped, and a bit that stops it for good.
+- A bit is *the caller's* if none of its processor's instructions sets it, clears it or records a result in it. An instruction counts even if it can never fire.
+- A setting fails if the name isn't a processor's, or if it would wake a stopped processor, which is to leave it no longer stopped. It then changes nothing. Any other setting is accepted, including one of a stopped processor's registers, a bit that leaves it stopped, and a bit of the program's that stops it for good.
 - A register's or a bit's number has the same type as in an instruction, so one that's out of range is a compile error or a panic.
 
 Reports:
-- A stall is *jammed* only by wrong tags, and *halted* only by the bits. So a processor that's blocked by an ended input or a closed output is *waiting*, though it may also be stopped.
-- A sample or an end that's wanted from an open, empty queue can come only from its writer, and room in an open queue only from its reader. That *helper* is found by the wiring alone, and may be the caller. Any other unmet need is *hopeless*, even a bit's, and so is one whose helper is the processor itself.
+- A stall is *jammed* only by wrong tags, and *halted* only by the bits. So a processor that's blocked by an ended input or a closed output is *waiting*, though it may also be stopped. One that's jammed or halted needn't be stopped, since a caller's bit may free it.
+- A sample or an end that's wanted from an open, empty queue can come only from its writer, and room in an open queue only from its reader. That *helper* is found by the wiring alone, and may be the caller. The caller is also the helper for a bit that's the caller's, even if it never sets one. Any other unmet need is *hopeless*, and so is one whose helper is the processor itself.
 - The *stopped* processors are the largest group in which each member's every instruction has an unmet need that's hopeless, or whose helper is in the group. Samples in their inputs are *stranded*, and still count as waiting.
 - The verdict is the first that fits: *stuck* if a sample is stranded, *running* if something can fire, *finished* if every processor is stopped, and otherwise *waiting*. So a network with no processors has finished, and one that has finished gets stuck if a source that's still open is supplied.
 - A stopped processor *waits on* the stopped helpers of its unmet needs, leaving out any instruction that has a hopeless one. The causes are among the readers of stranded samples and all that their waits lead to: one that waits on none is a *dead end*, and one on a ring of waits is *in deadlock*.

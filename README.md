@@ -54,7 +54,7 @@ A processor has up to 64 instructions, in order of priority. It has 16 condition
 | `supply(source, samples)` | Adds samples to a source. It fails with `:closed_source` if that's closed. |
 | `close(source)` | Says that a source will get no more samples. Those that it has are still read. |
 | `set_register(processor, register, value)` | Gives a register any 64-bit value. |
-| `set_bit(processor, bit, is_on)` | Turns a condition bit on or off. It fails with `:stopped_processor` if that would wake a stopped processor. |
+| `set_bit(processor, bit, is_on)` | Turns a condition bit on or off. If the processor's program writes that bit too, it fails with `:stopped_processor` when it would wake a stopped processor. |
 | `run(max_cycles)` | Runs until nothing can fire (`:stalled`) or the cycles are used up (`:out_of_cycles`). You can supply, close, collect, make settings and run again. |
 | `collect(sink)` | Removes and returns what a sink holds. |
 | `report()` | Returns the `verdict`, its `causes` and the `stopped` processors. It also has `processors[name]`, with `firings`, `stall`, `bits_on` and `registers`, and `queues[name]`, which counts the samples that `entered`, and were `consumed`, `discarded`, `collected` or are still `waiting`, and says how many of those are `stranded` and whether the queue `is_closed`. |
@@ -63,7 +63,7 @@ All the processors share one clock, and see the queues as they were when the cyc
 
 An instruction whose output is full loses to a later one that's ready. So give a `discard` a trigger of its own: one that's just the last resort also throws away good samples whenever the output is full.
 
-A stall is `:halted` if the bits allow no instruction, `:jammed` if a wrong tag blocks every one that they allow, and otherwise `:waiting`. The last two list those instructions, with each queue that blocks them: an input is `:empty`, `:ended`, `:not_ended` or has a `:wrong_tag`, and an output has `:no_room` or is `:closed`. `:waiting` doesn't say that what's wanted will ever come. For that, see whether the processor is stopped.
+A stall is `:halted` if the bits allow no instruction, `:jammed` if a wrong tag blocks every one that they allow, and otherwise `:waiting`. The last two list those instructions, with each queue that blocks them: an input is `:empty`, `:ended`, `:not_ended` or has a `:wrong_tag`, and an output has `:no_room` or is `:closed`. `:waiting` doesn't say that what's wanted will ever come, and the other two don't say that no setting could help. For that, see whether the processor is stopped.
 
 ## Ending a stream
 The caller closes a source, and an instruction closes an output. A queue has *ended* once it's closed and empty. Nothing closes by itself, so each processor has to pass the end on. This merge does:
@@ -178,7 +178,47 @@ fn observe(edit network: Network, values: [Int]) {
 
 A name that isn't a processor's fails with `:no_such_processor`, and a setting that fails changes nothing.
 
-**A setting can't wake a stopped processor.** `set_bit` fails with `:stopped_processor` if the processor is stopped and wouldn't be afterward, whether or not you've asked for a report. A processor whose bits rule out every instruction is stopped, even before the first run. So to start or pause one with a bit, also give it an instruction that waits on a spare source, which you leave open and empty. Switch a processor away from an input before that ends.
+## Pausing and switching
+A bit is *the caller's* if none of the processor's instructions has a `:set`, `:clear` or `:test` of it. Setting such a bit is never refused, and never changes who is stopped. So use one to pause a processor, turn on a bypass or switch inputs, even after an odd tag has arrived or an input has ended:
+
+```stet
+import radio/triggered { Bit, Instruction, Network, Processor, Sample }
+
+const paused: Bit = 0
+
+fn main() {
+  pass = Instruction {
+    name: "pass",
+    trigger: [:off(paused)],
+    compute: :value(:head(:in0)),
+    actions: [:consume(:in0), :relay(:in0, :out0)],
+  }
+
+  gate = Processor { name: "gate", inputs: ["raw"], outputs: ["out"], program: [pass] }
+  var network = Network([gate], [:source("raw"), :sink("out")])
+  network.supply("raw", [1, 2, 3].map(value => Sample { value }))
+  network.close("raw")
+
+  network.set_bit("gate", paused, true)
+  run_and_print(edit network)
+  network.set_bit("gate", paused, false)
+  run_and_print(edit network)
+}
+
+fn run_and_print(edit network: Network) {
+  _ = network.run(1000)
+  values = network.collect("out").map(sample => sample.value)
+  Console.print("{values}, {network.report().verdict}")
+}
+```
+```text
+[], waiting
+[1, 2, 3], finished
+```
+
+A processor that only a caller's bit holds back isn't stopped, even if you never set that bit.
+
+**A bit that the program writes can't wake a stopped processor.** `set_bit` fails with `:stopped_processor` if the processor is stopped and wouldn't be afterward, whether or not you've asked for a report. If such bits rule out every instruction, the processor is stopped for good, even before the first run, and even if it was you who set them. So don't let the program write a bit that you pause, start or switch it with.
 
 ## Speed
 Picking an instruction is an AND of ten masks and a count of trailing zeros, however long the program is. The benchmark trims and merges 20 million random readings on seven processors. That's 110 million firings, and took 3.3 s (30 ns each) on one core of a cloud server. A processor takes about 23 KB, and adds to the time of every cycle even while it's stalled, so one sample took 4 s to cross a chain of 16,000. A report takes time in proportion to the network, apart from sorting a stuck one's names. A setting looks only at its processor, unless a bit changes what that could be waiting for, and then it can take nearly as long as a report. To run the benchmark: `stet build bench/main.stet -o tmp/bench && tmp/bench`.

@@ -2,7 +2,7 @@
 
 part design_rules
 
-import ./instruction { Condition, Flaw, Instruction, port_count }
+import ./instruction { Bit, Condition, Flaw, Instruction, port_count }
 import ./selector { Port, max_instructions }
 
 pub data Processor {
@@ -17,6 +17,19 @@ pub spec fn Processor.is_callers(self, bit: Int) -> Bool {
   every instruction in @program {
     not (instruction.sets(bit) or instruction.clears(bit) or instruction.tests(bit))
   }
+}
+
+pub fn Processor.written_bits(self) -> List<Bit> {
+  claim every bit: Bit { result.has(bit) == not @is_callers(bit) }
+
+  var bits = List<Bit>()
+  for instruction in @program {
+    for action in instruction.actions {
+      if action is :set(bit) | :clear(bit) | :test(bit) { _ = bits.push_unique(bit) }
+    }
+  }
+
+  bits
 }
 
 pub type Capacity = Int where it >= 1

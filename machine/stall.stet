@@ -7,12 +7,12 @@ import ./instruction { Bit, Condition, Instruction, Slots, Tag, port_count }
 import ./selector { Status, no_more_room, no_more_samples, no_sample }
 
 // No other processor can change this one's bits or remove its samples. So an instruction that's
-// ruled out by the bits isn't listed, and one that sees a wrong tag can't end the stall. A jammed
-// or halted processor is stopped, so the caller can't wake it by setting a bit either.
+// ruled out by the bits isn't listed, and one that sees a wrong tag can't end the stall. Only a
+// setting can wake a jammed or halted processor, and not if it's stopped.
 pub type Stall =
   | waiting(List<Wait>)  // One of these sees no wrong tag. What it lacks may never come.
-  | jammed(List<Wait>)   // Each of these sees a wrong tag, so it will never fire again.
-  | halted               // Its bits rule out every instruction, so it will never fire again.
+  | jammed(List<Wait>)   // Each of these sees a wrong tag.
+  | halted               // Its bits rule out every instruction.
 
 pub data Wait { instruction: Text, blockers: List<Blocker> }
 

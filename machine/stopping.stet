@@ -2,7 +2,7 @@
 
 part stopping_rules
 
-import ./design { Design, End, reader_of, writer_of }
+import ./design { Design, End, Processor, reader_of, writer_of }
 import ./engine { Engine, core_is_current }
 import ./core { status_agrees }
 import ./instruction { Bit, Condition, Instruction }
@@ -48,9 +48,12 @@ fn hopes_of(
   claim are_hopes(result, design, state, at, design.processors[at].program)
 
   program = design.processors[at].program
+  written = design.processors[at].written_bits()
   var hopes = List<Hope>()
   for instruction in program {
-    if hope_of(design, engine, at, instruction, status, state) is some(hope) { hopes.push(hope) }
+    if hope_of(design, engine, at, written, instruction, status, state) is some(hope) {
+      hopes.push(hope)
+    }
   }
 
   hopes
@@ -61,11 +64,13 @@ fn hope_of(
   design: Design,
   engine: Engine,
   at: Size,
+  written: [Bit],
   instruction: Instruction,
   status: Status,
   state: ProofOnly<State>,
 ) -> Hope? {
   proved require is_supposed(design, engine, at, status, state)
+  proved require are_written(written, design.processors[at])
   proved require design.processors[at].program.has(instruction)
   claim if result is some(hope) {
     is_hope(hope, design, state, at, instruction)
@@ -84,7 +89,7 @@ fn hope_of(
     }
 
     if status.meets(need) { continue }
-    match helper_of(design, engine, at, need) {
+    match helper_of(design, engine, at, written, need) {
       :nobody => return none
       :caller => {}
       :processor(name) => hope.push(name)
@@ -94,13 +99,15 @@ fn hope_of(
   hope
 }
 
-fn helper_of(design: Design, engine: Engine, at: Size, need: Condition) -> Helper {
+fn helper_of(design: Design, engine: Engine, at: Size, written: [Bit], need: Condition) -> Helper {
   proved require identical(engine.design, design) and at < design.processors.size
+  proved require are_written(written, design.processors[at])
   proved require design.processors[at].program.any(instruction => instruction.demands(need))
   claim result == helper(design, engine.state(), at, need)
 
   far_end = match need {
-    :on(_) | :off(_) | :open(_) => return :nobody
+    :on(bit) | :off(bit) => return if written.has(bit) { :nobody } else { :caller }
+    :open(_) => return :nobody
     :sample(input) | :tag(input, _) | :not_tag(input, _) | :ended(input) => {
       queue = design.wiring[at].inputs[Int(input)]
       if engine.is_closed(queue) or engine.waiting(queue) > 0 { return :nobody }

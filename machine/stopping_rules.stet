@@ -6,6 +6,7 @@ pub spec fn helper(design: Design, state: State, at: Size, need: Condition) -> H
   require state.fits(design), at < design.processors.size
 
   match need {
+    :on(bit) | :off(bit) if design.processors[at].is_callers(bit) => :caller
     :sample(input) | :tag(input, _) | :not_tag(input, _) | :ended(input)
       if design.wiring[at].inputs.get(Int(input)) is some(queue)
         and not state.streams[queue].is_closed
@@ -186,6 +187,10 @@ spec fn is_supposed(
     and state.fits(design)
     and state.streams == engine.state().streams
     and every need: Condition { status.meets(need) == state.view(design, at).holds(need) }
+}
+
+spec fn are_written(bits: [Bit], processor: Processor) -> Bool {
+  every bit: Bit { bits.has(bit) == not processor.is_callers(bit) }
 }
 
 spec fn is_hope(

@@ -13,12 +13,14 @@ fn adders(is_ring: Bool, is_reversed: Bool) -> Network {
     actions: [:consume(:in0), :consume(:in1), :send(:out0, 0)],
   }
 
-  flush = Instruction { name: "flush", trigger: [:on(1)], actions: [:discard(:in0)] }
+  // The program writes both bits, so a setting of either has to be checked.
+  once = Instruction { ..add, trigger: [:on(0)], actions: add.actions + [:clear(0)] }
+  flush = Instruction { name: "flush", trigger: [:on(1)], actions: [:discard(:in0), :clear(1)] }
   var processors = List.filled_by(count, at => Processor {
     name: "p{at}",
     inputs: ["s{at}", "q{at}"],
     outputs: ["q{if is_ring { (at + 1) % count } else { at + 1 }}"],
-    program: [Instruction { ..add, trigger: [:on(0)] }, add, flush],
+    program: [once, add, flush],
   })
 
   var queues: List<Queue> = if is_ring {

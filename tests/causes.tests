@@ -52,6 +52,10 @@ test causes {
 test "an instruction that has a hopeless need waits on nobody" {
   var plan = plan_of(2, [(0, 1), (1, 0)])
   plan.processors[1].program[0].trigger.push(:on(0))
+  expect causes_of(plan) == "p0 deadlock, p1 deadlock"
+
+  // The need is only hopeless once the bit isn't the caller's.
+  plan.processors[1].program[0].actions.push(each(:set(0), :clear(0), :test(0)))
   expect causes_of(plan) == "p1 dead_end"
 }
 

@@ -2,7 +2,7 @@ import random
 import sim
 import tasks
 import triggered {
-  Bit, Instruction, Ledger, NameError, Network, Operation, Processor, Register, Sample,
+  Action, Bit, Instruction, Ledger, NameError, Network, Operation, Processor, Register, Sample,
 }
 import ./helpers { pass, repeater, samples_of, stall_text }
 import ./model { is_callers }
@@ -231,8 +231,14 @@ test "each bit can be set alone, and lasts until an instruction changes it" {
   expect drain(edit network) == [0] and network.report().processors["p"].bits_on == others
 }
 
+// This never fires, but it makes these bits the program's, and not the caller's.
+fn writing(bits: [Bit]) -> Instruction {
+  actions = bits.map(bit => Action.set(bit)) + [:clear(9)]
+  Instruction { name: "never", trigger: [:on(9)], actions }
+}
+
 test "a setting can't wake a processor that its bits have stopped" {
-  var network = alone([Instruction { ..pass(), trigger: [:on(0), :on(1)] }])
+  var network = alone([Instruction { ..pass(), trigger: [:on(0), :on(1)] }, writing([0, 1])])
   network.supply("raw", samples_of([1]))
 
   // These leave it stopped.
@@ -248,7 +254,9 @@ test "a setting can't wake a processor that its bits have stopped" {
 }
 
 test "a setting can't wake a processor whose input has ended, even if it would only wait" {
-  var network = switch()
+  var p = picker("east", "west")
+  p.program.push(writing([0]))
+  var network = Network([p], [:source("east"), :source("west"), :sink("out")])
   network.close("east")
   expect network.set_bit("p", 0, true) fails :stopped_processor("p")
   expect network.report().verdict == :finished
@@ -260,6 +268,7 @@ test "a processor in deadlock can be switched to a writer that's stopped, and to
     Instruction { ..pass(:in1), trigger: [:on(0)] },
     Instruction { ..pass(:in2), trigger: [:on(1)] },
     Instruction { ..pass(:in3), trigger: [:on(2)] },
+    writing([0, 1, 2]),
   ]
 
   var network = Network(
@@ -286,8 +295,8 @@ test "a processor in deadlock can be switched to a writer that's stopped, and to
   expect network.report().causes.keys() == ["halted"]
 }
 
-test "a setting may stop a processor for good" {
-  var network = alone([Instruction { ..pass(), trigger: [:off(0)] }])
+test "setting a bit that the program writes may stop a processor for good" {
+  var network = alone([Instruction { ..pass(), trigger: [:off(0)] }, writing([0])])
   network.set_bit("p", 0, true)
   expect network.report().verdict == :finished
   expect network.set_bit("p", 0, false) fails :stopped_processor("p")
@@ -316,7 +325,7 @@ test "a processor that also waits on an open source can be paused and resumed" {
 test "a setting changes nothing but what it names, and what follows from that" {
   set_time_limit(120s)
   var refused = 0, left_stopped = 0, stopped = 0, readied = 0
-  for seed in 0..60 {
+  for seed in 0..200 {
     var rng = random.new(seed)
     plan = random_plan(edit rng)
     var network = Network(plan.processors, plan.queues)
