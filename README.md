@@ -221,7 +221,7 @@ A processor that only a caller's bit holds back isn't stopped, even if you never
 **A bit that the program writes can't wake a stopped processor.** `set_bit` fails with `:stopped_processor` if the processor is stopped and wouldn't be afterward, whether or not you've asked for a report. If such bits rule out every instruction, the processor is stopped for good, even before the first run, and even if it was you who set them. So don't let the program write a bit that you pause, start or switch it with.
 
 ## Speed
-Picking an instruction is an AND of ten masks and a count of trailing zeros, however long the program is. The benchmark trims and merges 20 million random readings on seven processors. That's 110 million firings, and took 3.3 s (30 ns each) on one core of a cloud server. A processor takes about 23 KB, and adds to the time of every cycle even while it's stalled, so one sample took 4 s to cross a chain of 16,000. A report takes time in proportion to the network, apart from sorting a stuck one's names. A setting looks only at its processor, unless a bit changes what that could be waiting for, and then it can take nearly as long as a report. To run the benchmark: `stet build bench/main.stet -o tmp/bench && tmp/bench`.
+Picking an instruction is an AND of ten masks and a count of trailing zeros, however long the program is. The benchmark trims and merges 20 million random readings on seven processors. That's 110 million firings, and took 3.3 s (30 ns each) on one core of a cloud server. A processor takes about 23 KB, and adds to the time of every cycle even while it's stalled, so one sample took 4 s to cross a chain of 16,000. A report takes time in proportion to the network, apart from sorting a stuck one's names. Setting a register or a caller's bit looks only at its processor, so it's as quick in a network of any size. Setting a bit that the program writes can take nearly as long as a report, if it changes what the processor could be waiting for. To run the benchmark: `stet build bench/main.stet -o tmp/bench && tmp/bench`.
 
 ## What's proved, and what's tested
 machine/meaning.stet says plainly what a cycle does, with no masks or caches, and keeps every sample that has passed through each queue. `Network`, `supply`, `close`, `set_register`, `set_bit`, `run` and `collect` are proved to do just what it says, for every design, size of queue and number of cycles. So these are proved of the real calls:

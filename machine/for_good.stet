@@ -8,8 +8,8 @@ import ./meaning { State, Stream }
 import ./network { Network }
 import ./promises { ready_means_able }
 import ./stopping {
-  are_the_stopped, depends_as_before, group_outlasts, helper, is_held_by, is_stopped_group,
-  would_wake,
+  are_the_stopped, callers_bit_changes_nothing, depends_as_before, group_outlasts, helper,
+  is_held_by, is_stopped_group, would_wake,
 }
 
 // Makes the calls, and returns true if each processor that was reported as stopped before them is
@@ -65,9 +65,25 @@ pub fn callers_bit_is_free(take network: Network, name: Str, bit: Bit, is_on: Bo
 
   claim if any it in design.processors { it.name == name and it.is_callers(bit) } { result }
 
+  spec was = network.state()
+  spec is_callers = any it in design.processors { it.name == name and it.is_callers(bit) }
+  proof if is_callers and design.processors.find_where(it => it.name == name) is some(at) {
+    callers_bit_changes_nothing(design, was, at, bit, is_on)
+  }
+
   before = network.report()
   network.set_bit(name, bit, is_on) catch _ { return false }
   after = network.report()
+  proof if is_callers {
+    prove is_stopped_group(design, was, after.stopped)
+    prove is_stopped_group(design, network.state(), before.stopped)
+    prove after.stopped == before.stopped
+    prove network.state().streams == was.streams
+    prove every queue in design.queues {
+      after.queues.get(queue.name())?.stranded == before.queues.get(queue.name())?.stranded
+    }
+  }
+
   after.stopped == before.stopped
     and before.queues.all((queue, earlier) => after.queues.get(queue)?.stranded == earlier.stranded)
 }

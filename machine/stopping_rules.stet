@@ -345,6 +345,54 @@ pub proof fn depends_as_before(design: Design, was: State, now: State, at: Size)
   }
 }
 
+// A caller's bit holds nothing back for good, whichever way it's set.
+pub proof fn callers_bit_changes_nothing(
+  design: Design,
+  was: State,
+  at: Size,
+  bit: Bit,
+  is_on: Bool,
+) {
+  require was.fits(design), at < design.processors.size, design.processors[at].is_callers(bit)
+
+  spec now = was.with_bit(at, bit, is_on)
+
+  claim not would_wake(design, was, at, bit, is_on)
+  claim every group: Set<Text> {
+    is_stopped_group(design, now, group) == is_stopped_group(design, was, group)
+  }
+
+  prove every need: Condition {
+    helper(design, now, at, need) == helper(design, was, at, need)
+      and (helper(design, was, at, need) is :caller
+        or now.view(design, at).holds(need) == was.view(design, at).holds(need))
+  } by {
+    unfold was.view(design, at)
+    unfold now.view(design, at)
+  }
+
+  prove every instruction: Instruction {
+    every who: Helper {
+      who is :caller
+        or depends_on(design, now, at, instruction, who)
+          == depends_on(design, was, at, instruction, who)
+    }
+  }
+
+  prove every group: Set<Text> {
+    is_all_held_by(design, now, at, group) == is_all_held_by(design, was, at, group)
+  }
+
+  prove every group: Set<Text> {
+    is_stopped_group(design, now, group) == is_stopped_group(design, was, group)
+  } by {
+    unfold is_stopped_group(design, was, group)
+    unfold is_stopped_group(design, now, group)
+    if is_stopped_group(design, was, group) { group_outlasts(design, was, now, at, group) }
+    if is_stopped_group(design, now, group) { group_outlasts(design, now, was, at, group) }
+  }
+}
+
 // A group outlasts a change to one processor, unless that's a member and is no longer held back.
 pub proof fn group_outlasts(design: Design, was: State, now: State, at: Size, group: Set<Text>) {
   require differ_only_at(design, was, now, at), is_stopped_group(design, was, group)
