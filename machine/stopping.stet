@@ -2,6 +2,7 @@
 
 part stopping_rules
 
+import ./clogs { has_clog, is_clogged }
 import ./design { Design, End, Processor, reader_of, writer_of }
 import ./engine { Engine, core_is_current }
 import ./core { status_agrees }

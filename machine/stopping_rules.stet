@@ -122,7 +122,8 @@ pub spec fn stranded_in(design: Design, state: State, stopped: Set<Text>, queue:
   require state.fits(design), 0 <= queue < design.queues.size
 
   end = reader_of(design.wiring, queue) else return 0
-  if stopped.has(design.processors[end.core].name) { state.streams[queue].waiting.size } else { 0 }
+  is_stranded = stopped.has(design.processors[end.core].name) or is_clogged(design, state, queue)
+  if is_stranded { state.streams[queue].waiting.size } else { 0 }
 }
 
 pub spec fn has_input(design: Design, state: State, at: Size) -> Bool {
@@ -140,9 +141,10 @@ pub spec fn are_holders(
 ) -> Bool {
   state.fits(design) and every name: Text {
     holders.has(name)
-      == (stopped.has(name) and any at, processor in design.processors {
-        processor.name == name and has_input(design, state, at)
-      })
+      == (has_clog(design, state, name)
+        or (stopped.has(name) and any at, processor in design.processors {
+          processor.name == name and has_input(design, state, at)
+        }))
   }
 }
 
@@ -167,7 +169,10 @@ pub spec fn are_waits(
   state.fits(design) and every waiter: Text {
     every other: Text {
       waits.has((waiter, other))
-        == (stopped.has(waiter) and stopped.has(other) and hopes_for(design, state, waiter, other))
+        == (stopped.has(waiter)
+          and stopped.has(other)
+          and hopes_for(design, state, waiter, other)
+          and not has_clog(design, state, waiter))
     }
   }
 }

@@ -213,7 +213,7 @@ pub fn Model.report(self) -> Report {
 
   for name, line in @lines {
     waiting = line.samples.size
-    stranded = if @reader(name) is some(reader) and stopped.has(reader) { waiting } else { 0 }
+    stranded = if @is_stranded(name, stopped) { waiting } else { 0 }
     report.queues[name] = Ledger { ..line.ledger, waiting, stranded }
   }
 
@@ -322,11 +322,28 @@ fn Model.is_stopped(self, group: [Unit]) -> Bool {
   }))
 }
 
+// It has a sample, and no instruction that needs one there is content with the first one's tag.
+fn Model.is_clogged(self, queue: Str) -> Bool {
+  unit = @units.first_where(it => it.processor.inputs.any(name => name == queue)) else return false
+  not @lines[queue].samples.is_empty() and not unit.processor.program.any(instruction => {
+    here = demands(instruction).filter(need => {
+      need is :sample(input) | :tag(input, _) | :not_tag(input, _)
+        and unit.processor.inputs[Int(input)] == queue
+    })
+
+    not here.is_empty() and here.all(need => @holds(unit, need))
+  })
+}
+
+fn Model.is_stranded(self, queue: Str, stopped: Set<Text>) -> Bool {
+  is_abandoned = @reader(queue) is some(reader) and stopped.has(reader)
+  @is_clogged(queue) or (is_abandoned and not @lines[queue].samples.is_empty())
+}
+
 fn Model.holders_of_stranded(self, stopped: Set<Text>) -> List<Text> {
   @units
-    .filter(unit => unit.processor.inputs.any(queue => not @lines[queue].samples.is_empty()))
+    .filter(unit => unit.processor.inputs.any(queue => @is_stranded(queue, stopped)))
     .map(unit => unit.processor.name)
-    .filter(name => stopped.has(name))
 }
 
 fn Model.verdict(self, stopped: Set<Text>) -> Verdict {
@@ -337,6 +354,8 @@ fn Model.verdict(self, stopped: Set<Text>) -> Verdict {
 
 fn Model.waits_on(self, name: Str, stopped: Set<Text>) -> List<Text> {
   unit = @units.first_where(it => it.processor.name == name) else panic("it's a processor")
+  if unit.processor.inputs.any(queue => @is_clogged(queue)) { return [] }
+
   var helpers = List<Text>()
   for instruction in unit.processor.program {
     help = @help(unit, instruction)
