@@ -47,9 +47,12 @@ Settings:
 Reports:
 - A stall is *jammed* only by wrong tags, and *halted* only by the bits. So a processor that's blocked by an ended input or a closed output is *waiting*, though it may also be stopped. One that's jammed or halted needn't be stopped, since a caller's bit may free it.
 - A sample or an end that's wanted from an open, empty queue can come only from its writer, and room in an open queue only from its reader. That *helper* is found by the wiring alone, and may be the caller. The caller is also the helper for a bit that's the caller's, even if it never sets one. Any other unmet need is *hopeless*, and so is one whose helper is the processor itself.
-- The *stopped* processors are the largest group in which each member's every instruction has an unmet need that's hopeless, or whose helper is in the group. Samples in their inputs are *stranded*, and still count as waiting.
+- The *stopped* processors are the largest group in which each member's every instruction has an unmet need that's hopeless, or whose helper is in the group.
+- A processor's input is *clogged* if it has a sample, and no instruction that needs a sample there accepts the first one's tag. Only an instruction's tag conditions on that input count, and one that has none accepts any tag. Clogging changes neither who is stopped nor any stall.
+- All the samples in a clogged queue or in a stopped processor's inputs are *stranded*, and still count as waiting.
 - The verdict is the first that fits: *stuck* if a sample is stranded, *running* if something can fire, *finished* if every processor is stopped, and otherwise *waiting*. So a network with no processors has finished, and one that has finished gets stuck if a source that's still open is supplied.
-- A stopped processor *waits on* the stopped helpers of its unmet needs, leaving out any instruction that has a hopeless one. The causes are among the readers of stranded samples and all that their waits lead to: one that waits on none is a *dead end*, and one on a ring of waits is *in deadlock*.
+- A stopped processor *waits on* the stopped helpers of its unmet needs, leaving out any instruction that has a hopeless one. But the reader of a clogged queue waits on none. The causes are among the readers of stranded samples and all that their waits lead to: one that waits on none is a *dead end*, and one on a ring of waits is *in deadlock*.
+- A cause's line gives its stall, if it has one, and then each of its clogged inputs with the tag, in the order of its inputs.
 - A report lists processors and queues in the order that they were given, and causes in order of name.
 
 The package:

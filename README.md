@@ -57,7 +57,7 @@ A processor has up to 64 instructions, in order of priority. It has 16 condition
 | `set_bit(processor, bit, is_on)` | Turns a condition bit on or off. If the processor's program writes that bit too, it fails with `:stopped_processor` when it would wake a stopped processor. |
 | `run(max_cycles)` | Runs until nothing can fire (`:stalled`) or the cycles are used up (`:out_of_cycles`). You can supply, close, collect, make settings and run again. |
 | `collect(sink)` | Removes and returns what a sink holds. |
-| `report()` | Returns the `verdict`, its `causes` and the `stopped` processors. It also has `processors[name]`, with `firings`, `stall`, `bits_on` and `registers`, and `queues[name]`, which counts the samples that `entered`, and were `consumed`, `discarded`, `collected` or are still `waiting`, and says how many of those are `stranded` and whether the queue `is_closed`. |
+| `report()` | Returns the `verdict`, its `causes` and the `stopped` processors. It also has `processors[name]`, with `firings`, `stall`, `clogs`, `bits_on` and `registers`, and `queues[name]`, which counts the samples that `entered`, and were `consumed`, `discarded`, `collected` or are still `waiting`, and says how many of those are `stranded` and whether the queue `is_closed`. |
 
 All the processors share one clock, and see the queues as they were when the cycle began. So a sample that's sent, or a close, is seen in the next cycle, and a slot that's freed can be filled in the next cycle. A link needs a capacity of 2 to carry a sample in every cycle. So does a link from a processor to itself, if one instruction both reads and writes it.
 
@@ -122,7 +122,7 @@ fn run_and_print(edit network: Network) {
 ```
 
 ## Finished or stuck
-A processor is *stopped* if each of its instructions needs something that can't come, or that could only come from another stopped processor. That's judged by the wiring, and NOTES.md has the exact rule. A stopped processor never fires again, so the samples in its inputs are *stranded*. The verdict is the first of these that fits:
+A processor is *stopped* if each of its instructions needs something that can't come, or that could only come from another stopped processor. That's judged by the wiring, and NOTES.md has the exact rule. A stopped processor never fires again, so the samples in its inputs are *stranded*. So are all those in a *clogged* input, where no instruction that needs a sample there accepts the first one's tag, even if the processor can still fire. The verdict is the first of these that fits:
 
 | Verdict | When |
 |-|-|
@@ -139,7 +139,12 @@ A stuck report starts at the readers of stranded samples, and follows what they 
       join is in deadlock: add (thinned is empty)
       thin is in deadlock: pass (right is empty)
 
-A dead end whose input "has ended" has often forgotten to close its output.
+A dead end whose input "has ended" has often forgotten to close its output. The reader of a clogged queue is always a dead end, and its line ends with each such queue and its tag:
+
+    verdict: stuck, with 2 stranded in east
+      join is a dead end: east is clogged by tag 9
+
+An input that no instruction needs a sample from is clogged by any sample. **A bad tag isn't found this way if some instruction would accept it,** even one that never gets to fire, such as a bypass that's off, or one that only looks at the sample. Only the tag conditions on that input count, and an instruction that has none accepts any tag. The verdict may then be `:waiting`, so look for a `:wrong_tag` in the stall.
 
 ## Changing a threshold or a mode
 Before the first run or between runs, the caller can set a processor's register or condition bit. A setting takes no cycle and moves no sample. The next cycle and the next report see it, and it lasts until an instruction or the caller changes it. This keeps a threshold in a register:

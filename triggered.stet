@@ -7,6 +7,7 @@ pub module
 must only panic explicitly
 
 import ./machine/causes
+import ./machine/clogs
 import ./machine/design
 import ./machine/instruction
 import ./machine/network
@@ -26,6 +27,7 @@ pub type DesignError = design.DesignError
 pub type Report = report.Report
 pub type Verdict = report.Verdict
 pub type Cause = causes.Cause
+pub type Clog = clogs.Clog
 pub type Activity = report.Activity
 pub type Ledger = report.Ledger
 pub type Stall = stall.Stall

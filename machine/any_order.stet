@@ -4,6 +4,7 @@
 part any_order_stopped
 
 import ./causes { Cause, causes_of, order_is_ignored }
+import ./clogs { has_clog, is_clogged }
 import ./counting { Move }
 import ./design { Design, End, Processor, Queue, ends_are_right, is_valid, reader_of, writer_of }
 import ./instruction { Bit, Condition, Instruction, Register, Sample }

@@ -32,6 +32,7 @@ proof fn ends_alike(a: Design, x: State, b: Design, y: State, queue: Size) {
   require is_reordering(a, b), are_alike(a, x, b, y), queue < a.queues.size
   claim name_at(a, reader_of(a.wiring, queue)) == name_at(b, reader_of(b.wiring, queue))
   claim name_at(a, writer_of(a.wiring, queue)) == name_at(b, writer_of(b.wiring, queue))
+  claim is_clogged(a, x, queue) == is_clogged(b, y, queue)
 
   ends_are_right(a, queue)
   ends_are_right(b, queue)
@@ -41,6 +42,18 @@ proof fn ends_alike(a: Design, x: State, b: Design, y: State, queue: Size) {
 
   if writer_of(a.wiring, queue) is some(end) {
     sees_alike(a, x, b, y, end.core, twin(a, b, end.core))
+  }
+}
+
+proof fn clogs_alike(a: Design, x: State, b: Design, y: State) {
+  require is_reordering(a, b), are_alike(a, x, b, y)
+  claim every name: Text { has_clog(a, x, name) == has_clog(b, y, name) }
+
+  prove every queue in 0..a.queues.size {
+    is_clogged(a, x, queue) == is_clogged(b, y, queue)
+      and name_at(a, reader_of(a.wiring, queue)) == name_at(b, reader_of(b.wiring, queue))
+  } by {
+    ends_alike(a, x, b, y, queue)
   }
 }
 
@@ -158,6 +171,7 @@ proof fn holders_carry_over(
   require is_reordering(a, b), are_alike(a, x, b, y), mine == theirs
   require are_holders(starts, a, x, mine), are_holders(their_starts, b, y, theirs)
   claim every name in starts { their_starts.has(name) } by {
+    clogs_alike(a, x, b, y)
     if a.processors.find_where(it => it.name == name) is some(i) {
       depends_alike(a, x, b, y, i, twin(a, b, i))
     }
@@ -178,6 +192,7 @@ proof fn causes_alike(
   require are_causes(causes, a, x, mine), are_causes(their_causes, b, y, theirs)
   claim identical(causes, their_causes)
 
+  clogs_alike(a, x, b, y)
   prove every waiter: Text {
     every other: Text {
       hopes_for(a, x, waiter, other) == hopes_for(b, y, waiter, other)

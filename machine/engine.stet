@@ -184,6 +184,13 @@ pub fn Engine.waiting(self, queue: Size) -> Size {
   @fifos[queue].samples.size
 }
 
+pub fn Engine.head(self, queue: Size) -> Sample? {
+  proved require queue < @design.queues.size
+  claim result == @state().streams[queue].waiting.first()
+
+  @fifos[queue].samples.first()
+}
+
 pub fn Engine.is_closed(self, queue: Size) -> Bool {
   proved require queue < @design.queues.size
   claim result == @state().streams[queue].is_closed

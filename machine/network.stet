@@ -1,6 +1,7 @@
 // Processors that share one clock, and the queues between them.
 
 import ./causes { causes_of }
+import ./clogs { clogged_readers }
 import ./core { status_agrees }
 import ./counting { counted_after, counted_at_start, is_counted }
 import ./design { Design, DesignError, Processor, Queue, ends_are_right, is_valid }
@@ -271,14 +272,15 @@ pub fn Network.report(self) -> Report {
 
   hopes = hopes_in(@design, @engine)
   stopped = stopped_among(hopes)
-  waits = waits_among(hopes, stopped)
+  clogged = clogged_readers(@design, @engine)
+  waits = waits_among(hopes, stopped, clogged)
   proof stopped_are_right(hopes, @design, @state(), stopped)
-  proof waits_are_right(hopes, @design, @state(), stopped, waits)
+  proof waits_are_right(hopes, @design, @state(), stopped, clogged, waits)
   queues = ledgers(@design, @engine, @by_caller, stopped)
   Report {
     cycles: @cycles,
     verdict: verdict(@design, @engine, stopped, queues),
-    causes: causes_of(holders_among(@design, @engine, stopped), waits),
+    causes: causes_of(holders_among(@design, @engine, stopped, clogged), waits),
     stopped,
     processors,
     queues,

@@ -2,6 +2,7 @@
 // each instruction's firings.
 
 import ./causes { Cause, causes_of }
+import ./clogs { Clog, clogged_reader, clogs_of }
 import ./core { Core, shows, status_agrees }
 import ./counting { Move, ports_are_ends }
 import ./design { Design, Processor, Wiring }
@@ -33,6 +34,7 @@ pub data Activity {
   stall: Stall?,               // This is none if it would fire in the next cycle.
   bits_on: List<Bit>,
   registers: List<Int>,
+  clogs: List<Clog> = [],  // No instruction accepts the first tag in these inputs.
 }
 
 // Where a queue's samples have gone. The first number is the sum of the next four.
@@ -42,7 +44,7 @@ pub data Ledger {
   discarded: Int = 0,
   collected: Int = 0,
   waiting: Int = 0,
-  stranded: Int = 0,  // These are waiting too, but their reader is stopped.
+  stranded: Int = 0,  // These are waiting too, but the queue is clogged or its reader is stopped.
   is_closed: Bool = false,
 }
 
@@ -102,7 +104,9 @@ pub fn ledgers(
       }
     }
 
-    is_stranded = engine.reader(at) is some(end) and stopped.has(design.processors[end.core].name)
+    is_stranded = engine.reader(at) is some(end)
+      and (stopped.has(design.processors[end.core].name)
+        or clogged_reader(design, engine, at) is not none)
     by_name[queue.name()] = Ledger {
       ..totals[at],
       waiting: engine.waiting(at),
@@ -265,7 +269,13 @@ pub fn activity(processor: Processor, core: Core) -> Activity {
     if status.meets(:on(bit)) { bits_on.push(bit) }
   }
 
-  Activity { firings, stall: stall_of(processor, status), bits_on, registers: core.registers() }
+  Activity {
+    firings,
+    stall: stall_of(processor, status),
+    bits_on,
+    registers: core.registers(),
+    clogs: clogs_of(processor, status),
+  }
 }
 
 internal spec fn Activity.is_for(self, processor: Processor, view: View, status: Status) -> Bool {
@@ -280,6 +290,7 @@ internal spec fn Activity.is_for(self, processor: Processor, view: View, status:
     and is_possible(processor, status)
     and @stall == stall_of(processor, status)
     and is_reason(@stall, processor, status)
+    and @clogs == clogs_of(processor, status)
 }
 
 Report is Shown {
@@ -289,7 +300,7 @@ Report is Shown {
       "verdict: {@verdict_text()}",
     ]
     for name, cause in @causes {
-      reason = if @processors.get(name)?.stall is some(stall) { ": {stall.reason()}" } else { "" }
+      reason = if @processors.get(name) is some(it) { ": {it.troubles()}" } else { "" }
       lines.push("  {name} is {cause}{reason}")
     }
 
@@ -321,6 +332,12 @@ fn Report.verdict_text(self) -> Text {
     :finished => "finished"
     :waiting => "waiting for the caller"
   }
+}
+
+// Why it's a cause. It has a stall or a clog, or both.
+fn Activity.troubles(self) -> Text {
+  clogs = @clogs.map(clog => "{clog}")
+  (if @stall is some(stall) { [stall.reason()] + clogs } else { clogs }).join("; ")
 }
 
 Ledger is Shown {

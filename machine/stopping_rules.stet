@@ -263,10 +263,12 @@ spec fn has_every_group(hopes: Map<Text, List<Hope>>, group: Set<Text>) -> Bool 
 spec fn is_wait(
   hopes: Map<Text, List<Hope>>,
   stopped: Set<Text>,
+  clogged: Set<Text>,
   waiter: Text,
   other: Text,
 ) -> Bool {
   stopped.has(waiter)
+    and not clogged.has(waiter)
     and stopped.has(other)
     and hopes.get(waiter) is some(own)
     and any hope in own { hope.has(other) }
@@ -312,12 +314,13 @@ pub proof fn waits_are_right(
   design: Design,
   state: State,
   stopped: Set<Text>,
+  clogged: Set<Text>,
   waits: Set<(Text, Text)>,
 ) {
-  require are_all_hopes(hopes, design, state)
+  require are_all_hopes(hopes, design, state), are_clogged(clogged, design, state)
   require every waiter: Text {
     every other: Text {
-      waits.has((waiter, other)) == is_wait(hopes, stopped, waiter, other)
+      waits.has((waiter, other)) == is_wait(hopes, stopped, clogged, waiter, other)
     }
   }
 

@@ -70,12 +70,13 @@ test "so does one whose caller sets registers and bits" (seed: Int) {
 test "the random networks are busy, and reach every kind of stall, verdict and cause" {
   set_time_limit(120s)
   var kinds = Set<Text>(), verdicts = Set<Verdict>(), causes = Set<Cause>()
-  var consumed = 0, discarded = 0, collected = 0
+  var consumed = 0, discarded = 0, collected = 0, live_clogs = 0
   for seed in 0..360 {
     report = compare_with_model(seed)
     verdicts.add(report.verdict)
     causes.extend(report.causes.values())
-    for _, activity in report.processors {
+    for name, activity in report.processors {
+      if not report.stopped.has(name) { live_clogs += activity.clogs.size }
       kinds.add(if activity.stall is some(stall) { "{stall}".cut(':').0 } else { "ready" })
     }
 
@@ -88,5 +89,5 @@ test "the random networks are busy, and reach every kind of stall, verdict and c
 
   expect kinds == Set<Text>.of(["ready", "waiting", "jammed", "halted"])
   expect verdicts == Set.of(Verdict.all) and causes == Set.of(Cause.all)
-  expect consumed > 600 and discarded > 600 and collected > 600
+  expect consumed > 600 and discarded > 600 and collected > 600 and live_clogs > 20
 }

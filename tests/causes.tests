@@ -7,7 +7,7 @@ import ./model { Model }
 
 data Plan { processors: List<Processor>, queues: List<Queue> }
 
-// Each processor has a source that it never reads, and an instruction that needs a sample from each
+// Each processor has a source, and an instruction that needs a sample from that and from each
 // processor that it's paired with. One that's paired with none has no program.
 fn plan_of(count: Size, waits: [(Int, Int)]) -> Plan {
   var processors =
@@ -20,8 +20,8 @@ fn plan_of(count: Size, waits: [(Int, Int)]) -> Plan {
   }
 
   for edit processor in processors {
-    trigger = Input.all[1..processor.inputs.size].map(input => Condition.sample(input))
-    if not trigger.is_empty() {
+    trigger = Input.all[..processor.inputs.size].map(input => Condition.sample(input))
+    if trigger.size > 1 {
       processor.program.push(Instruction { name: "wait", trigger })
     }
   }
@@ -59,6 +59,13 @@ test "an instruction that has a hopeless need waits on nobody" {
   expect causes_of(plan) == "p1 dead_end"
 }
 
+test "the reader of a clogged queue waits on nobody, and so breaks a ring" {
+  var plan = plan_of(3, [(0, 1), (1, 0), (1, 2)])
+  plan.processors[0].program[0].trigger.push(:tag(:in0, 5))
+  plan.processors[0].program.push(Instruction { name: "or", trigger: [:sample(:in1)] })
+  expect causes_of(plan) == "p0 dead_end"
+}
+
 test "a helper that isn't stopped isn't waited on" {
   var plan = plan_of(3, [(0, 1), (0, 2)])
   plan.processors[1].program.push(Instruction { name: "spin" })
@@ -76,6 +83,9 @@ test "any graph of waits has the model's causes, in any order" (seed: Int) {
 
   var plan = plan_of(6, waits)
   for edit processor in plan.processors {
+    // Then nothing reads its source, so a sample there is a clog.
+    if processor.inputs.size > 1 and rng.chance(0.2) { _ = processor.program[0].trigger.remove(0) }
+
     if processor.inputs.size > 1 and rng.chance(0.3) {
       processor.program.push(Instruction { name: "or", trigger: [:sample(:in1)] })
     }

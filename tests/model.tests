@@ -3,8 +3,8 @@
 // counted as it moves.
 
 import triggered {
-  Action, Activity, Bit, Blocker, Cause, Condition, Input, Instruction, Ledger, Operand, Operation,
-  Output, Processor, Queue, Register, Report, Sample, Stall, Stop, Verdict, Wait,
+  Action, Activity, Bit, Blocker, Cause, Clog, Condition, Input, Instruction, Ledger, Operand,
+  Operation, Output, Processor, Queue, Register, Report, Sample, Stall, Stop, Verdict, Wait,
 }
 
 type Line { samples: List<Sample> = [], capacity: Int?, ledger: Ledger = Ledger {} }
@@ -224,6 +224,9 @@ pub fn Model.report(self) -> Report {
       stall: @stall(unit),
       bits_on: List<Bit>.filled_by(16, bit => bit).filter(bit => unit.bits[bit]),
       registers: unit.registers,
+      clogs: unit.processor.inputs
+        .filter(queue => @is_clogged(queue))
+        .map(queue => Clog { queue, tag: @lines[queue].samples[0].tag }),
     }
   }
 

@@ -136,7 +136,7 @@ test "a jam stops the processor that feeds it, and no other" {
   expect "{report}" == """
     after 3 cycles
     verdict: stuck, with 2 stranded in raw, 2 stranded in mid
-      b is a dead end: pass (mid starts with tag 1)
+      b is a dead end: pass (mid starts with tag 1); mid is clogged by tag 1
     processor a (stopped): pass 3
       waiting: pass (mid is full)
     processor b (stopped): pass 1
@@ -191,7 +191,7 @@ test "a network that has finished gets stuck if an open source is supplied" {
   network.supply("in", numbered(1))
   expect network.report().verdict == :stuck
   expect "{network.report()}".lines()[2]
-    == "  p is a dead end: its condition bits rule out every instruction"
+    == "  p is a dead end: its condition bits rule out every instruction; in is clogged by tag 0"
 }
 
 expect Network([], []).report().verdict == :finished
