@@ -13,6 +13,7 @@ There are none.
 7. No sample enters a queue after it's closed, and a reader never sees the end before the last sample.
 8. A setting changes only the one register or bit that it names. It moves no sample, and changes no count.
 9. Setting a bit that's the caller's is never refused, and never changes who is stopped.
+10. A sample that's reported as stranded is never consumed or discarded, whatever the caller does.
 
 ## Other rules
 Designs:

@@ -232,11 +232,13 @@ Picking an instruction is an AND of ten masks and a count of trailing zeros, how
 machine/meaning.stet says plainly what a cycle does, with no masks or caches, and keeps every sample that has passed through each queue. `Network`, `supply`, `close`, `set_register`, `set_bit`, `run` and `collect` are proved to do just what it says, for every design, size of queue and number of cycles. So these are proved of the real calls:
 - **Firing.** In each cycle, a processor fires its earliest ready instruction once, and no other. Ready means that its whole trigger holds, the samples that it uses are there, and its outputs have room and aren't closed. Its result, registers, bits, sends and closes are as described above. `run` stops before its limit only when nothing can fire. (machine/promises.stet, machine/network.stet)
 - **No sample is consumed twice or silently dropped.** One that's supplied or sent joins its queue once, at the back, and no queue overfills. It leaves once, from the front, when its reader consumes or discards it or the caller collects it. An instruction only consumes a sample that it reads, and then stores, tests or sends the result. Nothing says that the result depends on the sample or is ever used, so multiplying it by 0 counts, and so does storing it in a register that's never read. (machine/promises.stet, machine/instruction.stet)
-- **A setting changes only the register or bit that it names,** and no sample or count. One that fails changes nothing. It fails just when the name isn't a processor's, or the bit would wake a stopped processor. So a bit that stops a processor is accepted, and setting it back is refused, even with no run in between. All the rest of this list holds after settings too. (machine/network.stet, machine/stopping_rules.stet)
+- **A setting changes only the register or bit that it names,** and no sample or count. One that fails changes nothing. It fails just when the name isn't a processor's, or the bit would wake a stopped processor. So setting a bit that the program writes is accepted if it stops the processor, and setting it back is refused, even with no run in between. All the rest of this list holds after settings too. (machine/network.stet, machine/stopping_rules.stet)
+- **Setting a caller's bit is never refused,** and changes neither who is stopped nor what's stranded. It never starts the search for stopped processors, but its speed is only tested. (machine/for_good.stet, machine/network.stet)
 - **A closed queue gets nothing.** Whatever calls follow, it stays closed and no sample enters it. Its reader sees the end exactly when it has taken the last sample. (machine/for_good.stet)
 - **A processor that's reported as stopped never fires again,** whatever calls follow, settings included, and every later report has it as stopped. The reverse isn't promised: one that isn't reported as stopped may never fire again either, or never take the samples in its inputs. So a verdict of `:waiting` or `:running` doesn't mean that every sample will get through. (machine/for_good.stet)
+- **A sample that's reported as stranded is never consumed or discarded,** whatever calls follow, and every later report has it as stranded. (machine/for_good.stet)
 - **The order of the processors changes nothing.** Two networks that list the same processors in different orders are both accepted or both refused. After the same calls, each run ends in the same way and on the same cycle, and they give the same outputs. Their reports are the same too, verdicts and causes included, apart from the order that things are listed in. (machine/any_order.stet)
-- **The report's counts, stalls and verdict are true.** It has each processor's real firings, bits and registers. Each queue's counts match its samples, and add up. A stall is reported exactly when nothing is ready, is of the right kind, and lists each instruction that the bits allow, with every queue that blocks it and no other. The closed queues, the stopped processors, the stranded samples and the verdict are just those that NOTES.md defines. (machine/report.stet, machine/stall_rules.stet, machine/stopping_rules.stet)
+- **The report's counts, stalls and verdict are true.** It has each processor's real firings, bits and registers. Each queue's counts match its samples, and add up. A stall is reported exactly when nothing is ready, is of the right kind, and lists each instruction that the bits allow, with every queue that blocks it and no other. The closed queues, the clogs, the stopped processors, the stranded samples and the verdict are just those that NOTES.md defines. (machine/report.stet, machine/clogs.stet, machine/stall_rules.stet, machine/stopping_rules.stet)
 - **A design is accepted exactly when it keeps the rules** here and in NOTES.md. (machine/design_rules.stet)
 - **No accepted instruction asks for the impossible.** Some bits, some closes, and some samples that fit in its queues, would make it ready. Nothing says that a run gets there, or that an earlier instruction wouldn't win. (machine/promises.stet)
 - **No index, conversion or shift in the package can fail.** Your own project checks that again, so allow about a minute for `stet add` and your first `stet prove`.
@@ -246,7 +248,7 @@ The proofs take meaning.stet and the rules beside it as right. So those are also
 Only tested:
 - Which `DesignError` or `NameError` is given, and what it names.
 - Which processors a stuck report names as causes. It's proved who holds stranded samples, and who waits on whom. Following those waits to a dead end or a deadlock is only tested. That uses Stet's `graph` package, which the proofs assume gives an answer.
-- The text of a report, a stall or an error, and that an instruction's blockers are in order, with no repeats.
+- The text of a report, a stall or an error, and that an instruction's blockers and a processor's clogs are in order, with no repeats.
 - That a report lists processors and queues in the order given and causes by name, and that the order of the queues changes nothing else.
 - What the demo's processors compute.
 

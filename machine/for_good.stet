@@ -1,7 +1,8 @@
-// Proves that what's stopped stays stopped, and what's closed stays closed, whatever the caller
-// does.
+// Proves that what's stopped stays stopped, what's stranded stays put and what's closed stays
+// closed, whatever the caller does.
 
 import ./any_order { Call }
+import ./clogs { accepts, is_clogged, is_unwanted }
 import ./design { Design, End, ends_are_right, reader_of, writer_of }
 import ./instruction { Bit, Condition, Input }
 import ./meaning { State, Stream }
@@ -9,7 +10,7 @@ import ./network { Network }
 import ./promises { ready_means_able }
 import ./stopping {
   are_the_stopped, callers_bit_changes_nothing, depends_as_before, group_outlasts, helper,
-  is_held_by, is_stopped_group, would_wake,
+  is_held_by, is_stopped_group, stranded_in, would_wake,
 }
 
 // Makes the calls, and returns true if each processor that was reported as stopped before them is
@@ -56,6 +57,41 @@ pub fn stopped_never_fires(take network: Network, calls: [Call]) -> Bool {
       and later.stall is not none
       and later.firings == earlier.firings
   })
+}
+
+// Makes the calls, and returns true unless samples that were reported as stranded in this queue
+// have left it, or are no longer reported as stranded.
+pub fn stranded_never_leaves(take network: Network, queue: Str, calls: [Call]) -> Bool {
+  claim result
+
+  spec (design, start) = (network.plan(), network.state())
+  before = network.report()
+  earlier = before.queues.get(queue) else return true
+  if earlier.stranded == 0 { return true }
+
+  spec at = design.queues.find_where(it => it.name() == queue) else never
+  var stopped = copy before.stopped
+  for call in calls {
+    invariant identical(network.plan(), design)
+    invariant are_the_stopped(design, network.state(), stopped)
+    invariant stranded_in(design, network.state(), stopped, at) > 0
+    invariant stays_put(start.streams[at], network.state().streams[at])
+
+    spec was = network.state()
+    spec group = stopped
+    make(edit network, call)
+    prove is_stopped_group(design, network.state(), stopped)
+    prove stays_put(was.streams[at], network.state().streams[at])
+    stopped = network.report().stopped
+    proof still_stranded(design, was, network.state(), group, stopped, at)
+  }
+
+  after = network.report()
+  prove every name in stopped { after.stopped.has(name) }
+  proof still_stranded(design, network.state(), network.state(), stopped, after.stopped, at)
+  after.queues.get(queue) is some(later)
+    and later.entered - later.waiting == earlier.entered - earlier.waiting
+    and later.stranded >= earlier.stranded
 }
 
 // Sets a bit, and returns true if that's accepted, and changes neither who is stopped nor what's
@@ -136,6 +172,10 @@ fn make(edit network: Network, call: Call) {
     }
   }
 
+  claim every group: Set<Text> {
+    if is_stopped_group(design, was, group) { keeps_stranded(design, was, network.state(), group) }
+  }
+
   // Nothing but a setting changes a stopped processor at all.
   claim call is :set_register(_, _, _) | :set_bit(_, _, _) or every group: Set<Text> {
     if is_stopped_group(design, was, group) { is_frozen(design, was, network.state(), group) }
@@ -159,8 +199,24 @@ fn make(edit network: Network, call: Call) {
     } by {
       frozen_after(design, was, group, network.cycles - cycles)
     }
+
+    prove every group: Set<Text> {
+      if is_stopped_group(design, was, group) {
+        keeps_stranded(design, was, network.state(), group)
+      }
+    } by {
+      prove every queue in 0..design.queues.size {
+        if stranded_in(design, was, group, queue) > 0 {
+          stays_put(was.streams[queue], network.state().streams[queue])
+        }
+      } by {
+        stranded_after(design, was, group, queue, network.cycles - cycles)
+      }
+    }
   } else if call is :set_register(name, _, _) | :set_bit(name, _, _) {
     now = network.state()
+    prove now.streams == was.streams
+    prove every group: Set<Text> { keeps_stranded(design, was, now, group) }
     if design.processors.find_where(it => it.name == name) is some(at) {
       prove now.units[at].bits == was.units[at].bits
         or (call is :set_bit(_, bit, is_on)
@@ -186,6 +242,10 @@ fn make(edit network: Network, call: Call) {
     } by {
       frozen_by_caller(design, was, network.state(), group)
     }
+
+    prove every group: Set<Text> { keeps_stranded(design, was, network.state(), group) } by {
+      stranded_by_caller(design, was, network.state(), group)
+    }
   }
 }
 
@@ -200,6 +260,19 @@ spec fn stays_closed(was: State, now: State) -> Bool {
 spec fn has_not_fired(design: Design, was: State, now: State, group: Set<Text>) -> Bool {
   was.fits(design) and now.fits(design) and every at, processor in design.processors {
     if group.has(processor.name) { now.units[at].firings == was.units[at].firings }
+  }
+}
+
+// No sample has left the queue.
+spec fn stays_put(was: Stream, now: Stream) -> Bool {
+  now.gone == was.gone and was.waiting.is_prefix_of(now.waiting)
+}
+
+spec fn keeps_stranded(design: Design, was: State, now: State, group: Set<Text>) -> Bool {
+  opaque
+
+  was.fits(design) and now.fits(design) and every queue, stream in was.streams {
+    if stranded_in(design, was, group, queue) > 0 { stays_put(stream, now.streams[queue]) }
   }
 }
 
@@ -344,6 +417,67 @@ proof fn frozen_after(design: Design, state: State, group: Set<Text>, cycles: In
     closed_next(design, was)
     unfold was.next(design)
     still_stopped(design, was, was.next(design), group)
+  }
+}
+
+proof fn still_stranded(
+  design: Design,
+  was: State,
+  now: State,
+  group: Set<Text>,
+  larger: Set<Text>,
+  queue: Int,
+) {
+  require was.fits(design), now.fits(design), 0 <= queue < design.queues.size
+  require stranded_in(design, was, group, queue) > 0,
+    stays_put(was.streams[queue], now.streams[queue])
+  require every name in group { larger.has(name) }
+  claim stranded_in(design, now, larger, queue) >= stranded_in(design, was, group, queue)
+}
+
+proof fn stranded_by_caller(design: Design, was: State, now: State, group: Set<Text>) {
+  require is_callers_move(design, was, now)
+  claim keeps_stranded(design, was, now, group)
+
+  prove every queue, stream in was.streams {
+    if stranded_in(design, was, group, queue) > 0 { stays_put(stream, now.streams[queue]) }
+  } by {
+    ends_are_right(design, queue)
+  }
+}
+
+proof fn stranded_after(design: Design, state: State, group: Set<Text>, queue: Size, cycles: Int) {
+  require state.fits(design), is_stopped_group(design, state, group), queue < design.queues.size
+  require stranded_in(design, state, group, queue) > 0
+  claim stays_put(state.streams[queue], state.after(design, cycles).streams[queue])
+
+  if cycles > 0 {
+    stranded_after(design, state, group, queue, cycles - 1)
+    frozen_after(design, state, group, cycles - 1)
+    was = state.after(design, cycles - 1)
+    still_stranded(design, state, was, group, group, queue)
+    none_is_ready(design, was, group)
+    clog_is_not_removed(design, was, queue)
+    prove not was.is_removed(design, queue)
+    unfold was.next(design)
+  }
+}
+
+// An instruction that removes a sample needs one there, and is only ready if it accepts the tag.
+proof fn clog_is_not_removed(design: Design, state: State, queue: Size) {
+  require state.fits(design), queue < design.queues.size
+  claim if is_clogged(design, state, queue) { not state.is_removed(design, queue) }
+
+  if reader_of(design.wiring, queue) is some(end)
+      and state.streams[queue].waiting.first() is some(head) {
+    (view, program) = (state.view(design, end.core), design.processors[end.core].program)
+    prove view.heads[end.port] == head by { unfold state.view(design, end.core) }
+    if view.winner(program) is some(address) and program[address].removes(end.port) {
+      prove program[address].demands(:sample(Input.all[end.port]))
+      prove every need in program[address].trigger { view.holds(need) }
+      prove accepts(program[address], end.port, head.tag)
+      unfold is_unwanted(program, end.port, head.tag)
+    }
   }
 }
 

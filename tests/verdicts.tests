@@ -197,7 +197,7 @@ test "a network that has finished gets stuck if an open source is supplied" {
 expect Network([], []).report().verdict == :finished
 
 // This doesn't rely on the definitions that the package and the model share.
-test "whatever the caller does, what's stopped never fires and what's closed gets nothing" (
+test "whatever the caller does, what's stopped or stranded never moves and what's closed gets nothing" (
   seed: Int,
   has_settings: Bool,
 ) {
@@ -227,6 +227,11 @@ test "whatever the caller does, what's stopped never fires and what's closed get
 
     for name, was in before.queues {
       expect now.queues[name].stranded >= was.stranded
+      if was.stranded > 0 {
+        expect now.queues[name].consumed == was.consumed
+        expect now.queues[name].discarded == was.discarded
+      }
+
       if was.is_closed {
         expect now.queues[name].is_closed and now.queues[name].entered == was.entered
       }
