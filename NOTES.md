@@ -54,6 +54,7 @@ Reports:
 - The verdict is the first that fits: *stuck* if a sample is stranded, *running* if something can fire, *finished* if every processor is stopped, and otherwise *waiting*. So a network with no processors has finished, and one that has finished gets stuck if a source that's still open is supplied.
 - A stopped processor *waits on* the stopped helpers of its unmet needs, leaving out any instruction that has a hopeless one. But the reader of a clogged queue waits on none. The causes are among the readers of stranded samples and all that their waits lead to: one that waits on none is a *dead end*, and one on a ring of waits is *in deadlock*.
 - A cause's line gives its stall, if it has one, and then each of its clogged inputs with the tag, in the order of its inputs.
+- In a text, a name's tab, newline and carriage return are `\t`, `\n` and `\r`. The rest of U+0000 to U+001F and U+007F to U+009F, and U+2028 and U+2029, are in hex, as in `\u{1b}`. Nothing else is escaped, not even a backslash, so two names can print alike.
 - A report lists processors and queues in the order that they were given, and causes in order of name.
 
 The package:

@@ -65,6 +65,8 @@ An instruction whose output is full loses to a later one that's ready. So give a
 
 A stall is `:halted` if the bits allow no instruction, `:jammed` if a wrong tag blocks every one that they allow, and otherwise `:waiting`. The last two list those instructions, with each queue that blocks them: an input is `:empty`, `:ended`, `:not_ended` or has a `:wrong_tag`, and an output has `:no_room` or is `:closed`. `:waiting` doesn't say that what's wanted will ever come, and the other two don't say that no setting could help. For that, see whether the processor is stopped.
 
+A name can be any text, and a program reads it back as it was given. In the text of a report, a stall or an error, its control characters and line or paragraph separators are shown as escapes, such as `\n` or `\u{1b}`.
+
 ## Ending a stream
 The caller closes a source, and an instruction closes an output. A queue has *ended* once it's closed and empty. Nothing closes by itself, so each processor has to pass the end on. This merge does:
 
@@ -248,7 +250,7 @@ The proofs take meaning.stet and the rules beside it as right. So those are also
 Only tested:
 - Which `DesignError` or `NameError` is given, and what it names.
 - Which processors a stuck report names as causes. It's proved who holds stranded samples, and who waits on whom. Following those waits to a dead end or a deadlock is only tested. That uses Stet's `graph` package, which the proofs assume gives an answer.
-- The text of a report, a stall or an error, and that an instruction's blockers and a processor's clogs are in order, with no repeats.
+- The text of a report, a stall or an error, including its escapes, and that an instruction's blockers and a processor's clogs are in order, with no repeats.
 - That a report lists processors and queues in the order given and causes by name, and that the order of the queues changes nothing else.
 - What the demo's processors compute.
 

@@ -2,6 +2,7 @@
 
 import ./design { Design, Processor, reader_of }
 import ./engine { Engine }
+import ./escapes { one_line }
 import ./instruction { Condition, Instruction, Tag, port_count }
 import ./meaning { State }
 import ./selector { Port, Reading, Status }
@@ -10,7 +11,7 @@ import ./selector { Port, Reading, Status }
 pub data Clog { queue: Text, tag: Tag }
 
 Clog is Shown {
-  fn text(self) -> Text { "{@queue} is clogged by tag {@tag}" }
+  fn text(self) -> Text { one_line("{@queue} is clogged by tag {@tag}") }
 }
 
 // Returns a processor's clogged inputs, in order.

@@ -2,6 +2,7 @@
 
 part design_rules
 
+import ./escapes { one_line }
 import ./instruction { Bit, Condition, Flaw, Instruction, port_count }
 import ./selector { Port, max_instructions }
 
@@ -72,7 +73,7 @@ pub type DesignError =
 
 DesignError is Shown {
   fn text(self) -> Text {
-    match self {
+    one_line(match self {
       :duplicate_queue(name) => "two queues are named {name}"
       :duplicate_processor(name) => "two processors are named {name}"
       :unknown_queue(processor, queue) => "{processor} uses {queue}, which isn't a declared queue"
@@ -84,7 +85,7 @@ DesignError is Shown {
         "{queue} is read by {found.with_noun("input", "inputs")}, and should be by {expected}"
       :wrong_writers(queue, found, expected) =>
         "{queue} is written by {found.with_noun("output", "outputs")}, and should be by {expected}"
-    }
+    })
   }
 }
 

@@ -6,6 +6,7 @@ import ./core { status_agrees }
 import ./counting { counted_after, counted_at_start, is_counted }
 import ./design { Design, DesignError, Processor, Queue, ends_are_right, is_valid }
 import ./engine { Engine, core_is_current }
+import ./escapes { one_line }
 import ./instruction { Bit, Register, Sample }
 import ./meaning { State }
 import ./promises { running_loses_nothing }
@@ -71,14 +72,14 @@ pub type NameError =
 
 NameError is Shown {
   fn text(self) -> Text {
-    match self {
+    one_line(match self {
       :no_such_source(name) => "there's no source named {name}"
       :no_such_sink(name) => "there's no sink named {name}"
       :no_such_processor(name) => "there's no processor named {name}"
       :closed_source(name) => "the source {name} is closed"
       :stopped_processor(name) =>
         "the processor {name} is stopped for good, and that setting would wake it"
-    }
+    })
   }
 }
 

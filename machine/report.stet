@@ -7,6 +7,7 @@ import ./core { Core, shows, status_agrees }
 import ./counting { Move, ports_are_ends }
 import ./design { Design, Processor, Wiring }
 import ./engine { Engine }
+import ./escapes { one_line }
 import ./instruction { Action, Bit, Instruction, bit_count }
 import ./meaning { State, View }
 import ./selector { Status }
@@ -314,7 +315,7 @@ Report is Shown {
     }
 
     for name, ledger in @queues { lines.push("queue {name}: {ledger}") }
-    lines.join("\n")
+    lines.map(line => one_line(line)).join("\n")
   }
 }
 

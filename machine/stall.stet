@@ -3,6 +3,7 @@
 part stall_rules
 
 import ./design { Processor }
+import ./escapes { one_line }
 import ./instruction { Bit, Condition, Instruction, Slots, Tag, port_count }
 import ./selector { Status, no_more_room, no_more_samples, no_sample }
 
@@ -126,13 +127,13 @@ Stall is Shown {
 
 Wait is Shown {
   fn text(self) -> Text {
-    "{@instruction} ({@blockers.map(blocker => "{blocker}").join(", ")})"
+    one_line("{@instruction} ({@blockers.map(blocker => "{blocker}").join(", ")})")
   }
 }
 
 Blocker is Shown {
   fn text(self) -> Text {
-    match self {
+    one_line(match self {
       :empty(queue) => "{queue} is empty"
       :ended(queue) => "{queue} has ended"
       :not_ended(queue) => "{queue} hasn't ended"
@@ -140,6 +141,6 @@ Blocker is Shown {
       :no_room(queue, 0, 1) => "{queue} is full"
       :no_room(queue, free, needed) => "{queue} has {free} of the {needed} free slots needed"
       :closed(queue) => "{queue} is closed"
-    }
+    })
   }
 }
