@@ -2,7 +2,7 @@
 // closed, whatever the caller does.
 
 import ./any_order { Call }
-import ./clogs { accepts, is_clogged, is_unwanted }
+import ./clogs { accepts, is_clogged }
 import ./design { Design, End, ends_are_right, reader_of, writer_of }
 import ./instruction { Bit, Condition, Input }
 import ./meaning { State, Stream }
@@ -74,20 +74,16 @@ pub fn stranded_never_leaves(take network: Network, queue: Str, calls: [Call]) -
   for call in calls {
     invariant identical(network.plan(), design)
     invariant are_the_stopped(design, network.state(), stopped)
-    invariant stranded_in(design, network.state(), stopped, at) > 0
     invariant stays_put(start.streams[at], network.state().streams[at])
 
     spec was = network.state()
     spec group = stopped
     make(edit network, call)
-    prove is_stopped_group(design, network.state(), stopped)
-    prove stays_put(was.streams[at], network.state().streams[at])
     stopped = network.report().stopped
     proof still_stranded(design, was, network.state(), group, stopped, at)
   }
 
   after = network.report()
-  prove every name in stopped { after.stopped.has(name) }
   proof still_stranded(design, network.state(), network.state(), stopped, after.stopped, at)
   after.queues.get(queue) is some(later)
     and later.entered - later.waiting == earlier.entered - earlier.waiting
@@ -438,12 +434,6 @@ proof fn still_stranded(
 proof fn stranded_by_caller(design: Design, was: State, now: State, group: Set<Text>) {
   require is_callers_move(design, was, now)
   claim keeps_stranded(design, was, now, group)
-
-  prove every queue, stream in was.streams {
-    if stranded_in(design, was, group, queue) > 0 { stays_put(stream, now.streams[queue]) }
-  } by {
-    ends_are_right(design, queue)
-  }
 }
 
 proof fn stranded_after(design: Design, state: State, group: Set<Text>, queue: Size, cycles: Int) {
@@ -455,11 +445,9 @@ proof fn stranded_after(design: Design, state: State, group: Set<Text>, queue: S
     stranded_after(design, state, group, queue, cycles - 1)
     frozen_after(design, state, group, cycles - 1)
     was = state.after(design, cycles - 1)
-    still_stranded(design, state, was, group, group, queue)
     none_is_ready(design, was, group)
     clog_is_not_removed(design, was, queue)
     prove not was.is_removed(design, queue)
-    unfold was.next(design)
   }
 }
 
@@ -471,12 +459,13 @@ proof fn clog_is_not_removed(design: Design, state: State, queue: Size) {
   if reader_of(design.wiring, queue) is some(end)
       and state.streams[queue].waiting.first() is some(head) {
     (view, program) = (state.view(design, end.core), design.processors[end.core].program)
-    prove view.heads[end.port] == head by { unfold state.view(design, end.core) }
+    prove view.heads[end.port] == head
     if view.winner(program) is some(address) and program[address].removes(end.port) {
       prove program[address].demands(:sample(Input.all[end.port]))
       prove every need in program[address].trigger { view.holds(need) }
+
+      // So the queue can't have been clogged.
       prove accepts(program[address], end.port, head.tag)
-      unfold is_unwanted(program, end.port, head.tag)
     }
   }
 }

@@ -375,7 +375,6 @@ pub proof fn callers_bit_changes_nothing(
       and (helper(design, was, at, need) is :caller
         or now.view(design, at).holds(need) == was.view(design, at).holds(need))
   } by {
-    unfold was.view(design, at)
     unfold now.view(design, at)
   }
 
@@ -394,8 +393,7 @@ pub proof fn callers_bit_changes_nothing(
   prove every group: Set<Text> {
     is_stopped_group(design, now, group) == is_stopped_group(design, was, group)
   } by {
-    unfold is_stopped_group(design, was, group)
-    unfold is_stopped_group(design, now, group)
+    // The same argument works in both directions.
     if is_stopped_group(design, was, group) { group_outlasts(design, was, now, at, group) }
     if is_stopped_group(design, now, group) { group_outlasts(design, now, was, at, group) }
   }
@@ -469,8 +467,6 @@ proof fn no_new_hope(
       is_all_held_by(design, now, at, group)
     }
   }
-
-  hopes_agree(before, design, was, at)
 }
 
 proof fn status_with_bit(design: Design, engine: Engine, at: Size, bit: Bit, is_on: Bool) {
