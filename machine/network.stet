@@ -15,8 +15,8 @@ import ./report {
 }
 import ./selector { Status }
 import ./stopping {
-  are_the_stopped, holders_among, hopes_in, stopped_among, stopped_are_right, stranded_in,
-  waits_among, waits_are_right, wakes, would_wake,
+  are_the_stopped, callers_bit_changes_nothing, holders_among, hopes_in, stopped_among,
+  stopped_are_right, stranded_in, waits_among, waits_are_right, wakes, would_wake,
 }
 
 pub type Network {
@@ -171,7 +171,8 @@ pub fn Network.set_register(edit self, processor: Str, register: Register, value
 }
 
 // Turns one of a processor's condition bits on or off, which the next cycle sees. A stopped
-// processor never fires again, so this fails if it's stopped and wouldn't be afterward.
+// processor never fires again, so this fails if it's stopped and wouldn't be afterward. Only a bit
+// that its program writes could do that.
 pub fn Network.set_bit(edit self, processor: Str, bit: Bit, is_on: Bool) fails NameError {
   claim succeeds == any at, it in @design.processors {
     it.name == processor and not would_wake(@design, (old self).state(), at, bit, is_on)
@@ -188,7 +189,12 @@ pub fn Network.set_bit(edit self, processor: Str, bit: Bit, is_on: Bool) fails N
   }
 
   at = @design.find_processor(processor) else fail :no_such_processor(processor)
-  if wakes(@design, @engine, at, bit, is_on) { fail :stopped_processor(processor) }
+  is_written = @design.processors[at].written_bits().has(bit)
+  proof if not is_written {
+    callers_bit_changes_nothing(@design, @state(), at, bit, is_on)
+  }
+
+  if is_written and wakes(@design, @engine, at, bit, is_on) { fail :stopped_processor(processor) }
   @engine.set_bit(at, bit, is_on)
 }
 

@@ -165,14 +165,8 @@ pub fn stopped_among(hopes: Map<Text, List<Hope>>) -> Set<Text> {
 pub fn wakes(design: Design, engine: Engine, at: Size, bit: Bit, is_on: Bool) -> Bool {
   proved require identical(engine.design, design) and at < design.processors.size
   claim result == would_wake(design, engine.state(), at, bit, is_on)
-  claim if design.processors[at].is_callers(bit) { not result and hopes_in never called }
 
   spec (was, now) = (engine.state(), engine.state().with_bit(at, bit, is_on))
-  if not design.processors[at].written_bits().has(bit) {
-    proof callers_bit_changes_nothing(design, was, at, bit, is_on)
-    return false
-  }
-
   proof status_with_bit(design, engine, at, bit, is_on)
   status = engine.cores[at].status()
   before = hopes_of(design, engine, at, status, proof_only(was))
