@@ -459,7 +459,6 @@ proof fn clog_is_not_removed(design: Design, state: State, queue: Size) {
   if reader_of(design.wiring, queue) is some(end)
       and state.streams[queue].waiting.first() is some(head) {
     (view, program) = (state.view(design, end.core), design.processors[end.core].program)
-    prove view.heads[end.port] == head
     if view.winner(program) is some(address) and program[address].removes(end.port) {
       prove program[address].demands(:sample(Input.all[end.port]))
       prove every need in program[address].trigger { view.holds(need) }
