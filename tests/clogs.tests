@@ -1,5 +1,5 @@
 import triggered { Cause, Instruction, Network, Processor, Report, Sample }
-import ./helpers { pass, repeater, samples_of }
+import ./helpers { drain, pass, repeater, samples_of }
 
 // It passes tag 0 from east, and anything from its other input.
 fn joiner(other: Str) -> Processor {
@@ -17,12 +17,6 @@ fn with_two_sources(processor: Processor) -> Network {
 
 fn with_an_odd_tag() -> List<Sample> {
   [Sample { value: 1 }, Sample { value: 2, tag: 9 }, Sample { value: 3 }]
-}
-
-// Runs until it stalls, and returns the values that came out.
-fn drain(edit network: Network) -> List<Int> {
-  expect network.run(999) == :stalled
-  network.collect("out").map(sample => sample.value)
 }
 
 // The verdict's line, and those of the causes.

@@ -1,5 +1,5 @@
 import triggered { Action, Instruction, Ledger, NameError, Network, Processor, Sample }
-import ./helpers { closing_repeater, numbered, repeater, samples_of, stall_text }
+import ./helpers { alone, closing_repeater, numbered, repeater, samples_of, stall_text }
 
 fn passing() -> Network {
   Network([repeater("p", "in", "out")], [:source("in"), :sink("out")])
@@ -51,11 +51,7 @@ test "an input has ended once it's both closed and empty" {
     actions: [:consume(:in0), :store(0)],
   }
 
-  var network = Network(
-    [Processor { name: "p", inputs: ["in"], outputs: ["out"], program: [total, add] }],
-    [:source("in"), :sink("out")],
-  )
-
+  var network = alone([total, add], ["in"])
   expect stall_text(network, "p") == "waiting: total (in hasn't ended)\nwaiting: add (in is empty)"
   network.supply("in", numbered(5))
   network.close("in")

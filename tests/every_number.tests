@@ -1,13 +1,7 @@
 // Tries every register, condition bit, shift count and tag, since a random network has only a few.
 
-import triggered { Action, Bit, Instruction, Network, Operation, Processor, Sample }
-
-fn alone(program: [Instruction]) -> Network {
-  Network(
-    [Processor { name: "p", inputs: ["in"], outputs: ["out"], program }],
-    [:source("in"), :sink("out")],
-  )
-}
+import triggered { Action, Bit, Instruction, Network, Operation, Sample }
+import ./helpers { alone }
 
 // Fires the instructions once each and in order, by giving each a tag and a sample of its own.
 fn after_running(steps: [(Operation, List<Action>)]) -> Network {
@@ -18,7 +12,7 @@ fn after_running(steps: [(Operation, List<Action>)]) -> Network {
     actions: steps[at].1 + [:discard(:in0)],
   }))
 
-  network.supply("in", List.filled_by(steps.size, at => Sample { value: 0, tag: u8(at) }))
+  network.supply("raw", List.filled_by(steps.size, at => Sample { value: 0, tag: u8(at) }))
   expect network.run(99) == :stalled and network.cycles == steps.size
   network
 }
@@ -81,7 +75,7 @@ test "a trigger tells its tag from all the others, which a relay passes on" {
     Instruction { name: "skip", trigger: [:tag(:in0, unwanted)], actions: [:discard(:in0)] },
   ])
 
-  network.supply("in", samples)
+  network.supply("raw", samples)
   expect network.run(999) == :stalled
   expect network.collect("out") == samples.filter(sample => sample.tag != unwanted)
 }

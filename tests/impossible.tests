@@ -3,7 +3,7 @@
 import triggered {
   Action, Capacity, Condition, Flaw, Instruction, Network, Processor, Sample, Slots,
 }
-import ./helpers { numbered }
+import ./helpers { all_tags_but, numbered }
 
 // Keeps a running total in a link to itself, and skips any sample that it can't add.
 fn totaller(capacity: Capacity) -> Network {
@@ -74,19 +74,11 @@ test "an instruction can close a link to itself that's full" {
   expect looped([:sample(:in1)], 1, [:close(:out0)]) succeeds
 }
 
-// This is how a trigger asks for any one of several tags.
-fn one_of(tags: [u8]) -> List<Condition> {
-  List
-    .filled_by(256, tag => u8(tag))
-    .filter(tag => not tags.has(tag))
-    .map(tag => Condition.not_tag(:in0, tag))
-}
-
 test "a trigger may rule out all tags but one, and no more" {
   tag: u8 = each(0, 100, 255)
-  var network = looped(one_of([tag]), 1)
+  var network = looped(all_tags_but(:in0, [tag]), 1)
   network.supply("in", [Sample { value: 0, tag }])
   expect network.run(1) == :out_of_cycles
 
-  expect looped(one_of([]), 1) fails :bad_instruction("p", "x", :no_tag_left(:in0))
+  expect looped(all_tags_but(:in0, []), 1) fails :bad_instruction("p", "x", :no_tag_left(:in0))
 }

@@ -5,6 +5,7 @@ import random { Rng }
 import triggered {
   Action, Condition, DesignError, Flaw, Input, Instruction, Network, Output, Processor, Queue, Tag,
 }
+import ./helpers { all_tags_but }
 import ./model { demands, reads }
 import ./random_designs { Plan, flaws_at_own_links, pick, random_plan }
 
@@ -128,13 +129,6 @@ fn rules_out(first: Condition, second: Condition) -> Bool {
   }
 }
 
-fn all_tags_but(input: Input, spared: Tag?) -> List<Condition> {
-  List
-    .filled_by(256, tag => u8(tag))
-    .filter(tag => tag != spared)
-    .map(tag => Condition.not_tag(input, tag))
-}
-
 // Makes one change to any instruction of any processor. It may well leave the plan valid.
 fn damage_instruction(edit rng: Rng, edit plan: Plan) {
   (bit, tag) = (pick(edit rng, plan.palette.bits), pick(edit rng, plan.palette.tags))
@@ -164,7 +158,7 @@ fn damage_instruction(edit rng: Rng, edit plan: Plan) {
       :discard(input),
     ]))
     5 => instruction.compute = :add(:constant(1), :head(input))
-    6 => instruction.trigger.extend(all_tags_but(input, pick<Tag?>(edit rng, [tag, none])))
+    6 => instruction.trigger.extend(all_tags_but(input, pick<List<Tag>>(edit rng, [[tag], []])))
     else => instruction.actions.retain(it => it is :set(_) | :clear(_) | :consume(_) | :discard(_))
   }
 }

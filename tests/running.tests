@@ -1,5 +1,5 @@
-import triggered { Capacity, Instruction, NameError, Network, Processor, Sample }
-import ./helpers { numbered, repeater }
+import triggered { Capacity, Instruction, NameError, Network, Sample }
+import ./helpers { alone, numbered, repeater }
 
 fn chain(capacity: Capacity) -> Network {
   Network(
@@ -45,11 +45,7 @@ test "a full sink holds its writer back until it's collected" {
 test "a run of no cycles fires nothing, and leaves no choice behind" {
   urgent = Instruction { name: "urgent", actions: [:discard(:in0), :send(:out0, 1)] }
   idle = Instruction { name: "idle", actions: [:send(:out0, 2)] }
-  var network = Network(
-    [Processor { name: "p", inputs: ["in"], outputs: ["out"], program: [urgent, idle] }],
-    [:source("in"), :sink("out")],
-  )
-
+  var network = alone([urgent, idle], ["in"])
   expect network.run(0) == :out_of_cycles and network.cycles == 0
   network.supply("in", numbered(1))
   expect network.run(3) == :out_of_cycles and network.cycles == 3

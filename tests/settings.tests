@@ -4,30 +4,12 @@ import tasks
 import triggered {
   Action, Bit, Instruction, Ledger, NameError, Network, Operation, Processor, Register, Sample,
 }
-import ./helpers { pass, repeater, samples_of, stall_text }
+import ./helpers { alone, drain, feed, pass, repeater, samples_of, stall_text }
 import ./model { is_callers }
 import ./random_designs { random_plan, random_samples, random_setting, try_setting }
 
-fn alone(program: [Instruction]) -> Network {
-  Network(
-    [Processor { name: "p", inputs: ["raw"], outputs: ["out"], program }],
-    [:source("raw"), :sink("out")],
-  )
-}
-
 fn sending(compute: Operation) -> Instruction { Instruction { ..pass(), compute } }
 fn clipper() -> Network { alone([sending(:min(:head(:in0), :register(0)))]) }
-
-// Runs until it stalls, and returns the values that came out.
-fn drain(edit network: Network) -> List<Int> {
-  expect network.run(999) == :stalled
-  network.collect("out").map(sample => sample.value)
-}
-
-fn feed(edit network: Network, samples: [Sample]) -> List<Int> {
-  network.supply("raw", samples)
-  drain(edit network)
-}
 
 test "a threshold can be changed between runs" {
   var network = clipper()

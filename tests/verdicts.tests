@@ -1,12 +1,7 @@
 import random
 import triggered { Cause, Instruction, Network, Processor, Report, Sample }
-import ./helpers { numbered, pass, repeater, samples_of }
+import ./helpers { numbered, pass, repeater, samples_of, settled }
 import ./random_designs { random_plan, random_samples, random_setting, try_setting }
-
-fn settled(edit network: Network) -> Report {
-  expect network.run(999) == :stalled
-  network.report()
-}
 
 fn stranded(report: Report) -> List<(Text, Int)> {
   report.queues.map((name, it) => (name, it.stranded)).filter(it => it.1 != 0)
