@@ -1,4 +1,4 @@
-import triggered { Cause, Instruction, Network, Processor, Report, Sample }
+import triggered { Cause, Instruction, Ledger, Network, Processor, Report, Sample }
 import ./helpers { drain, pass, repeater, samples_of }
 
 // It passes tag 0 from east, and anything from its other input.
@@ -104,4 +104,36 @@ test "a tag isn't a clog if an instruction would accept it, whatever else that o
   tag = each(u8(7), 9)
   network.supply("east", [Sample { value: 1, tag }])
   expect network.report().verdict == if tag == 7 { :stuck } else { :waiting }
+}
+
+test "stranded samples are listed in the order of the queues, and clogs in that of the inputs" {
+  program = [
+    Instruction { ..pass(:in0), name: "take_west", trigger: [:tag(:in0, 0)] },
+    Instruction { ..pass(:in1), name: "take_east", trigger: [:tag(:in1, 0)] },
+  ]
+
+  var network =
+    with_two_sources(Processor { name: "p", inputs: ["west", "east"], outputs: ["out"], program })
+  network.supply("east", [Sample { value: 1, tag: 7 }, Sample { value: 2 }])
+  network.supply("west", [Sample { value: 3, tag: 9 }])
+  expect summary(network.report()) == """
+    verdict: stuck, with 2 stranded in east, 1 stranded in west
+      p is a dead end: take_west (west starts with tag 9), take_east (east starts with tag 7); west is clogged by tag 9; east is clogged by tag 7
+    """
+}
+
+test "samples that are held up behind a clog aren't stranded while their reader isn't stopped" {
+  var network = Network(
+    [repeater("feed", "raw", "mid"), Processor { ..joiner("west"), inputs: ["mid", "west"] }],
+    [:source("raw"), :link("mid", 1), :source("west"), :sink("out")],
+  )
+
+  network.supply("raw", [Sample { value: 1, tag: 9 }] + samples_of([2, 3]))
+  network.supply("west", samples_of([8]))
+  expect drain(edit network) == [8]
+
+  report = network.report()
+  expect blames_only_join(report) and report.stopped.is_empty()
+  expect report.queues["mid"] == Ledger { entered: 1, waiting: 1, stranded: 1 }
+  expect report.queues["raw"] == Ledger { entered: 3, consumed: 1, waiting: 2 }
 }

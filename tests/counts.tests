@@ -1,5 +1,5 @@
 import triggered { Instruction, Ledger, Network, Processor, Sample }
-import ./helpers { repeater }
+import ./helpers { alone, pass, repeater, samples_of, settled }
 
 // Runs five samples through a filter, until a full sink stops it.
 fn filtered() -> Network {
@@ -58,5 +58,29 @@ test "a report says when a processor has no program" {
     verdict: finished
     processor idle (stopped): no program
       halted: its condition bits rule out every instruction
+    """
+}
+
+test "a sample that's stored and then overwritten counts as consumed" {
+  keep = Instruction { ..pass(), actions: [:consume(:in0), :store(0)] }
+  var network =
+    Network([Processor { name: "p", inputs: ["raw"], program: [keep] }], [:source("raw")])
+  network.supply("raw", samples_of([1, 2, 3]))
+  report = settled(edit network)
+  expect report.processors["p"].registers[0] == 3 and report.verdict == :waiting
+  expect report.queues["raw"] == Ledger { entered: 3, consumed: 3 }
+}
+
+test "instructions that share a name are counted and listed apart" {
+  var network = alone([u8(0), 255].map(tag => Instruction { ..pass(), trigger: [:tag(:in0, tag)] }))
+  samples = [Sample { value: 1, tag: 255 }, Sample { value: 2 }, Sample { value: 3, tag: 255 }]
+  network.supply("raw", samples)
+  network.close("raw")
+  report = settled(edit network)
+  expect network.collect("out") == samples and report.verdict == :finished
+  expect "{report}".lines()[2..5].join("\n") == """
+    processor p (stopped): pass 1, pass 2
+      waiting: pass (raw has ended)
+      waiting: pass (raw has ended)
     """
 }

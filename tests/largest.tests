@@ -1,9 +1,9 @@
 // The random networks are small, so these reach the limits by hand.
 
 import triggered {
-  Action, Condition, Input, Instruction, Network, Output, Processor, Queue, Sample,
+  Action, Condition, Input, Instruction, Ledger, Network, Output, Processor, Queue, Sample,
 }
-import ./helpers { numbered, repeater }
+import ./helpers { alone, numbered, repeater, settled }
 import ./model { Model }
 
 test "a processor can use all of its instructions, registers and ports" {
@@ -74,4 +74,17 @@ test "a huge limit on cycles is kept, whatever its low bits are" {
   var network = Network([repeater("only", "in", "out")], [:source("in"), :sink("out")])
   network.supply("in", numbered(3))
   expect network.run(1 << each(2..63)) == :stalled and network.cycles == 3
+}
+
+test "an output that has 256 or 257 free slots is open" {
+  program = [
+    Instruction { name: "fill", trigger: [:room(:out0, 256)], actions: [:send(:out0, 0)] },
+    Instruction { name: "end", trigger: [:open(:out0)], actions: [:close(:out0)] },
+  ]
+
+  var network = alone(program, [], :bounded_sink("out", 257))
+  report = settled(edit network)
+  expect report.cycles == 3 and report.processors["p"].firings == [("fill", 2), ("end", 1)]
+  expect report.queues["out"] == Ledger { entered: 2, waiting: 2, is_closed: true }
+  expect report.verdict == :finished
 }

@@ -110,3 +110,12 @@ test "an escape is what one would write in a program, and other names print as t
   name = each("", `a\nb`, "\"望遠鏡\", 📡", "\u{200f}")
   prints_as(name, name)
 }
+
+test "two names that print alike are still two names" {
+  names: List<Text> = ["a\nb", `a\nb`]
+  var network = Network(names.map(name => Processor { name, program: [] }), [])
+  network.set_register(names[0], 0, 5)
+  report = network.report()
+  expect "{report}".lines().count(line => line == `processor a\nb (stopped): no program`) == 2
+  expect names.map(name => report.processors[name].registers[0]) == [5, 0]
+}

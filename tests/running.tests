@@ -1,5 +1,5 @@
-import triggered { Capacity, Instruction, NameError, Network, Sample }
-import ./helpers { alone, numbered, repeater }
+import triggered { Capacity, Instruction, Ledger, NameError, Network, Sample }
+import ./helpers { alone, drain, feed, numbered, pass, repeater, samples_of }
 
 fn chain(capacity: Capacity) -> Network {
   Network(
@@ -68,3 +68,28 @@ test "the caller can only supply a source and collect a sink" {
 
 expect "{NameError.no_such_source("typo")}" == "there's no source named typo"
 expect "{NameError.no_such_sink("typo")}" == "there's no sink named typo"
+
+test "a last-resort discard throws away good samples, but only while the output is full" {
+  program = [
+    Instruction { ..pass(), trigger: [:tag(:in0, 0)] },
+    Instruction { name: "drop", actions: [:discard(:in0)] },
+  ]
+
+  var bounded = alone(program, sink: :bounded_sink("out", 2)), plain = alone(program)
+  expect feed(edit bounded, samples_of([1, 2, 3, 4, 5])) == [1, 2]
+  expect bounded.report().queues["raw"] == Ledger { entered: 5, consumed: 2, discarded: 3 }
+  expect feed(edit plain, samples_of([1, 2, 3, 4, 5])) == [1, 2, 3, 4, 5]
+  expect plain.report().queues["raw"] == Ledger { entered: 5, consumed: 5 }
+}
+
+test "a copy of a network runs apart from the original" {
+  var original = alone([Instruction { ..pass(), compute: :add(:head(:in0), :register(0)) }])
+  original.supply("raw", samples_of([1, 2, 3]))
+  expect original.run(1) == :out_of_cycles
+
+  var copied = copy original
+  copied.set_register("p", 0, 10)
+  copied.close("raw")
+  expect drain(edit copied) == [1, 12, 13] and copied.report().verdict == :finished
+  expect drain(edit original) == [1, 2, 3] and original.report().verdict == :waiting
+}
