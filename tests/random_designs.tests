@@ -3,10 +3,11 @@
 
 import random { Rng }
 import triggered {
-  Action, Bit, Capacity, Condition, Flaw, Input, Instruction, Network, Operand, Operation, Output,
+  Action, Bit, Capacity, Condition, Input, Instruction, Network, Operand, Operation, Output,
   Processor, Queue, Register, Sample, Tag,
 }
 import ./model { demands }
+import ./rules_model { flaws_at_own_links }
 
 const values: List<Int> = [0, 1, -1, 2, 5, -77, Int.min_value(), Int.max_value()]
 
@@ -131,37 +132,6 @@ fn add_ends(edit rng: Rng, edit instruction: Instruction, inputs: [Input], outpu
       instruction.actions.insert(rng.below(instruction.actions.size + 1), :close(output))
     }
   }
-}
-
-// The pairs of demands that can't both hold of a queue which the processor both reads and writes.
-pub fn flaws_at_own_links(
-  queues: [Queue],
-  processor: Processor,
-  instruction: Instruction,
-) -> List<Flaw> {
-  var flaws = List<Flaw>()
-  for room in demands(instruction) {
-    :room(output, _) | :open(output) = room else continue
-    name = processor.outputs.get(Int(output)) else continue
-    is_too_small = room is :room(_, slots)
-      and queues.any(
-        it => it is :link(n, size) | :bounded_sink(n, size) and n == name and size < 1 + slots
-      )
-
-    for head in demands(instruction) {
-      if head is :ended(input) and processor.inputs.get(Int(input)) == name {
-        flaws.push(:contradiction(head, room))
-      }
-
-      if is_too_small
-          and head is :sample(input) | :tag(input, _) | :not_tag(input, _)
-          and processor.inputs.get(Int(input)) == name {
-        flaws.push(:contradiction(head, room))
-      }
-    }
-  }
-
-  flaws
 }
 
 fn random_instruction(

@@ -1,133 +1,12 @@
 // Damages valid networks at random, and checks that `Network` refuses just those that break a rule.
-// The rules are written out here from README.md and NOTES.md, with none of the package's functions.
 
 import random { Rng }
 import triggered {
-  Action, Condition, DesignError, Flaw, Input, Instruction, Network, Output, Processor, Queue, Tag,
+  Action, Condition, DesignError, Input, Instruction, Network, Output, Processor, Queue, Tag,
 }
 import ./helpers { all_tags_but }
-import ./model { demands, reads }
-import ./random_designs { Plan, flaws_at_own_links, pick, random_plan }
-
-fn name_of(queue: Queue) -> Text {
-  match queue {
-    :source(name) | :sink(name) | :link(name, _) | :bounded_sink(name, _) => name
-  }
-}
-
-// Returns every error that would be true of the plan. The package may give any one of them.
-fn errors_in(plan: Plan) -> List<DesignError> {
-  var errors = List<DesignError>()
-  for queue in plan.queues {
-    name = name_of(queue)
-    readers = plan.processors.sum(it => it.inputs.count(other => other == name))
-    writers = plan.processors.sum(it => it.outputs.count(other => other == name))
-    (wants_readers, wants_writers) = match queue {
-      :source(_) => (1, 0)
-      :link(_, _) => (1, 1)
-      :sink(_) | :bounded_sink(_, _) => (0, 1)
-    }
-
-    if plan.queues.count(it => name_of(it) == name) > 1 { errors.push(:duplicate_queue(name)) }
-    if readers != wants_readers { errors.push(:wrong_readers(name, readers, wants_readers)) }
-    if writers != wants_writers { errors.push(:wrong_writers(name, writers, wants_writers)) }
-  }
-
-  for processor in plan.processors {
-    Processor { name, inputs, outputs, program } = processor
-    if plan.processors.count(it => it.name == name) > 1 { errors.push(:duplicate_processor(name)) }
-    if inputs.size > 4 or outputs.size > 4 { errors.push(:too_many_ports(name)) }
-    if program.size > 64 { errors.push(:too_many_instructions(name)) }
-    for queue in inputs + outputs {
-      if not plan.queues.any(it => name_of(it) == queue) {
-        errors.push(:unknown_queue(name, queue))
-      }
-    }
-
-    for instruction in program {
-      for flaw in flaws_in_actions(instruction) + flaws_in_demands(plan, processor, instruction) {
-        errors.push(:bad_instruction(name, instruction.name, flaw))
-      }
-    }
-  }
-
-  errors
-}
-
-fn flaws_in_actions(instruction: Instruction) -> List<Flaw> {
-  actions = instruction.actions
-  is_kept = actions.any(it => it is :store(_) | :test(_) | :send(_, _) | :relay(_, _))
-  var flaws = List<Flaw>()
-  for at, action in actions {
-    for earlier in actions[..at] {
-      if changed_by(earlier) == changed_by(action) { flaws.push(:clash(earlier, action)) }
-    }
-
-    if action is :consume(input) and not (is_kept and reads(instruction, input)) {
-      flaws.push(:drops_sample(input))
-    }
-  }
-
-  flaws
-}
-
-fn changed_by(action: Action) -> Text {
-  match action {
-    :store(_) => "a register"
-    :test(bit) | :set(bit) | :clear(bit) => "bit {bit}"
-    :consume(input) | :discard(input) => "{input}"
-    :send(output, _) | :relay(_, output) => "{output}"
-    :close(output) => "the end of {output}"
-  }
-}
-
-fn flaws_in_demands(plan: Plan, processor: Processor, instruction: Instruction) -> List<Flaw> {
-  var flaws = flaws_at_own_links(plan.queues, processor, instruction)
-  for first in instruction.trigger {
-    for second in demands(instruction) {
-      if rules_out(first, second) {
-        flaws.extend([:contradiction(first, second), :contradiction(second, first)])
-      }
-    }
-  }
-
-  for input in Input.all {
-    excluded = Set.of(instruction.trigger.filter(it => it is :not_tag(i, _) and i == input))
-    if excluded.size == 256 { flaws.push(:no_tag_left(input)) }
-  }
-
-  for demand in demands(instruction) {
-    if demand is :sample(input) | :tag(input, _) | :not_tag(input, _) | :ended(input)
-        and Int(input) >= processor.inputs.size {
-      flaws.push(:unconnected_input(input))
-    }
-
-    :room(output, _) | :open(output) = demand else continue
-    name = processor.outputs.get(Int(output)) else {
-      flaws.push(:unconnected_output(output))
-      continue
-    }
-
-    if demand is :room(_, slots)
-        and plan.queues.any(
-          it => it is :link(n, size) | :bounded_sink(n, size) and n == name and size < slots
-        ) {
-      flaws.push(:queue_too_small(output, slots))
-    }
-  }
-
-  flaws
-}
-
-fn rules_out(first: Condition, second: Condition) -> Bool {
-  match first {
-    :on(bit) => second == :off(bit)
-    :tag(input, tag) => second == :not_tag(input, tag)
-      or (second is :tag(same, other) and same == input and other != tag)
-    :ended(input) => second is :sample(same) | :tag(same, _) | :not_tag(same, _) and same == input
-    else => false
-  }
-}
+import ./random_designs { Plan, pick, random_plan }
+import ./rules_model { errors_in, name_of }
 
 // Makes one change to any instruction of any processor. It may well leave the plan valid.
 fn damage_instruction(edit rng: Rng, edit plan: Plan) {
@@ -195,11 +74,11 @@ fn check_damaged(seed: Int) -> Text {
   }
 
   error = refusal_of(plan.processors, plan.queues) else {
-    expect errors_in(plan) == []
+    expect errors_in(plan.processors, plan.queues) == []
     return "accepted"
   }
 
-  expect errors_in(plan).has(error)
+  expect errors_in(plan.processors, plan.queues).has(error)
   kind_of(error)
 }
 
