@@ -1,7 +1,7 @@
 import random
 import triggered { Cause, Network, Report, Verdict }
 import ./model { Model }
-import ./random_designs { Setting, random_plan, random_samples, random_setting, try_setting }
+import ./random_designs { Setting, random_design, random_samples, random_setting, try_setting }
 
 fn set_both(edit network: Network, edit model: Model, setting: Setting) {
   is_accepted = try_setting(edit network, setting)
@@ -17,12 +17,13 @@ fn set_both(edit network: Network, edit model: Model, setting: Setting) {
 // caller can see after each. Returns the last report.
 fn compare_with_model(seed: Int, settings_per_run: Size = 0) -> Report {
   var rng = random.new(seed)
-  plan = random_plan(edit rng)
-  var network = Network(plan.processors, plan.queues), model = Model(plan.processors, plan.queues)
+  design = random_design(edit rng)
+  var network = Network(design.processors, design.queues)
+  var model = Model(design.processors, design.queues)
   for _ in 0..5 {
-    for queue in plan.queues {
+    for queue in design.queues {
       if queue is :source(name) {
-        samples = random_samples(edit rng, plan.palette, rng.below(9))
+        samples = random_samples(edit rng, design.palette, rng.below(9))
         if model.is_closed(name) {
           expect network.supply(name, samples) fails :closed_source(given) and given == name
         } else {
@@ -30,7 +31,7 @@ fn compare_with_model(seed: Int, settings_per_run: Size = 0) -> Report {
           model.supply(name, samples)
         }
 
-        if plan.palette.has_ends and rng.chance(0.3) {
+        if design.palette.has_ends and rng.chance(0.3) {
           network.close(name)
           model.close(name)
         }
@@ -38,13 +39,13 @@ fn compare_with_model(seed: Int, settings_per_run: Size = 0) -> Report {
     }
 
     for _ in 0..settings_per_run {
-      set_both(edit network, edit model, random_setting(edit rng, plan))
+      set_both(edit network, edit model, random_setting(edit rng, design))
     }
 
     cycles = rng.below(16)
     expect network.run(cycles) == model.run(cycles)
     expect network.report() == model.report()
-    for queue in plan.queues {
+    for queue in design.queues {
       if queue is :sink(name) | :bounded_sink(name, _) and rng.chance(0.7) {
         expect network.collect(name) == model.collect(name)
       }

@@ -5,11 +5,11 @@ import triggered { Condition, Input, Instruction, Network, Processor, Queue }
 import ./helpers { numbered }
 import ./model { Model }
 
-data Plan { processors: List<Processor>, queues: List<Queue> }
+data WaitGraph { processors: List<Processor>, queues: List<Queue> }
 
 // Each processor has a source, and an instruction that needs a sample from that and from each
 // processor that it's paired with. One that's paired with none has no program.
-fn plan_of(count: Size, waits: [(Int, Int)]) -> Plan {
+fn graph_of(count: Size, waits: [(Int, Int)]) -> WaitGraph {
   var processors =
     List.filled_by(count, at => Processor { name: "p{at}", inputs: ["s{at}"], program: [] })
   var queues = List.filled_by(count, at => Queue.source("s{at}"))
@@ -26,17 +26,17 @@ fn plan_of(count: Size, waits: [(Int, Int)]) -> Plan {
     }
   }
 
-  Plan { processors, queues }
+  WaitGraph { processors, queues }
 }
 
 // Strands a sample at p0.
-fn causes_of(plan: Plan) -> Text {
-  var network = Network(plan.processors, plan.queues)
+fn causes_of(graph: WaitGraph) -> Text {
+  var network = Network(graph.processors, graph.queues)
   network.supply("s0", numbered(1))
   network.report().causes.map((name, cause) => "{name} {cause.name}").join(", ")
 }
 
-fn causes(waits: [(Int, Int)]) -> Text { causes_of(plan_of(6, waits)) }
+fn causes(waits: [(Int, Int)]) -> Text { causes_of(graph_of(6, waits)) }
 
 test causes {
   []                               => "p0 dead_end"
@@ -50,26 +50,26 @@ test causes {
 }
 
 test "an instruction that has a hopeless need waits on nobody" {
-  var plan = plan_of(2, [(0, 1), (1, 0)])
-  plan.processors[1].program[0].trigger.push(:on(0))
-  expect causes_of(plan) == "p0 deadlock, p1 deadlock"
+  var graph = graph_of(2, [(0, 1), (1, 0)])
+  graph.processors[1].program[0].trigger.push(:on(0))
+  expect causes_of(graph) == "p0 deadlock, p1 deadlock"
 
   // The need is only hopeless once the bit isn't the caller's.
-  plan.processors[1].program[0].actions.push(each(:set(0), :clear(0), :test(0)))
-  expect causes_of(plan) == "p1 dead_end"
+  graph.processors[1].program[0].actions.push(each(:set(0), :clear(0), :test(0)))
+  expect causes_of(graph) == "p1 dead_end"
 }
 
 test "the reader of a clogged queue waits on nobody, and so breaks a ring" {
-  var plan = plan_of(3, [(0, 1), (1, 0), (1, 2)])
-  plan.processors[0].program[0].trigger.push(:tag(:in0, 5))
-  plan.processors[0].program.push(Instruction { name: "or", trigger: [:sample(:in1)] })
-  expect causes_of(plan) == "p0 dead_end"
+  var graph = graph_of(3, [(0, 1), (1, 0), (1, 2)])
+  graph.processors[0].program[0].trigger.push(:tag(:in0, 5))
+  graph.processors[0].program.push(Instruction { name: "or", trigger: [:sample(:in1)] })
+  expect causes_of(graph) == "p0 dead_end"
 }
 
 test "a helper that isn't stopped isn't waited on" {
-  var plan = plan_of(3, [(0, 1), (0, 2)])
-  plan.processors[1].program.push(Instruction { name: "spin" })
-  expect causes_of(plan) == "p2 dead_end"
+  var graph = graph_of(3, [(0, 1), (0, 2)])
+  graph.processors[1].program.push(Instruction { name: "spin" })
+  expect causes_of(graph) == "p2 dead_end"
 }
 
 test "any graph of waits has the model's causes, in any order" (seed: Int) {
@@ -81,8 +81,8 @@ test "any graph of waits has the model's causes, in any order" (seed: Int) {
     }
   }
 
-  var plan = plan_of(6, waits)
-  for edit processor in plan.processors {
+  var graph = graph_of(6, waits)
+  for edit processor in graph.processors {
     // Then nothing reads its source, so a sample there is a clog.
     if processor.inputs.size > 1 and rng.chance(0.2) { _ = processor.program[0].trigger.remove(0) }
 
@@ -93,9 +93,9 @@ test "any graph of waits has the model's causes, in any order" (seed: Int) {
     if rng.chance(0.1) { processor.program.push(Instruction { name: "spin" }) }
   }
 
-  var model = Model(plan.processors, plan.queues)
-  rng.shuffle(edit plan.processors)
-  var network = Network(plan.processors, plan.queues)
+  var model = Model(graph.processors, graph.queues)
+  rng.shuffle(edit graph.processors)
+  var network = Network(graph.processors, graph.queues)
   for source in rng.sample(List.filled_by(6, at => "s{at}"), 2) {
     network.supply(source, numbered(1))
     model.supply(source, numbered(1))

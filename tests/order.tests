@@ -1,26 +1,26 @@
 import random
 import triggered { Network }
-import ./random_designs { random_plan, random_samples, random_setting, try_setting }
+import ./random_designs { random_design, random_samples, random_setting, try_setting }
 
 // Processors are emulated in the order that they're listed, so this reorders them.
 test "the order of the processors and queues changes nothing" (seed: Int, has_settings: Bool) {
   var rng = random.new(seed)
-  var plan = random_plan(edit rng)
-  var listed = Network(plan.processors, plan.queues)
-  if rng.chance(0.5) { plan.processors.reverse() } else { rng.shuffle(edit plan.processors) }
-  rng.shuffle(edit plan.queues)
-  var reordered = Network(plan.processors, plan.queues)
-  expect reordered.report().processors.keys() == plan.processors.map(it => it.name)
+  var design = random_design(edit rng)
+  var listed = Network(design.processors, design.queues)
+  if rng.chance(0.5) { design.processors.reverse() } else { rng.shuffle(edit design.processors) }
+  rng.shuffle(edit design.queues)
+  var reordered = Network(design.processors, design.queues)
+  expect reordered.report().processors.keys() == design.processors.map(it => it.name)
   stopped = reordered.report().stopped
-  expect stopped.keys() == plan.processors.map(it => it.name).filter(name => stopped.has(name))
-  expect reordered.report().queues.keys() == plan.queues.map(it => Text(it.name()))
+  expect stopped.keys() == design.processors.map(it => it.name).filter(name => stopped.has(name))
+  expect reordered.report().queues.keys() == design.queues.map(it => Text(it.name()))
 
-  for queue in plan.queues {
+  for queue in design.queues {
     if queue is :source(name) {
-      samples = random_samples(edit rng, plan.palette, 30)
+      samples = random_samples(edit rng, design.palette, 30)
       listed.supply(name, samples)
       reordered.supply(name, samples)
-      if plan.palette.has_ends and rng.chance(0.7) {
+      if design.palette.has_ends and rng.chance(0.7) {
         listed.close(name)
         reordered.close(name)
       }
@@ -29,13 +29,13 @@ test "the order of the processors and queues changes nothing" (seed: Int, has_se
 
   for _ in 0..40 {
     if has_settings and rng.chance(0.3) {
-      setting = random_setting(edit rng, plan)
+      setting = random_setting(edit rng, design)
       expect try_setting(edit listed, setting) == try_setting(edit reordered, setting)
     }
 
     expect listed.run(1) == reordered.run(1)
     expect listed.report() == reordered.report()
-    for queue in plan.queues {
+    for queue in design.queues {
       if queue is :sink(name) | :bounded_sink(name, _) {
         expect listed.collect(name) == reordered.collect(name)
       }

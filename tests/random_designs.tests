@@ -14,7 +14,7 @@ const values: List<Int> = [0, 1, -1, 2, 5, -77, Int.min_value(), Int.max_value()
 // Half of the networks close nothing, and ask for no end.
 pub data Palette { bits: List<Bit>, tags: List<Tag>, registers: List<Register>, has_ends: Bool }
 
-pub data Plan { palette: Palette, processors: List<Processor>, queues: List<Queue> = [] }
+pub data RandomDesign { palette: Palette, processors: List<Processor>, queues: List<Queue> = [] }
 
 pub fn pick<T: Copy>(edit rng: Rng, items: [T]) -> T { items[rng.below(items.size)] }
 
@@ -46,12 +46,12 @@ pub fn random_samples(edit rng: Rng, palette: Palette, count: Size) -> List<Samp
 
 pub type Setting = register(Text, Register, Int) | bit(Text, Bit, Bool)
 
-pub fn random_setting(edit rng: Rng, plan: Plan) -> Setting {
-  name = pick(edit rng, plan.processors).name
+pub fn random_setting(edit rng: Rng, design: RandomDesign) -> Setting {
+  name = pick(edit rng, design.processors).name
   if rng.chance(0.3) {
-    :register(name, pick(edit rng, plan.palette.registers), random_value(edit rng))
+    :register(name, pick(edit rng, design.palette.registers), random_value(edit rng))
   } else {
-    :bit(name, pick(edit rng, plan.palette.bits), rng.chance(0.5))
+    :bit(name, pick(edit rng, design.palette.bits), rng.chance(0.5))
   }
 }
 
@@ -68,10 +68,10 @@ pub fn try_setting(edit network: Network, setting: Setting) -> Bool {
   true
 }
 
-pub fn random_plan(edit rng: Rng) -> Plan {
+pub fn random_design(edit rng: Rng) -> RandomDesign {
   count = 1 + rng.below(4)
   palette = random_palette(edit rng)
-  var plan = Plan {
+  var design = RandomDesign {
     palette,
     processors: List.filled_by(count, at => Processor { name: "p{at}", program: [] }),
   }
@@ -88,17 +88,20 @@ pub fn random_plan(edit rng: Rng) -> Plan {
       :sink(name),
       :bounded_sink(name, capacity),
     ])
-    if plan.processors[from].outputs.size == 4 or plan.processors[to].inputs.size == 4 { continue }
-    if queue is :source(_) | :link(_, _) { plan.processors[to].inputs.push(name) }
+    if design.processors[from].outputs.size == 4 or design.processors[to].inputs.size == 4 {
+      continue
+    }
+
+    if queue is :source(_) | :link(_, _) { design.processors[to].inputs.push(name) }
     if queue is not :source(_) {
-      plan.processors[from].outputs.push(name)
+      design.processors[from].outputs.push(name)
       capacities[from].push(capacity)
     }
 
-    plan.queues.push(queue)
+    design.queues.push(queue)
   }
 
-  for at, edit processor in plan.processors {
+  for at, edit processor in design.processors {
     inputs = Input.all[..processor.inputs.size]
     for address in 0..1 + rng.below(7) {
       loop {
@@ -108,14 +111,14 @@ pub fn random_plan(edit rng: Rng) -> Plan {
           add_ends(edit rng, edit instruction, inputs, Output.all[..processor.outputs.size])
         }
 
-        if not flaws_at_own_links(plan.queues, processor, instruction).is_empty() { continue }
+        if not flaws_at_own_links(design.queues, processor, instruction).is_empty() { continue }
         processor.program.push(instruction)
         break
       }
     }
   }
 
-  plan
+  design
 }
 
 fn add_ends(edit rng: Rng, edit instruction: Instruction, inputs: [Input], outputs: [Output]) {

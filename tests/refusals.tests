@@ -5,14 +5,14 @@ import triggered {
   Action, Condition, DesignError, Input, Instruction, Network, Output, Processor, Queue, Tag,
 }
 import ./helpers { all_tags_but }
-import ./random_designs { Plan, pick, random_plan }
+import ./random_designs { RandomDesign, pick, random_design }
 import ./rules_model { errors_in, name_of }
 
-// Makes one change to any instruction of any processor. It may well leave the plan valid.
-fn damage_instruction(edit rng: Rng, edit plan: Plan) {
-  (bit, tag) = (pick(edit rng, plan.palette.bits), pick(edit rng, plan.palette.tags))
+// Makes one change to any instruction of any processor. It may well leave the design valid.
+fn damage_instruction(edit rng: Rng, edit design: RandomDesign) {
+  (bit, tag) = (pick(edit rng, design.palette.bits), pick(edit rng, design.palette.tags))
   (input, output) = (pick(edit rng, Input.all), pick(edit rng, Output.all))
-  edit processor = plan.processors[rng.below(plan.processors.size)]
+  edit processor = design.processors[rng.below(design.processors.size)]
   edit instruction = processor.program[rng.below(processor.program.size)]
   match rng.below(8) {
     0 | 1 | 2 => instruction.trigger.push(pick<Condition>(edit rng, [
@@ -42,9 +42,9 @@ fn damage_instruction(edit rng: Rng, edit plan: Plan) {
   }
 }
 
-fn damage_wiring(edit rng: Rng, edit plan: Plan) {
-  name = if rng.chance(0.8) { name_of(pick(edit rng, plan.queues)) } else { "new" }
-  edit processor = plan.processors[rng.below(plan.processors.size)]
+fn damage_wiring(edit rng: Rng, edit design: RandomDesign) {
+  name = if rng.chance(0.8) { name_of(pick(edit rng, design.queues)) } else { "new" }
+  edit processor = design.processors[rng.below(design.processors.size)]
   match rng.below(8) {
     0 => processor.inputs.push(name)
     1 => processor.outputs.push(name)
@@ -52,8 +52,8 @@ fn damage_wiring(edit rng: Rng, edit plan: Plan) {
     3 => _ = processor.outputs.pop()
     4 => processor.name = "p0"
     5 => processor.program.grow_to(64 + rng.below(2), Instruction { name: "filler" })
-    6 => plan.queues.push(:source(name))
-    else => plan.queues[rng.below(plan.queues.size)] =
+    6 => design.queues.push(:source(name))
+    else => design.queues[rng.below(design.queues.size)] =
       pick<Queue>(edit rng, [:source(name), :link(name, 1), :sink(name), :bounded_sink(name, 1)])
   }
 }
@@ -63,22 +63,22 @@ fn refusal_of(processors: [Processor], queues: [Queue]) -> DesignError? {
   none
 }
 
-// Returns the kind of error that the damaged plan was refused with.
+// Returns the kind of error that the damaged design was refused with.
 fn check_damaged(seed: Int) -> Text {
   var rng = random.new(seed)
-  var plan = random_plan(edit rng)
+  var design = random_design(edit rng)
   if rng.chance(0.6) {
-    damage_instruction(edit rng, edit plan)
+    damage_instruction(edit rng, edit design)
   } else {
-    damage_wiring(edit rng, edit plan)
+    damage_wiring(edit rng, edit design)
   }
 
-  error = refusal_of(plan.processors, plan.queues) else {
-    expect errors_in(plan.processors, plan.queues) == []
+  error = refusal_of(design.processors, design.queues) else {
+    expect errors_in(design.processors, design.queues) == []
     return "accepted"
   }
 
-  expect errors_in(plan.processors, plan.queues).has(error)
+  expect errors_in(design.processors, design.queues).has(error)
   kind_of(error)
 }
 

@@ -6,7 +6,7 @@ import triggered {
 }
 import ./helpers { alone, drain, feed, pass, repeater, samples_of, stall_text }
 import ./model { is_callers }
-import ./random_designs { random_plan, random_samples, random_setting, try_setting }
+import ./random_designs { random_design, random_samples, random_setting, try_setting }
 
 fn sending(compute: Operation) -> Instruction { Instruction { ..pass(), compute } }
 fn clipper() -> Network { alone([sending(:min(:head(:in0), :register(0)))]) }
@@ -309,17 +309,17 @@ test "a setting changes nothing but what it names, and what follows from that" {
   var refused = 0, left_stopped = 0, stopped = 0, readied = 0
   for seed in 0..200 {
     var rng = random.new(seed)
-    plan = random_plan(edit rng)
-    var network = Network(plan.processors, plan.queues)
-    for queue in plan.queues {
+    design = random_design(edit rng)
+    var network = Network(design.processors, design.queues)
+    for queue in design.queues {
       if queue is :source(name) {
-        network.supply(name, random_samples(edit rng, plan.palette, 9))
+        network.supply(name, random_samples(edit rng, design.palette, 9))
       }
     }
 
     for _ in 0..20 {
       _ = network.run(rng.below(2))
-      (setting, before) = (random_setting(edit rng, plan), network.report())
+      (setting, before) = (random_setting(edit rng, design), network.report())
       if not try_setting(edit network, setting) {
         expect setting is :bit(name, _, _) and before.stopped.has(name)
         expect network.report() == before
@@ -355,17 +355,17 @@ test "a setting changes nothing but what it names, and what follows from that" {
 
 test "a caller's bit is never refused, and stops, strands and blames nothing" (seed: Int) {
   var rng = random.new(seed)
-  plan = random_plan(edit rng)
-  var network = Network(plan.processors, plan.queues)
-  for queue in plan.queues {
+  design = random_design(edit rng)
+  var network = Network(design.processors, design.queues)
+  for queue in design.queues {
     if queue is :source(name) {
-      network.supply(name, random_samples(edit rng, plan.palette, rng.below(9)))
+      network.supply(name, random_samples(edit rng, design.palette, rng.below(9)))
       if rng.chance(0.3) { network.close(name) }
     }
   }
 
-  for processor in plan.processors {
-    for bit in plan.palette.bits.filter(bit => is_callers(processor, bit)) {
+  for processor in design.processors {
+    for bit in design.palette.bits.filter(bit => is_callers(processor, bit)) {
       for is_on in [true, rng.chance(0.5)] {
         _ = network.run(rng.below(3))
         before = network.report()

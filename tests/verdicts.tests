@@ -1,7 +1,7 @@
 import random
 import triggered { Cause, Instruction, Network, Processor, Report, Sample }
 import ./helpers { numbered, pass, repeater, samples_of, settled }
-import ./random_designs { random_plan, random_samples, random_setting, try_setting }
+import ./random_designs { random_design, random_samples, random_setting, try_setting }
 
 fn stranded(report: Report) -> List<(Text, Int)> {
   report.queues.map((name, it) => (name, it.stranded)).filter(it => it.1 != 0)
@@ -197,19 +197,19 @@ test "whatever the caller does, what's stopped or stranded never moves and what'
   has_settings: Bool,
 ) {
   var rng = random.new(seed)
-  plan = random_plan(edit rng)
-  var network = Network(plan.processors, plan.queues), before = network.report()
+  design = random_design(edit rng)
+  var network = Network(design.processors, design.queues), before = network.report()
   for _ in 0..40 {
-    match rng.choice(plan.queues) {
+    match rng.choice(design.queues) {
       some(:source(name)) if rng.chance(0.2) => network.close(name)
       some(:source(name)) if not before.queues[name].is_closed =>
-        network.supply(name, random_samples(edit rng, plan.palette, rng.below(4)))
+        network.supply(name, random_samples(edit rng, design.palette, rng.below(4)))
       some(:sink(name) | :bounded_sink(name, _)) => _ = network.collect(name)
       else => {}
     }
 
     if has_settings {
-      _ = try_setting(edit network, random_setting(edit rng, plan))
+      _ = try_setting(edit network, random_setting(edit rng, design))
     }
 
     _ = network.run(rng.below(3))
