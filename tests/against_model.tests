@@ -1,7 +1,24 @@
 import random
 import triggered { Cause, Network, Report, Verdict }
 import ./model { Model }
-import ./random_designs { Setting, random_design, random_samples, random_setting, try_setting }
+import ./random_designs {
+  Delivery, Setting, random_deliveries, random_design, random_setting, try_setting,
+}
+
+fn deliver_to_both(edit network: Network, edit model: Model, delivery: Delivery) {
+  Delivery { source, samples, is_last } = delivery
+  if model.is_closed(source) {
+    expect network.supply(source, samples) fails :closed_source(given) and given == source
+  } else {
+    network.supply(source, samples)
+    model.supply(source, samples)
+  }
+
+  if is_last {
+    network.close(source)
+    model.close(source)
+  }
+}
 
 fn set_both(edit network: Network, edit model: Model, setting: Setting) {
   is_accepted = try_setting(edit network, setting)
@@ -20,24 +37,10 @@ fn compare_with_model(seed: Int, settings_per_run: Size = 0) -> Report {
   design = random_design(edit rng)
   var network = Network(design.processors, design.queues)
   var model = Model(design.processors, design.queues)
+  close_chance = if design.palette.has_ends { 0.3 } else { 0.0 }
   for _ in 0..5 {
-    for queue in design.queues {
-      if queue is :source(name) {
-        samples = random_samples(edit rng, design.palette, rng.below(9))
-        if model.is_closed(name) {
-          expect network.supply(name, samples) fails :closed_source(given) and given == name
-        } else {
-          network.supply(name, samples)
-          model.supply(name, samples)
-        }
-
-        if design.palette.has_ends and rng.chance(0.3) {
-          network.close(name)
-          model.close(name)
-        }
-      }
-    }
-
+    deliveries = random_deliveries(edit rng, design, fewest: 0, most: 8, close_chance: close_chance)
+    for delivery in deliveries { deliver_to_both(edit network, edit model, delivery) }
     for _ in 0..settings_per_run {
       set_both(edit network, edit model, random_setting(edit rng, design))
     }

@@ -1,6 +1,6 @@
 import random
 import triggered { Network }
-import ./random_designs { random_design, random_samples, random_setting, try_setting }
+import ./random_designs { deliver, random_deliveries, random_design, random_setting, try_setting }
 
 // Processors are emulated in the order that they're listed, so this reorders them.
 test "the order of the processors and queues changes nothing" (seed: Int, has_settings: Bool) {
@@ -15,17 +15,10 @@ test "the order of the processors and queues changes nothing" (seed: Int, has_se
   expect stopped.keys() == design.processors.map(it => it.name).filter(name => stopped.has(name))
   expect reordered.report().queues.keys() == design.queues.map(it => Text(it.name()))
 
-  for queue in design.queues {
-    if queue is :source(name) {
-      samples = random_samples(edit rng, design.palette, 30)
-      listed.supply(name, samples)
-      reordered.supply(name, samples)
-      if design.palette.has_ends and rng.chance(0.7) {
-        listed.close(name)
-        reordered.close(name)
-      }
-    }
-  }
+  close_chance = if design.palette.has_ends { 0.7 } else { 0.0 }
+  deliveries = random_deliveries(edit rng, design, fewest: 30, most: 30, close_chance: close_chance)
+  deliver(edit listed, deliveries)
+  deliver(edit reordered, deliveries)
 
   for _ in 0..40 {
     if has_settings and rng.chance(0.3) {

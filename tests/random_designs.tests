@@ -44,6 +44,36 @@ pub fn random_samples(edit rng: Rng, palette: Palette, count: Size) -> List<Samp
   })
 }
 
+// Some samples for a source, and whether it's closed after them.
+pub data Delivery { source: Text, samples: List<Sample>, is_last: Bool }
+
+// Returns a delivery for each source, which is its last with this chance.
+pub fn random_deliveries(
+  edit rng: Rng,
+  design: RandomDesign,
+  fewest: Size,
+  most: Size,
+  close_chance: F64,
+) -> List<Delivery> {
+  var deliveries = List<Delivery>()
+  for queue in design.queues {
+    :source(source) = queue else continue
+    count = if fewest == most { most } else { rng.between(fewest, most) }
+    samples = random_samples(edit rng, design.palette, count)
+    is_last = close_chance > 0.0 and rng.chance(close_chance)
+    deliveries.push(Delivery { source, samples, is_last })
+  }
+
+  deliveries
+}
+
+pub fn deliver(edit network: Network, deliveries: [Delivery]) {
+  for it in deliveries {
+    network.supply(it.source, it.samples)
+    if it.is_last { network.close(it.source) }
+  }
+}
+
 pub type Setting = register(Text, Register, Int) | bit(Text, Bit, Bool)
 
 pub fn random_setting(edit rng: Rng, design: RandomDesign) -> Setting {

@@ -6,7 +6,7 @@ import triggered {
 }
 import ./helpers { alone, drain, feed, pass, repeater, samples_of, stall_text }
 import ./model { is_callers }
-import ./random_designs { random_design, random_samples, random_setting, try_setting }
+import ./random_designs { deliver, random_deliveries, random_design, random_setting, try_setting }
 
 fn sending(compute: Operation) -> Instruction { Instruction { ..pass(), compute } }
 fn clipper() -> Network { alone([sending(:min(:head(:in0), :register(0)))]) }
@@ -311,12 +311,10 @@ test "a setting changes nothing but what it names, and what follows from that" {
     var rng = random.new(seed)
     design = random_design(edit rng)
     var network = Network(design.processors, design.queues)
-    for queue in design.queues {
-      if queue is :source(name) {
-        network.supply(name, random_samples(edit rng, design.palette, 9))
-      }
-    }
-
+    deliver(
+      edit network,
+      random_deliveries(edit rng, design, fewest: 9, most: 9, close_chance: 0.0),
+    )
     for _ in 0..20 {
       _ = network.run(rng.below(2))
       (setting, before) = (random_setting(edit rng, design), network.report())
@@ -357,13 +355,7 @@ test "a caller's bit is never refused, and stops, strands and blames nothing" (s
   var rng = random.new(seed)
   design = random_design(edit rng)
   var network = Network(design.processors, design.queues)
-  for queue in design.queues {
-    if queue is :source(name) {
-      network.supply(name, random_samples(edit rng, design.palette, rng.below(9)))
-      if rng.chance(0.3) { network.close(name) }
-    }
-  }
-
+  deliver(edit network, random_deliveries(edit rng, design, fewest: 0, most: 8, close_chance: 0.3))
   for processor in design.processors {
     for bit in design.palette.bits.filter(bit => is_callers(processor, bit)) {
       for is_on in [true, rng.chance(0.5)] {
