@@ -1,6 +1,8 @@
 // Small programs, networks and runs that several files of tests use.
 
-import triggered { Condition, Input, Instruction, Network, Processor, Queue, Report, Sample, Tag }
+import triggered {
+  Condition, Input, Instruction, Network, Processor, Queue, Register, Report, Sample, Tag,
+}
 
 pub fn pass(input: Input = :in0) -> Instruction {
   Instruction {
@@ -21,6 +23,16 @@ pub fn closing_repeater(name: Str, from: Str, to: Str) -> Processor {
   Processor { name, inputs: [from], outputs: [to], program: [end, pass()] }
 }
 
+// It passes from its first input while bit 0 is off, and from its second while it's on.
+pub fn picker(first: Str, second: Str) -> Processor {
+  program = [
+    Instruction { ..pass(:in0), name: "take_{first}", trigger: [:off(0)] },
+    Instruction { ..pass(:in1), name: "take_{second}", trigger: [:on(0)] },
+  ]
+
+  Processor { name: "p", inputs: [first, second], outputs: ["out"], program }
+}
+
 // A network of one processor, p, which reads these sources and writes the sink.
 pub fn alone(
   program: [Instruction],
@@ -31,6 +43,11 @@ pub fn alone(
     [Processor { name: "p", inputs: sources, outputs: [sink.name()], program }],
     sources.map(name => Queue.source(name)) + [sink],
   )
+}
+
+// A network that clips each sample at the value in this register.
+pub fn clipper(threshold: Register) -> Network {
+  alone([Instruction { ..pass(), compute: :min(:head(:in0), :register(threshold)) }])
 }
 
 // A trigger that rules out every other tag, which is how one asks for any of several.
