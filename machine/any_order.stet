@@ -14,8 +14,9 @@ import ./report { Activity, are_causes, verdict_for }
 import ./selector { Status }
 import ./stopping {
   Helper, are_holders, are_the_stopped, are_waits, depends_on, has_input, helper, hopes_for,
-  is_all_held_by, is_held_by, is_stopped_group, stranded_in, would_wake,
+  is_all_held_by, is_held_by, is_stopped_group, stranded_in,
 }
+import ./waking { would_wake }
 
 pub type Cycles = Int where it >= 0
 

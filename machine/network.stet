@@ -15,9 +15,10 @@ import ./report {
 }
 import ./selector { Status }
 import ./stopping {
-  are_the_stopped, callers_bit_changes_nothing, holders_among, hopes_in, stopped_among,
-  stopped_are_right, stranded_in, waits_among, waits_are_right, wakes, would_wake,
+  are_the_stopped, holders_among, hopes_in, stopped_among, stopped_are_right, stranded_in,
+  waits_among, waits_are_right,
 }
+import ./waking { callers_bit_changes_nothing, wakes, would_wake }
 
 pub type Network {
   design: Design,

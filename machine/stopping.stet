@@ -38,7 +38,7 @@ pub fn hopes_in(design: Design, engine: Engine) -> Map<Text, List<Hope>> {
 }
 
 // Returns the hopes that a processor has, or would have, with this status.
-fn hopes_of(
+pub fn hopes_of(
   design: Design,
   engine: Engine,
   at: Size,
@@ -158,37 +158,6 @@ pub fn stopped_among(hopes: Map<Text, List<Hope>>) -> Set<Text> {
   stopped = Set.of(hopes.keys().filter(name => group.has(name)))
   prove every name: Text { stopped.has(name) == group.has(name) }
   stopped
-}
-
-// Returns true if the processor is stopped, and wouldn't be with its bit set this way. Any other
-// that's stopped stays so as long as this one does.
-pub fn wakes(design: Design, engine: Engine, at: Size, bit: Bit, is_on: Bool) -> Bool {
-  proved require identical(engine.design, design) and at < design.processors.size
-  claim result == would_wake(design, engine.state(), at, bit, is_on)
-
-  spec (was, now) = (engine.state(), engine.state().with_bit(at, bit, is_on))
-  proof status_with_bit(design, engine, at, bit, is_on)
-  status = engine.cores[at].status()
-  before = hopes_of(design, engine, at, status, proof_only(was))
-  after = hopes_of(design, engine, at, status.with_bit(bit, is_on), proof_only(now))
-
-  // Most settings give it no new hope, and those needn't look at the rest of the network.
-  if after.all(hope => before.has(hope)) {
-    proof no_new_hope(design, was, now, at, before, after)
-    return false
-  }
-
-  hopes = hopes_in(design, engine)
-  stopped = stopped_among(hopes)
-  proof stopped_are_right(hopes, design, was, stopped)
-  proof hopes_agree(after, design, now, at)
-  prove every other: Set<Text> {
-    if are_the_stopped(design, was, other) {
-      every name: Text { other.has(name) == stopped.has(name) }
-    }
-  }
-
-  stopped.has(design.processors[at].name) and not after.all(hope => hope.any(it => stopped.has(it)))
 }
 
 // Returns, for each helper, the processors that hope for its help.
