@@ -3,19 +3,22 @@
 
 part any_order_stopped
 
-import ./causes { Cause, causes_of, order_is_ignored }
+import ./causes {
+  Cause, are_causes, are_holders, are_dependencies, causes_of, has_input, hopes_for,
+  order_is_ignored,
+}
 import ./clogs { has_clog, is_clogged }
 import ./counting { Move }
 import ./design { Design, End, Processor, Queue, ends_are_right, is_valid, reader_of, writer_of }
 import ./instruction { Bit, Condition, Instruction, Register, Sample }
 import ./meaning { State, View }
 import ./network { Network }
-import ./report { Activity, are_causes, verdict_for }
+import ./report { Activity, verdict_for }
 import ./selector { Status }
 import ./stopping {
-  Helper, are_holders, are_the_stopped, are_waits, depends_on, has_input, helper, hopes_for,
-  is_all_held_by, is_held_by, is_stopped_group, stranded_in,
+  Helper, are_the_stopped, depends_on, helper, is_all_held_by, is_held_by, is_stopped_group,
 }
+import ./stranding { stranded_in }
 import ./waking { would_wake }
 
 pub type Cycles = Int where it >= 0

@@ -149,7 +149,7 @@ proof fn verdicts_alike(
   prove every processor in b.processors { a.processors.has(processor) }
 }
 
-proof fn waits_carry_over(a: Design, x: State, b: Design, y: State, waiter: Text, other: Text) {
+proof fn hopes_carry_over(a: Design, x: State, b: Design, y: State, waiter: Text, other: Text) {
   require is_reordering(a, b), are_alike(a, x, b, y)
   claim if hopes_for(a, x, waiter, other) { hopes_for(b, y, waiter, other) }
 
@@ -198,21 +198,21 @@ proof fn causes_alike(
       hopes_for(a, x, waiter, other) == hopes_for(b, y, waiter, other)
     }
   } by {
-    waits_carry_over(a, x, b, y, waiter, other)
-    waits_carry_over(b, y, a, x, waiter, other)
+    hopes_carry_over(a, x, b, y, waiter, other)
+    hopes_carry_over(b, y, a, x, waiter, other)
   }
 
   prove every starts: Set<Text> {
-    every waits: Set<(Text, Text)> {
+    every dependencies: Set<(Text, Text)> {
       every their_starts: Set<Text> {
-        every their_waits: Set<(Text, Text)> {
+        every their_dependencies: Set<(Text, Text)> {
           if are_holders(starts, a, x, mine)
-              and are_waits(waits, a, x, mine)
+              and are_dependencies(dependencies, a, x, mine)
               and are_holders(their_starts, b, y, theirs)
-              and are_waits(their_waits, b, y, theirs)
-              and causes_of(starts, waits) returns _
-              and causes_of(their_starts, their_waits) returns _ {
-            identical(causes_of(starts, waits), causes_of(their_starts, their_waits))
+              and are_dependencies(their_dependencies, b, y, theirs)
+              and causes_of(starts, dependencies) returns _
+              and causes_of(their_starts, their_dependencies) returns _ {
+            identical(causes_of(starts, dependencies), causes_of(their_starts, their_dependencies))
           }
         }
       }
@@ -221,8 +221,8 @@ proof fn causes_alike(
     holders_carry_over(a, x, b, y, mine, theirs, starts, their_starts)
     holders_carry_over(b, y, a, x, theirs, mine, their_starts, starts)
     prove starts == their_starts
-    prove every (waiter, other) in waits { their_waits.has((waiter, other)) }
-    prove every (waiter, other) in their_waits { waits.has((waiter, other)) }
-    order_is_ignored(starts, waits, their_starts, their_waits)
+    prove every (waiter, other) in dependencies { their_dependencies.has((waiter, other)) }
+    prove every (waiter, other) in their_dependencies { dependencies.has((waiter, other)) }
+    order_is_ignored(starts, dependencies, their_starts, their_dependencies)
   }
 }

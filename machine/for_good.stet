@@ -8,7 +8,8 @@ import ./instruction { Bit, Condition, Input }
 import ./meaning { State, Stream }
 import ./network { Network }
 import ./promises { ready_means_able }
-import ./stopping { are_the_stopped, helper, is_held_by, is_stopped_group, stranded_in }
+import ./stopping { are_the_stopped, helper, is_held_by, is_stopped_group }
+import ./stranding { stranded_in }
 import ./waking { callers_bit_changes_nothing, depends_as_before, group_outlasts, would_wake }
 
 // Makes the calls, and returns true if each processor that was reported as stopped before them is

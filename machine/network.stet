@@ -1,7 +1,6 @@
 // Processors that share one clock, and the queues between them.
 
-import ./causes { causes_of }
-import ./clogs { clogged_readers }
+import ./causes { are_causes, causes_in }
 import ./core { status_agrees }
 import ./counting { counted_after, counted_at_start, is_counted }
 import ./design { Design, DesignError, Processor, Queue, ends_are_right, is_valid }
@@ -10,14 +9,10 @@ import ./escapes { one_line }
 import ./instruction { Bit, Register, Sample }
 import ./meaning { State }
 import ./promises { running_loses_nothing }
-import ./report {
-  Activity, Ledger, Report, activity, add_to, are_causes, ledgers, verdict, verdict_for,
-}
+import ./report { Activity, Ledger, Report, activity, add_to, ledgers, verdict, verdict_for }
 import ./selector { Status }
-import ./stopping {
-  are_the_stopped, holders_among, hopes_in, stopped_among, stopped_are_right, stranded_in,
-  waits_among, waits_are_right,
-}
+import ./stopping { are_the_stopped, hopes_in, stopped_among, stopped_are_right }
+import ./stranding { stranded_in }
 import ./waking { callers_bit_changes_nothing, wakes, would_wake }
 
 pub type Network {
@@ -280,15 +275,12 @@ pub fn Network.report(self) -> Report {
 
   hopes = hopes_in(@design, @engine)
   stopped = stopped_among(hopes)
-  clogged = clogged_readers(@design, @engine)
-  waits = waits_among(hopes, stopped, clogged)
   proof stopped_are_right(hopes, @design, @state(), stopped)
-  proof waits_are_right(hopes, @design, @state(), stopped, clogged, waits)
   queues = ledgers(@design, @engine, @by_caller, stopped)
   Report {
     cycles: @cycles,
     verdict: verdict(@design, @engine, stopped, queues),
-    causes: causes_of(holders_among(@design, @engine, stopped, clogged), waits),
+    causes: causes_in(@design, @engine, hopes, stopped),
     stopped,
     processors,
     queues,

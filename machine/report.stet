@@ -1,7 +1,7 @@
 // What a network has done so far. It's worked out on request, so that running only has to count
 // each instruction's firings.
 
-import ./causes { Cause, causes_of }
+import ./causes { Cause }
 import ./clogs { Clog, clogged_reader, clogs_of }
 import ./core { Core, shows, status_agrees }
 import ./counting { Move, ports_are_ends }
@@ -12,7 +12,7 @@ import ./instruction { Action, Bit, Instruction, bit_count }
 import ./meaning { State, View }
 import ./selector { Status }
 import ./stall { Stall, can_fire, is_possible, is_reason, stall_of }
-import ./stopping { are_holders, are_waits, stranded_in }
+import ./stranding { stranded_in }
 
 pub data Report {
   cycles: Int,
@@ -155,25 +155,6 @@ internal spec fn verdict_for(design: Design, state: State, stopped: Set<Text>) -
     :finished
   } else {
     :waiting
-  }
-}
-
-// The search for them started at the right processors, and was given the right waits.
-internal spec fn are_causes(
-  causes: Map<Text, Cause>,
-  design: Design,
-  state: State,
-  stopped: Set<Text>,
-) -> Bool {
-  opaque
-
-  any starts: Set<Text> {
-    any waits: Set<(Text, Text)> {
-      are_holders(starts, design, state, stopped)
-        and are_waits(waits, design, state, stopped)
-        and causes_of(starts, waits) returns _
-        and identical(causes, causes_of(starts, waits))
-    }
   }
 }
 

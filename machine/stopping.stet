@@ -2,7 +2,6 @@
 
 part stopping_rules
 
-import ./clogs { are_clogged, has_clog, is_clogged }
 import ./design { Design, End, Processor, reader_of, writer_of }
 import ./engine { Engine, core_is_current }
 import ./core { status_agrees }
@@ -176,66 +175,4 @@ fn dependents_of(hopes: Map<Text, List<Hope>>) -> Map<Text, List<Text>> {
   }
 
   dependents
-}
-
-// Returns each pair of a stopped processor and a stopped one that it hopes for help from. No help
-// would clear a clog, so the reader of one waits on nobody.
-pub fn waits_among(
-  hopes: Map<Text, List<Hope>>,
-  stopped: Set<Text>,
-  clogged: Set<Text>,
-) -> Set<(Text, Text)> {
-  claim every waiter: Text {
-    every other: Text {
-      result.has((waiter, other)) == is_wait(hopes, stopped, clogged, waiter, other)
-    }
-  }
-
-  var waits = Set<(Text, Text)>()
-  for name, own_hopes in hopes {
-    invariant every waiter: Text {
-      every other: Text {
-        waits.has((waiter, other))
-          == (not _rest.has(waiter) and is_wait(hopes, stopped, clogged, waiter, other))
-      }
-    }
-
-    if not stopped.has(name) or clogged.has(name) { continue }
-    helpers = own_hopes.flat_map(hope => hope).filter(other => stopped.has(other))
-    prove every other: Text {
-      helpers.has(other) == is_wait(hopes, stopped, clogged, name, other)
-    }
-
-    waits.extend(helpers.map(other => (name, other)))
-  }
-
-  waits
-}
-
-// Returns the readers of stranded samples.
-pub fn holders_among(
-  design: Design,
-  engine: Engine,
-  stopped: Set<Text>,
-  clogged: Set<Text>,
-) -> Set<Text> {
-  proved require identical(engine.design, design)
-  proved require are_clogged(clogged, design, engine.state())
-  claim are_holders(result, design, engine.state(), stopped)
-
-  var holders = copy clogged
-  for at, processor in design.processors {
-    invariant every name: Text {
-      holders.has(name)
-        == (clogged.has(name)
-          or (stopped.has(name) and any done in 0..at {
-            design.processors[done].name == name and has_input(design, engine.state(), done)
-          }))
-    }
-
-    has_samples = design.wiring[at].inputs.any(queue => engine.waiting(queue) > 0)
-    if has_samples and stopped.has(processor.name) { holders.add(processor.name) }
-  }
-
-  holders
 }

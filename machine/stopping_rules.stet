@@ -104,65 +104,6 @@ pub spec fn is_all_held_by(design: Design, state: State, at: Size, group: Set<Te
   }
 }
 
-pub spec fn stranded_in(design: Design, state: State, stopped: Set<Text>, queue: Int) -> Int {
-  require state.fits(design), 0 <= queue < design.queues.size
-
-  end = reader_of(design.wiring, queue) else return 0
-  is_stranded = stopped.has(design.processors[end.core].name) or is_clogged(design, state, queue)
-  if is_stranded { state.streams[queue].waiting.size } else { 0 }
-}
-
-pub spec fn has_input(design: Design, state: State, at: Size) -> Bool {
-  require state.fits(design), at < design.processors.size
-
-  any queue in design.wiring[at].inputs { state.streams[queue].waiting.size > 0 }
-}
-
-// They're just the readers of stranded samples.
-pub spec fn are_holders(
-  holders: Set<Text>,
-  design: Design,
-  state: State,
-  stopped: Set<Text>,
-) -> Bool {
-  state.fits(design) and every name: Text {
-    holders.has(name)
-      == (has_clog(design, state, name)
-        or (stopped.has(name) and any at, processor in design.processors {
-          processor.name == name and has_input(design, state, at)
-        }))
-  }
-}
-
-// An instruction of the waiter's has no hopeless need, and depends on the other processor.
-pub spec fn hopes_for(design: Design, state: State, waiter: Text, other: Text) -> Bool {
-  require state.fits(design)
-
-  any at, processor in design.processors {
-    processor.name == waiter and any instruction in processor.program {
-      not depends_on(design, state, at, instruction, :nobody)
-        and depends_on(design, state, at, instruction, :processor(other))
-    }
-  }
-}
-
-pub spec fn are_waits(
-  waits: Set<(Text, Text)>,
-  design: Design,
-  state: State,
-  stopped: Set<Text>,
-) -> Bool {
-  state.fits(design) and every waiter: Text {
-    every other: Text {
-      waits.has((waiter, other))
-        == (stopped.has(waiter)
-          and stopped.has(other)
-          and hopes_for(design, state, waiter, other)
-          and not has_clog(design, state, waiter))
-    }
-  }
-}
-
 // The rest tie the lists of hopes to those terms.
 
 // The state has the engine's queues, and the status is what this processor sees in it.
@@ -246,20 +187,6 @@ spec fn has_every_group(hopes: Map<Text, List<Hope>>, group: Set<Text>) -> Bool 
   }
 }
 
-spec fn is_wait(
-  hopes: Map<Text, List<Hope>>,
-  stopped: Set<Text>,
-  clogged: Set<Text>,
-  waiter: Text,
-  other: Text,
-) -> Bool {
-  stopped.has(waiter)
-    and not clogged.has(waiter)
-    and stopped.has(other)
-    and hopes.get(waiter) is some(own)
-    and any hope in own { hope.has(other) }
-}
-
 proof fn groups_agree(
   hopes: Map<Text, List<Hope>>,
   design: Design,
@@ -293,24 +220,6 @@ pub proof fn stopped_are_right(
   } by {
     groups_agree(hopes, design, state, group)
   }
-}
-
-pub proof fn waits_are_right(
-  hopes: Map<Text, List<Hope>>,
-  design: Design,
-  state: State,
-  stopped: Set<Text>,
-  clogged: Set<Text>,
-  waits: Set<(Text, Text)>,
-) {
-  require are_all_hopes(hopes, design, state), are_clogged(clogged, design, state)
-  require every waiter: Text {
-    every other: Text {
-      waits.has((waiter, other)) == is_wait(hopes, stopped, clogged, waiter, other)
-    }
-  }
-
-  claim are_waits(waits, design, state, stopped)
 }
 
 pub proof fn hopes_agree(hopes: [Hope], design: Design, state: State, at: Size) {

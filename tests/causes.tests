@@ -1,19 +1,20 @@
-// The random networks seldom have more than one ring, so these are built from a graph of waits.
+// The random networks seldom have more than one ring, so these are built from a graph of who
+// waits on whom.
 
 import random
 import triggered { Condition, Input, Instruction, Network, Processor, Queue }
 import ./helpers { numbered }
 import ./model { Model }
 
-data WaitGraph { processors: List<Processor>, queues: List<Queue> }
+data Graph { processors: List<Processor>, queues: List<Queue> }
 
 // Each processor has a source, and an instruction that needs a sample from that and from each
 // processor that it's paired with. One that's paired with none has no program.
-fn graph_of(count: Size, waits: [(Int, Int)]) -> WaitGraph {
+fn graph_of(count: Size, dependencies: [(Int, Int)]) -> Graph {
   var processors =
     List.filled_by(count, at => Processor { name: "p{at}", inputs: ["s{at}"], program: [] })
   var queues = List.filled_by(count, at => Queue.source("s{at}"))
-  for at, (waiter, helper) in waits {
+  for at, (waiter, helper) in dependencies {
     queues.push(:link("q{at}", 1))
     processors[waiter].inputs.push("q{at}")
     processors[helper].outputs.push("q{at}")
@@ -26,17 +27,17 @@ fn graph_of(count: Size, waits: [(Int, Int)]) -> WaitGraph {
     }
   }
 
-  WaitGraph { processors, queues }
+  Graph { processors, queues }
 }
 
 // Strands a sample at p0.
-fn causes_of(graph: WaitGraph) -> Text {
+fn causes_of(graph: Graph) -> Text {
   var network = Network(graph.processors, graph.queues)
   network.supply("s0", numbered(1))
   network.report().causes.map((name, cause) => "{name} {cause.name}").join(", ")
 }
 
-fn causes(waits: [(Int, Int)]) -> Text { causes_of(graph_of(6, waits)) }
+fn causes(dependencies: [(Int, Int)]) -> Text { causes_of(graph_of(6, dependencies)) }
 
 test causes {
   []                               => "p0 dead_end"
@@ -72,16 +73,17 @@ test "a helper that isn't stopped isn't waited on" {
   expect causes_of(graph) == "p2 dead_end"
 }
 
-test "any graph of waits has the model's causes, in any order" (seed: Int) {
-  var rng = random.new(seed), waits = List<(Int, Int)>()
+test "any graph of dependencies has the model's causes, in any order" (seed: Int) {
+  var rng = random.new(seed), dependencies = List<(Int, Int)>()
   for _ in 0..rng.below(12) {
     (waiter, helper) = (rng.below(6), rng.below(6))
-    if waits.count(it => it.0 == waiter) < 3 and waits.count(it => it.1 == helper) < 4 {
-      waits.push((waiter, helper))
+    if dependencies.count(it => it.0 == waiter) < 3
+        and dependencies.count(it => it.1 == helper) < 4 {
+      dependencies.push((waiter, helper))
     }
   }
 
-  var graph = graph_of(6, waits)
+  var graph = graph_of(6, dependencies)
   for edit processor in graph.processors {
     // Then nothing reads its source, so a sample there is a clog.
     if processor.inputs.size > 1 and rng.chance(0.2) { _ = processor.program[0].trigger.remove(0) }
