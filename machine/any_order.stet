@@ -4,10 +4,10 @@
 part any_order_stopped
 
 import ./causes {
-  Cause, are_causes, are_holders, are_dependencies, causes_of, has_input, hopes_for,
+  Cause, are_causes, are_holders, are_dependencies, causes_of, has_clog, hopes_for,
   order_is_ignored,
 }
-import ./clogs { has_clog, is_clogged }
+import ./clogs { clog_of, input_clogs, is_clogged }
 import ./counting { Move }
 import ./design { Design, End, Processor, Queue, ends_are_right, is_valid, reader_of, writer_of }
 import ./instruction { Bit, Condition, Instruction, Register, Sample }
@@ -189,6 +189,7 @@ fn report_alike(first: Network, second: Network) -> Bool {
     } by {
       j = twin(a, b, at)
       sees_alike(a, x, b, y, at, j)
+      input_clogs_alike(a, x, b, y, at, j)
       if one.processors.get(processor.name) is some(mine)
           and other.processors.get(processor.name) is some(theirs) {
         one_activity(mine, theirs, processor, x.view(a, at), first.status(at), second.status(j))
@@ -265,6 +266,7 @@ proof fn one_activity(
   second: Status,
 ) {
   require mine.is_for(processor, view, first), theirs.is_for(processor, view, second)
+  require mine.clogs == theirs.clogs
   claim mine == theirs
 
   prove first == second

@@ -57,10 +57,20 @@ proof fn clogs_alike(a: Design, x: State, b: Design, y: State) {
   }
 }
 
+proof fn input_clogs_alike(a: Design, x: State, b: Design, y: State, i: Size, j: Size) {
+  require is_reordering(a, b), are_alike(a, x, b, y)
+  require i < a.processors.size, j < b.processors.size, a.processors[i] == b.processors[j]
+  claim input_clogs(a, x, i) == input_clogs(b, y, j)
+
+  sees_alike(a, x, b, y, i, j)
+  prove every queue in 0..a.queues.size { clog_of(a, x, queue) == clog_of(b, y, queue) } by {
+    ends_alike(a, x, b, y, queue)
+  }
+}
+
 proof fn depends_alike(a: Design, x: State, b: Design, y: State, i: Size, j: Size) {
   require is_reordering(a, b), are_alike(a, x, b, y)
   require i < a.processors.size, j < b.processors.size, a.processors[i] == b.processors[j]
-  claim has_input(a, x, i) == has_input(b, y, j)
   claim every instruction: Instruction {
     every who: Helper {
       depends_on(a, x, i, instruction, who) == depends_on(b, y, j, instruction, who)
@@ -170,11 +180,13 @@ proof fn holders_carry_over(
 ) {
   require is_reordering(a, b), are_alike(a, x, b, y), mine == theirs
   require are_holders(starts, a, x, mine), are_holders(their_starts, b, y, theirs)
-  claim every name in starts { their_starts.has(name) } by {
-    clogs_alike(a, x, b, y)
-    if a.processors.find_where(it => it.name == name) is some(i) {
-      depends_alike(a, x, b, y, i, twin(a, b, i))
-    }
+  claim every name in starts { their_starts.has(name) }
+
+  prove every queue in 0..a.queues.size {
+    stranded_in(a, x, mine, queue) == stranded_in(b, y, theirs, queue)
+      and name_at(a, reader_of(a.wiring, queue)) == name_at(b, reader_of(b.wiring, queue))
+  } by {
+    ends_alike(a, x, b, y, queue)
   }
 }
 

@@ -6,11 +6,12 @@
 part causes_rules
 
 import graph
-import ./clogs { are_clogged, clogged_readers, has_clog }
-import ./design { Design }
+import ./clogs { Clog, are_clogs, is_clogged }
+import ./design { Design, reader_of }
 import ./engine { Engine }
 import ./meaning { State }
 import ./stopping { Hope, are_all_hopes, depends_on }
+import ./stranding { are_stranded, stranded_in }
 
 pub type Cause =
   | dead_end  // It waits on no other processor.
@@ -30,42 +31,43 @@ pub fn causes_in(
   engine: Engine,
   hopes: Map<Text, List<Hope>>,
   stopped: Set<Text>,
+  clogs: [Clog?],
+  stranded: [Size],
 ) -> Map<Text, Cause> {
-  proved require identical(engine.design, design) and are_all_hopes(hopes, design, engine.state())
-  claim are_causes(result, design, engine.state(), stopped)
+  spec state = engine.state()
 
-  clogged = clogged_readers(design, engine)
+  proved require identical(engine.design, design) and are_all_hopes(hopes, design, state)
+  proved require are_clogs(clogs, design, state) and are_stranded(stranded, design, state, stopped)
+  claim are_causes(result, design, state, stopped)
+
+  holders = readers_of(design, engine, stranded.map(count => count > 0))
+  clogged = readers_of(design, engine, clogs.map(clog => clog is not none))
   dependencies = dependencies_among(hopes, stopped, clogged)
-  proof dependencies_are_right(hopes, design, engine.state(), stopped, clogged, dependencies)
-  causes_of(holders_among(design, engine, stopped, clogged), dependencies)
+  proof dependencies_are_right(hopes, design, state, stopped, clogged, dependencies)
+  causes_of(holders, dependencies)
 }
 
-// Returns the readers of stranded samples.
-fn holders_among(
-  design: Design,
-  engine: Engine,
-  stopped: Set<Text>,
-  clogged: Set<Text>,
-) -> Set<Text> {
-  proved require identical(engine.design, design)
-  proved require are_clogged(clogged, design, engine.state())
-  claim are_holders(result, design, engine.state(), stopped)
-
-  var holders = copy clogged
-  for at, processor in design.processors {
-    invariant every name: Text {
-      holders.has(name)
-        == (clogged.has(name)
-          or (stopped.has(name) and any done in 0..at {
-            design.processors[done].name == name and has_input(design, engine.state(), done)
-          }))
-    }
-
-    has_samples = design.wiring[at].inputs.any(queue => engine.waiting(queue) > 0)
-    if has_samples and stopped.has(processor.name) { holders.add(processor.name) }
+// Returns the names of the processors that read the chosen queues.
+fn readers_of(design: Design, engine: Engine, is_chosen: [Bool]) -> Set<Text> {
+  proved require identical(engine.design, design) and is_chosen.size == design.queues.size
+  claim every name: Text {
+    result.has(name)
+      == any queue in 0..is_chosen.size { is_chosen[queue] and is_read_by(design, queue, name) }
   }
 
-  holders
+  var readers = Set<Text>()
+  for queue in 0..is_chosen.size {
+    invariant every name: Text {
+      readers.has(name)
+        == any done in 0..queue { is_chosen[done] and is_read_by(design, done, name) }
+    }
+
+    if is_chosen[queue] and engine.reader(queue) is some(end) {
+      readers.add(design.processors[end.core].name)
+    }
+  }
+
+  readers
 }
 
 // Returns each pair of a stopped processor and a stopped one that it hopes for help from. No help

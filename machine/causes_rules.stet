@@ -21,10 +21,8 @@ pub spec fn are_causes(
   }
 }
 
-pub spec fn has_input(design: Design, state: State, at: Size) -> Bool {
-  require state.fits(design), at < design.processors.size
-
-  any queue in design.wiring[at].inputs { state.streams[queue].waiting.size > 0 }
+pub spec fn is_read_by(design: Design, queue: Int, name: Text) -> Bool {
+  reader_of(design.wiring, queue) is some(end) and design.processors[end.core].name == name
 }
 
 // They're just the readers of stranded samples.
@@ -35,11 +33,20 @@ pub spec fn are_holders(
   stopped: Set<Text>,
 ) -> Bool {
   state.fits(design) and every name: Text {
-    holders.has(name)
-      == (has_clog(design, state, name)
-        or (stopped.has(name) and any at, processor in design.processors {
-          processor.name == name and has_input(design, state, at)
-        }))
+    holders.has(name) == any queue in 0..design.queues.size {
+      stranded_in(design, state, stopped, queue) > 0 and is_read_by(design, queue, name)
+    }
+  }
+}
+
+// The processor of this name reads a clogged queue.
+pub spec fn has_clog(design: Design, state: State, name: Text) -> Bool {
+  opaque
+
+  require state.fits(design)
+
+  any queue in 0..design.queues.size {
+    is_clogged(design, state, queue) and is_read_by(design, queue, name)
   }
 }
 
@@ -94,7 +101,8 @@ proof fn dependencies_are_right(
   clogged: Set<Text>,
   dependencies: Set<(Text, Text)>,
 ) {
-  require are_all_hopes(hopes, design, state), are_clogged(clogged, design, state)
+  require are_all_hopes(hopes, design, state)
+  require every name: Text { clogged.has(name) == has_clog(design, state, name) }
   require every waiter: Text {
     every other: Text {
       dependencies.has((waiter, other)) == is_dependency(hopes, stopped, clogged, waiter, other)

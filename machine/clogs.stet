@@ -1,6 +1,6 @@
 // Finds the queues whose first sample has a tag that their reader will never accept.
 
-import ./design { Design, Processor, reader_of }
+import ./design { Design, reader_of }
 import ./engine { Engine }
 import ./escapes { one_line }
 import ./instruction { Condition, Instruction, Tag, port_count }
@@ -14,56 +14,21 @@ Clog is Shown {
   fn text(self) -> Text { one_line("{@queue} is clogged by tag {@tag}") }
 }
 
-// Returns a processor's clogged inputs, in order.
-pub fn clogs_of(processor: Processor, status: Status) -> List<Clog> {
-  proved require processor.inputs.size <= port_count
-  claim every clog: Clog {
-    result.has(clog) == any port, queue in processor.inputs {
-      queue == clog.queue
-        and status.tags[port] == clog.tag
-        and is_unwanted(processor.program, port, clog.tag)
-    }
-  }
+// Returns the clog of each of the design's queues, or none for one that isn't clogged.
+pub fn clogs_in(design: Design, engine: Engine) -> List<Clog?> {
+  proved require identical(engine.design, design)
+  claim are_clogs(result, design, engine.state())
 
-  var clogs = List<Clog>()
-  for port, queue in processor.inputs {
-    if Tag.of(status.tags[port]) is some(tag) and rejects(processor.program, port, tag) {
-      clogs.push(Clog { queue, tag })
-    }
-  }
-
-  clogs
+  List.filled_by(design.queues.size, queue => find_clog(design, engine, queue))
 }
 
-// Returns the position of the queue's reader, if the queue is clogged.
-pub fn clogged_reader(design: Design, engine: Engine, queue: Size) -> Size? {
+fn find_clog(design: Design, engine: Engine, queue: Size) -> Clog? {
   proved require identical(engine.design, design) and queue < design.queues.size
-  claim result
-    == if is_clogged(design, engine.state(), queue) {
-      reader_of(design.wiring, queue)?.core
-    } else {
-      none
-    }
+  claim result == clog_of(design, engine.state(), queue)
 
   (end, head) = (try engine.reader(queue), try engine.head(queue))
-  if rejects(design.processors[end.core].program, end.port, head.tag) { end.core } else { none }
-}
-
-// Returns the readers of clogged queues.
-pub fn clogged_readers(design: Design, engine: Engine) -> Set<Text> {
-  proved require identical(engine.design, design)
-  claim are_clogged(result, design, engine.state())
-
-  var readers = Set<Text>()
-  for queue in 0..design.queues.size {
-    invariant every name: Text {
-      readers.has(name) == any done in 0..queue { is_clog_of(design, engine.state(), done, name) }
-    }
-
-    if clogged_reader(design, engine, queue) is some(at) { readers.add(design.processors[at].name) }
-  }
-
-  readers
+  if not rejects(design.processors[end.core].program, end.port, head.tag) { return none }
+  Clog { queue: design.queues[queue].name(), tag: head.tag }
 }
 
 fn rejects(program: [Instruction], port: Port, tag: Tag) -> Bool {
@@ -110,23 +75,22 @@ pub spec fn is_clogged(design: Design, state: State, queue: Int) -> Bool {
     and is_unwanted(design.processors[end.core].program, end.port, head.tag)
 }
 
-// The processor of this name reads a clogged queue.
-pub spec fn has_clog(design: Design, state: State, name: Text) -> Bool {
-  opaque
-
-  require state.fits(design)
-
-  any queue in 0..design.queues.size { is_clog_of(design, state, queue, name) }
-}
-
-spec fn is_clog_of(design: Design, state: State, queue: Int, name: Text) -> Bool {
+pub spec fn clog_of(design: Design, state: State, queue: Int) -> Clog? {
   require state.fits(design), 0 <= queue < design.queues.size
 
-  is_clogged(design, state, queue)
-    and reader_of(design.wiring, queue) is some(end)
-    and design.processors[end.core].name == name
+  if not is_clogged(design, state, queue) { return none }
+  Clog { queue: design.queues[queue].name(), tag: state.streams[queue].waiting[0].tag }
 }
 
-pub spec fn are_clogged(readers: Set<Text>, design: Design, state: State) -> Bool {
-  state.fits(design) and every name: Text { readers.has(name) == has_clog(design, state, name) }
+pub spec fn are_clogs(clogs: [Clog?], design: Design, state: State) -> Bool {
+  state.fits(design)
+    and clogs.size == design.queues.size
+    and every queue, clog in clogs { clog == clog_of(design, state, queue) }
+}
+
+// Those of a processor's inputs, in order.
+pub spec fn input_clogs(design: Design, state: State, at: Size) -> [Clog] {
+  require state.fits(design), at < design.processors.size
+
+  design.wiring[at].inputs.filter_map(queue => clog_of(design, state, queue))
 }

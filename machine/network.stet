@@ -1,6 +1,7 @@
 // Processors that share one clock, and the queues between them.
 
 import ./causes { are_causes, causes_in }
+import ./clogs { clogs_in, input_clogs }
 import ./core { status_agrees }
 import ./counting { counted_after, counted_at_start, is_counted }
 import ./design { Design, DesignError, Processor, Queue, ends_are_right, is_valid }
@@ -12,7 +13,7 @@ import ./promises { running_loses_nothing }
 import ./report { Activity, Ledger, Report, activity, add_to, ledgers, verdict, verdict_for }
 import ./selector { Status }
 import ./stopping { are_the_stopped, hopes_in, stopped_among, stopped_are_right }
-import ./stranding { stranded_in }
+import ./stranding { count_stranded, stranded_in }
 import ./waking { callers_bit_changes_nothing, wakes, would_wake }
 
 pub type Network {
@@ -255,7 +256,14 @@ pub fn Network.report(self) -> Report {
   claim every at, processor in @design.processors {
     result.processors.get(processor.name) is some(it)
       and it.is_for(processor, @state().view(@design, at), @status(at))
+      and it.clogs == input_clogs(@design, @state(), at)
   }
+
+  hopes = hopes_in(@design, @engine)
+  stopped = stopped_among(hopes)
+  proof stopped_are_right(hopes, @design, @state(), stopped)
+  clogs = clogs_in(@design, @engine)
+  stranded = count_stranded(@design, @engine, stopped, clogs)
 
   var processors = Map<Text, Activity>()
   for at, processor in @design.processors {
@@ -266,23 +274,21 @@ pub fn Network.report(self) -> Report {
     invariant every done, other in @design.processors[..at] {
       processors.get(other.name) is some(it)
         and it.is_for(other, @state().view(@design, done), @status(done))
+        and it.clogs == input_clogs(@design, @state(), done)
     }
 
     proof core_is_current(@engine, at)
     proof status_agrees(@engine.cores[at])
-    processors[processor.name] = activity(processor, @engine.cores[at])
+    own_clogs = @design.wiring[at].inputs.filter_map(queue => clogs[queue])
+    processors[processor.name] = activity(processor, @engine.cores[at], own_clogs)
   }
 
-  hopes = hopes_in(@design, @engine)
-  stopped = stopped_among(hopes)
-  proof stopped_are_right(hopes, @design, @state(), stopped)
-  queues = ledgers(@design, @engine, @by_caller, stopped)
   Report {
     cycles: @cycles,
-    verdict: verdict(@design, @engine, stopped, queues),
-    causes: causes_in(@design, @engine, hopes, stopped),
+    verdict: verdict(@design, @engine, stopped, stranded),
+    causes: causes_in(@design, @engine, hopes, stopped, clogs, stranded),
     stopped,
     processors,
-    queues,
+    queues: ledgers(@design, @engine, @by_caller, stranded),
   }
 }

@@ -2,7 +2,7 @@
 // each instruction's firings.
 
 import ./causes { Cause }
-import ./clogs { Clog, clogged_reader, clogs_of }
+import ./clogs { Clog }
 import ./core { Core, shows, status_agrees }
 import ./counting { Move, ports_are_ends }
 import ./design { Design, Processor, Wiring }
@@ -12,7 +12,7 @@ import ./instruction { Action, Bit, Instruction, bit_count }
 import ./meaning { State, View }
 import ./selector { Status }
 import ./stall { Stall, can_fire, is_possible, is_reason, stall_of }
-import ./stranding { stranded_in }
+import ./stranding { are_stranded, stranded_in }
 
 pub data Report {
   cycles: Int,
@@ -54,9 +54,10 @@ pub fn ledgers(
   design: Design,
   engine: Engine,
   by_caller: [Ledger],
-  stopped: Set<Text>,
+  stranded: [Size],
 ) -> Map<Text, Ledger> {
-  proved require identical(engine.design, design) and by_caller.size == design.queues.size
+  proved require identical(engine.design, design)
+  proved require by_caller.size == design.queues.size and stranded.size == design.queues.size
   claim every name, _ in result {
     any queue in design.queues { queue.name() == name }
   }
@@ -65,7 +66,7 @@ pub fn ledgers(
     result.get(queue.name()) is some(ledger)
       and ledger.collected == by_caller[at].collected
       and ledger.waiting == engine.state().streams[at].waiting.size
-      and ledger.stranded == stranded_in(design, engine.state(), stopped, at)
+      and ledger.stranded == stranded[at]
       and ledger.is_closed == engine.state().streams[at].is_closed
       and every move: Move {
         ledger.count(move) == by_caller[at].count(move) + move.total(design, engine.state(), at)
@@ -100,18 +101,15 @@ pub fn ledgers(
       by_name.get(design.queues[done].name()) == Ledger {
         ..totals[done],
         waiting: engine.waiting(done),
-        stranded: stranded_in(design, engine.state(), stopped, done),
+        stranded: stranded[done],
         is_closed: engine.is_closed(done),
       }
     }
 
-    is_stranded = engine.reader(at) is some(end)
-      and (stopped.has(design.processors[end.core].name)
-        or clogged_reader(design, engine, at) is not none)
     by_name[queue.name()] = Ledger {
       ..totals[at],
       waiting: engine.waiting(at),
-      stranded: if is_stranded { engine.waiting(at) } else { 0 },
+      stranded: stranded[at],
       is_closed: engine.is_closed(at),
     }
   }
@@ -119,24 +117,12 @@ pub fn ledgers(
   by_name
 }
 
-pub fn verdict(
-  design: Design,
-  engine: Engine,
-  stopped: Set<Text>,
-  queues: Map<Text, Ledger>,
-) -> Verdict {
+pub fn verdict(design: Design, engine: Engine, stopped: Set<Text>, stranded: [Size]) -> Verdict {
   proved require identical(engine.design, design)
-  proved require every name, _ in queues {
-    any queue in design.queues { queue.name() == name }
-  }
-
-  proved require every at, queue in design.queues {
-    queues.get(queue.name())?.stranded == stranded_in(design, engine.state(), stopped, at)
-  }
-
+  proved require are_stranded(stranded, design, engine.state(), stopped)
   claim result == verdict_for(design, engine.state(), stopped)
 
-  if queues.any((_, ledger) => ledger.stranded > 0) { return :stuck }
+  if stranded.any(count => count > 0) { return :stuck }
   if not engine.is_stalled() { return :running }
   if design.processors.all(processor => stopped.has(processor.name)) { :finished } else { :waiting }
 }
@@ -234,9 +220,9 @@ internal spec fn Ledger.is_for(self, design: Design, state: State, queue: Int) -
     and @entered == @consumed + @discarded + @collected + @waiting
 }
 
-pub fn activity(processor: Processor, core: Core) -> Activity {
+pub fn activity(processor: Processor, core: Core, take clogs: List<Clog>) -> Activity {
   proved require core.program == processor.program and is_possible(processor, core.status())
-  claim result.is_for(processor, core.view(), core.status())
+  claim result.is_for(processor, core.view(), core.status()) and result.clogs == old clogs
 
   proof status_agrees(core)
   prove core.view().unit.firings == core.firings
@@ -251,13 +237,8 @@ pub fn activity(processor: Processor, core: Core) -> Activity {
     if status.meets(:on(bit)) { bits_on.push(bit) }
   }
 
-  Activity {
-    firings,
-    stall: stall_of(processor, status),
-    bits_on,
-    registers: core.registers(),
-    clogs: clogs_of(processor, status),
-  }
+  stall = stall_of(processor, status)
+  Activity { firings, stall, bits_on, registers: core.registers(), clogs }
 }
 
 internal spec fn Activity.is_for(self, processor: Processor, view: View, status: Status) -> Bool {
@@ -272,7 +253,6 @@ internal spec fn Activity.is_for(self, processor: Processor, view: View, status:
     and is_possible(processor, status)
     and @stall == stall_of(processor, status)
     and is_reason(@stall, processor, status)
-    and @clogs == clogs_of(processor, status)
 }
 
 Report is Shown {

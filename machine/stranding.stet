@@ -1,8 +1,26 @@
-// Finds the samples that can never leave their queues.
+// Finds the samples that can never leave their queues, because of a clog or a stopped reader.
 
-import ./clogs { is_clogged }
+import ./clogs { Clog, are_clogs, is_clogged }
 import ./design { Design, reader_of }
+import ./engine { Engine }
 import ./meaning { State }
+
+// Returns how many samples are stranded in each of the design's queues.
+pub fn count_stranded(
+  design: Design,
+  engine: Engine,
+  stopped: Set<Text>,
+  clogs: [Clog?],
+) -> List<Size> {
+  proved require identical(engine.design, design) and are_clogs(clogs, design, engine.state())
+  claim are_stranded(result, design, engine.state(), stopped)
+
+  List<Size>.filled_by(design.queues.size, queue => {
+    end = engine.reader(queue) else return 0
+    is_stranded = clogs[queue] is not none or stopped.has(design.processors[end.core].name)
+    if is_stranded { engine.waiting(queue) } else { 0 }
+  })
+}
 
 pub spec fn stranded_in(design: Design, state: State, stopped: Set<Text>, queue: Int) -> Int {
   require state.fits(design), 0 <= queue < design.queues.size
@@ -10,4 +28,10 @@ pub spec fn stranded_in(design: Design, state: State, stopped: Set<Text>, queue:
   end = reader_of(design.wiring, queue) else return 0
   is_stranded = stopped.has(design.processors[end.core].name) or is_clogged(design, state, queue)
   if is_stranded { state.streams[queue].waiting.size } else { 0 }
+}
+
+pub spec fn are_stranded(counts: [Size], design: Design, state: State, stopped: Set<Text>) -> Bool {
+  state.fits(design)
+    and counts.size == design.queues.size
+    and every queue, count in counts { count == stranded_in(design, state, stopped, queue) }
 }
