@@ -14,7 +14,7 @@ import ./instruction { Bit, Condition, Instruction, Register, Sample }
 import ./meaning { State, View }
 import ./network { Network }
 import ./report { Activity, verdict_for }
-import ./selector { Status }
+import ./status { Status }
 import ./stopping {
   Helper, are_the_stopped, depends_on, helper, is_all_held_by, is_held_by, is_stopped_group,
 }

@@ -3,9 +3,9 @@
 import ./design { Design, reader_of }
 import ./engine { Engine }
 import ./escapes { one_line }
-import ./instruction { Condition, Instruction, Tag, port_count }
+import ./instruction { Condition, Instruction, Tag }
 import ./meaning { State }
-import ./selector { Port, Reading, Status }
+import ./selector { Port }
 
 // A clogged queue, and the tag of its first sample.
 pub data Clog { queue: Text, tag: Tag }
@@ -27,24 +27,23 @@ fn find_clog(design: Design, engine: Engine, queue: Size) -> Clog? {
   claim result == clog_of(design, engine.state(), queue)
 
   (end, head) = (try engine.reader(queue), try engine.head(queue))
-  if not rejects(design.processors[end.core].program, end.port, head.tag) { return none }
+  program = design.processors[end.core].program
+  if program.any(instruction => has_use_for(instruction, end.port, head.tag)) { return none }
   Clog { queue: design.queues[queue].name(), tag: head.tag }
 }
 
-fn rejects(program: [Instruction], port: Port, tag: Tag) -> Bool {
-  claim result == is_unwanted(program, port, tag)
+fn has_use_for(instruction: Instruction, port: Port, tag: Tag) -> Bool {
+  claim result == accepts(instruction, port, tag)
 
-  // Only the needs for a sample at this input count, so the rest of the status doesn't matter.
-  status = Status { tags: [Reading(tag); port_count] }
-  for instruction in program {
-    here = instruction.needs().filter(
-      need => need is :sample(input) | :tag(input, _) | :not_tag(input, _) and Int(input) == port
-    )
+  here = instruction.needs().filter(
+    need => need is :sample(input) | :tag(input, _) | :not_tag(input, _) and Int(input) == port
+  )
 
-    if not here.is_empty() and here.all(need => status.meets(need)) { return false }
-  }
+  not here.is_empty() and not here.any(need => rules_out(need, tag))
+}
 
-  true
+fn rules_out(need: Condition, tag: Tag) -> Bool {
+  (need is :tag(_, wanted) and wanted != tag) or (need is :not_tag(_, unwanted) and unwanted == tag)
 }
 
 // The instruction needs a sample at this input, and has no condition there that rules out the tag.

@@ -6,10 +6,8 @@ import ./instruction {
   Bit, Condition, Instruction, Register, Sample, Tag, bit_count, port_count, register_count,
 }
 import ./meaning { Unit, View }
-import ./selector {
-  Address, Port, Reading, Selector, Status, is_ready, max_instructions, no_more_room,
-  no_more_samples, no_sample,
-}
+import ./selector { Address, Port, Selector, is_ready, max_instructions }
+import ./status { FreeSlots, Status }
 
 pub type Core {
   bits: u16 = 0,
@@ -94,16 +92,16 @@ pub inline fn Core.see_head(edit self, input: Port, head: Sample?, is_closed: Bo
 
   if head is some(sample) {
     @file.slots[first_head + input] = sample.value
-    @selector.see_tag(input, sample.tag)
+    @selector.see_front(input, :sample(sample.tag))
   } else {
-    @selector.see_tag(input, if is_closed { no_more_samples } else { no_sample })
+    @selector.see_front(input, if is_closed { :ended } else { :empty })
   }
 }
 
-pub inline fn Core.see_room(edit self, output: Port, free: Reading) {
+pub inline fn Core.see_room(edit self, output: Port, free: FreeSlots?) {
   claim @unit() == (old self).unit()
   claim every port in 0..port_count {
-    @free(port) == (if port == output { free_of(free) } else { (old self).free(port) })
+    @free(port) == (if port == output { free } else { (old self).free(port) })
       and @head(port) == (old self).head(port)
       and @has_ended(port) == (old self).has_ended(port)
   }
@@ -170,7 +168,10 @@ pub inline fn Core.tag(self, source: TagSource) -> Tag {
 
   match source {
     :fixed(tag) => tag
-    :of_input(input) => u8(@selector.tag(Int(input)))
+    :of_input(input) => {
+      :sample(tag) = @selector.front(Int(input)) else never
+      tag
+    }
   }
 }
 
@@ -188,28 +189,20 @@ pub spec fn Core.unit(self) -> Unit {
 pub spec fn Core.head(self, input: Port) -> Sample? {
   opaque
 
-  tag = @selector.status().tags[input]
-  if tag >= no_sample {
-    none
-  } else {
-    Sample { value: @file.slots[first_head + input], tag: u8(tag) }
-  }
+  :sample(tag) = @selector.status().fronts[input] else return none
+  Sample { value: @file.slots[first_head + input], tag }
 }
 
 pub spec fn Core.has_ended(self, input: Port) -> Bool {
   opaque
 
-  @selector.status().tags[input] == no_more_samples
+  @selector.status().fronts[input] is :ended
 }
 
 pub spec fn Core.free(self, output: Port) -> Int? {
   opaque
 
-  free_of(@selector.status().free[output])
-}
-
-pub spec fn free_of(reading: Reading) -> Int? {
-  if reading == no_more_room { none } else { Int(reading) }
+  @selector.status().free[output]
 }
 
 pub spec fn Core.view(self) -> View {
@@ -226,14 +219,14 @@ pub spec fn shows(status: Status, view: View) -> Bool {
   view.unit.bits.size == bit_count
     and (every bit in 0..bit_count { has_bit(status.bits, bit) == view.unit.bits[bit] })
     and every port in 0..port_count {
-      free_of(status.free[port]) == view.free[port]
-        and status.tags[port]
+      status.free[port] == view.free[port]
+        and status.fronts[port]
           == if view.heads[port] is some(head) {
-            u16(head.tag)
+            :sample(head.tag)
           } else if view.ended[port] {
-            no_more_samples
+            :ended
           } else {
-            no_sample
+            :empty
           }
     }
 }

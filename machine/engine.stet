@@ -14,7 +14,8 @@ import ./instruction {
   Action, Bit, Input, Instruction, Register, Sample, Tag, max_slots, port_count,
 }
 import ./meaning { State, Stream, Unit, View, removes_what_is_there, removes_what_it_sees }
-import ./selector { Address, Port, Reading, no_more_room }
+import ./selector { Address }
+import ./status { FreeSlots }
 
 // An end is none if it's the caller's.
 type Fifo {
@@ -27,9 +28,9 @@ type Fifo {
 }
   claim @samples.size <= @capacity
 
-// No trigger can ask for more than max_slots, so any more room looks the same to it.
-inline fn Fifo.room(self) -> Reading {
-  if @is_closed { no_more_room } else { u16(min(@capacity - @samples.size, max_slots)) }
+// This is none once it's closed.
+inline fn Fifo.room(self) -> FreeSlots? {
+  if @is_closed { none } else { u16(min(@capacity - @samples.size, max_slots)) }
 }
 
 // This has to follow every change to the first sample, and a close.

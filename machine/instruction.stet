@@ -71,7 +71,10 @@ pub data Instruction {
 pub fn Instruction.needs(self) -> List<Condition> {
   claim every condition: Condition { result.has(condition) == @demands(condition) }
 
-  var needs = copy @trigger
+  // Reports and settings spend much of their time here, so the list starts with room to spare.
+  var needs = List<Condition>()
+  needs.reserve(8)
+  needs.extend(@trigger)
   for operand in @compute.operands() {
     if operand is :head(input) { needs.push(:sample(input)) }
   }

@@ -11,7 +11,7 @@ import ./instruction { Bit, Register, Sample }
 import ./meaning { State }
 import ./promises { running_loses_nothing }
 import ./report { Activity, Ledger, Report, activity, add_to, ledgers, verdict, verdict_for }
-import ./selector { Status }
+import ./status { Status }
 import ./stopping { are_the_stopped, hopes_in, stopped_among, stopped_are_right }
 import ./stranding { count_stranded, stranded_in }
 import ./waking { callers_bit_changes_nothing, wakes, would_wake }

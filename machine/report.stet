@@ -10,8 +10,8 @@ import ./engine { Engine }
 import ./escapes { one_line }
 import ./instruction { Action, Bit, Instruction, bit_count }
 import ./meaning { State, View }
-import ./selector { Status }
 import ./stall { Stall, can_fire, is_possible, is_reason, stall_of }
+import ./status { Status }
 import ./stranding { are_stranded, stranded_in }
 
 pub data Report {

@@ -7,52 +7,42 @@
 // reading changes, so a processor that's waiting doesn't poll its queues.
 
 import masks
-import ./instruction { Bit, Condition, max_slots, port_count }
+import ./instruction { Condition, max_slots, port_count }
+import ./status { FreeSlots, Front, Status }
 
 pub const max_instructions = 64  // A mask has a bit for each.
 const max_reading = max_slots + 1
 
 pub type Address = Int where 0 <= it < max_instructions
 pub type Port = Int where 0 <= it < port_count
-pub type Reading = u16 where it <= max_reading
 
-// What an empty input reads as, while it's open and once it's closed. No tag is this large.
-pub const no_sample: Reading = 256
-pub const no_more_samples: Reading = 257
+// A reading is an index into a table, and no other module sees one.
+type Reading = u16 where it <= max_reading
 
-pub const no_more_room: Reading = max_slots + 1  // What a closed output reads as.
+// An input reads as its first tag, or else as one of these, which are larger than any tag.
+const empty_input: Reading = 256
+const ended_input: Reading = 257
 
-// What a processor's triggers see in one cycle.
-pub data Status {
-  bits: u16 = 0,
-  tags: [Reading; port_count] = [no_sample; port_count],
-  free: [Reading; port_count] = [0; port_count],
-}
+// An output reads as its free slots, or else as this.
+const closed_output: Reading = max_slots + 1
 
-// The meaning of a condition. The tables are only a quick way to ask this of a whole program.
-pub fn Status.meets(self, condition: Condition) -> Bool {
-  match condition {
-    :on(bit) => (@bits >> bit) & 1 == 1
-    :off(bit) => (@bits >> bit) & 1 == 0
-    :sample(input) => @tags[Int(input)] < no_sample
-    :tag(input, tag) => @tags[Int(input)] == tag
-    :not_tag(input, tag) => @tags[Int(input)] < no_sample and @tags[Int(input)] != tag
-    :ended(input) => @tags[Int(input)] == no_more_samples
-    :room(output, slots) => slots <= @free[Int(output)] < no_more_room
-    :open(output) => @free[Int(output)] != no_more_room
+inline fn input_reading(front: Front) -> Reading {
+  match front {
+    :sample(tag) => tag
+    :empty => empty_input
+    :ended => ended_input
   }
 }
 
-pub fn Status.with_bit(self, bit: Bit, is_on: Bool) -> Status {
-  Status { ..self, bits: with_bit_as(@bits, bit, is_on) }
+inline fn front_of(reading: Reading) -> Front {
+  if reading < empty_input { return :sample(u8(reading)) }
+  if reading == empty_input { :empty } else { :ended }
 }
 
-fn with_bit_as(bits: u16, bit: Bit, is_on: Bool) -> u16 {
-  claim every b in 0..16 {
-    has_bit(result, b) == if b == bit { is_on } else { has_bit(bits, b) }
-  } by bits
+inline fn output_reading(free: FreeSlots?) -> Reading { free else closed_output }
 
-  if is_on { bits | (u16(1) << bit) } else { bits & ~(u16(1) << bit) }
+inline fn free_of(reading: Reading) -> FreeSlots? {
+  if reading == closed_output { none } else { reading }
 }
 
 // These are the positions of the readings' tables.
@@ -78,12 +68,12 @@ fn Table.restrict(edit self, address: Address, condition: Condition) {
   claim every r in 0..=max_reading {
     every a in 0..max_instructions {
       has_bit(@masks[r], a)
-        == (has_bit((old @masks)[r], a) and (a != address or accepts(condition, r)))
+        == (has_bit((old @masks)[r], a) and (a != address or is_met_by(condition, r)))
     }
   }
 
   for reading in 0..max_reading + 1 {
-    if not accepts(condition, reading) { @masks[reading] = without(@masks[reading], address) }
+    if not is_met_by(condition, reading) { @masks[reading] = without(@masks[reading], address) }
   }
 }
 
@@ -141,7 +131,7 @@ pub fn Selector.new(needs: [List<Condition>]) -> Selector {
   var tables = [Table { reading: 0, current: 0, masks: [0; max_reading + 1] }; table_count]
   for position in 0..table_count {
     is_input = first_input <= position < first_output
-    tables[position] = Table(needs, position, if is_input { no_sample } else { 0 })
+    tables[position] = Table(needs, position, if is_input { empty_input } else { 0 })
   }
 
   Selector { tables, needs: proof_only(needs) }
@@ -151,7 +141,7 @@ pub fn Selector.new(needs: [List<Condition>]) -> Selector {
 pub fn Selector.status(self) -> Status {
   Status {
     bits: @tables[low_bits].reading | (@tables[high_bits].reading << 8),
-    tags: [@tag(0), @tag(1), @tag(2), @tag(3)],
+    fronts: [@front(0), @front(1), @front(2), @front(3)],
     free: [@free(0), @free(1), @free(2), @free(3)],
   }
 }
@@ -165,16 +155,16 @@ fn table_of(condition: Condition) -> Position {
 }
 
 // Whether a condition holds when the reading of its table has this value.
-fn accepts(condition: Condition, reading: Int) -> Bool {
+fn is_met_by(condition: Condition, reading: Int) -> Bool {
   match condition {
     :on(bit) => (reading >> (bit % 8)) & 1 == 1
     :off(bit) => (reading >> (bit % 8)) & 1 == 0
-    :sample(_) => reading < no_sample
+    :sample(_) => reading < empty_input
     :tag(_, tag) => reading == tag
-    :not_tag(_, tag) => reading < no_sample and reading != tag
-    :ended(_) => reading == no_more_samples
-    :room(_, slots) => slots <= reading < no_more_room
-    :open(_) => reading != no_more_room
+    :not_tag(_, tag) => reading < empty_input and reading != tag
+    :ended(_) => reading == ended_input
+    :room(_, slots) => slots <= reading < closed_output
+    :open(_) => reading != closed_output
   }
 }
 
@@ -185,18 +175,18 @@ pub inline fn Selector.see_bits(edit self, bits: u16) {
   @tables[high_bits].see(bits >> 8)
 }
 
-pub inline fn Selector.see_tag(edit self, input: Port, tag: Reading) {
+pub inline fn Selector.see_front(edit self, input: Port, front: Front) {
   spec was = (old self).status()
 
-  claim @needs == old @needs and @status() == Status { ..was, tags: @status().tags }
+  claim @needs == old @needs and @status() == Status { ..was, fronts: @status().fronts }
   claim every port in 0..port_count {
-    @status().tags[port] == if port == input { tag } else { was.tags[port] }
+    @status().fronts[port] == if port == input { front } else { was.fronts[port] }
   }
 
-  @tables[first_input + input].see(tag)
+  @tables[first_input + input].see(input_reading(front))
 }
 
-pub inline fn Selector.see_room(edit self, output: Port, free: Reading) {
+pub inline fn Selector.see_room(edit self, output: Port, free: FreeSlots?) {
   spec was = (old self).status()
 
   claim @needs == old @needs and @status() == Status { ..was, free: @status().free }
@@ -204,12 +194,16 @@ pub inline fn Selector.see_room(edit self, output: Port, free: Reading) {
     @status().free[port] == if port == output { free } else { was.free[port] }
   }
 
-  @tables[first_output + output].see(free)
+  @tables[first_output + output].see(output_reading(free))
 }
 
-pub inline fn Selector.tag(self, input: Port) -> Reading { @tables[first_input + input].reading }
+pub inline fn Selector.front(self, input: Port) -> Front {
+  front_of(@tables[first_input + input].reading)
+}
 
-fn Selector.free(self, output: Port) -> Reading { @tables[first_output + output].reading }
+fn Selector.free(self, output: Port) -> FreeSlots? {
+  free_of(@tables[first_output + output].reading)
+}
 
 // Returns the earliest instruction whose needs are all met.
 pub inline fn Selector.pick(self) -> Address? {
@@ -265,7 +259,7 @@ proof fn tables_agree(selector: Selector, a: Address) {
   if a < selector.needs.size {
     prove every condition in selector.needs[a] {
       selector.status().meets(condition)
-        == accepts(condition, selector.tables[table_of(condition)].reading)
+        == is_met_by(condition, selector.tables[table_of(condition)].reading)
     }
   }
 }
@@ -277,7 +271,7 @@ pub spec fn is_ready(conditions: [Condition], status: Status) -> Bool {
 // Whether a reading meets all of these conditions that belong to its table.
 spec fn allows(conditions: [Condition], position: Position, reading: Int) -> Bool {
   every condition in conditions {
-    table_of(condition) != position or accepts(condition, reading)
+    table_of(condition) != position or is_met_by(condition, reading)
   }
 }
 

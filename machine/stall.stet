@@ -5,7 +5,7 @@ part stall_rules
 import ./design { Processor }
 import ./escapes { one_line }
 import ./instruction { Bit, Condition, Instruction, Slots, Tag, port_count }
-import ./selector { Status, no_more_room, no_more_samples, no_sample }
+import ./status { Status }
 
 // No other processor can change this one's bits or remove its samples. So an instruction that's
 // ruled out by the bits isn't listed, and one that sees a wrong tag can't end the stall. Only a
@@ -69,16 +69,11 @@ fn blockers(processor: Processor, status: Status, unmet: [Condition]) -> List<Bl
     if unmet.any(
       need => need is :sample(input) | :tag(input, _) | :not_tag(input, _) and Int(input) == port
     ) {
-      tag = status.tags[port]
-      found.push(
-        if tag == no_sample {
-          :empty(queue)
-        } else if tag == no_more_samples {
-          :ended(queue)
-        } else {
-          :wrong_tag(queue, u8(tag))
-        }
-      )
+      found.push(match status.fronts[port] {
+        :sample(tag) => :wrong_tag(queue, tag)
+        :empty => :empty(queue)
+        :ended => :ended(queue)
+      })
     }
 
     if unmet.any(need => need is :ended(input) and Int(input) == port) {
@@ -89,12 +84,12 @@ fn blockers(processor: Processor, status: Status, unmet: [Condition]) -> List<Bl
   for port, queue in processor.outputs {
     invariant are_listed(found, unmet, port_count, port, processor, status)
 
-    if status.free[port] == no_more_room {
-      if unmet.any(need => need is :room(output, _) | :open(output) and Int(output) == port) {
-        found.push(:closed(queue))
+    if status.free[port] is some(free) {
+      if unmet.filter_map(need => slots_needed(need, port)).max() is some(needed) {
+        found.push(:no_room(queue, free, needed))
       }
-    } else if unmet.filter_map(need => slots_needed(need, port)).max() is some(needed) {
-      found.push(:no_room(queue, status.free[port], needed))
+    } else if unmet.any(need => need is :room(output, _) | :open(output) and Int(output) == port) {
+      found.push(:closed(queue))
     }
   }
 

@@ -6,7 +6,7 @@ part of stall
 pub spec fn is_possible(processor: Processor, status: Status) -> Bool {
   processor.inputs.size <= port_count
     and processor.outputs.size <= port_count
-    and every port in processor.inputs.size..port_count { status.tags[port] == no_sample }
+    and every port in processor.inputs.size..port_count { status.fronts[port] is :empty }
 }
 
 // It's none just if something can fire. Otherwise it's of the right kind, and lists each
@@ -87,15 +87,14 @@ spec fn blocker_for(need: Condition, processor: Processor, status: Status) -> Bl
     :on(_) | :off(_) => none
     :sample(input) | :tag(input, _) | :not_tag(input, _) => {
       queue = try processor.inputs.get(Int(input))
-      tag = status.tags[Int(input)]
-      if tag < no_sample { return :wrong_tag(queue, u8(tag)) }
+      if status.fronts[Int(input)] is :sample(tag) { return :wrong_tag(queue, tag) }
       if status.meets(:ended(input)) { :ended(queue) } else { :empty(queue) }
     }
     :ended(input) => :not_ended(try processor.inputs.get(Int(input)))
     :room(output, slots) => {
       queue = try processor.outputs.get(Int(output))
-      if not status.meets(:open(output)) { return :closed(queue) }
-      :no_room(queue, status.free[Int(output)], slots)
+      free = status.free[Int(output)] else return :closed(queue)
+      :no_room(queue, free, slots)
     }
     :open(output) => :closed(try processor.outputs.get(Int(output)))
   }

@@ -2,12 +2,12 @@
 
 part stopping_rules
 
+import ./core { status_agrees }
 import ./design { Design, End, Processor, reader_of, writer_of }
 import ./engine { Engine, core_is_current }
-import ./core { status_agrees }
 import ./instruction { Bit, Condition, Instruction }
 import ./meaning { State }
-import ./selector { Status }
+import ./status { Status }
 
 // Who could meet a need that's unmet.
 pub type Helper = nobody | caller | processor(Text)
