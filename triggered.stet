@@ -17,7 +17,7 @@ import ./machine/stall
 // Connecting processors, and running them.
 pub type Network = network.Network
 pub type Stop = network.Stop
-pub type NameError = network.NameError
+pub type NameError = network.NameError  // Any refusal of a call, even if the name was right.
 pub type Processor = design.Processor
 pub type Queue = design.Queue
 pub type Capacity = design.Capacity

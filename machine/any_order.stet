@@ -101,7 +101,7 @@ fn set_register_alike(
 ) -> Bool {
   claim if are_twins(old first, old second) { result and are_twins(first, second) }
 
-  spec (a, x, b, y) = (first.plan(), first.state(), second.plan(), second.state())
+  spec (a, x, b, y) = (first.design, first.state(), second.design, second.state())
   var refusals = 0
   first.set_register(name, register, value) catch _ { refusals += 1 }
   second.set_register(name, register, value) catch _ { refusals += 1 }
@@ -129,7 +129,7 @@ fn set_bit_alike(
 ) -> Bool {
   claim if are_twins(old first, old second) { result and are_twins(first, second) }
 
-  spec (a, x, b, y) = (first.plan(), first.state(), second.plan(), second.state())
+  spec (a, x, b, y) = (first.design, first.state(), second.design, second.state())
   var refusals = 0
   first.set_bit(name, bit, is_on) catch _ { refusals += 1 }
   second.set_bit(name, bit, is_on) catch _ { refusals += 1 }
@@ -161,8 +161,8 @@ fn run_alike(edit first: Network, edit second: Network, max_cycles: Cycles) -> B
   spec (a, b) = (first, second)
   stops = (first.run(max_cycles), second.run(max_cycles))
   proof if are_twins(a, b) {
-    runs_alike(a.plan(), a.state(), b.plan(), b.state(), first.cycles - a.cycles)
-    runs_alike(a.plan(), a.state(), b.plan(), b.state(), second.cycles - b.cycles)
+    runs_alike(a.design, a.state(), b.design, b.state(), first.cycles - a.cycles)
+    runs_alike(a.design, a.state(), b.design, b.state(), second.cycles - b.cycles)
   }
 
   stops.0 == stops.1 and first.cycles == second.cycles
@@ -172,7 +172,7 @@ fn report_alike(first: Network, second: Network) -> Bool {
   claim if are_twins(first, second) { result }
 
   (one, other) = (first.report(), second.report())
-  spec (a, x, b, y) = (first.plan(), first.state(), second.plan(), second.state())
+  spec (a, x, b, y) = (first.design, first.state(), second.design, second.state())
   proof if are_twins(first, second) {
     stops_alike(a, x, b, y, one.stopped, other.stopped)
     verdicts_alike(a, x, b, y, one.stopped, other.stopped)
@@ -205,8 +205,8 @@ fn report_alike(first: Network, second: Network) -> Bool {
 }
 
 spec fn are_twins(first: Network, second: Network) -> Bool {
-  is_reordering(first.plan(), second.plan())
-    and are_alike(first.plan(), first.state(), second.plan(), second.state())
+  is_reordering(first.design, second.design)
+    and are_alike(first.design, first.state(), second.design, second.state())
     and first.cycles == second.cycles
 }
 

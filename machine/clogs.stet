@@ -33,7 +33,7 @@ fn find_clog(design: Design, engine: Engine, queue: Size) -> Clog? {
 }
 
 fn has_use_for(instruction: Instruction, port: Port, tag: Tag) -> Bool {
-  claim result == accepts(instruction, port, tag)
+  claim result == accepts_tag(instruction, port, tag)
 
   here = instruction.needs().filter(
     need => need is :sample(input) | :tag(input, _) | :not_tag(input, _) and Int(input) == port
@@ -47,7 +47,7 @@ fn rules_out(need: Condition, tag: Tag) -> Bool {
 }
 
 // The instruction needs a sample at this input, and has no condition there that rules out the tag.
-pub spec fn accepts(instruction: Instruction, port: Int, tag: Tag) -> Bool {
+pub spec fn accepts_tag(instruction: Instruction, port: Int, tag: Tag) -> Bool {
   (any need: Condition {
     instruction.demands(need)
       and need is :sample(input) | :tag(input, _) | :not_tag(input, _)
@@ -62,7 +62,7 @@ pub spec fn accepts(instruction: Instruction, port: Int, tag: Tag) -> Bool {
 pub spec fn is_unwanted(program: [Instruction], port: Int, tag: Tag) -> Bool {
   opaque
 
-  not any instruction in program { accepts(instruction, port, tag) }
+  not any instruction in program { accepts_tag(instruction, port, tag) }
 }
 
 // A sink is never clogged, since the caller collects any tag.

@@ -2,7 +2,7 @@
 // closed, whatever the caller does.
 
 import ./any_order { Call }
-import ./clogs { accepts, is_clogged }
+import ./clogs { accepts_tag, is_clogged }
 import ./design { Design, End, ends_are_right, reader_of, writer_of }
 import ./instruction { Bit, Condition, Input }
 import ./meaning { State, Stream }
@@ -17,11 +17,11 @@ import ./waking { callers_bit_changes_nothing, depends_as_before, group_outlasts
 pub fn stopped_never_fires(take network: Network, calls: [Call]) -> Bool {
   claim result
 
-  spec (design, start) = (network.plan(), network.state())
+  spec (design, start) = (network.design, network.state())
   before = network.report()
   var stopped = copy before.stopped
   for call in calls {
-    invariant identical(network.plan(), design)
+    invariant identical(network.design, design)
     invariant are_the_stopped(design, network.state(), stopped)
     invariant every name in before.stopped { stopped.has(name) }
     invariant has_not_fired(design, start, network.state(), before.stopped)
@@ -63,7 +63,7 @@ pub fn stopped_never_fires(take network: Network, calls: [Call]) -> Bool {
 pub fn stranded_never_leaves(take network: Network, queue: Str, calls: [Call]) -> Bool {
   claim result
 
-  spec (design, start) = (network.plan(), network.state())
+  spec (design, start) = (network.design, network.state())
   before = network.report()
   earlier = before.queues.get(queue) else return true
   if earlier.stranded == 0 { return true }
@@ -71,7 +71,7 @@ pub fn stranded_never_leaves(take network: Network, queue: Str, calls: [Call]) -
   spec at = design.queues.find_where(it => it.name() == queue) else never
   var stopped = copy before.stopped
   for call in calls {
-    invariant identical(network.plan(), design)
+    invariant identical(network.design, design)
     invariant are_the_stopped(design, network.state(), stopped)
     invariant stays_put(start.streams[at], network.state().streams[at])
 
@@ -92,7 +92,7 @@ pub fn stranded_never_leaves(take network: Network, queue: Str, calls: [Call]) -
 // Sets a bit, and returns true if that's accepted, and changes neither who is stopped nor what's
 // stranded. So nothing that's done with a caller's bit is for good.
 pub fn callers_bit_is_free(take network: Network, name: Str, bit: Bit, is_on: Bool) -> Bool {
-  spec design = (old network).plan()
+  spec design = (old network).design
 
   claim if any it in design.processors { it.name == name and it.is_callers(bit) } { result }
 
@@ -124,10 +124,10 @@ pub fn callers_bit_is_free(take network: Network, name: Str, bit: Bit, is_on: Bo
 pub fn closed_gets_nothing(take network: Network, calls: [Call]) -> Bool {
   claim result
 
-  spec (design, start) = (network.plan(), network.state())
+  spec (design, start) = (network.design, network.state())
   before = network.report()
   for call in calls {
-    invariant identical(network.plan(), design) and stays_closed(start, network.state())
+    invariant identical(network.design, design) and stays_closed(start, network.state())
 
     make(edit network, call)
   }
@@ -156,10 +156,10 @@ pub proof fn end_comes_last(design: Design, state: State, at: Size, input: Input
 
 // A call that's refused changes nothing, so the caller just carries on.
 fn make(edit network: Network, call: Call) {
-  spec design = (old network).plan()
+  spec design = (old network).design
   spec was = (old network).state()
 
-  claim identical(network.plan(), design) and stays_closed(was, network.state())
+  claim identical(network.design, design) and stays_closed(was, network.state())
   claim every group: Set<Text> {
     if are_the_stopped(design, was, group) {
       is_stopped_group(design, network.state(), group)
@@ -463,7 +463,7 @@ proof fn clog_is_not_removed(design: Design, state: State, queue: Size) {
       prove every need in program[address].trigger { view.holds(need) }
 
       // So the queue can't have been clogged.
-      prove accepts(program[address], end.port, head.tag)
+      prove accepts_tag(program[address], end.port, head.tag)
     }
   }
 }

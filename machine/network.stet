@@ -17,7 +17,7 @@ import ./stranding { count_stranded, stranded_in }
 import ./waking { callers_bit_changes_nothing, wakes, would_wake }
 
 pub type Network {
-  design: Design,
+  internal readonly design: Design,
   engine: Engine,
   by_caller: List<Ledger>,       // What has been supplied to each queue, or collected from it.
   pub readonly cycles: Int = 0,  // This counts the cycles in which something fired.
@@ -40,14 +40,12 @@ spec fn is_callers_share(by_caller: [Ledger], design: Design, state: State) -> B
 }
 
 // These let a claim in another module see inside.
-internal spec fn Network.plan(self) -> Design { @design }
-
 internal spec fn Network.state(self) -> State {
-  claim result.fits(@plan())
-  claim every at, unit in result.units { unit.firings.size == @plan().processors[at].program.size }
+  claim result.fits(@design)
+  claim every at, unit in result.units { unit.firings.size == @design.processors[at].program.size }
 
   // No queue ever overfills.
-  claim every at, stream in result.streams { stream.waiting.size <= @plan().queues[at].capacity() }
+  claim every at, stream in result.streams { stream.waiting.size <= @design.queues[at].capacity() }
 
   @engine.state()
 }
@@ -60,6 +58,8 @@ pub type Stop =
   | stalled        // Nothing can fire, unless the caller supplies, closes, collects or sets a bit.
   | out_of_cycles  // Something is ready, and another run would carry on from here.
 
+// Why a call on a network was refused. Only the first three mean that a name is wrong. In the
+// others, the source or the processor exists, and it's too late to do that to it.
 pub type NameError =
   | no_such_source(Text)
   | no_such_sink(Text)
@@ -84,9 +84,9 @@ NameError is Shown {
 pub fn Network.new(processors: [Processor], queues: [Queue]) -> Network fails DesignError {
   claim succeeds == is_valid(processors, queues)
   claim if succeeds {
-    result.plan().processors == processors
-      and result.plan().queues == queues
-      and result.state() == State.at_start(result.plan())
+    result.design.processors == processors
+      and result.design.queues == queues
+      and result.state() == State.at_start(result.design)
       and result.cycles == 0
   }
 

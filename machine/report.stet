@@ -10,7 +10,7 @@ import ./engine { Engine }
 import ./escapes { one_line }
 import ./instruction { Action, Bit, Instruction, bit_count }
 import ./meaning { State, View }
-import ./stall { Stall, can_fire, is_possible, is_reason, stall_of }
+import ./stall { Stall, can_fire, fits_ports, is_reason, stall_of }
 import ./status { Status }
 import ./stranding { are_stranded, stranded_in }
 
@@ -221,7 +221,7 @@ internal spec fn Ledger.is_for(self, design: Design, state: State, queue: Int) -
 }
 
 pub fn activity(processor: Processor, core: Core, take clogs: List<Clog>) -> Activity {
-  proved require core.program == processor.program and is_possible(processor, core.status())
+  proved require core.program == processor.program and fits_ports(processor, core.status())
   claim result.is_for(processor, core.view(), core.status()) and result.clogs == old clogs
 
   proof status_agrees(core)
@@ -250,7 +250,7 @@ internal spec fn Activity.is_for(self, processor: Processor, view: View, status:
     and @bits_on == range_list(0, bit_count).filter(bit => view.unit.bits[bit])
     and @registers == view.unit.registers
     and (@stall is none) == (view.winner(processor.program) is not none)
-    and is_possible(processor, status)
+    and fits_ports(processor, status)
     and @stall == stall_of(processor, status)
     and is_reason(@stall, processor, status)
 }

@@ -27,7 +27,7 @@ pub type Blocker =
 
 // Returns none if some instruction is ready.
 pub fn stall_of(processor: Processor, status: Status) -> Stall? {
-  proved require is_possible(processor, status)
+  proved require fits_ports(processor, status)
   claim is_reason(result, processor, status)
 
   var waits = List<Wait>()
@@ -51,7 +51,7 @@ pub fn stall_of(processor: Processor, status: Status) -> Stall? {
 
 // Gives one blocker for each port that has an unmet need, with the inputs first.
 fn blockers(processor: Processor, status: Status, unmet: [Condition]) -> List<Blocker> {
-  proved require is_possible(processor, status) and every need in unmet { not status.meets(need) }
+  proved require fits_ports(processor, status) and every need in unmet { not status.meets(need) }
   claim every blocker in result {
     any need in unmet { blocker_for(need, processor, status) == blocker }
   }
