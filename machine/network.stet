@@ -10,7 +10,7 @@ import ./escapes { one_line }
 import ./instruction { Bit, Register, Sample }
 import ./meaning { State }
 import ./promises { running_loses_nothing }
-import ./report { Activity, Ledger, Report, activity, add_to, ledgers, verdict, verdict_for }
+import ./report { Activity, CallerCounts, Report, activity, add_to, ledgers, verdict, verdict_for }
 import ./status { Status }
 import ./stopping { are_the_stopped, hopes_in, stopped_among, stopped_are_right }
 import ./stranding { count_stranded, stranded_in }
@@ -19,8 +19,8 @@ import ./waking { callers_bit_changes_nothing, wakes, would_wake }
 pub type Network {
   internal readonly design: Design,
   engine: Engine,
-  by_caller: List<Ledger>,       // What has been supplied to each queue, or collected from it.
-  pub readonly cycles: Int = 0,  // This counts the cycles in which something fired.
+  by_caller: List<CallerCounts>,  // These are in the order of the queues.
+  pub readonly cycles: Int = 0,   // This counts the cycles in which something fired.
 }
   claim identical(@engine.design, @design)
   claim is_counted(@design, @engine.state())
@@ -28,13 +28,11 @@ pub type Network {
   claim every method { identical(@design, old @design) }
   claim every method except [run] { @cycles == old @cycles }
 
-spec fn is_callers_share(by_caller: [Ledger], design: Design, state: State) -> Bool {
-  state.fits(design) and by_caller.size == design.queues.size and every at, ledger in by_caller {
-    ledger.consumed == 0
-      and ledger.discarded == 0
-      and ledger.entered
+spec fn is_callers_share(by_caller: [CallerCounts], design: Design, state: State) -> Bool {
+  state.fits(design) and by_caller.size == design.queues.size and every at, counts in by_caller {
+    counts.supplied
         == (if design.queues[at].is_source() { state.streams[at].entered().size } else { 0 })
-      and ledger.collected
+      and counts.collected
         == if design.queues[at].is_sink() { state.streams[at].gone.size } else { 0 }
   }
 }
@@ -92,7 +90,7 @@ pub fn Network.new(processors: [Processor], queues: [Queue]) -> Network fails De
 
   design = Design(processors, queues)
   proof counted_at_start(design)
-  Network { design, engine: Engine(design), by_caller: List.filled(queues.size, Ledger {}) }
+  Network { design, engine: Engine(design), by_caller: List.filled(queues.size, CallerCounts {}) }
 }
 
 // Adds samples to a source, behind those that are already waiting there.
@@ -110,7 +108,7 @@ pub fn Network.supply(edit self, source: Str, samples: [Sample]) fails NameError
   if @engine.is_closed(at) { fail :closed_source(source) }
   proof ends_are_right(@design, at)
   @engine.supply(at, samples)
-  add_to(edit @by_caller[at].entered, samples.size)
+  add_to(edit @by_caller[at].supplied, samples.size)
 }
 
 // Says that a source will get no more samples. Those that are waiting there are read as usual, and

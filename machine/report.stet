@@ -49,11 +49,14 @@ pub data Ledger {
   is_closed: Bool = false,
 }
 
-// Takes the counts of what the caller has supplied and collected, and adds the processors' share.
+// How many samples the caller has put into a queue, or taken out of it.
+pub data CallerCounts { supplied: Int = 0, collected: Int = 0 }
+
+// Starts from the caller's counts, and adds the processors' share.
 pub fn ledgers(
   design: Design,
   engine: Engine,
-  by_caller: [Ledger],
+  by_caller: [CallerCounts],
   stranded: [Size],
 ) -> Map<Text, Ledger> {
   proved require identical(engine.design, design)
@@ -73,7 +76,7 @@ pub fn ledgers(
       }
   }
 
-  var totals = copy by_caller
+  var totals = by_caller.map(it => Ledger { entered: it.supplied, collected: it.collected })
   for at, wiring in design.wiring {
     invariant totals.size == by_caller.size and every queue, ledger in totals {
       ledger.collected == by_caller[queue].collected and every move: Move {
@@ -205,6 +208,10 @@ internal spec fn Ledger.count(self, move: Move) -> Int {
     :discard => @discarded
     :send => @entered
   }
+}
+
+internal spec fn CallerCounts.count(self, move: Move) -> Int {
+  if move is :send { @supplied } else { 0 }
 }
 
 // The counts are those of the queue's real samples, and they add up.
