@@ -3,6 +3,7 @@
 
 part any_order_stopped
 
+import ./calls { Call, Cycles }
 import ./causes {
   Cause, are_causes, are_holders, are_dependencies, causes_of, has_clog, hopes_for,
   order_is_ignored,
@@ -20,17 +21,6 @@ import ./stopping {
 }
 import ./stranding { stranded_in }
 import ./waking { would_wake }
-
-pub type Cycles = Int where it >= 0
-
-pub type Call =
-  | supply(Text, List<Sample>)
-  | close(Text)
-  | set_register(Text, Register, Int)
-  | set_bit(Text, Bit, Bool)
-  | run(Cycles)
-  | collect(Text)
-  | report
 
 // Makes the same calls on both networks, and returns true if they always give the same reply.
 pub fn order_changes_nothing(
