@@ -10,7 +10,7 @@ import ./engine { Engine }
 import ./escapes { one_line }
 import ./instruction { Action, Bit, Instruction, bit_count }
 import ./meaning { State, View }
-import ./stall { Stall, can_fire, fits_ports, is_reason, stall_of }
+import ./stall { Stall, fits_ports, is_reason, stall_of }
 import ./status { Status }
 import ./stranding { are_stranded, stranded_in }
 

@@ -4,7 +4,7 @@ part stall_rules
 
 import ./design { Processor }
 import ./escapes { one_line }
-import ./instruction { Bit, Condition, Instruction, Slots, Tag, port_count }
+import ./instruction { Condition, Instruction, Slots, Tag, port_count }
 import ./status { Status }
 
 // No other processor can change this one's bits or remove its samples. So an instruction that's

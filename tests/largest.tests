@@ -1,8 +1,6 @@
 // The random networks are small, so these reach the limits by hand.
 
-import triggered {
-  Action, Condition, Input, Instruction, Ledger, Network, Output, Processor, Queue, Sample,
-}
+import triggered { Action, Input, Instruction, Ledger, Network, Output, Processor, Queue, Sample }
 import ./helpers { alone, numbered, repeater, settled }
 import ./model { Model }
 

@@ -3,8 +3,8 @@
 // counted as it moves.
 
 import triggered {
-  Action, Activity, Bit, Blocker, Cause, Clog, Condition, Input, Instruction, Ledger, Operand,
-  Operation, Output, Processor, Queue, Register, Report, Sample, Stall, Stop, Verdict, Wait,
+  Activity, Bit, Blocker, Cause, Clog, Condition, Input, Instruction, Ledger, Operand, Operation,
+  Output, Processor, Queue, Register, Report, Sample, Stall, Stop, Verdict, Wait,
 }
 
 type Line { samples: List<Sample> = [], capacity: Int?, ledger: Ledger = Ledger {} }
