@@ -1,5 +1,12 @@
 // A network for a radio telescope. It merges the streams of two antennas by time, and then
-// trims the result. Copy it as the start of your own.
+// trims the result.
+//
+// It ends each observation with a marker, and closes nothing. A closed queue never reopens, so
+// that's how one network can serve one observation after another. Between them, its verdict is
+// `:waiting` and not `:finished`, since another could come.
+//
+// Copy it if you have many observations. If each stream only ends once, close it instead, and start
+// from the merge in README.md. That needs no tag for a marker, and the verdict says when it's done.
 
 import triggered { Input, Instruction, Processor, Sample, Tag }
 
