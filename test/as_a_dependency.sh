@@ -17,7 +17,8 @@ stet new . tool empty
 stet add "$package" radio/triggered
 rm -f src/*.tests
 
-for example in 1 2 3 4; do
+examples=$(grep -c '^```stet$' "$package/README.md")
+for example in $(seq "$examples"); do
   block stet $example > src/main.stet
   block text $example > expected.txt
   stet run src/main.stet > printed.txt
