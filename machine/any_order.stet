@@ -91,22 +91,9 @@ fn set_register_alike(
 ) -> Bool {
   claim if are_twins(old first, old second) { result and are_twins(first, second) }
 
-  spec (a, x, b, y) = (first.design, first.state(), second.design, second.state())
   var refusals = 0
   first.set_register(name, register, value) catch _ { refusals += 1 }
   second.set_register(name, register, value) catch _ { refusals += 1 }
-  proof if is_reordering(a, b) and are_alike(a, x, b, y) {
-    if a.processors.find_where(it => it.name == name) is some(i) {
-      j = twin(a, b, i)
-      prove are_alike(
-        a,
-        x.with_register(i, register, value),
-        b,
-        y.with_register(j, register, value),
-      )
-    }
-  }
-
   refusals != 1
 }
 
@@ -124,7 +111,6 @@ fn set_bit_alike(
   first.set_bit(name, bit, is_on) catch _ { refusals += 1 }
   second.set_bit(name, bit, is_on) catch _ { refusals += 1 }
   proof if is_reordering(a, b) and are_alike(a, x, b, y) {
-    prove every processor in b.processors { a.processors.has(processor) }
     if a.processors.find_where(it => it.name == name) is some(i) {
       j = twin(a, b, i)
       waking_carries_over(a, x, b, y, i, j, bit, is_on)

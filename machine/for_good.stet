@@ -26,7 +26,6 @@ pub fn stopped_never_fires(take network: Network, calls: [Call]) -> Bool {
   before = network.report()
   var stopped = copy before.stopped
   for call in calls {
-    invariant identical(network.design, design)
     invariant are_the_stopped(design, network.state(), stopped)
     invariant every name in before.stopped { stopped.has(name) }
     invariant has_not_fired(design, start, network.state(), before.stopped)
@@ -77,7 +76,7 @@ pub fn stranded_never_leaves(take network: Network, queue: Str, calls: [Call]) -
   spec at = design.queues.find_where(it => it.name() == queue) else never
   var stopped = copy before.stopped
   for call in calls {
-    invariant identical(network.design, design)
+    // The samples stay put because the reader stays stopped, or else the queue stays clogged.
     invariant are_the_stopped(design, network.state(), stopped)
     invariant stays_put(start.streams[at], network.state().streams[at])
 

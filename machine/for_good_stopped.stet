@@ -68,7 +68,6 @@ proof fn register_wakes_nobody(
   claim is_stopped_group(design, was.with_register(at, register, value), group)
 
   now = was.with_register(at, register, value)
-  unfold is_stopped_group(design, was, group)
   depends_as_before(design, was, now, at)
   group_outlasts(design, was, now, at, group)
 }

@@ -202,5 +202,4 @@ proof fn status_with_bit(design: Design, engine: Engine, at: Size, bit: Bit, is_
   core_is_current(engine, at)
   status_agrees(engine.cores[at])
   unfold engine.state().view(design, at)
-  unfold engine.state().with_bit(at, bit, is_on).view(design, at)
 }
