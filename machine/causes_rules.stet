@@ -32,6 +32,8 @@ pub spec fn are_holders(
   state: State,
   stopped: Set<Text>,
 ) -> Bool {
+  opaque
+
   state.fits(design) and every name: Text {
     holders.has(name) == any queue in 0..design.queues.size {
       stranded_in(design, state, stopped, queue) > 0 and is_read_by(design, queue, name)

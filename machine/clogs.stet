@@ -19,7 +19,15 @@ pub fn clogs_in(design: Design, engine: Engine) -> List<Clog?> {
   proved require identical(engine.design, design)
   claim are_clogs(result, design, engine.state())
 
-  List.filled_by(design.queues.size, queue => find_clog(design, engine, queue))
+  var clogs = List<Clog?>()
+  for queue in 0..design.queues.size {
+    invariant clogs.size == queue
+    invariant every done, clog in clogs { clog == clog_of(design, engine.state(), done) }
+
+    clogs.push(find_clog(design, engine, queue))
+  }
+
+  clogs
 }
 
 fn find_clog(design: Design, engine: Engine, queue: Size) -> Clog? {

@@ -278,6 +278,9 @@ pub fn Network.report(self) -> Report {
     proof core_is_current(@engine, at)
     proof status_agrees(@engine.cores[at])
     own_clogs = @design.wiring[at].inputs.filter_map(queue => clogs[queue])
+
+    // This step shortens the proof, which a user's `stet add` repeats.
+    prove own_clogs == input_clogs(@design, @state(), at)
     processors[processor.name] = activity(processor, @engine.cores[at], own_clogs)
   }
 

@@ -249,6 +249,8 @@ pub fn activity(processor: Processor, core: Core, take clogs: List<Clog>) -> Act
 }
 
 internal spec fn Activity.is_for(self, processor: Processor, view: View, status: Status) -> Bool {
+  opaque
+
   shows(status, view)
     and @firings.size == processor.program.size
     and (every at, (name, count) in @firings {

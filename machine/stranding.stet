@@ -15,11 +15,19 @@ pub fn count_stranded(
   proved require identical(engine.design, design) and are_clogs(clogs, design, engine.state())
   claim are_stranded(result, design, engine.state(), stopped)
 
-  List<Size>.filled_by(design.queues.size, queue => {
-    end = engine.reader(queue) else return 0
-    is_stranded = clogs[queue] is not none or stopped.has(design.processors[end.core].name)
-    if is_stranded { engine.waiting(queue) } else { 0 }
-  })
+  var counts = List<Size>()
+  for queue, clog in clogs {
+    invariant counts.size == queue
+    invariant every done, count in counts {
+      count == stranded_in(design, engine.state(), stopped, done)
+    }
+
+    is_stranded = engine.reader(queue) is some(end)
+      and (clog is not none or stopped.has(design.processors[end.core].name))
+    counts.push(if is_stranded { engine.waiting(queue) } else { 0 })
+  }
+
+  counts
 }
 
 pub spec fn stranded_in(design: Design, state: State, stopped: Set<Text>, queue: Int) -> Int {
