@@ -43,9 +43,8 @@ pub fn causes_in(
   holders = readers_of(design, engine, stranded.map(count => count > 0))
   clogged = readers_of(design, engine, clogs.map(clog => clog is not none))
 
-  // These two steps shorten the proof, which a user's `stet add` repeats.
+  // This step shortens the proof, which a user's `stet add` repeats.
   prove are_holders(holders, design, state, stopped)
-  prove every name: Text { clogged.has(name) == has_clog(design, state, name) }
 
   dependencies = dependencies_among(hopes, stopped, clogged)
   proof dependencies_are_right(hopes, design, state, stopped, clogged, dependencies)

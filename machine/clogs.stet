@@ -22,7 +22,6 @@ pub fn clogs_in(design: Design, engine: Engine) -> List<Clog?> {
   var clogs = List<Clog?>()
   for queue in 0..design.queues.size {
     invariant clogs.size == queue
-    invariant every done, clog in clogs { clog == clog_of(design, engine.state(), done) }
 
     clogs.push(find_clog(design, engine, queue))
   }

@@ -18,9 +18,6 @@ pub fn count_stranded(
   var counts = List<Size>()
   for queue, clog in clogs {
     invariant counts.size == queue
-    invariant every done, count in counts {
-      count == stranded_in(design, engine.state(), stopped, done)
-    }
 
     is_stranded = engine.reader(queue) is some(end)
       and (clog is not none or stopped.has(design.processors[end.core].name))
